@@ -1,0 +1,21 @@
+# Notes
+
+## Open questions about the spec
+- **How does a confirmation get back?** The spec only says that cancellation notices travel slowly.
+  Here a radio window is answered at once, and a ferry's confirmation has to come back on later
+  contacts, as a notice does.
+- **How long does a sender wait for it?** Until the timetable says that it could have come, even if
+  that's after the scan's deadline. If the timetable has no way back, the sender can't tell a lost
+  handover from a good one, so it keeps sending spare copies in room that no other scan needs.
+- **Do notices and confirmations use up capacity?** Here they don't, since they're tiny beside a scan.
+- **May a scan be split over several contacts?** Here it may not.
+- **May an urgent scan take the room that another has booked?** Here it may not, unless the other is
+  a spare copy.
+
+## Rules that must always hold
+1. A plan never uses a departure before the scan would arrive there.
+2. A node never books more bytes than a contact can carry, and books only its own contacts.
+3. A node keeps its copy until the next holder confirms having stored it, so no scan is ever lost.
+4. A node's plan is the earliest arrival that it can see, and it gives up only if it sees no route.
+5. A node learns of a cancellation only where it's posted, by missing the sailing, or from a contact.
+6. Every scan that misses its deadline is reported.
