@@ -1,0 +1,45 @@
+// The scheduled contacts between nodes, and the scans that travel over them.
+import ./units { ByteCount, Time }
+
+pub type NodeId = distinct Int
+pub type ContactId = distinct Int
+pub type ScanId = distinct Int
+
+pub type Medium = ferry | radio
+
+// One chance to hand scans over, in one direction. A radio window "departs" when it opens, and
+// "arrives" when it closes.
+pub data Contact {
+  id: ContactId,
+  medium: Medium,
+  from: NodeId,
+  to: NodeId,
+  departs: Time,
+  arrives: Time,
+  capacity: ByteCount,
+} where departs < arrives and from != to
+
+pub data Scan { id: ScanId, size: ByteCount, deadline: Time }
+
+pub type Timetable { pub readonly office: NodeId, pub readonly contacts: List<Contact> }
+  claim in_departure_order(@contacts)
+
+pub spec fn in_departure_order(contacts: [Contact]) -> Bool {
+  every j in 0..contacts.size {
+    every i in 0..j { contacts[i].departs <= contacts[j].departs }
+  }
+}
+
+pub fn Timetable.new(office: NodeId, contacts: [Contact]) -> Timetable {
+  claim result.office == office and is_permutation(result.contacts, contacts)
+
+  Timetable { office, contacts: contacts.sorted_by(contact => contact.departs) }
+}
+
+// The position of the first contact that departs at `time` or later.
+pub fn Timetable.first_from(self, time: Time) -> Int {
+  claim 0 <= result <= @contacts.size
+  claim every i in 0..@contacts.size { (i < result) == (@contacts[i].departs < time) }
+
+  @contacts.partition_point(contact => contact.departs < time)
+}
