@@ -1,0 +1,43 @@
+// The room that one node has set aside on its own outgoing contacts.
+import ./timetable { Contact, NodeId, Scan, ScanId }
+
+// The scans that are booked on one contact.
+type Manifest { scans: Map<ScanId, Scan> = Map(), bytes: Int = 0 }
+  claim @bytes == @scans.values().sum(scan => scan.size)
+
+pub type Bookings { pub readonly owner: NodeId, manifests: Map<Contact, Manifest> }
+  // No contact is booked for more than it can carry, and none belongs to another node.
+  claim every contact, manifest in @manifests {
+    manifest.bytes <= contact.capacity and contact.from == @owner
+  }
+
+pub fn Bookings.new(owner: NodeId) -> Bookings { Bookings { owner, manifests: Map() } }
+
+// The room that's left, as far as the owner knows. It can't see what other nodes have booked.
+pub fn Bookings.room_on(self, contact: Contact) -> Int {
+  if contact.from != @owner { return contact.capacity }
+  contact.capacity - (@manifests.get(contact)?.bytes else 0)
+}
+
+pub fn Bookings.book(edit self, contact: Contact, scan: Scan) {
+  require contact.from == @owner and scan.size <= @room_on(contact)
+
+  edit manifest = @manifests.get_or_insert(contact, Manifest {})
+  if manifest.scans.has(scan.id) { panic("a scan is booked only once") }
+  manifest.scans[scan.id] = scan
+  manifest.bytes += scan.size
+}
+
+pub fn Bookings.release(edit self, contact: Contact, id: ScanId) {
+  edit manifest = @manifests.get(contact) else panic("only a booked contact is released")
+  scan = manifest.scans.swap_remove(id) else panic("only a booked scan is released")
+  manifest.bytes -= scan.size
+}
+
+// Removes and returns the scans that are booked on a contact, as it departs.
+pub fn Bookings.close(edit self, contact: Contact) -> List<Scan> {
+  claim result.sum(scan => scan.size) <= contact.capacity
+
+  manifest = @manifests.swap_remove(contact) else return []
+  manifest.scans.values()
+}

@@ -1,0 +1,46 @@
+import ./samples { Few, canna, ferry, office, rum, scan }
+
+test "a contact can be filled exactly, and released room can be booked again" {
+  contact = ferry(1, canna, rum, 10, 20, capacity: 10)
+  var bookings = Bookings(canna)
+  bookings.book(contact, scan(1, 4))
+  bookings.book(contact, scan(2, 6))
+  expect bookings.room_on(contact) == 0
+
+  bookings.release(contact, ScanId(1))
+  expect bookings.room_on(contact) == 4
+  bookings.book(contact, scan(3, 4))
+  expect bookings.close(contact) == [scan(2, 6), scan(3, 4)]
+}
+
+test "another node's contact looks empty" {
+  expect Bookings(canna).room_on(ferry(1, rum, office, 10, 20, capacity: 7)) == 7
+}
+
+test "bookings agree with a plain list" (steps: List<(Few, Few)>) {
+  contacts = [1, 2, 3].map(id => ferry(id, canna, rum, 10, 20, capacity: id + 1))
+  var bookings = Bookings(canna), model = List<(Contact, Scan)>()
+
+  // Each step books a scan on a contact, or releases it if it's there already.
+  for (which, size) in steps {
+    contact = contacts[which - 1]
+    item = scan(size, size)
+    room = contact.capacity - model.filter(((on, _)) => on == contact).sum(((_, it)) => it.size)
+    expect bookings.room_on(contact) == room
+    if model.find((contact, item)) is some(at) {
+      bookings.release(contact, item.id)
+      model.remove(at)
+    } else if size <= room {
+      bookings.book(contact, item)
+      model.push((contact, item))
+    }
+  }
+
+  for contact in contacts {
+    expect bookings.close(contact).sorted_by(item => item.size)
+      == model
+        .filter(((on, _)) => on == contact)
+        .map(((_, item)) => item)
+        .sorted_by(item => item.size)
+  }
+}
