@@ -1,0 +1,65 @@
+// The copies that one node is responsible for, and when it may let one go.
+//
+// After a change of plan, a scan can come back to a node that has had it before, and two copies can
+// cross. If each of two nodes took the other's word that it had the scan, both could drop it. So
+// copies are ranked by their hops, and a node gives up its copy only for one that has gone one hop
+// further. The copy that has gone furthest is then never dropped.
+import ./timetable { Contact, NodeId, Scan, ScanId }
+
+// A scan, with the contacts that have brought this copy of it from where it was made.
+pub data ScanCopy { scan: Scan, itinerary: List<Contact> }
+
+pub fn ScanCopy.hops(self) -> Int { @itinerary.size }
+
+// Says that `holder` has stored the copy that `sender` had after `hops` hops. The only way to get
+// one is to store that copy, by `Custody.accept`.
+pub type Confirmation {
+  pub readonly scan: ScanId,
+  pub readonly hops: Int,
+  pub readonly sender: NodeId,
+  pub readonly holder: NodeId,
+}
+
+pub type Custody {
+  pub readonly owner: NodeId,
+  pub readonly copies: Map<ScanId, ScanCopy>,
+  // The hops of the furthest copy of each scan that was ever stored here.
+  pub readonly furthest: Map<ScanId, Int>,
+}
+
+pub fn Custody.new(owner: NodeId) -> Custody { Custody { owner, copies: Map(), furthest: Map() } }
+
+// Stores a scan that was made at this node.
+pub fn Custody.add(edit self, scan: Scan) {
+  require not @furthest.has(scan.id)
+
+  @copies[scan.id] = ScanCopy { scan, itinerary: [] }
+  @furthest[scan.id] = 0
+}
+
+pub data Acceptance { confirmation: Confirmation, is_new: Bool }
+
+// Stores a copy that came by `contact`, unless one that had gone as far was stored before. It's
+// confirmed either way, since the sender may have missed the first confirmation.
+pub fn Custody.accept(edit self, sent: ScanCopy, contact: Contact) -> Acceptance {
+  require contact.to == @owner
+
+  id = sent.scan.id
+  is_new = not (@furthest.get(id) is some(hops) and hops > sent.hops())
+  if is_new {
+    @copies[id] = ScanCopy { scan: sent.scan, itinerary: sent.itinerary + [contact] }
+    @furthest[id] = sent.hops() + 1
+  }
+
+  confirmation = Confirmation { scan: id, hops: sent.hops(), sender: contact.from, holder: @owner }
+  Acceptance { confirmation, is_new }
+}
+
+// Drops the copy that a confirmation is about, and returns false if this node doesn't hold it.
+pub fn Custody.release(edit self, confirmation: Confirmation) -> Bool {
+  if confirmation.sender != @owner { return false }
+  held = @copies.get(confirmation.scan) else return false
+  if held.hops() != confirmation.hops { return false }
+  _ = @copies.swap_remove(confirmation.scan)
+  true
+}
