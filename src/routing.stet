@@ -26,10 +26,21 @@ pub fn Route.destination(self) -> NodeId { @legs.last()?.to else @origin }
 
 pub fn Route.arrives(self) -> Time { @legs.last()?.arrives else @ready }
 
-fn Route.followed_by(self, leg: Contact) -> Route {
+fn Route.followed_by(take self, leg: Contact) -> Route {
   proved require leg.from == @destination() and @arrives() <= leg.departs
 
   Route { ..self, legs: @legs + [leg] }
+}
+
+// The route that takes these legs, or none if one of them can't be caught.
+pub fn Route.along(origin: NodeId, ready: Time, legs: [Contact]) -> Route? {
+  var route = Route(origin, ready)
+  for leg in legs {
+    if leg.from != route.destination() or leg.departs < route.arrives() { return none }
+    route = route.followed_by(leg)
+  }
+
+  route
 }
 
 // Of the routes that use only contacts that `can_use` allows, returns one that arrives soonest.

@@ -48,3 +48,11 @@ test "no way arrives sooner, or as soon in fewer legs" (
       == every_way(usable, origin, ready, office).min()
   }
 }
+
+test "given legs make a route only if each can be caught" {
+  first = ferry(1, canna, rum, 10, 20)
+  expect Route.along(canna, 10, [first, ferry(2, rum, office, 20, 30)])?.arrives() == 30
+  expect Route.along(canna, 11, [first]) is none
+  expect Route.along(canna, 0, [first, ferry(2, rum, office, 19, 30)]) is none
+  expect Route.along(canna, 0, [first, ferry(2, eigg, office, 20, 30)]) is none
+}

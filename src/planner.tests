@@ -1,0 +1,72 @@
+import ./samples { canna, eigg, ferry, office, rum, scan }
+
+fn planner_at_canna(contacts: [Contact]) -> Planner {
+  Planner(canna, Frozen.of(Timetable(office, contacts)))
+}
+
+// Each decision as its scan, its cause and the ids of its legs.
+fn reviewed(edit planner: Planner, now: Time) -> List<(Int, Cause, List<Int>?)> {
+  planner.review(now).map(
+    decision => (
+      Int(decision.scan),
+      decision.cause,
+      decision.route.map(route => route.legs.map(leg => Int(leg.id))),
+    )
+  )
+}
+
+const early = ferry(1, canna, office, 10, 20)
+const late = ferry(2, canna, office, 30, 40)
+
+test "the most urgent scan books first, and one that fits nowhere is stranded" {
+  var planner = planner_at_canna([early, late])
+  planner.add(scan(1, 6, deadline: 90), [])
+  planner.add(scan(2, 6, deadline: 50), [])
+  planner.add(scan(3, 6, deadline: 99), [])
+  expect reviewed(edit planner, 0)
+    == [(2, :new_scan, [1]), (1, :new_scan, [2]), (3, :new_scan, none)]
+  expect reviewed(edit planner, 1) == []
+}
+
+test "room that's set aside isn't taken by a more urgent scan" {
+  var planner = planner_at_canna([early, late])
+  planner.add(scan(1, 6, deadline: 90), [])
+  _ = planner.review(0)
+  planner.add(scan(2, 6, deadline: 25), [])
+  expect reviewed(edit planner, 1) == [(2, :new_scan, [2])]
+}
+
+test "a later leg that's too small for the scan isn't planned on" {
+  var planner =
+    planner_at_canna([ferry(3, canna, rum, 1, 2), ferry(4, rum, office, 2, 3, capacity: 5), late])
+
+  planner.add(scan(1, 5), [])
+  planner.add(scan(2, 6), [])
+  expect reviewed(edit planner, 0) == [(1, :new_scan, [3, 4]), (2, :new_scan, [2])]
+}
+
+test "a cancellation further on changes the plan here" {
+  onward = ferry(4, rum, office, 5, 9)
+  var planner = planner_at_canna([ferry(3, canna, rum, 1, 2), onward, late])
+  planner.add(scan(1, 5), [])
+  _ = planner.review(0)
+  planner.cancel(onward.id)
+  expect reviewed(edit planner, 1) == [(1, :canceled(onward), [2])]
+}
+
+test "freed room moves the other scans up" {
+  var planner = planner_at_canna([early, late])
+  for id in 1..=3 { planner.add(scan(id, 6), []) }
+  _ = planner.review(0)
+  planner.remove(ScanId(1))
+  expect reviewed(edit planner, 1) == [(2, :better_route, [1]), (3, :better_route, [2])]
+}
+
+test "the last holder's plan is kept unless it's full or slower" {
+  by_eigg = [ferry(3, canna, eigg, 1, 2), ferry(4, eigg, office, 2, 20)]
+  var planner = planner_at_canna([early, late] + by_eigg)
+  planner.add(scan(1, 6), by_eigg)
+  planner.add(scan(2, 6), by_eigg)
+  planner.add(scan(3, 4), [late])
+  expect reviewed(edit planner, 0) == [(2, :full(by_eigg[0]), [1]), (3, :better_route, [1])]
+}
