@@ -5,7 +5,13 @@ import ./timetable { Contact, ContactId, NodeId, Scan, ScanId, Timetable }
 import ./units { Time }
 
 // Why a node made a plan.
-pub type Cause = new_scan | canceled(Contact) | full(Contact) | better_route
+pub type Cause =
+  | new_scan
+  | canceled(Contact)
+  | full(Contact)
+  | better_route
+  | unconfirmed(Contact)  // The confirmation of this handover is overdue.
+  | no_way_back(Contact)  // No confirmation of it can come, so the plan is for a spare copy.
 
 // A new or changed plan. With no route, the scan is stranded where it is.
 pub data Decision { scan: ScanId, cause: Cause, route: Route? }
@@ -14,8 +20,16 @@ type Stage =
   | unbooked(intended: List<Contact>)  // The legs that it was last meant to take, if any.
   | booked(Route)
   | stranded
+  | sent(Contact, wait_until: Time)
 
-type Job { scan: Scan, stage: Stage }
+// `blind_sends` counts the latest handovers, if no confirmation of them could come back.
+type Job { scan: Scan, stage: Stage, blind_sends: Int = 0 }
+
+// A spare copy has probably got through already, so it only gets room that other scans leave.
+fn Job.is_spare(self) -> Bool { @blind_sends > 0 }
+
+// A scan that's leaving, with the legs that are planned after this one.
+pub data Departure { scan: Scan, onward: List<Contact> }
 
 pub type Planner {
   timetable: Frozen<Timetable>,
@@ -23,6 +37,7 @@ pub type Planner {
   bookings: Bookings,
   jobs: Map<ScanId, Job> = Map(),
   needs_review: Bool = false,
+  next_wait_ends: Time? = none,
   // Only freed room can make a better route possible, so until then a sound plan isn't searched
   // again.
   has_freed_room: Bool = false,
@@ -52,12 +67,81 @@ pub fn Planner.cancel(edit self, contact: ContactId) {
   if @canceled.add(contact) { @needs_review = true }
 }
 
+// Returns the scans that are booked on a contact that's leaving now, and starts to wait for their
+// confirmations.
+pub fn Planner.depart(edit self, contact: Contact) -> List<Departure> {
+  scans = @bookings.close(contact)
+  if scans.is_empty() { return [] }
+
+  due = @confirmation_due(contact)
+  wait_until = due else contact.arrives
+  @next_wait_ends = min(@next_wait_ends else wait_until, wait_until)
+
+  var departures = List<Departure>()
+  for scan in scans {
+    edit job = @jobs[scan.id]
+    :booked(route) = job.stage else panic("a scan on a manifest has a booked route")
+    departures.push(Departure { scan, onward: route.legs[1..] })
+    job.stage = :sent(contact, wait_until)
+    job.blind_sends = if due is none { job.blind_sends + 1 } else { 0 }
+  }
+
+  departures
+}
+
+// The soonest that a handover's confirmation could get back, or none if it never can.
+fn Planner.confirmation_due(self, contact: Contact) -> Time? {
+  match contact.medium {
+    :radio => contact.arrives
+    :ferry => {
+      way_back = try earliest_route(
+        @timetable.value,
+        contact.to,
+        contact.arrives,
+        contact.from,
+        leg => not @canceled.has(leg.id),
+      )
+
+      way_back.arrives()
+    }
+  }
+}
+
 // Brings every plan up to date, and returns those that are new or have changed.
 pub fn Planner.review(edit self, now: Time) -> List<Decision> {
-  var decisions = List<Decision>()
-  if not @needs_review { return decisions }
+  if not (@needs_review or (@next_wait_ends is some(time) and time <= now)) { return [] }
 
-  queue = @jobs.map((id, job) => (job.scan.deadline, id)).sorted().map(((_, id)) => id)
+  (queue, spares) = @ready_scans(now)
+  for id in spares { @unbook(id) }
+  var decisions = @settle(queue, now)
+  for id in spares {
+    if @plan(id, now) is some(decision) { decisions.push(decision) }
+  }
+
+  @needs_review = false
+  @next_wait_ends = @jobs
+    .filter_map((_, job) => if job.stage is :sent(_, wait_until) { wait_until } else { none })
+    .min()
+
+  decisions
+}
+
+// The scans that aren't waiting for a confirmation, in the order that they get room: first the
+// ordinary ones, by deadline, and then the spares, which take turns.
+fn Planner.ready_scans(self, now: Time) -> (List<ScanId>, List<ScanId>) {
+  var queue = List<ScanId>(), spares = List<ScanId>()
+  for id, job in @jobs {
+    if job.stage is :sent(_, wait_until) and now < wait_until { continue }
+    if job.is_spare() { spares.push(id) } else { queue.push(id) }
+  }
+
+  queue.sort_by(id => (@jobs[id].scan.deadline, id))
+  spares.sort_by(id => (@jobs[id].blind_sends, @jobs[id].scan.deadline, id))
+  (queue, spares)
+}
+
+// Plans these scans until each has the earliest route that the others' bookings leave it.
+fn Planner.settle(edit self, queue: [ScanId], now: Time) -> List<Decision> {
   for id in queue {
     if @jobs[id].stage is :booked(route) and route.legs.any(leg => @canceled.has(leg.id)) {
       @unbook(id)
@@ -65,21 +149,19 @@ pub fn Planner.review(edit self, now: Time) -> List<Decision> {
     }
   }
 
-  // A scan that moves to a better route frees room in its turn.
+  var decisions = List<Decision>()
   loop {
     may_improve = replace(edit @has_freed_room, false)
     for id in queue {
-      if not may_improve and @jobs[id].stage is not :unbooked(_) { continue }
+      if not may_improve and @jobs[id].stage is :booked(_) | :stranded { continue }
+      was_booked = @jobs[id].stage is :booked(_)
       decision = @plan(id, now) else continue
-      if decision.cause is :better_route { @has_freed_room = true }
+      if was_booked { @has_freed_room = true }
       decisions.push(decision)
     }
 
-    if not @has_freed_room { break }
+    if not @has_freed_room { return decisions }
   }
-
-  @needs_review = false
-  decisions
 }
 
 fn Planner.unbook(edit self, id: ScanId) {
@@ -138,6 +220,7 @@ fn Planner.cause_of_change(self, job: Job, route: Route?) -> Cause? {
       :better_route
     }
     :stranded => if route is none { none } else { :better_route }
+    :sent(contact, _) => if job.is_spare() { :no_way_back(contact) } else { :unconfirmed(contact) }
     :booked(_) => panic("a scan is unbooked before it's planned again")
   }
 }

@@ -70,3 +70,50 @@ test "the last holder's plan is kept unless it's full or slower" {
   planner.add(scan(3, 4), [late])
   expect reviewed(edit planner, 0) == [(2, :full(by_eigg[0]), [1]), (3, :better_route, [1])]
 }
+
+test "a ferry's scan is planned again once its confirmation could have come back" {
+  back = ferry(3, office, canna, 21, 25)
+  var planner = planner_at_canna([early, back, late])
+  planner.add(scan(1, 6), [])
+  _ = planner.review(0)
+  expect planner.depart(early) == [Departure { scan: scan(1, 6), onward: [] }]
+  expect reviewed(edit planner, 24) == []
+  expect reviewed(edit planner, 25) == [(1, :unconfirmed(early), [2])]
+}
+
+test "a radio window's confirmation is due as it closes" {
+  window = Contact { ..early, medium: :radio }
+  var planner = planner_at_canna([window, late])
+  planner.add(scan(1, 6), [])
+  _ = planner.review(0)
+  _ = planner.depart(window)
+  expect reviewed(edit planner, 20) == [(1, :unconfirmed(window), [2])]
+}
+
+test "with no way back, a spare copy is booked, and gives way to any other scan" {
+  back = ferry(3, office, canna, 21, 25)
+  var planner = planner_at_canna([early, back, late])
+  planner.cancel(back.id)
+  planner.add(scan(1, 6, deadline: 50), [])
+  _ = planner.review(0)
+  _ = planner.depart(early)
+  expect reviewed(edit planner, 20) == [(1, :no_way_back(early), [2])]
+
+  planner.add(scan(2, 6, deadline: 90), [])
+  expect reviewed(edit planner, 21) == [(2, :new_scan, [2]), (1, :full(late), none)]
+}
+
+test "spare copies take turns" {
+  contacts = List.filled_by(4, at => ferry(at, canna, office, at * 10, at * 10 + 5))
+  var planner = planner_at_canna(contacts)
+  planner.add(scan(1, 6, deadline: 50), [])
+  planner.add(scan(2, 6, deadline: 90), [])
+
+  var sent = List<Int>()
+  for contact in contacts {
+    _ = planner.review(contact.departs)
+    for departure in planner.depart(contact) { sent.push(Int(departure.scan.id)) }
+  }
+
+  expect sent == [1, 2, 1, 2]
+}
