@@ -1,0 +1,187 @@
+// Reads a scenario: the nodes, their timetable, the scans and what will go wrong.
+import ./timetable { Contact, ContactId, Medium, NodeId, Scan, ScanId }
+import ./units { ByteCount, Time, parse_size, parse_time }
+
+// A scan, with where and when it's made.
+pub data Submission { scan: Scan, origin: NodeId, ready: Time }
+
+// A cancellation is posted at one node, from which the news has to travel.
+pub data Notice { contact: ContactId, node: NodeId, time: Time }
+
+pub type Fault =
+  | canceled(ContactId)
+  | cargo_lost(ContactId)
+  | scan_lost(ContactId, ScanId)
+  | reply_lost(ContactId)
+
+// Each id is a position in its list of names, and in `contacts` or `submissions`.
+pub data Names { nodes: List<Text>, contacts: List<Text>, scans: List<Text> }
+
+pub data Scenario {
+  names: Names,
+  office: NodeId,
+  contacts: List<Contact>,
+  submissions: List<Submission>,
+  notices: List<Notice>,
+  faults: Set<Fault>,
+}
+
+pub data ScenarioError { line_number: Int?, message: Text }
+
+// Lines may come in any order, so they're read in passes: a name is declared in an earlier pass
+// than any that uses it.
+table Keyword | word: Str    | pass: Int | usage: Str {
+  office      | "office"     | 0         | "NODE"
+  relay       | "relay"      | 0         | "NODE..."
+  ferry       | "ferry"      | 1         | "NAME FROM TO DEPARTS ARRIVES CAPACITY"
+  radio       | "radio"      | 1         | "NAME FROM TO OPENS CLOSES CAPACITY"
+  scan        | "scan"       | 1         | "NAME NODE READY DEADLINE SIZE"
+  cancel      | "cancel"     | 2         | "CONTACT [NODE TIME]"
+  lose        | "lose"       | 2         | "CONTACT [SCAN]"
+  lose_reply  | "lose-reply" | 2         | "RADIO"
+}
+
+type Line { number: Int, keyword: Keyword, fields: List<Text> }
+
+// What's wrong with a line.
+type Mistake { message: Text }
+
+// The names of one kind of thing, numbered as they're declared.
+type Register { kind: Text, positions: Map<Text, Int> = Map() }
+
+fn Register.declare(edit self, name: Str) -> Int {
+  if @positions.has(name) {
+    fail Mistake { message: "there's already a {@kind} named {name}" }
+  }
+
+  position = @positions.size
+  @positions[name] = position
+  position
+}
+
+fn Register.find(self, name: Str) -> Int {
+  @positions.get(name) else fail Mistake { message: "there's no {@kind} named {name}" }
+}
+
+type Draft {
+  node_names: Register = Register { kind: "node" },
+  contact_names: Register = Register { kind: "contact" },
+  scan_names: Register = Register { kind: "scan" },
+  office: NodeId? = none,
+  contacts: List<Contact> = [],
+  submissions: List<Submission> = [],
+  notices: List<Notice> = [],
+  faults: Set<Fault> = Set(),
+}
+
+pub fn parse(text: Str) -> Scenario {
+  var draft = Draft {}
+  for line in read_lines(text).sorted_by(line => line.keyword.pass) {
+    draft.add(line.keyword, line.fields) catch mistake {
+      fail ScenarioError { line_number: line.number, message: mistake.message }
+    }
+  }
+
+  office = draft.office else fail ScenarioError { line_number: none, message: "there's no office" }
+  Scenario {
+    names: Names {
+      nodes: draft.node_names.positions.keys(),
+      contacts: draft.contact_names.positions.keys(),
+      scans: draft.scan_names.positions.keys(),
+    },
+    office,
+    contacts: draft.contacts,
+    submissions: draft.submissions,
+    notices: draft.notices,
+    faults: draft.faults,
+  }
+}
+
+fn read_lines(text: Str) -> List<Line> {
+  var lines = List<Line>()
+  for index, line in text.trim_prefix("\u{feff}").lines() {
+    number = index + 1
+    words = line.cut('#').0.words().map(word => Text(word))
+    first = words.first() else continue
+
+    // Names are printed in the report, where these could take over a terminal.
+    if words.any(word => word.char_list().any(char => char.is_unsafe_to_print())) {
+      fail ScenarioError { line_number: number, message: "there's a control character" }
+    }
+
+    keyword = Keyword.all.first_where(keyword => keyword.word == first) else {
+      known = Keyword.all.map(keyword => keyword.word).join(", ")
+      fail ScenarioError { line_number: number, message: "expected one of {known}, not {first}" }
+    }
+
+    lines.push(Line { number, keyword, fields: words[1..] })
+  }
+
+  lines
+}
+
+fn Draft.add(edit self, keyword: Keyword, fields: [Text]) {
+  match (keyword, fields) {
+    (:office, [name]) => {
+      if @office is not none { fail Mistake { message: "there's already an office" } }
+      @office = NodeId(@node_names.declare(name))
+    }
+    (:relay, [_, ..]) => for name in fields { _ = @node_names.declare(name) }
+    (:ferry, [_, _, _, _, _, _]) => @add_contact(:ferry, fields)
+    (:radio, [_, _, _, _, _, _]) => @add_contact(:radio, fields)
+    (:scan, [name, node, ready, deadline, size]) => {
+      id = ScanId(@scan_names.declare(name))
+      scan = Scan { id, size: read_size(size), deadline: read_time(deadline) }
+      if scan.size == 0 { fail Mistake { message: "a scan can't be empty" } }
+      @submissions.push(Submission { scan, origin: @node(node), ready: read_time(ready) })
+    }
+    (:cancel, [name]) => _ = @faults.add(:canceled(@contact(name)))
+    (:cancel, [name, node, time]) => {
+      contact = @contact(name)
+      _ = @faults.add(:canceled(contact))
+      @notices.push(Notice { contact, node: @node(node), time: read_time(time) })
+    }
+    (:lose, [name]) => _ = @faults.add(:cargo_lost(@contact(name)))
+    (:lose, [name, scan]) => {
+      _ = @faults.add(:scan_lost(@contact(name), ScanId(@scan_names.find(scan))))
+    }
+    (:lose_reply, [name]) => {
+      contact = @contact(name)
+      if @contacts[Int(contact)].medium is not :radio {
+        fail Mistake { message: "only a radio window has a reply, and {name} is a ferry" }
+      }
+
+      _ = @faults.add(:reply_lost(contact))
+    }
+    else => fail Mistake { message: "expected {keyword.word} {keyword.usage}" }
+  }
+}
+
+fn Draft.add_contact(edit self, medium: Medium, fields: [Text]) {
+  require fields.size == 6
+
+  id = ContactId(@contact_names.declare(fields[0]))
+  (from, to) = (@node(fields[1]), @node(fields[2]))
+  (departs, arrives) = (read_time(fields[3]), read_time(fields[4]))
+  if from == to {
+    fail Mistake { message: "a contact has to join two different nodes" }
+  }
+
+  if arrives <= departs {
+    fail Mistake { message: "a contact has to end after it starts (01:00+1 is on the next day)" }
+  }
+
+  @contacts.push(Contact { id, medium, from, to, departs, arrives, capacity: read_size(fields[5]) })
+}
+
+fn Draft.node(self, name: Str) -> NodeId { NodeId(@node_names.find(name)) }
+
+fn Draft.contact(self, name: Str) -> ContactId { ContactId(@contact_names.find(name)) }
+
+fn read_time(text: Str) -> Time {
+  parse_time(text) else fail Mistake { message: "expected a time such as 08:30+1, not {text}" }
+}
+
+fn read_size(text: Str) -> ByteCount {
+  parse_size(text) else fail Mistake { message: "expected a size such as 400kB, not {text}" }
+}

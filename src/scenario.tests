@@ -1,0 +1,74 @@
+import ./samples { canna, ferry, office, rum }
+
+test "every kind of line is read, in any order" {
+  scenario = parse("""
+    cancel F1 Rum 06:00  # A fault may come before what it names.
+    office Mallaig
+    ferry F1 Canna Rum 08:00 09:30 5MB
+    relay Canna Rum
+
+    radio R1 Rum Mallaig 23:58 00:03+1 0
+    scan Canna-1 Canna 07:30 18:00 400kB
+    cancel R1
+    lose F1
+    lose R1 Canna-1
+    lose-reply R1
+    """)
+
+  (f1, r1) = (ContactId(0), ContactId(1))
+  expect scenario == Scenario {
+    names: Names { nodes: ["Mallaig", "Canna", "Rum"], contacts: ["F1", "R1"], scans: ["Canna-1"] },
+    office,
+    contacts: [
+      ferry(0, canna, rum, 480, 570, 5_000_000),
+      Contact { ..ferry(1, rum, office, 1438, 1443, 0), medium: :radio },
+    ],
+    submissions: [Submission { scan: samples.scan(0, 400_000, 1080), origin: canna, ready: 450 }],
+    notices: [Notice { contact: f1, node: rum, time: 360 }],
+    faults: Set.of([
+      :canceled(f1),
+      :canceled(r1),
+      :cargo_lost(f1),
+      :scan_lost(r1, ScanId(0)),
+      :reply_lost(r1),
+    ]),
+  }
+}
+
+test "a byte-order mark, tabs and CR LF are accepted" {
+  expect parse("\u{feff}office\tMallaig\r\nrelay Rùm\r\n").names.nodes == ["Mallaig", "Rùm"]
+}
+
+test "there has to be an office" {
+  expect parse("relay A") fails ScenarioError { line_number: none, message: "there's no office" }
+}
+
+// The message for a line that follows three good ones.
+fn complaint(line: Str) -> Text {
+  _ = parse("office O\nrelay A\nferry F A O 08:00 09:00 1MB\n{line}") catch e {
+    expect e.line_number == 4
+    return e.message
+  }
+
+  "accepted"
+}
+
+test complaint {
+  "boat B"                        => "expected one of office, relay, ferry, radio, scan, cancel, lose, lose-reply, not boat"
+  "office P"                      => "there's already an office"
+  "relay"                         => "expected relay NODE..."
+  "relay O"                       => "there's already a node named O"
+  "relay B\u{1b}[2J"              => "there's a control character"
+  "radio F A O 08:00 09:00 1MB"   => "there's already a contact named F"
+  "radio R A O 08:00 09:00"       => "expected radio NAME FROM TO OPENS CLOSES CAPACITY"
+  "ferry G A B 08:00 09:00 1MB"   => "there's no node named B"
+  "ferry G A A 08:00 09:00 1MB"   => "a contact has to join two different nodes"
+  "ferry G A O 08:00 08:00 1MB"   => "a contact has to end after it starts (01:00+1 is on the next day)"
+  "ferry G A O 8am 09:00 1MB"     => "expected a time such as 08:30+1, not 8am"
+  "ferry G A O 08:00 09:00 1.5MB" => "expected a size such as 400kB, not 1.5MB"
+  "scan S A 08:00 09:00 0"        => "a scan can't be empty"
+  "cancel G"                      => "there's no contact named G"
+  "cancel F A"                    => "expected cancel CONTACT [NODE TIME]"
+  "lose F S"                      => "there's no scan named S"
+  "lose-reply F"                  => "only a radio window has a reply, and F is a ferry"
+}
