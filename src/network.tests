@@ -1,0 +1,182 @@
+// These tests judge whole runs by what was recorded, and use none of the nodes' own logic.
+import random
+import ./samples { Sailing, contacts_of, every_way, office }
+import ./scenario { Names }
+import ./timetable { Scan }
+
+// Generated lists are mostly too short for scans to be relayed, so a world is drawn from a seed.
+fn busy_world(seed: u32) -> Scenario {
+  var rng = random.new(seed)
+  contacts = contacts_of(List.filled_by(rng.between(10, 45), _ => Sailing {
+    medium: if rng.chance(0.3) { :radio } else { :ferry },
+    from: rng.below(4),
+    offset: rng.between(1, 3),
+    departs: rng.below(13),
+    takes: rng.between(1, 3),
+    room: rng.between(1, 3),
+  }))
+
+  submissions = List.filled_by(rng.between(1, 7), at => Submission {
+    scan: Scan { id: ScanId(at), size: rng.between(1, 2), deadline: rng.below(13) },
+    origin: NodeId(rng.below(4)),
+    ready: rng.below(6),
+  })
+
+  var faults = Set<Fault>(), notices = List<Notice>()
+  for contact in contacts {
+    match rng.below(12) {
+      0 => _ = faults.add(:canceled(contact.id))
+      1 => {
+        _ = faults.add(:canceled(contact.id))
+        notices.push(Notice { contact: contact.id, node: NodeId(rng.below(4)), time: rng.below(8) })
+      }
+      2 => _ = faults.add(:cargo_lost(contact.id))
+      3 => _ = faults.add(:scan_lost(contact.id, ScanId(rng.below(submissions.size))))
+      4 => _ = faults.add(:reply_lost(contact.id))
+      else => {}
+    }
+  }
+
+  names = Names { nodes: ["O", "A", "B", "C"], contacts: [], scans: [] }
+  Scenario { names, office, contacts, submissions, notices, faults }
+}
+
+fn logs(world: Scenario) -> List<(Time, NodeId, Event)> {
+  run(world).records.filter_map(record => if record.happening is :logged(at, event) {
+    (record.time, at, event)
+  } else {
+    none
+  })
+}
+
+fn can_be_travelled(legs: [Contact], from: NodeId, ready: Time) -> Bool {
+  var here = from, now = ready
+  for leg in legs {
+    if leg.from != here or leg.departs < now { return false }
+    here = leg.to
+    now = leg.arrives
+  }
+
+  here == office
+}
+
+test "every plan can be caught, and every delivery came by contacts that worked" (seed: u32) {
+  world = busy_world(seed)
+  for (time, at, event) in logs(world) {
+    if event is :planned(decision) and decision.route is some(route) {
+      expect can_be_travelled(route.legs, at, time)
+    }
+
+    if event is :delivered(held) {
+      made = world.submissions[Int(held.scan.id)]
+      expect can_be_travelled(held.itinerary, made.origin, made.ready)
+      expect time == (held.itinerary.last()?.arrives else made.ready)
+      for leg in held.itinerary {
+        expect not world.faults.has_any(Set.of([
+          :canceled(leg.id),
+          :cargo_lost(leg.id),
+          :scan_lost(leg.id, held.scan.id),
+        ]))
+      }
+    }
+  }
+}
+
+test "no contact carries more than its capacity" (seed: u32) {
+  world = busy_world(seed)
+  var loads = List.filled(world.contacts.size, 0)
+  for (time, at, event) in logs(world) {
+    :sent(id, contact) = event else continue
+    expect (time, at) == (contact.departs, contact.from)
+    loads[Int(contact.id)] += world.submissions[Int(id)].scan.size
+    expect loads[Int(contact.id)] <= contact.capacity
+  }
+}
+
+test "a copy goes only when its next holder has stored it, and one always remains" (seed: u32) {
+  world = busy_world(seed)
+  var network = Network(world), made = List<ScanId>()
+  for (time, step) in agenda(world) {
+    before = network.nodes.map(each => copy each.custody.copies)
+    network.perform(step, time)
+    if step is :submit(submission) { made.push(submission.scan.id) }
+    expect made.all(id => network.nodes.any(each => each.custody.copies.has(id)))
+    for at, copies in before {
+      for id, _ in copies {
+        if network.nodes[at].custody.copies.has(id) { continue }
+        expect network.records.any(record => match record.happening {
+          :logged(_, :stored(scan, by)) | :logged(_, :stored_before(scan, by)) =>
+            scan == id and by.from == NodeId(at)
+          :logged(_, :delivered(held)) =>
+            held.scan.id == id and held.itinerary.last()?.from == NodeId(at)
+          else => false
+        })
+      }
+    }
+  }
+}
+
+test "a node hears of a cancellation just when the contacts could bring the news" (seed: u32) {
+  world = busy_world(seed)
+  heard = logs(world)
+  working = world.contacts.filter(
+    contact => not world.faults.has(:canceled(contact.id))
+      and not world.faults.has(:cargo_lost(contact.id))
+  )
+
+  for contact in world.contacts {
+    var sources = world.notices.filter(notice => notice.contact == contact.id)
+    if world.faults.has(:canceled(contact.id)) {
+      sources.push(Notice { contact: contact.id, node: contact.from, time: contact.departs })
+    }
+
+    for id in 0..4 {
+      soonest = sources.flat_map(source => every_way(working, source.node, source.time, NodeId(id)))
+      times = heard.filter_map(
+        ((time, at, event)) => if at == NodeId(id) and event == :heard_canceled(contact.id) {
+          Int(time)
+        } else {
+          none
+        }
+      )
+
+      expect times == if soonest.min() is some((time, _)) { [time] } else { [] }
+    }
+  }
+}
+
+test "with no faults and plenty of room, each scan arrives as early as it could" (seed: u32) {
+  var world = busy_world(seed)
+  world.faults = Set()
+  world.notices = []
+  world.contacts = world.contacts.map(contact => Contact { ..contact, capacity: 100 })
+  events = logs(world)
+  for made in world.submissions {
+    times = events.filter_map(
+      ((time, _, event)) => if event is :delivered(held) and held.scan == made.scan {
+        Int(time)
+      } else {
+        none
+      }
+    )
+
+    soonest = every_way(world.contacts, made.origin, made.ready, office).min()
+    expect times == if soonest is some((time, _)) { [time] } else { [] }
+  }
+}
+
+test "whatever went wrong, every scan is delivered once the ferries run again" (seed: u32) {
+  var world = busy_world(seed)
+  for round in 0..12 {
+    for island in 1..=3 {
+      (id, time) = (world.contacts.size, 20 + 2 * round)
+      world.contacts.push(samples.ferry(id, NodeId(island), office, time, time + 1, capacity: 2))
+    }
+  }
+
+  events = logs(world)
+  for made in world.submissions {
+    expect events.count(((_, _, event)) => event is :delivered(held) and held.scan == made.scan)
+      == 1
+  }
+}
