@@ -17,6 +17,10 @@ pub type Fault =
 // Each id is a position in its list of names, and in `contacts` or `submissions`.
 pub data Names { nodes: List<Text>, contacts: List<Text>, scans: List<Text> }
 
+pub fn Names.node(self, id: NodeId) -> Str { @nodes[Int(id)] }
+pub fn Names.contact(self, id: ContactId) -> Str { @contacts[Int(id)] }
+pub fn Names.scan(self, id: ScanId) -> Str { @scans[Int(id)] }
+
 pub data Scenario {
   names: Names,
   office: NodeId,
