@@ -1,4 +1,4 @@
-// tally-ferry [FILE]
+// tally-ferry [OPTIONS] [FILE]
 //
 // Runs a scenario, and prints what became of each scan.
 import cli
@@ -12,9 +12,10 @@ import ./scenario
 // itinerary, its changes of plan and any missed deadline.
 data Options {
   file: cli.File?,  // the scenario, or standard input if there's none
+  verbose: Bool,    // also show every handover, confirmation and cancellation notice
 }
 
-Options is cli.Cli { file as "FILE" }
+Options is cli.Cli { file as "FILE", verbose as "-v --verbose" }
 
 const exit_missed_deadline: u8 = 1
 const exit_bad_input: u8 = 2
@@ -36,7 +37,7 @@ fn main() -> u8 {
     return stop(exit_bad_input, "{place}{e.message}")
   }
 
-  written = report.write(world, network.run(world))
+  written = report.write(world, network.run(world), options.verbose)
   io.with_stdout(add => add(written.text)) catch e {
     return stop(exit_output_lost, "the output is incomplete: {e.text()}")
   }

@@ -82,6 +82,43 @@ test "a scan that's made at the office is delivered at once" with scenarios {
   })
 }
 
+test "--verbose follows each copy to the end, and shows how notices spread" with scenarios {
+  with_tool(() => {
+    lines = """
+      radio R1 A O 08:00 08:05 1MB
+      radio R2 A O 09:00 09:05 1MB
+      ferry F A O 10:00 11:00 1MB
+      scan S A 07:00 18:00 1kB
+      lose-reply R1
+      cancel F A 08:30
+      """
+
+    expect run_lines(lines, "--verbose").stdout == """
+      S: 1kB, ready at A at 07:00, due by 18:00
+        Delivered on time, at 08:05
+        Itinerary
+          08:00 - 08:05  radio R1  A to O
+        History
+          07:00  A plans R1, to arrive at 08:05
+          08:00  A sends it to O on R1
+          08:05  O takes delivery
+          08:05  The reply on R1 is lost
+          08:05  A has no confirmation of R1, and plans R2, to arrive at 09:05
+          09:00  A sends it to O on R2
+          09:05  O gets it again from R2
+          09:05  A hears that O has stored it, and drops its own copy
+
+      Cancellations
+        History
+          08:30  A learns that F is canceled
+          09:05  O learns that F is canceled
+
+      1 scan: 1 on time, 0 late, 0 not delivered
+
+      """
+  })
+}
+
 fn refusal(message: Str) -> CommandResult {
   CommandResult { exit_code: 2, stderr: "tally-ferry: {message}\n" }
 }

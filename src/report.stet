@@ -1,6 +1,7 @@
 // Tells what became of each scan: its itinerary, its changes of plan and whether it was in time.
 import unicode
 import ./network { Happening, Holding, Outcome, Record }
+import ./node { Event }
 import ./planner { Cause, Decision }
 import ./scenario { Names, Scenario, Submission }
 import ./timetable { Contact, NodeId, Scan, ScanId }
@@ -24,10 +25,17 @@ fn Story.verdict(self) -> Verdict {
   if time <= @made.scan.deadline { :on_time(time) } else { :late(time) }
 }
 
-pub fn write(scenario: Scenario, outcome: Outcome) -> Report {
-  stories = gather(scenario, outcome)
+// A scan's history has its plans and losses until it's delivered. A verbose one has everything.
+pub fn write(scenario: Scenario, outcome: Outcome, is_verbose: Bool) -> Report {
+  stories = gather(scenario, outcome, is_verbose)
   var text = ""
-  for story in stories { text.add("{tell(story, scenario.names)}\n") }
+  for story in stories { text.add("{tell(story, scenario)}\n") }
+
+  notices = outcome.records.filter(record => record.happening is :logged(_, :heard_canceled(_)))
+  if is_verbose and not notices.is_empty() {
+    rows = notices.map(record => history_row(record, scenario))
+    text.add("Cancellations\n{section("History", rows)}\n")
+  }
 
   late = stories.count(story => story.verdict() is :late(_))
   undelivered = stories.count(story => story.verdict() is :undelivered)
@@ -37,16 +45,17 @@ pub fn write(scenario: Scenario, outcome: Outcome) -> Report {
   Report { text, missed_deadlines: late + undelivered }
 }
 
-fn gather(scenario: Scenario, outcome: Outcome) -> List<Story> {
+fn gather(scenario: Scenario, outcome: Outcome, is_verbose: Bool) -> List<Story> {
   var stories = scenario.submissions.map(made => Story { made })
   for record in outcome.records {
     edit story = stories[Int(subject(record.happening) else continue)]
     if record.happening is :logged(_, :delivered(held)) {
       story.delivered_at = record.time
       story.itinerary = held.itinerary
-    } else if story.delivered_at is none {
-      story.records.push(record)
     }
+
+    is_routine = record.happening is :logged(_, event) and event is not :planned(_)
+    if is_verbose or (story.delivered_at is none and not is_routine) { story.records.push(record) }
   }
 
   // An undelivered scan's itinerary is that of the copy that got furthest.
@@ -61,24 +70,26 @@ fn gather(scenario: Scenario, outcome: Outcome) -> List<Story> {
   stories
 }
 
-// The scan whose plans this happening explains.
 fn subject(happening: Happening) -> ScanId? {
   match happening {
     :logged(_, :planned(decision)) => decision.scan
     :logged(_, :delivered(held)) => held.scan.id
-    :logged(_, _) => none
+    :logged(_, :sent(id, _) | :stored(id, _) | :stored_before(id, _)) => id
+    :logged(_, :released(confirmation)) => confirmation.scan
+    :logged(_, :heard_canceled(_)) => none
     :scan_lost(id, _) | :reply_lost(id, _) => id
   }
 }
 
-fn tell(story: Story, names: Names) -> Text {
+fn tell(story: Story, scenario: Scenario) -> Text {
+  names = scenario.names
   scan = story.made.scan
   var text = "{names.scan(scan.id)}: {format_size(scan.size)}, ready at "
   text.add("{names.node(story.made.origin)} at {format_time(story.made.ready)}, ")
   text.add("due by {format_time(scan.deadline)}\n")
   text.add("  {describe_verdict(story, names)}\n")
   text.add(section("Itinerary", story.itinerary.map(leg => leg_row(leg, names))))
-  text.add(section("History", story.records.map(record => history_row(record, scan, names))))
+  text.add(section("History", story.records.map(record => history_row(record, scenario))))
   text
 }
 
@@ -112,15 +123,32 @@ fn leg_row(leg: Contact, names: Names) -> List<Text> {
   ]
 }
 
-fn history_row(record: Record, scan: Scan, names: Names) -> List<Text> {
+fn history_row(record: Record, scenario: Scenario) -> List<Text> {
+  names = scenario.names
   sentence = match record.happening {
-    :logged(at, :planned(decision)) => "{names.node(at)} {describe_decision(decision, scan, names)}"
-    :logged(_, _) => panic("a history has only plans and losses")
+    :logged(at, event) => "{names.node(at)} {describe_event(event, scenario)}"
     :scan_lost(_, contact) => "The handover on {names.contact(contact.id)} fails"
     :reply_lost(_, contact) => "The reply on {names.contact(contact.id)} is lost"
   }
 
   [format_time(record.time), sentence]
+}
+
+fn describe_event(event: Event, scenario: Scenario) -> Text {
+  names = scenario.names
+  match event {
+    :planned(decision) => {
+      describe_decision(decision, scenario.submissions[Int(decision.scan)].scan, names)
+    }
+    :sent(_, contact) => "sends it to {names.node(contact.to)} on {names.contact(contact.id)}"
+    :stored(_, contact) => "stores it from {names.contact(contact.id)}"
+    :stored_before(_, contact) => "gets it again from {names.contact(contact.id)}"
+    :delivered(_) => "takes delivery"
+    :released(confirmation) => {
+      "hears that {names.node(confirmation.holder)} has stored it, and drops its own copy"
+    }
+    :heard_canceled(contact) => "learns that {names.contact(contact)} is canceled"
+  }
 }
 
 fn describe_decision(decision: Decision, scan: Scan, names: Names) -> Text {
