@@ -119,6 +119,17 @@ test "--verbose follows each copy to the end, and shows how notices spread" with
   })
 }
 
+test "--loss loses handovers, and the same ones for the same seed" with scenarios {
+  with_tool(() => {
+    expect run_command("isles --loss 100").stdout.ends_with("0 late, 3 not delivered\n")
+    expect run_command("isles --loss 0 --seed 7") == run_command("isles")
+    first = run_command("isles --loss 40 --seed 1")
+    expect run_command("isles --loss 40 --seed 1") == first
+    expect run_command("isles --loss 40 --seed 2") != first
+    expect run_command("isles --loss 101").exit_code == 2
+  })
+}
+
 fn refusal(message: Str) -> CommandResult {
   CommandResult { exit_code: 2, stderr: "tally-ferry: {message}\n" }
 }

@@ -1,4 +1,5 @@
 // Reads a scenario: the nodes, their timetable, the scans and what will go wrong.
+import random
 import ./timetable { Contact, ContactId, Medium, NodeId, Scan, ScanId }
 import ./units { ByteCount, Time, parse_size, parse_time }
 
@@ -28,6 +29,19 @@ pub data Scenario {
   submissions: List<Submission>,
   notices: List<Notice>,
   faults: Set<Fault>,
+}
+
+pub type Percent = Int where 0 <= it <= 100
+
+// Each contact loses its cargo with this chance, and so does each radio window its reply.
+pub fn Scenario.add_random_losses(edit self, chance: Percent, seed: Int) {
+  var rng = random.new(seed)
+  for contact in @contacts {
+    if rng.below(100) < chance { _ = @faults.add(:cargo_lost(contact.id)) }
+    if contact.medium is :radio and rng.below(100) < chance {
+      _ = @faults.add(:reply_lost(contact.id))
+    }
+  }
 }
 
 pub data ScenarioError { line_number: Int?, message: Text }
