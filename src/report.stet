@@ -40,8 +40,10 @@ pub fn write(scenario: Scenario, outcome: Outcome, is_verbose: Bool) -> Report {
   late = stories.count(story => story.verdict() is :late(_))
   undelivered = stories.count(story => story.verdict() is :undelivered)
   on_time = stories.size - late - undelivered
-  text.add("{stories.size.with_noun("scan")}: {on_time} on time, {late} late, ")
-  text.add("{undelivered} not delivered\n")
+  text.add(
+    "{stories.size.with_noun("scan")}: {on_time.with_commas()} on time, {late.with_commas()} late, "
+  )
+  text.add("{undelivered.with_commas()} not delivered\n")
   Report { text, missed_deadlines: late + undelivered }
 }
 
