@@ -43,6 +43,15 @@ pub fn Route.along(origin: NodeId, ready: Time, legs: [Contact]) -> Route? {
   route
 }
 
+// Every leg is in the timetable, and `can_use` allows it.
+pub spec fn is_allowed(route: Route, timetable: Timetable, can_use: fn(Contact) -> Bool) -> Bool {
+  every leg in route.legs { timetable.contacts.has(leg) and can_use(leg) }
+}
+
+pub spec fn joins(route: Route, origin: NodeId, ready: Time, goal: NodeId) -> Bool {
+  route.origin == origin and route.ready == ready and route.destination() == goal
+}
+
 // Of the routes that use only contacts that `can_use` allows, returns one that arrives soonest.
 // Among those it has the fewest legs, since each handover takes up room and may fail.
 pub fn earliest_route(
@@ -52,41 +61,153 @@ pub fn earliest_route(
   goal: NodeId,
   can_use: fn(Contact) -> Bool,
 ) -> Route? {
-  // For each node, the routes to it that are worth going on from. A later one is kept only if it
-  // has fewer legs.
-  var routes_to = Map<NodeId, List<Route>>()
-  routes_to[origin] = [Route(origin, ready)]
+  claim if result is some(route) {
+    joins(route, origin, ready, goal) and is_allowed(route, timetable, can_use)
+  }
+
+  // If there's a route, one is found, and no other arrives sooner.
+  claim every rival: Route {
+    if joins(rival, origin, ready, goal) and is_allowed(rival, timetable, can_use) {
+      result is some(route) and route.arrives() <= rival.arrives()
+    }
+  }
+
+  var found = Found {}
+  found.add(Route(origin, ready))
   var soonest: Time? = if origin == goal { ready } else { none }
 
   // A contact can only connect with those that depart before it, so one pass is enough.
-  for at in timetable.first_from(ready)..timetable.contacts.size {
+  var at = timetable.first_from(ready)
+  while at < timetable.contacts.size {
+    invariant 0 <= at <= timetable.contacts.size
+    invariant every route: Route {
+      if found.holds(route) {
+        route.origin == origin and route.ready == ready and is_allowed(route, timetable, can_use)
+      }
+    }
+
+    invariant found.reaches(origin, ready)
+    invariant every time: Time { found.reaches(goal, time) == is_by(soonest, time) }
+    invariant every done in 0..at { is_explored(found, timetable.contacts[done], ready, can_use) }
+
     contact = timetable.contacts[at]
     if soonest is some(time) and time <= contact.departs { break }
-    approaches = routes_to.get(contact.from) else continue
+    at += 1
+    approach = found.shortest(contact.from, contact.departs) else continue
     if not can_use(contact) { continue }
-    approach = shortest_in_time(approaches, contact.departs) else continue
-    if routes_to.get(contact.to) is some(rivals)
-        and shortest_in_time(rivals, contact.arrives) is some(rival)
+    if found.shortest(contact.to, contact.arrives) is some(rival)
         and rival.legs.size <= approach.legs.size + 1 {
       continue
     }
 
-    route = approach.followed_by(contact)
-    routes_to.get_or_insert(contact.to, []).push(route)
+    found.add(approach.followed_by(contact))
     if contact.to == goal { soonest = min(soonest else contact.arrives, contact.arrives) }
   }
 
-  shortest_in_time(try routes_to.get(goal), try soonest)
+  prove every contact in timetable.contacts {
+    is_by(soonest, contact.departs) or is_explored(found, contact, ready, can_use)
+  }
+
+  prove every rival: Route {
+    if joins(rival, origin, ready, goal) and is_allowed(rival, timetable, can_use) {
+      is_by(soonest, rival.arrives())
+    }
+  } by {
+    keeps_up(found, rival, soonest, can_use, rival.legs.size)
+  }
+
+  found.shortest(goal, try soonest)
 }
 
-// Of the routes that arrive by `time`, returns the first that has the fewest legs.
-fn shortest_in_time(routes: [Route], time: Time) -> read Route? {
+// The routes that are worth going on from, by where they end.
+type Found { routes_to: Map<NodeId, List<Route>> = Map() }
+  claim every node, routes in @routes_to {
+    every route in routes { route.destination() == node }
+  }
+
+spec fn Found.holds(self, route: Route) -> Bool {
+  @routes_to.get(route.destination()) is some(routes) and routes.has(route)
+}
+
+spec fn Found.reaches(self, node: NodeId, time: Int) -> Bool {
+  @routes_to.get(node) is some(routes) and any route in routes { route.arrives() <= time }
+}
+
+fn Found.add(edit self, take route: Route) {
+  claim every other: Route {
+    @holds(other) == ((old self).holds(other) or other == old route)
+  }
+
+  claim every node: NodeId, time: Time {
+    @reaches(node, time)
+      == ((old self).reaches(node, time)
+        or (node == (old route).destination() and (old route).arrives() <= time))
+  }
+
+  @routes_to.get_or_insert(route.destination(), []).push(route)
+}
+
+// Of the routes that reach `node` by `time`, returns the first that has the fewest legs.
+fn Found.shortest(self, node: NodeId, time: Time) -> read Route? {
+  claim (result is not none) == @reaches(node, time)
+  claim if result is some(route) {
+    @holds(route) and route.destination() == node and route.arrives() <= time
+  }
+
+  routes = try @routes_to.get(node)
   var best: Int? = none
   for at, route in routes {
+    invariant if best is some(index) {
+      0 <= index < at and routes[index].arrives() <= time
+    } else {
+      every earlier in routes[..at] { earlier.arrives() > time }
+    }
+
     if route.arrives() > time { continue }
     if best is some(index) and routes[index].legs.size <= route.legs.size { continue }
     best = at
   }
 
   routes[try best]
+}
+
+spec fn is_by(moment: Time?, time: Int) -> Bool { moment is some(known) and known <= time }
+
+// If this contact can be caught, the search has got to its far end as early as it does.
+spec fn is_explored(
+  found: Found,
+  contact: Contact,
+  ready: Time,
+  can_use: fn(Contact) -> Bool,
+) -> Bool {
+  if ready <= contact.departs
+      and can_use(contact)
+      and found.reaches(contact.from, contact.departs) {
+    found.reaches(contact.to, contact.arrives)
+  } else {
+    true
+  }
+}
+
+// After each of a rival's legs, the search has got there too, unless it's already at the goal.
+proof fn keeps_up(
+  found: Found,
+  rival: Route,
+  soonest: Time?,
+  can_use: fn(Contact) -> Bool,
+  count: Int,
+) {
+  require 0 <= count <= rival.legs.size
+  require found.reaches(rival.origin, rival.ready)
+  require every leg in rival.legs {
+    can_use(leg) and (is_by(soonest, leg.departs) or is_explored(found, leg, rival.ready, can_use))
+  }
+
+  claim if count > 0 {
+    leg = rival.legs[count - 1]
+    rival.ready <= leg.departs
+      and (is_by(soonest, leg.arrives) or found.reaches(leg.to, leg.arrives))
+  }
+
+  if count > 0 { keeps_up(found, rival, soonest, can_use, count - 1) }
 }
