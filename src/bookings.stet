@@ -13,14 +13,25 @@ pub type Bookings { pub readonly owner: NodeId, manifests: Map<Contact, Manifest
 
 pub fn Bookings.new(owner: NodeId) -> Bookings { Bookings { owner, manifests: Map() } }
 
+pub spec fn Bookings.booked_bytes(self, contact: Contact) -> Int {
+  if @manifests.get(contact) is some(manifest) {
+    manifest.scans.values().sum(scan => scan.size)
+  } else {
+    0
+  }
+}
+
 // The room that's left, as far as the owner knows. It can't see what other nodes have booked.
 pub fn Bookings.room_on(self, contact: Contact) -> Int {
+  claim result == contact.capacity - @booked_bytes(contact) and result >= 0
+
   if contact.from != @owner { return contact.capacity }
   contact.capacity - (@manifests.get(contact)?.bytes else 0)
 }
 
 pub fn Bookings.book(edit self, contact: Contact, scan: Scan) {
-  require contact.from == @owner and scan.size <= @room_on(contact)
+  proved require contact.from == @owner and scan.size <= @room_on(contact)
+  claim @booked_bytes(contact) == (old self).booked_bytes(contact) + scan.size
 
   edit manifest = @manifests.get_or_insert(contact, Manifest {})
   if manifest.scans.has(scan.id) { panic("a scan is booked only once") }

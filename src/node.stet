@@ -85,8 +85,15 @@ pub fn Node.review(edit self, now: Time) {
 
 // Loads one of this node's contacts as it leaves.
 pub fn Node.depart(edit self, contact: Contact) -> Cargo {
-  parcels = @planner.depart(contact)
-    .map(departure => Parcel { sent: @custody.copies[departure.scan.id], onward: departure.onward })
+  claim result.parcels.sum(parcel => parcel.sent.scan.size) <= contact.capacity
+
+  parcels = @planner.depart(contact).map(departure => Parcel {
+    sent: ScanCopy {
+      scan: departure.scan,
+      itinerary: @custody.copies[departure.scan.id].itinerary,
+    },
+    onward: departure.onward,
+  })
 
   for parcel in parcels { @log.push(:sent(parcel.sent.scan.id, contact)) }
   Cargo { parcels, news: @news.keys() }

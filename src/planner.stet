@@ -1,6 +1,6 @@
 // One node's plans: which route each of its scans will take, and when to think again.
 import ./bookings { Bookings }
-import ./routing { Route, earliest_route }
+import ./routing { Route, earliest_route, joins }
 import ./timetable { Contact, ContactId, NodeId, Scan, ScanId, Timetable }
 import ./units { Time }
 
@@ -15,6 +15,11 @@ pub type Cause =
 
 // A new or changed plan. With no route, the scan is stranded where it is.
 pub data Decision { scan: ScanId, cause: Cause, route: Route? }
+
+// A Route is always connected, so a plan that starts here and now can be caught all the way.
+pub spec fn starts_from(decision: Decision, here: NodeId, now: Time) -> Bool {
+  if decision.route is some(route) { route.origin == here and route.ready == now } else { true }
+}
 
 type Stage =
   | unbooked(intended: List<Contact>)  // The legs that it was last meant to take, if any.
@@ -70,6 +75,8 @@ pub fn Planner.cancel(edit self, contact: ContactId) {
 // Returns the scans that are booked on a contact that's leaving now, and starts to wait for their
 // confirmations.
 pub fn Planner.depart(edit self, contact: Contact) -> List<Departure> {
+  claim result.sum(departure => departure.scan.size) <= contact.capacity
+
   scans = @bookings.close(contact)
   if scans.is_empty() { return [] }
 
@@ -78,7 +85,9 @@ pub fn Planner.depart(edit self, contact: Contact) -> List<Departure> {
   @next_wait_ends = min(@next_wait_ends else wait_until, wait_until)
 
   var departures = List<Departure>()
-  for scan in scans {
+  for at, scan in scans {
+    invariant departures.sum(departure => departure.scan.size) == scans[..at].sum(each => each.size)
+
     edit job = @jobs[scan.id]
     :booked(route) = job.stage else panic("a scan on a manifest has a booked route")
     departures.push(Departure { scan, onward: route.legs[1..] })
@@ -109,6 +118,8 @@ fn Planner.confirmation_due(self, contact: Contact) -> Time? {
 
 // Brings every plan up to date, and returns those that are new or have changed.
 pub fn Planner.review(edit self, now: Time) -> List<Decision> {
+  claim every decision in result { starts_from(decision, @bookings.owner, now) }
+
   if not (@needs_review or (@next_wait_ends is some(time) and time <= now)) { return [] }
 
   (queue, spares) = @ready_scans(now)
@@ -142,6 +153,8 @@ fn Planner.ready_scans(self, now: Time) -> (List<ScanId>, List<ScanId>) {
 
 // Plans these scans until each has the earliest route that the others' bookings leave it.
 fn Planner.settle(edit self, queue: [ScanId], now: Time) -> List<Decision> {
+  claim every decision in result { starts_from(decision, @bookings.owner, now) }
+
   for id in queue {
     if @jobs[id].stage is :booked(route) and route.legs.any(leg => @canceled.has(leg.id)) {
       @unbook(id)
@@ -173,6 +186,8 @@ fn Planner.unbook(edit self, id: ScanId) {
 
 // Chooses a scan's route and books its first leg. Returns none if the plan is as it was.
 fn Planner.plan(edit self, id: ScanId, now: Time) -> Decision? {
+  claim if result is some(decision) { starts_from(decision, @bookings.owner, now) }
+
   @unbook(id)
   job = @jobs[id]
   route = @choose_route(job.scan, now, if job.stage is :unbooked(legs) { legs } else { [] })
@@ -191,9 +206,23 @@ fn Planner.can_carry(self, contact: Contact, scan: Scan) -> Bool {
   not @canceled.has(contact.id) and scan.size <= @bookings.room_on(contact)
 }
 
+// As far as this node knows, the route could take the scan from here to the office.
+spec fn Planner.is_open(self, route: Route, scan: Scan, now: Time) -> Bool {
+  joins(route, @bookings.owner, now, @timetable.office) and every leg in route.legs {
+    not @canceled.has(leg.id) and @bookings.booked_bytes(leg) + scan.size <= leg.capacity
+  }
+}
+
 // The earliest route to the office. A tie goes to the intended legs, so that plans don't change for
 // nothing.
 fn Planner.choose_route(self, scan: Scan, now: Time, intended: [Contact]) -> Route? {
+  claim if result is some(route) { @is_open(route, scan, now) }
+  claim every rival: Route {
+    if @is_open(rival, scan, now) and rival.legs.all(leg => @timetable.contacts.has(leg)) {
+      result is some(route) and route.arrives() <= rival.arrives()
+    }
+  }
+
   here = @bookings.owner
   office = @timetable.office
   earliest = try earliest_route(@timetable.value, here, now, office, leg => @can_carry(leg, scan))

@@ -34,8 +34,14 @@ fn Route.followed_by(take self, leg: Contact) -> Route {
 
 // The route that takes these legs, or none if one of them can't be caught.
 pub fn Route.along(origin: NodeId, ready: Time, legs: [Contact]) -> Route? {
+  claim if result is some(route) {
+    route.origin == origin and route.ready == ready and route.legs == legs
+  }
+
   var route = Route(origin, ready)
-  for leg in legs {
+  for at, leg in legs {
+    invariant route.origin == origin and route.ready == ready and route.legs == legs[..at]
+
     if leg.from != route.destination() or leg.departs < route.arrives() { return none }
     route = route.followed_by(leg)
   }
