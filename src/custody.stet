@@ -26,12 +26,34 @@ pub type Custody {
   // The hops of the furthest copy of each scan that was ever stored here.
   pub readonly furthest: Map<ScanId, Int>,
 }
+  claim every id, held in @copies { held.scan.id == id and @furthest.get(id) == held.hops() }
+
+// This node holds a copy of the scan that has gone at least this far.
+pub spec fn Custody.holds(self, id: ScanId, hops: Int) -> Bool {
+  @copies.get(id) is some(held) and held.hops() >= hops
+}
+
+// This node has stored a copy of the scan that had gone further than this, though it may since have
+// passed it on.
+pub spec fn Custody.has_stored_beyond(self, id: ScanId, hops: Int) -> Bool {
+  @furthest.get(id) is some(most) and most > hops
+}
+
+pub spec fn Custody.keeps_all_of(self, earlier: Custody) -> Bool {
+  every id, held in earlier.copies { @holds(id, held.hops()) }
+}
+
+// The confirmation is for this very copy, as this node sent it.
+pub spec fn Confirmation.is_for(self, owner: NodeId, held: ScanCopy) -> Bool {
+  @sender == owner and @scan == held.scan.id and @hops == held.hops()
+}
 
 pub fn Custody.new(owner: NodeId) -> Custody { Custody { owner, copies: Map(), furthest: Map() } }
 
 // Stores a scan that was made at this node.
 pub fn Custody.add(edit self, scan: Scan) {
   require not @furthest.has(scan.id)
+  claim @holds(scan.id, 0) and @keeps_all_of(old self)
 
   @copies[scan.id] = ScanCopy { scan, itinerary: [] }
   @furthest[scan.id] = 0
@@ -43,6 +65,11 @@ pub data Acceptance { confirmation: Confirmation, is_new: Bool }
 // confirmed either way, since the sender may have missed the first confirmation.
 pub fn Custody.accept(edit self, sent: ScanCopy, contact: Contact) -> Acceptance {
   require contact.to == @owner
+  claim result.confirmation.is_for(contact.from, sent) and result.confirmation.holder == @owner
+  claim @has_stored_beyond(sent.scan.id, sent.hops())
+  claim (old self).has_stored_beyond(sent.scan.id, sent.hops())
+    or @holds(sent.scan.id, sent.hops() + 1)
+  claim @keeps_all_of(old self)
 
   id = sent.scan.id
   is_new = not (@furthest.get(id) is some(hops) and hops > sent.hops())
@@ -57,6 +84,10 @@ pub fn Custody.accept(edit self, sent: ScanCopy, contact: Contact) -> Acceptance
 
 // Drops the copy that a confirmation is about, and returns false if this node doesn't hold it.
 pub fn Custody.release(edit self, confirmation: Confirmation) -> Bool {
+  claim every id, held in old @copies {
+    @copies.get(id) == if confirmation.is_for(@owner, held) { none } else { held }
+  }
+
   if confirmation.sender != @owner { return false }
   held = @copies.get(confirmation.scan) else return false
   if held.hops() != confirmation.hops { return false }

@@ -37,11 +37,22 @@ pub fn Node.new(id: NodeId, timetable: Frozen<Timetable>) -> Node {
 
 // Takes charge of a scan that was made here.
 pub fn Node.add_scan(edit self, scan: Scan) {
+  claim @custody.holds(scan.id, 0) and @custody.keeps_all_of(old @custody)
+
   @custody.add(scan)
   if @is_office { @log.push(:delivered(@custody.copies[scan.id])) } else { @planner.add(scan, []) }
 }
 
+spec fn confirms(news: News, owner: NodeId, held: ScanCopy) -> Bool {
+  news is :confirmed(confirmation) and confirmation.is_for(owner, held)
+}
+
 pub fn Node.hear(edit self, news: News) {
+  // A copy is kept unless this news is its confirmation.
+  claim every id, held in old @custody.copies {
+    @custody.copies.get(id) == held or confirms(news, @custody.owner, held)
+  }
+
   if not @news.add(news) { return }
   match news {
     :canceled(contact) => {
@@ -57,11 +68,35 @@ pub fn Node.hear(edit self, news: News) {
 
 // Takes in what a contact has brought, and returns a confirmation for each of its scans.
 pub fn Node.receive(edit self, contact: Contact, cargo: Cargo) -> List<Confirmation> {
-  for news in cargo.news { @hear(news) }
-  cargo.parcels.map(parcel => @store(contact, parcel))
+  // A copy is kept unless its confirmation came with this cargo.
+  claim every id, held in old @custody.copies {
+    @custody.holds(id, held.hops())
+      or any news in cargo.news { confirms(news, @custody.owner, held) }
+  }
+
+  for at, news in cargo.news {
+    invariant every id, held in old @custody.copies {
+      @custody.copies.get(id) == held
+        or any heard in cargo.news[..at] { confirms(heard, @custody.owner, held) }
+    }
+
+    @hear(news)
+  }
+
+  spec informed = @custody
+  var reply = List<Confirmation>()
+  for parcel in cargo.parcels {
+    invariant @custody.keeps_all_of(informed)
+
+    reply.push(@store(contact, parcel))
+  }
+
+  reply
 }
 
 fn Node.store(edit self, contact: Contact, parcel: Parcel) -> Confirmation {
+  claim @custody.keeps_all_of(old @custody)
+
   scan = parcel.sent.scan
   is_first = not @custody.copies.has(scan.id)
   acceptance = @custody.accept(parcel.sent, contact)
@@ -80,12 +115,17 @@ fn Node.store(edit self, contact: Contact, parcel: Parcel) -> Confirmation {
 
 // Brings the plans up to date. Call it after all that arrives at `now`, and before what departs.
 pub fn Node.review(edit self, now: Time) {
+  claim identical(@custody, old @custody)
+
   for decision in @planner.review(now) { @log.push(:planned(decision)) }
 }
 
 // Loads one of this node's contacts as it leaves.
 pub fn Node.depart(edit self, contact: Contact) -> Cargo {
   claim result.parcels.sum(parcel => parcel.sent.scan.size) <= contact.capacity
+
+  // Sending a scan doesn't give it up.
+  claim identical(@custody, old @custody)
 
   parcels = @planner.depart(contact).map(departure => Parcel {
     sent: ScanCopy {
