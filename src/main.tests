@@ -74,6 +74,24 @@ test "a spare copy makes up for a lost handover on a one-way timetable" with sce
   })
 }
 
+test "room that a canceled plan frees goes to a scan that was stranded" with scenarios {
+  with_tool(() => {
+    result = run_lines("""
+      ferry F1 A B 08:00 09:00 1MB
+      ferry F2 B O 10:00 11:00 1MB
+      radio R B O 12:00 12:05 1kB
+      scan Large A 06:00 18:00 1MB
+      scan Small A 06:30 18:00 1kB
+      cancel F2 A 07:00
+      """)
+
+    expect result.stdout.contains("06:30  A has no route\n")
+    expect result.stdout.contains(
+      "07:00  A sees a better route, and plans F1 > R, to arrive at 12:05"
+    )
+  })
+}
+
 test "a scan that's made at the office is delivered at once" with scenarios {
   with_tool(() => {
     expect run_lines("scan S O 07:00 07:00 1kB").stdout.contains("Delivered on time, at 07:00")

@@ -1,45 +1,5 @@
 // These tests judge whole runs by what was recorded, and use none of the nodes' own logic.
-import random
-import ./samples { Sailing, contacts_of, every_way, office }
-import ./scenario { Names }
-import ./timetable { Scan }
-
-// Generated lists are mostly too short for scans to be relayed, so a world is drawn from a seed.
-fn busy_world(seed: u32) -> Scenario {
-  var rng = random.new(seed)
-  contacts = contacts_of(List.filled_by(rng.between(10, 45), _ => Sailing {
-    medium: if rng.chance(0.3) { :radio } else { :ferry },
-    from: rng.below(4),
-    offset: rng.between(1, 3),
-    departs: rng.below(13),
-    takes: rng.between(1, 3),
-    room: rng.between(1, 3),
-  }))
-
-  submissions = List.filled_by(rng.between(1, 7), at => Submission {
-    scan: Scan { id: ScanId(at), size: rng.between(1, 2), deadline: rng.below(13) },
-    origin: NodeId(rng.below(4)),
-    ready: rng.below(6),
-  })
-
-  var faults = Set<Fault>(), notices = List<Notice>()
-  for contact in contacts {
-    match rng.below(12) {
-      0 => _ = faults.add(:canceled(contact.id))
-      1 => {
-        _ = faults.add(:canceled(contact.id))
-        notices.push(Notice { contact: contact.id, node: NodeId(rng.below(4)), time: rng.below(8) })
-      }
-      2 => _ = faults.add(:cargo_lost(contact.id))
-      3 => _ = faults.add(:scan_lost(contact.id, ScanId(rng.below(submissions.size))))
-      4 => _ = faults.add(:reply_lost(contact.id))
-      else => {}
-    }
-  }
-
-  names = Names { nodes: ["O", "A", "B", "C"], contacts: [], scans: [] }
-  Scenario { names, office, contacts, submissions, notices, faults }
-}
+import ./samples { busy_world, every_way, office }
 
 fn logs(world: Scenario) -> List<(Time, NodeId, Event)> {
   run(world).records.filter_map(record => if record.happening is :logged(at, event) {

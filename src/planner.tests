@@ -1,4 +1,5 @@
-import ./samples { canna, eigg, ferry, office, rum, scan }
+import random
+import ./samples { busy_world, canna, eigg, every_way, ferry, office, rum, scan }
 
 fn planner_at_canna(contacts: [Contact]) -> Planner {
   Planner(canna, Frozen.of(Timetable(office, contacts)))
@@ -116,4 +117,50 @@ test "spare copies take turns" {
   }
 
   expect sent == [1, 2, 1, 2]
+}
+
+// The contacts that could take this job's scan, beside those booked for other scans that aren't
+// spares.
+fn open_contacts(planner: Planner, job: Job) -> List<Contact> {
+  planner.timetable.contacts.filter(contact => {
+    taken = planner.jobs.values()
+      .filter(
+        other => other.scan != job.scan
+          and other.blind_sends == 0
+          and other.stage is :booked(route)
+          and route.legs[0] == contact
+      )
+      .sum(other => other.scan.size)
+
+    not planner.canceled.has(contact.id) and taken + job.scan.size <= contact.capacity
+  })
+}
+
+test "after every review, each waiting scan has the earliest route that's open to it" (seed: u32) {
+  contacts = busy_world(seed).contacts
+  var planner = planner_at_canna(contacts), rng = random.stream(seed, 1)
+  for now in 0..13 {
+    for _ in 0..rng.below(4) {
+      match rng.below(4) {
+        0 => planner.cancel(ContactId(rng.below(contacts.size)))
+        1 => planner.remove(ScanId(rng.below(6)))
+        else => planner.add(scan(rng.below(6), rng.between(1, 2), rng.below(13)), [])
+      }
+    }
+
+    _ = planner.review(now)
+    for _, job in planner.jobs {
+      if job.stage is :sent(_, wait_until) {
+        expect now < wait_until
+      } else if job.blind_sends == 0 {
+        planned = if job.stage is :booked(route) { Int(route.arrives()) } else { none }
+        expect planned
+          == every_way(open_contacts(planner, job), canna, now, office).min().map(way => way.0)
+      }
+    }
+
+    for contact in contacts {
+      if contact.from == canna and contact.departs == now { _ = planner.depart(contact) }
+    }
+  }
 }
