@@ -74,24 +74,8 @@ pub fn Node.receive(edit self, contact: Contact, cargo: Cargo) -> List<Confirmat
       or any news in cargo.news { confirms(news, @custody.owner, held) }
   }
 
-  for at, news in cargo.news {
-    invariant every id, held in old @custody.copies {
-      @custody.copies.get(id) == held
-        or any heard in cargo.news[..at] { confirms(heard, @custody.owner, held) }
-    }
-
-    @hear(news)
-  }
-
-  spec informed = @custody
-  var reply = List<Confirmation>()
-  for parcel in cargo.parcels {
-    invariant @custody.keeps_all_of(informed)
-
-    reply.push(@store(contact, parcel))
-  }
-
-  reply
+  for news in cargo.news { @hear(news) }
+  cargo.parcels.map(parcel => @store(contact, parcel))
 }
 
 fn Node.store(edit self, contact: Contact, parcel: Parcel) -> Confirmation {

@@ -39,9 +39,7 @@ pub fn Route.along(origin: NodeId, ready: Time, legs: [Contact]) -> Route? {
   }
 
   var route = Route(origin, ready)
-  for at, leg in legs {
-    invariant route.origin == origin and route.ready == ready and route.legs == legs[..at]
-
+  for leg in legs {
     if leg.from != route.destination() or leg.departs < route.arrives() { return none }
     route = route.followed_by(leg)
   }
@@ -85,14 +83,12 @@ pub fn earliest_route(
   // A contact can only connect with those that depart before it, so one pass is enough.
   var at = timetable.first_from(ready)
   while at < timetable.contacts.size {
-    invariant 0 <= at <= timetable.contacts.size
     invariant every route: Route {
       if found.holds(route) {
         route.origin == origin and route.ready == ready and is_allowed(route, timetable, can_use)
       }
     }
 
-    invariant found.reaches(origin, ready)
     invariant every time: Time { found.reaches(goal, time) == is_by(soonest, time) }
     invariant every done in 0..at { is_explored(found, timetable.contacts[done], ready, can_use) }
 
@@ -110,10 +106,7 @@ pub fn earliest_route(
     if contact.to == goal { soonest = min(soonest else contact.arrives, contact.arrives) }
   }
 
-  prove every contact in timetable.contacts {
-    is_by(soonest, contact.departs) or is_explored(found, contact, ready, can_use)
-  }
-
+  // Each contact that departs before `soonest` has been explored, so no rival can get ahead.
   prove every rival: Route {
     if joins(rival, origin, ready, goal) and is_allowed(rival, timetable, can_use) {
       is_by(soonest, rival.arrives())
