@@ -19,3 +19,21 @@
 4. A node's plan is the earliest arrival that it can see, and it gives up only if it sees no route.
 5. A node learns of a cancellation only where it's posted, by missing the sailing, or from a contact.
 6. Every scan that misses its deadline is reported.
+
+## Other rules
+- A scan can leave in the minute that it's made or arrives, and is on time in its deadline's minute.
+- A scan has to be at a radio window when it opens, and is stored when it closes.
+- Scans that need room at the same time get it by earliest deadline, and then in the file's order.
+- A node can't see other nodes' bookings, so it plans on any later leg that's large enough.
+- A node keeps the route that it or the last holder planned, unless that's closed or another is sooner.
+- A scan that can't be on time still goes by the earliest route.
+- When a booking is given up, the node's other scans move to any earlier route that this opens.
+- A scan may go back to a node that has had it before.
+- Spare copies take turns for room. The next holder can't tell whether the first copy got through,
+  and treats a spare as any other scan.
+- A scan is delivered when its first copy reaches the office, and its itinerary is that copy's. An
+  undelivered scan's is that of the copy with the most hops.
+- Without `--verbose`, a scan's history stops when it's delivered.
+- A run ends when the timetable does, and a scan that isn't delivered by then has missed its deadline.
+- A contact has to take at least a minute, and a scan has to have at least a byte. A contact with no
+  capacity still carries notices and confirmations.
