@@ -76,14 +76,18 @@ test "a copy goes only when its next holder has stored it, and one always remain
   }
 }
 
-test "a node hears of a cancellation just when the contacts could bring the news" (seed: u32) {
-  world = busy_world(seed)
-  heard = logs(world)
-  working = world.contacts.filter(
+// The contacts that run, and whose news is received.
+fn working_contacts(world: Scenario) -> List<Contact> {
+  world.contacts.filter(
     contact => not world.faults.has(:canceled(contact.id))
       and not world.faults.has(:cargo_lost(contact.id))
   )
+}
 
+test "a node hears of a cancellation just when the contacts could bring the news" (seed: u32) {
+  world = busy_world(seed)
+  heard = logs(world)
+  working = working_contacts(world)
   for contact in world.contacts {
     var sources = world.notices.filter(notice => notice.contact == contact.id)
     if world.faults.has(:canceled(contact.id)) {
@@ -103,6 +107,77 @@ test "a node hears of a cancellation just when the contacts could bring the news
       expect times == if soonest.min() is some((time, _)) { [time] } else { [] }
     }
   }
+}
+
+fn is_lost(world: Scenario, id: ScanId, contact: Contact) -> Bool {
+  world.faults.has(:cargo_lost(contact.id)) or world.faults.has(:scan_lost(contact.id, id))
+}
+
+// What became of one scan on one contact, as it arrived.
+type Fate = received | lost | reply_lost
+
+fn fates(records: [Record], id: ScanId, contact: Contact) -> List<Fate> {
+  records
+    .filter(record => record.time == contact.arrives)
+    .filter_map(record => match record.happening {
+      :logged(at, :stored(scan, by) | :stored_before(scan, by))
+        if (at, scan, by) == (contact.to, id, contact) => Fate.received
+      :logged(at, :delivered(held))
+        if (at, held.scan.id) == (contact.to, id) and held.itinerary.last() == contact =>
+          Fate.received
+      :scan_lost(scan, by) if (scan, by) == (id, contact) => Fate.lost
+      :reply_lost(scan, by) if (scan, by) == (id, contact) => Fate.reply_lost
+      else => none
+    })
+}
+
+test "a handover or a reply fails just when the scenario says so" (seed: u32) {
+  world = busy_world(seed)
+  records = run(world).records
+  for record in records {
+    :logged(_, :sent(id, contact)) = record.happening else continue
+    expect not world.faults.has(:canceled(contact.id))
+    expected: List<Fate> = if is_lost(world, id, contact) {
+      [:lost]
+    } else if contact.medium is :radio and world.faults.has(:reply_lost(contact.id)) {
+      [:received, :reply_lost]
+    } else {
+      [:received]
+    }
+
+    expect fates(records, id, contact) == expected
+  }
+}
+
+// When the sender first hears that this handover worked, if it ever does.
+fn confirmed_at(world: Scenario, id: ScanId, contact: Contact) -> Int? {
+  if is_lost(world, id, contact) { return none }
+  if contact.medium is :radio and not world.faults.has(:reply_lost(contact.id)) {
+    return contact.arrives
+  }
+
+  ways = every_way(working_contacts(world), contact.to, contact.arrives, contact.from)
+  ways.map(((time, _)) => time).min()
+}
+
+test "a copy is dropped just when the contacts could bring its confirmation" (seed: u32) {
+  world = busy_world(seed)
+
+  // When each confirmation will come, for the copy that a node now holds of a scan.
+  var awaited = Map<(NodeId, ScanId), List<Int>>()
+  for (time, at, event) in logs(world) {
+    match event {
+      :sent(id, contact) => if confirmed_at(world, id, contact) is some(due) {
+        awaited.get_or_insert((at, id), []).push(due)
+      }
+      :released(confirmation) => expect awaited.swap_remove((at, confirmation.scan))?.min() == time
+      // A copy that has gone further takes the old one's place.
+      :stored(id, _) => expect (awaited.swap_remove((at, id)) else []).all(due => due >= time)
+      else => {}
+    }
+  }
+
+  expect awaited.is_empty()
 }
 
 test "with no faults and plenty of room, each scan arrives as early as it could" (seed: u32) {

@@ -1,4 +1,4 @@
-import ./samples { canna, ferry, office, rum, scan }
+import ./samples { canna, eigg, ferry, office, rum, scan }
 
 const sheet = ScanId(1)
 const outward = ferry(1, canna, rum, 10, 20)
@@ -51,6 +51,19 @@ test "a confirmation that comes back by ferry frees the sender's copy" {
   expect holders(nodes) == [office, rum]
 }
 
+test "a confirmation comes back by way of a third node, on contacts with no capacity" {
+  to_eigg = ferry(5, rum, eigg, 21, 22, capacity: 0)
+  from_eigg = ferry(6, eigg, canna, 23, 24, capacity: 0)
+  timetable = Frozen.of(Timetable(office, [outward, onward, to_eigg, from_eigg]))
+  var nodes = [office, canna, rum, eigg].map(id => Node(id, timetable))
+  nodes[Int(canna)].add_scan(scan(1, 5))
+  sail(edit nodes, outward)
+  sail(edit nodes, to_eigg)
+  expect holders(nodes) == [canna, rum]
+  sail(edit nodes, from_eigg)
+  expect holders(nodes) == [rum]
+}
+
 test "a relay that misses its sailing sends the scan back, with the news" {
   var nodes = three_nodes()
   sail(edit nodes, outward)
@@ -68,4 +81,17 @@ test "a scan that reaches the office twice is delivered once" {
   sail(edit nodes, direct)  // Canna has had no confirmation.
   expect nodes[Int(canna)].take_log().has(:sent(sheet, direct))
   expect deliveries(edit nodes) == [[outward, onward]]
+}
+
+test "a copy that comes too late to be stored is still confirmed in the news" {
+  var nodes = three_nodes()
+  sail(edit nodes, outward)
+
+  // Rum then gets a copy that has gone no further than its own.
+  from_eigg = ferry(6, eigg, rum, 21, 22)
+  repeat = Parcel { sent: ScanCopy { scan: scan(1, 5), itinerary: [] }, onward: [onward] }
+  reply = nodes[Int(rum)].receive(from_eigg, Cargo { parcels: [repeat], news: [] })
+  expect nodes[Int(rum)].take_log().last() == :stored_before(sheet, from_eigg)
+  expect reply.map(confirmation => confirmation.sender) == [eigg]
+  expect nodes[Int(rum)].depart(back).news.has(:confirmed(reply[0]))
 }

@@ -28,8 +28,9 @@ pub fn scan(id: Int, size: ByteCount, deadline: Time = 1000) -> Scan {
 pub type Place = Int where 0 <= it <= 3
 pub type Hour = Int where 0 <= it <= 12
 pub type Few = Int where 1 <= it <= 3
+pub type Room = Int where 0 <= it <= 3
 
-pub data Sailing { medium: Medium, from: Place, offset: Few, departs: Hour, takes: Few, room: Few }
+pub data Sailing { medium: Medium, from: Place, offset: Few, departs: Hour, takes: Few, room: Room }
 
 pub fn contacts_of(sailings: [Sailing]) -> List<Contact> {
   List.filled_by(sailings.size, at => {
@@ -66,7 +67,7 @@ pub fn busy_world(seed: u32) -> Scenario {
     offset: rng.between(1, 3),
     departs: rng.below(13),
     takes: rng.between(1, 3),
-    room: rng.between(1, 3),
+    room: if rng.chance(0.1) { 0 } else { rng.between(1, 3) },
   }))
 
   submissions = List.filled_by(rng.between(1, 7), at => Submission {
