@@ -74,6 +74,21 @@ test "a spare copy makes up for a lost handover on a one-way timetable" with sce
   })
 }
 
+test "a sender stops waiting when a ferry that it didn't know was canceled is due" with scenarios {
+  with_tool(() => {
+    result = run_lines("""
+      ferry F1 A O 08:00 09:00 1MB
+      ferry Back O A 09:15 10:15 1MB
+      ferry F2 A O 11:00 12:00 1MB
+      scan S A 07:00 18:00 1kB
+      lose F1
+      cancel Back
+      """)
+
+    expect result.stdout.contains("10:15  A has no confirmation of F1, and plans F2,")
+  })
+}
+
 test "room that a canceled plan frees goes to a scan that was stranded" with scenarios {
   with_tool(() => {
     result = run_lines("""

@@ -1,4 +1,5 @@
 // These tests judge whole runs by what was recorded, and use none of the nodes' own logic.
+import ./planner { Cause }
 import ./samples { busy_world, every_way, office }
 
 fn logs(world: Scenario) -> List<(Time, NodeId, Event)> {
@@ -178,6 +179,65 @@ test "a copy is dropped just when the contacts could bring its confirmation" (se
   }
 
   expect awaited.is_empty()
+}
+
+// The contacts that a node hasn't heard are canceled, by the end of these events.
+fn believed_to_run(
+  world: Scenario,
+  events: [(Time, NodeId, Event)],
+  node: NodeId,
+) -> List<Contact> {
+  world.contacts.filter(
+    contact => not events.any(
+      ((_, at, event)) => (at, event) == (node, :heard_canceled(contact.id))
+    )
+  )
+}
+
+test "a plan is made of scheduled contacts, and none that's known to be canceled" (seed: u32) {
+  world = busy_world(seed)
+  events = logs(world)
+  for index, (_, at, event) in events {
+    if event is :planned(decision) and decision.route is some(route) {
+      running = believed_to_run(world, events[..index], at)
+      expect route.legs.all(leg => running.has(leg))
+    }
+  }
+}
+
+// The node has taken on a copy of the scan, planned for it, sent it or dropped it.
+fn acts_on(event: Event, id: ScanId) -> Bool {
+  match event {
+    :planned(decision) => decision.scan == id
+    :sent(scan, _) | :stored(scan, _) => scan == id
+    :released(confirmation) => confirmation.scan == id
+    :stored_before(_, _) | :delivered(_) | :heard_canceled(_) => false
+  }
+}
+
+test "a sender waits just until a confirmation could have come, and then plans again" (seed: u32) {
+  world = busy_world(seed)
+  events = logs(world)
+  for index, (_, sender, sent) in events {
+    :sent(id, contact) = sent else continue
+    running = believed_to_run(world, events[..index], sender)
+    way_back = every_way(running, contact.to, contact.arrives, sender).min()
+    (due, cause): (Int, Cause) = match (contact.medium, way_back) {
+      (:radio, _) => (contact.arrives, :unconfirmed(contact))
+      (:ferry, some((time, _))) => (time, :unconfirmed(contact))
+      (:ferry, none) => (contact.arrives, :no_way_back(contact))
+    }
+
+    (time, _, next) = events[index + 1..].first_where(
+      ((_, at, event)) => at == sender and acts_on(event, id)
+    ) else panic("a sender never waits for ever")
+
+    if next is :planned(decision) {
+      expect (Int(time), decision.cause) == (due, cause)
+    } else {
+      expect time <= due and next is :released(_) | :stored(_, _)
+    }
+  }
 }
 
 test "with no faults and plenty of room, each scan arrives as early as it could" (seed: u32) {

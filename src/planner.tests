@@ -37,6 +37,12 @@ test "room that's set aside isn't taken by a more urgent scan" {
   expect reviewed(edit planner, 1) == [(2, :new_scan, [2])]
 }
 
+test "a scan that can't be on time still goes, however late" {
+  var planner = planner_at_canna([ferry(1, canna, office, 10, Int.max_value())])
+  planner.add(scan(1, 6, deadline: 0), [])
+  expect reviewed(edit planner, 5) == [(1, :new_scan, [1])]
+}
+
 test "a later leg that's too small for the scan isn't planned on" {
   var planner =
     planner_at_canna([ferry(3, canna, rum, 1, 2), ferry(4, rum, office, 2, 3, capacity: 5), late])
@@ -104,6 +110,54 @@ test "with no way back, a spare copy is booked, and gives way to any other scan"
   expect reviewed(edit planner, 21) == [(2, :new_scan, [2]), (1, :full(late), none)]
 }
 
+test "a confirmation is awaited by the quickest way back, even one with no capacity" {
+  gone = ferry(3, office, canna, 19, 21)
+  to_rum = Contact { ..ferry(4, office, rum, 20, 22, capacity: 0), medium: :radio }
+  from_rum = ferry(5, rum, canna, 22, 25, capacity: 0)
+  slower = ferry(6, office, canna, 20, 28)
+  var planner = planner_at_canna([early, gone, to_rum, from_rum, slower, late])
+  planner.add(scan(1, 6), [])
+  _ = planner.review(0)
+  _ = planner.depart(early)
+  expect reviewed(edit planner, 24) == []
+  expect reviewed(edit planner, 25) == [(1, :unconfirmed(early), [2])]
+}
+
+test "a spare copy is an ordinary scan again after a handover that can be confirmed" {
+  window = Contact { ..late, medium: :radio }
+  last = ferry(3, canna, office, 50, 60)
+  var planner = planner_at_canna([early, window, last])
+  planner.add(scan(1, 6, deadline: 50), [])
+  _ = planner.review(0)
+  _ = planner.depart(early)
+  expect reviewed(edit planner, 20) == [(1, :no_way_back(early), [2])]
+  _ = planner.depart(window)
+
+  planner.add(scan(2, 6, deadline: 90), [])
+  expect reviewed(edit planner, 40) == [(1, :unconfirmed(window), [3]), (2, :new_scan, none)]
+}
+
+test "a scan that comes back isn't a spare copy any more" {
+  var planner = planner_at_canna([early, late])
+  planner.add(scan(1, 6, deadline: 50), [])
+  _ = planner.review(0)
+  _ = planner.depart(early)
+  planner.add(scan(1, 6, deadline: 50), [])
+  planner.add(scan(2, 6, deadline: 90), [])
+  expect reviewed(edit planner, 20) == [(1, :new_scan, [2]), (2, :new_scan, none)]
+}
+
+test "of spare copies that have been sent as often, the most urgent goes first" {
+  roomy = Contact { ..early, capacity: 12 }
+  var planner = planner_at_canna([roomy, late])
+  planner.add(scan(1, 6, deadline: 90), [])
+  planner.add(scan(2, 6, deadline: 50), [])
+  _ = planner.review(0)
+  _ = planner.depart(roomy)
+  expect reviewed(edit planner, 20)
+    == [(2, :no_way_back(roomy), [2]), (1, :no_way_back(roomy), none)]
+}
+
 test "spare copies take turns" {
   contacts = List.filled_by(4, at => ferry(at, canna, office, at * 10, at * 10 + 5))
   var planner = planner_at_canna(contacts)
@@ -119,14 +173,14 @@ test "spare copies take turns" {
   expect sent == [1, 2, 1, 2]
 }
 
-// The contacts that could take this job's scan, beside those booked for other scans that aren't
-// spares.
+// The contacts that could take this job's scan, beside those booked for other scans. A spare copy
+// is only in the way of another spare.
 fn open_contacts(planner: Planner, job: Job) -> List<Contact> {
   planner.timetable.contacts.filter(contact => {
     taken = planner.jobs.values()
       .filter(
         other => other.scan != job.scan
-          and other.blind_sends == 0
+          and (other.blind_sends == 0 or job.blind_sends > 0)
           and other.stage is :booked(route)
           and route.legs[0] == contact
       )
@@ -152,7 +206,7 @@ test "after every review, each waiting scan has the earliest route that's open t
     for _, job in planner.jobs {
       if job.stage is :sent(_, wait_until) {
         expect now < wait_until
-      } else if job.blind_sends == 0 {
+      } else {
         planned = if job.stage is :booked(route) { Int(route.arrives()) } else { none }
         expect planned
           == every_way(open_contacts(planner, job), canna, now, office).min().map(way => way.0)
