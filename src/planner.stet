@@ -33,6 +33,12 @@ type Job { scan: Scan, stage: Stage, blind_sends: Int = 0 }
 // A spare copy has probably got through already, so it only gets room that other scans leave.
 fn Job.is_spare(self) -> Bool { @blind_sends > 0 }
 
+// Whether more room on a contact could give this scan an earlier route than it has.
+fn Job.may_gain(self, contact: Contact, room_before: Int, room_now: Int) -> Bool {
+  if @stage is :booked(route) and route.arrives() <= contact.arrives { return false }
+  room_before < @scan.size <= room_now
+}
+
 // A scan that's leaving, with the legs that are planned after this one.
 pub data Departure { scan: Scan, onward: List<Contact> }
 
@@ -162,19 +168,31 @@ fn Planner.settle(edit self, queue: [ScanId], now: Time) -> List<Decision> {
     }
   }
 
-  var decisions = List<Decision>()
-  loop {
-    may_improve = replace(edit @has_freed_room, false)
-    for id in queue {
-      if not may_improve and @jobs[id].stage is :booked(_) | :stranded { continue }
-      was_booked = @jobs[id].stage is :booked(_)
-      decision = @plan(id, now) else continue
-      if was_booked { @has_freed_room = true }
-      decisions.push(decision)
+  may_improve = replace(edit @has_freed_room, false)
+  var needs_plan = queue.map(id => may_improve or @jobs[id].stage is :unbooked(_) | :sent(_, _))
+  var decisions = List<Decision>(), at = 0
+  while at < queue.size {
+    if not replace(edit needs_plan[at], false) {
+      at += 1
+      continue
     }
 
-    if not @has_freed_room { return decisions }
+    before = @jobs[queue[at]]
+    decisions.push(@plan(queue[at], now) else continue)
+
+    // The room that this scan has left is offered to the more urgent ones before going on.
+    :booked(given_up) = before.stage else continue
+    contact = given_up.legs[0]
+    room = @bookings.room_on(contact)
+    for other, id in queue {
+      if @jobs[id].may_gain(contact, room - before.scan.size, room) {
+        needs_plan[other] = true
+        at = min(at, other)
+      }
+    }
   }
+
+  decisions
 }
 
 fn Planner.unbook(edit self, id: ScanId) {

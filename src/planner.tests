@@ -69,6 +69,20 @@ test "freed room moves the other scans up" {
   expect reviewed(edit planner, 1) == [(2, :better_route, [1]), (3, :better_route, [2])]
 }
 
+test "room that a scan leaves for a better route goes to the most urgent scan that fits" {
+  narrow = Contact { ..early, capacity: 4 }
+  var planner = planner_at_canna([narrow, late])
+  planner.add(scan(1, 4, deadline: 50), [])
+  planner.add(scan(2, 4, deadline: 60), [])
+  _ = planner.review(0)
+  planner.add(scan(3, 10, deadline: 40), [])
+  planner.add(scan(4, 10, deadline: 90), [])
+  expect reviewed(edit planner, 1) == [(3, :new_scan, none), (4, :new_scan, none)]
+
+  planner.remove(ScanId(1))
+  expect reviewed(edit planner, 2) == [(2, :better_route, [1]), (3, :better_route, [2])]
+}
+
 test "the last holder's plan is kept unless it's full or slower" {
   by_eigg = [ferry(3, canna, eigg, 1, 2), ferry(4, eigg, office, 2, 20)]
   var planner = planner_at_canna([early, late] + by_eigg)
@@ -216,5 +230,38 @@ test "after every review, each waiting scan has the earliest route that's open t
     for contact in contacts {
       if contact.from == canna and contact.departs == now { _ = planner.depart(contact) }
     }
+  }
+}
+
+fn booked_legs(planner: Planner, id: ScanId) -> List<Contact>? {
+  if planner.jobs[id].stage is :booked(route) { route.legs } else { none }
+}
+
+// A slow model of who gets room. After any change, it starts again with the most urgent scan.
+fn plan_most_urgent_first(edit planner: Planner, now: Time) {
+  queue = planner.jobs.values().map(job => (job.scan.deadline, job.scan.id)).sorted()
+  var at = 0
+  while at < queue.size {
+    (_, id) = queue[at]
+    before = booked_legs(planner, id)
+    _ = planner.plan(id, now)
+    at = if booked_legs(planner, id) == before { at + 1 } else { 0 }
+  }
+}
+
+test "when room is scarce, it goes to the most urgent scan that can use it" (seed: u32) {
+  var rng = random.new(seed)
+  contacts = List.filled_by(5, at => ferry(at, canna, office, at, at + 1, rng.between(2, 9)))
+  var planner = planner_at_canna(contacts), model = planner_at_canna(contacts)
+  for _ in 0..30 {
+    for _ in 0..rng.between(1, 3) {
+      item = scan(rng.below(12), rng.between(1, 7), rng.below(6))
+      planner.add(item, [])
+      model.add(item, [])
+    }
+
+    _ = planner.review(0)
+    plan_most_urgent_first(edit model, 0)
+    for id, _ in model.jobs { expect booked_legs(planner, id) == booked_legs(model, id) }
   }
 }
