@@ -43,6 +43,11 @@ pub spec fn Custody.keeps_all_of(self, earlier: Custody) -> Bool {
   every id, held in earlier.copies { @holds(id, held.hops()) }
 }
 
+// Whatever this node has come to count as stored since `earlier`, it now holds.
+pub spec fn Custody.holds_all_stored_since(self, earlier: Custody) -> Bool {
+  every id, most in @furthest { earlier.furthest.get(id) == most or @holds(id, most) }
+}
+
 // The confirmation is for this very copy, as this node sent it.
 pub spec fn Confirmation.is_for(self, owner: NodeId, held: ScanCopy) -> Bool {
   @sender == owner and @scan == held.scan.id and @hops == held.hops()
@@ -69,7 +74,7 @@ pub fn Custody.accept(edit self, sent: ScanCopy, contact: Contact) -> Acceptance
   claim @has_stored_beyond(sent.scan.id, sent.hops())
   claim (old self).has_stored_beyond(sent.scan.id, sent.hops())
     or @holds(sent.scan.id, sent.hops() + 1)
-  claim @keeps_all_of(old self)
+  claim @keeps_all_of(old self) and @holds_all_stored_since(old self)
 
   id = sent.scan.id
   is_new = not (@furthest.get(id) is some(hops) and hops > sent.hops())

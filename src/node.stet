@@ -27,7 +27,7 @@ pub type Node {
   pub readonly custody: Custody,
   is_office: Bool,
   planner: Planner,
-  news: Set<News> = Set(),
+  pub readonly news: Set<News> = Set(),
   log: List<Event> = [],
 }
 
@@ -38,6 +38,7 @@ pub fn Node.new(id: NodeId, timetable: Frozen<Timetable>) -> Node {
 // Takes charge of a scan that was made here.
 pub fn Node.add_scan(edit self, scan: Scan) {
   claim @custody.holds(scan.id, 0) and @custody.keeps_all_of(old @custody)
+  claim @follows(old self, [])
 
   @custody.add(scan)
   if @is_office { @log.push(:delivered(@custody.copies[scan.id])) } else { @planner.add(scan, []) }
@@ -47,7 +48,33 @@ spec fn confirms(news: News, owner: NodeId, held: ScanCopy) -> Bool {
   news is :confirmed(confirmation) and confirmation.is_for(owner, held)
 }
 
+// This node issued the confirmation, and has stored what it says.
+spec fn Node.vouches_for(self, confirmation: Confirmation) -> Bool {
+  confirmation.holder == @custody.owner
+    and @custody.has_stored_beyond(confirmation.scan, confirmation.hops)
+}
+
+// What may have changed since `earlier`, for a node that has been told `heard` in between.
+pub spec fn Node.follows(self, earlier: Node, heard: [News]) -> Bool {
+  @custody.owner == earlier.custody.owner
+    and @custody.holds_all_stored_since(earlier.custody)
+    // A copy is kept unless its confirmation was heard.
+    and every id, held in earlier.custody.copies {
+      @custody.holds(id, held.hops()) or any news in heard { confirms(news, @custody.owner, held) }
+    }
+    // No news is forgotten, and none is made up.
+    and every news in earlier.news { @news.has(news) }
+    and every news in heard { @news.has(news) }
+    and every news in @news {
+      earlier.news.has(news)
+        or heard.has(news)
+        or (news is :confirmed(confirmation) and @vouches_for(confirmation))
+    }
+}
+
 pub fn Node.hear(edit self, news: News) {
+  claim @follows(old self, [news])
+
   // A copy is kept unless this news is its confirmation.
   claim every id, held in old @custody.copies {
     @custody.copies.get(id) == held or confirms(news, @custody.owner, held)
@@ -68,18 +95,44 @@ pub fn Node.hear(edit self, news: News) {
 
 // Takes in what a contact has brought, and returns a confirmation for each of its scans.
 pub fn Node.receive(edit self, contact: Contact, cargo: Cargo) -> List<Confirmation> {
-  // A copy is kept unless its confirmation came with this cargo.
-  claim every id, held in old @custody.copies {
-    @custody.holds(id, held.hops())
-      or any news in cargo.news { confirms(news, @custody.owner, held) }
+  claim @follows(old self, cargo.news)
+
+  // Each scan is confirmed, in the reply and in the news, and only once it's stored.
+  claim result.size == cargo.parcels.size
+  claim every at in 0..result.size { @has_confirmed(result[at], contact, cargo.parcels[at]) }
+
+  for at, news in cargo.news {
+    invariant @follows(old self, cargo.news[..at])
+    invariant identical(@custody.furthest, old @custody.furthest)
+
+    @hear(news)
   }
 
-  for news in cargo.news { @hear(news) }
-  cargo.parcels.map(parcel => @store(contact, parcel))
+  var reply = List<Confirmation>()
+  for at, parcel in cargo.parcels {
+    invariant @follows(old self, cargo.news) and reply.size == at
+    invariant every done in 0..at { @has_confirmed(reply[done], contact, cargo.parcels[done]) }
+
+    reply.push(@store(contact, parcel))
+  }
+
+  reply
+}
+
+spec fn Node.has_confirmed(
+  self,
+  confirmation: Confirmation,
+  contact: Contact,
+  parcel: Parcel,
+) -> Bool {
+  confirmation.is_for(contact.from, parcel.sent)
+    and @vouches_for(confirmation)
+    and @news.has(:confirmed(confirmation))
 }
 
 fn Node.store(edit self, contact: Contact, parcel: Parcel) -> Confirmation {
-  claim @custody.keeps_all_of(old @custody)
+  claim @custody.keeps_all_of(old @custody) and @follows(old self, [])
+  claim @has_confirmed(result, contact, parcel)
 
   scan = parcel.sent.scan
   is_first = not @custody.copies.has(scan.id)
@@ -99,7 +152,7 @@ fn Node.store(edit self, contact: Contact, parcel: Parcel) -> Confirmation {
 
 // Brings the plans up to date. Call it after all that arrives at `now`, and before what departs.
 pub fn Node.review(edit self, now: Time) {
-  claim identical(@custody, old @custody)
+  claim identical(@custody, old @custody) and identical(@news, old @news)
 
   for decision in @planner.review(now) { @log.push(:planned(decision)) }
 }
@@ -109,7 +162,10 @@ pub fn Node.depart(edit self, contact: Contact) -> Cargo {
   claim result.parcels.sum(parcel => parcel.sent.scan.size) <= contact.capacity
 
   // Sending a scan doesn't give it up.
-  claim identical(@custody, old @custody)
+  claim identical(@custody, old @custody) and identical(@news, old @news)
+
+  // All the news goes along, whoever it came from and however little room there is.
+  claim every news: News { result.news.has(news) == @news.has(news) }
 
   parcels = @planner.depart(contact).map(departure => Parcel {
     sent: ScanCopy {
