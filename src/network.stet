@@ -1,7 +1,9 @@
 // Runs a scenario's nodes against the clock, and carries what they send each other. Only this
 // module knows the faults: a node has to find them out from what arrives, and what doesn't.
+part proofs/network
+
 import ./custody { ScanCopy }
-import ./node { Cargo, Event, Node }
+import ./node { Cargo, Event, News, Node }
 import ./scenario { Fault, Notice, Scenario, Submission }
 import ./timetable { Contact, ContactId, NodeId, ScanId, Timetable }
 import ./units { Time }
@@ -41,18 +43,54 @@ type Network {
 }
 
 pub fn run(scenario: Scenario) -> Outcome {
-  var network = Network(scenario)
-  for (time, step) in agenda(scenario) { network.perform(step, time) }
-
-  var holdings = List<Holding>()
-  for each in network.nodes {
-    for _, held in each.custody.copies { holdings.push(Holding { node: each.custody.owner, held }) }
+  // Whatever is canceled or lost, some node still has each scan at the end.
+  claim every made in scenario.submissions {
+    any holding in result.holdings { holding.held.scan.id == made.scan.id }
   }
 
+  var network = Network(scenario)
+  steps = agenda(scenario)
+  for at, (time, step) in steps {
+    invariant network.is_sound()
+    invariant every done in 0..at {
+      if steps[done].1 is :submit(made) { is_held(network.nodes, made.scan.id, 0) }
+    }
+
+    network.perform(step, time)
+  }
+
+  holdings = network.holdings()
   Outcome { records: network.records, holdings }
 }
 
+// Some node holds a copy of the scan that has gone at least this far.
+spec fn is_held(nodes: [Node], id: ScanId, hops: Int) -> Bool {
+  any each in nodes { each.custody.holds(id, hops) }
+}
+
+// No scan has been lost since `earlier`, and none has lost any of the hops that it had made.
+spec fn keeps_every_scan(nodes: [Node], earlier: [Node]) -> Bool {
+  every id: ScanId, hops: Int { not is_held(earlier, id, hops) or is_held(nodes, id, hops) }
+}
+
+fn Network.holdings(self) -> List<Holding> {
+  claim every id: ScanId {
+    if is_held(@nodes, id, 0) {
+      any holding in result { holding.held.scan.id == id }
+    }
+  }
+
+  var holdings = List<Holding>()
+  for each in @nodes {
+    for _, held in each.custody.copies { holdings.push(Holding { node: each.custody.owner, held }) }
+  }
+
+  holdings
+}
+
 fn agenda(scenario: Scenario) -> List<(Time, Step)> {
+  claim every made in scenario.submissions { result.has((made.ready, :submit(made))) }
+
   var steps = List<(Time, Step)>()
   for submission in scenario.submissions { steps.push((submission.ready, :submit(submission))) }
   for notice in scenario.notices { steps.push((notice.time, :post(notice))) }
@@ -70,6 +108,8 @@ fn agenda(scenario: Scenario) -> List<(Time, Step)> {
 }
 
 fn Network.new(scenario: Scenario) -> Network {
+  claim result.is_sound()
+
   timetable = Frozen.of(Timetable(scenario.office, scenario.contacts))
   Network {
     nodes: List.filled_by(scenario.names.nodes.size, at => Node(NodeId(at), timetable)),
@@ -78,11 +118,19 @@ fn Network.new(scenario: Scenario) -> Network {
 }
 
 fn Network.perform(edit self, step: Step, now: Time) {
+  proved require @is_sound()
+  claim @is_sound() and keeps_every_scan(@nodes, old @nodes)
+  claim if step is :submit(made) { is_held(@nodes, made.scan.id, 0) }
+
   match step {
     :arrive(contact) => @arrive(contact)
-    :submit(submission) => @visit(submission.origin, now, node => node.add_scan(submission.scan))
-    :post(notice) => @visit(notice.node, now, node => node.hear(:canceled(notice.contact)))
-    :miss(contact) => @visit(contact.from, now, node => node.hear(:canceled(contact.id)))
+    :submit(submission) => {
+      spec before = self
+      @visit(submission.origin, now, node => node.add_scan(submission.scan))
+      proof stays_sound(before, self, submission.origin, [])
+    }
+    :post(notice) => @tell(notice.node, now, :canceled(notice.contact))
+    :miss(contact) => @tell(contact.from, now, :canceled(contact.id))
     :review => for at in 0..@nodes.size { @visit(NodeId(at), now, node => node.review(now)) }
     :depart(contact) => {
       cargo = @visit(contact.from, now, node => node.depart(contact))
@@ -92,6 +140,9 @@ fn Network.perform(edit self, step: Step, now: Time) {
 }
 
 fn Network.arrive(edit self, contact: Contact) {
+  proved require @is_sound()
+  claim @is_sound() and keeps_every_scan(@nodes, old @nodes)
+
   now = contact.arrives
   var cargo = @under_way.swap_remove(contact.id) else return
   is_all_lost = @faults.has(:cargo_lost(contact.id))
@@ -106,17 +157,31 @@ fn Network.arrive(edit self, contact: Contact) {
   })
 
   if is_all_lost { return }
+  spec before = self
   reply = @visit(contact.to, now, node => node.receive(contact, cargo))
+  proof stays_sound(before, self, contact.to, cargo.news)
 
   // A ferry has no reply. Its confirmations go out with the receiver's news.
   if contact.medium is :ferry { return }
   for confirmation in reply {
+    invariant @is_sound() and keeps_every_scan(@nodes, old @nodes)
+    invariant every each in reply { is_held(@nodes, each.scan, each.hops + 1) }
+
     if @faults.has(:reply_lost(contact.id)) {
       @records.push(Record { time: now, happening: :reply_lost(confirmation.scan, contact) })
     } else {
-      @visit(contact.from, now, node => node.hear(:confirmed(confirmation)))
+      @tell(contact.from, now, :confirmed(confirmation))
     }
   }
+}
+
+fn Network.tell(edit self, id: NodeId, now: Time, news: News) {
+  proved require @is_sound() and is_backed(@nodes, news)
+  claim @is_sound() and keeps_every_scan(@nodes, old @nodes)
+
+  spec before = self
+  @visit(id, now, node => node.hear(news))
+  proof stays_sound(before, self, id, [news])
 }
 
 // Lets one node act, and records what it logs.
