@@ -21,6 +21,12 @@ pub spec fn Bookings.booked_bytes(self, contact: Contact) -> Int {
   }
 }
 
+pub spec fn Bookings.only_differs_on(self, contact: Contact, earlier: Bookings) -> Bool {
+  every other: Contact {
+    other == contact or @booked_bytes(other) == earlier.booked_bytes(other)
+  }
+}
+
 // The room that's left, as far as the owner knows. It can't see what other nodes have booked.
 pub fn Bookings.room_on(self, contact: Contact) -> Int {
   claim result == contact.capacity - @booked_bytes(contact) and result >= 0
@@ -32,6 +38,7 @@ pub fn Bookings.room_on(self, contact: Contact) -> Int {
 pub fn Bookings.book(edit self, contact: Contact, scan: Scan) {
   proved require contact.from == @owner and scan.size <= @room_on(contact)
   claim @booked_bytes(contact) == (old self).booked_bytes(contact) + scan.size
+  claim @only_differs_on(contact, old self)
 
   edit manifest = @manifests.get_or_insert(contact, Manifest {})
   if manifest.scans.has(scan.id) { panic("a scan is booked only once") }
@@ -40,6 +47,9 @@ pub fn Bookings.book(edit self, contact: Contact, scan: Scan) {
 }
 
 pub fn Bookings.release(edit self, contact: Contact, id: ScanId) {
+  claim @booked_bytes(contact) <= (old self).booked_bytes(contact)
+  claim @only_differs_on(contact, old self)
+
   edit manifest = @manifests.get(contact) else panic("only a booked contact is released")
   scan = manifest.scans.swap_remove(id) else panic("only a booked scan is released")
   manifest.bytes -= scan.size

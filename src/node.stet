@@ -1,6 +1,6 @@
 // The rules that every node follows. A node knows only its timetable and what has reached it.
 import ./custody { Confirmation, Custody, ScanCopy }
-import ./planner { Decision, Planner }
+import ./planner { Decision, Planner, starts_from }
 import ./timetable { Contact, ContactId, NodeId, Scan, ScanId, Timetable }
 import ./units { Time }
 
@@ -30,6 +30,11 @@ pub type Node {
   pub readonly news: Set<News> = Set(),
   log: List<Event> = [],
 }
+  // A node plans from where it is, and with every cancellation that it has heard of.
+  claim @planner.owner() == @custody.owner
+  claim every contact: ContactId {
+    @planner.knows_canceled(contact) == @news.has(:canceled(contact))
+  }
 
 pub fn Node.new(id: NodeId, timetable: Frozen<Timetable>) -> Node {
   Node { custody: Custody(id), is_office: id == timetable.office, planner: Planner(id, timetable) }
@@ -153,6 +158,10 @@ fn Node.store(edit self, contact: Contact, parcel: Parcel) -> Confirmation {
 // Brings the plans up to date. Call it after all that arrives at `now`, and before what departs.
 pub fn Node.review(edit self, now: Time) {
   claim identical(@custody, old @custody) and identical(@news, old @news)
+  claim every event in @log {
+    (old @log).has(event)
+      or (event is :planned(decision) and starts_from(decision, @custody.owner, now))
+  }
 
   for decision in @planner.review(now) { @log.push(:planned(decision)) }
 }

@@ -54,6 +54,10 @@ pub type Planner {
   has_freed_room: Bool = false,
 }
 
+pub spec fn Planner.owner(self) -> NodeId { @bookings.owner }
+
+pub spec fn Planner.knows_canceled(self, contact: ContactId) -> Bool { @canceled.has(contact) }
+
 pub fn Planner.new(owner: NodeId, timetable: Frozen<Timetable>) -> Planner {
   Planner { timetable, bookings: Bookings(owner) }
 }
@@ -202,9 +206,27 @@ fn Planner.unbook(edit self, id: ScanId) {
   job.stage = :unbooked(route.legs)
 }
 
+spec fn Planner.route_of(self, id: ScanId) -> Route? {
+  if @jobs.get(id) is some(job) and job.stage is :booked(route) { route } else { none }
+}
+
 // Chooses a scan's route and books its first leg. Returns none if the plan is as it was.
 fn Planner.plan(edit self, id: ScanId, now: Time) -> Decision? {
   claim if result is some(decision) { starts_from(decision, @bookings.owner, now) }
+
+  // The route that's announced is the one that's booked.
+  claim if result is some(decision) { decision.scan == id and decision.route == @route_of(id) }
+  claim if @route_of(id) is some(route) {
+    joins(route, @owner(), now, @timetable.office)
+      and every leg in route.legs { not @knows_canceled(leg.id) }
+  }
+
+  claim every rival: Route {
+    if (old self).is_open(rival, @jobs[id].scan, now)
+        and rival.legs.all(leg => @timetable.contacts.has(leg)) {
+      @route_of(id) is some(route) and route.arrives() <= rival.arrives()
+    }
+  }
 
   @unbook(id)
   job = @jobs[id]
