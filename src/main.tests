@@ -28,9 +28,11 @@ test "a deadline is met in its last minute, and missed in the next" with scenari
     ferry = "ferry F A O 08:00 09:00 1MB\n"
     met = run_lines("{ferry}scan S A 08:00 09:00 1MB")
     expect met.exit_code == 0 and met.stdout.contains("Delivered on time, at 09:00")
+    expect met.stdout.contains("A plans F, to arrive at 09:00\n")
     missed = run_lines("{ferry}scan S A 08:00 08:59 1MB")
     expect missed.exit_code == 1
     expect missed.stdout.contains("MISSED DEADLINE: delivered 1 min late, at 09:00")
+    expect missed.stdout.contains("A plans F, to arrive at 09:00 (too late)\n")
   })
 }
 
@@ -57,6 +59,44 @@ test "a scan that's stranded on its way is reported with its holders" with scena
       1 scan: 0 on time, 0 late, 1 not delivered
 
       """
+  })
+}
+
+test "an undelivered scan's itinerary is that of the copy with the most hops" with scenarios {
+  with_tool(() => {
+    // The furthest copy is at B, which is listed neither first nor last.
+    result = run_lines("""
+      relay C D
+      ferry F1 D A 08:00 09:00 1MB
+      ferry F2 A C 09:00 10:00 1MB
+      ferry F3 C B 10:00 11:00 1MB
+      ferry F4 B O 11:00 12:00 1MB
+      scan S D 07:00 18:00 1kB
+      cancel F4
+      """)
+
+    expect result.stdout.contains("""
+      MISSED DEADLINE: not delivered, and still held at A, B, C, D
+        Itinerary
+          08:00 - 09:00  ferry F1  D to A
+          09:00 - 10:00  ferry F2  A to C
+          10:00 - 11:00  ferry F3  C to B
+        History
+      """)
+  })
+}
+
+test "a changed plan names the first of its contacts that's canceled" with scenarios {
+  with_tool(() => {
+    result = run_lines("""
+      ferry F1 A B 08:00 09:00 1MB
+      ferry F2 B O 10:00 11:00 1MB
+      scan S A 07:00 18:00 1kB
+      cancel F2 A 07:30
+      cancel F1 A 07:30
+      """)
+
+    expect result.stdout.contains("07:30  A knows that F1 is canceled, and has no route\n")
   })
 }
 
@@ -149,6 +189,28 @@ test "--verbose follows each copy to the end, and shows how notices spread" with
       1 scan: 1 on time, 0 late, 0 not delivered
 
       """
+  })
+}
+
+test "--verbose shows a relay's handovers, and no cancellations if there were none" with scenarios {
+  with_tool(() => {
+    lines = """
+      radio R1 A B 08:00 08:05 1MB
+      radio R2 B O 09:00 09:05 1MB
+      scan S A 07:00 18:00 1kB
+      """
+
+    expect run_lines(lines, "--verbose").stdout.ends_with("""
+          08:00  A sends it to B on R1
+          08:05  B stores it from R1
+          08:05  A hears that B has stored it, and drops its own copy
+          09:00  B sends it to O on R2
+          09:05  O takes delivery
+          09:05  B hears that O has stored it, and drops its own copy
+
+      1 scan: 1 on time, 0 late, 0 not delivered
+
+      """)
   })
 }
 

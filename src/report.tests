@@ -23,4 +23,64 @@ test "a scan is marked as missed unless the office had it by its deadline" (
   }
 
   expect report.missed_deadlines == missed
+
+  delivered = outcome.records.count(record => record.happening is :logged(_, :delivered(_)))
+  total = world.submissions.size
+  (on_time, undelivered) = (total - missed, total - delivered)
+  expect report.text.ends_with(
+    ": {on_time} on time, {delivered - on_time} late, {undelivered} not delivered\n"
+  )
+}
+
+// The names of the contacts in a scan's itinerary.
+fn printed_legs(paragraph: Str) -> List<Text> {
+  paragraph.lines().filter_map(line => match line.words().list()[..] {
+    [_, "-", _, _, name, ..] => Text(name)
+    else => none
+  })
+}
+
+test "an itinerary is the delivered copy's, or else that of a copy with most hops" (seed: u32) {
+  world = busy_world(seed)
+  outcome = network.run(world)
+  paragraphs = write(world, outcome, is_verbose: false).text.split_text("\n\n").list()
+  for at, made in world.submissions {
+    delivered = outcome.records.filter_map(
+      record => if record.happening is :logged(_, :delivered(held)) and held.scan == made.scan {
+        held
+      } else {
+        none
+      }
+    )
+
+    left = outcome.holdings
+      .filter(holding => holding.held.scan == made.scan)
+      .map(holding => holding.held)
+
+    furthest = left.filter(held => left.all(other => other.itinerary.size <= held.itinerary.size))
+    expected = if delivered.is_empty() { furthest } else { delivered }
+    expect expected.any(
+      held => held.itinerary.map(leg => Text(world.names.contact(leg.id)))
+        == printed_legs(paragraphs[at])
+    )
+  }
+}
+
+test "a history has a scan's plans and losses until it's delivered" (seed: u32) {
+  world = busy_world(seed)
+  outcome = network.run(world)
+  for story in gather(world, outcome, is_verbose: false) {
+    id = story.made.scan.id
+    var expected = List<Record>()
+    for record in outcome.records {
+      match record.happening {
+        :logged(_, :delivered(held)) if held.scan.id == id => break
+        :logged(_, :planned(decision)) if decision.scan == id => expected.push(record)
+        :scan_lost(scan, _) | :reply_lost(scan, _) if scan == id => expected.push(record)
+        else => {}
+      }
+    }
+
+    expect story.records == expected
+  }
 }
