@@ -25,8 +25,26 @@ fn Story.verdict(self) -> Verdict {
   if time <= @made.scan.deadline { :on_time(time) } else { :late(time) }
 }
 
+// When these records say that the scan was delivered. If several did, the last would count.
+spec fn delivery_time(records: [Record], id: ScanId) -> Time? {
+  last = try records.last()
+  if last.happening is :logged(_, :delivered(held)) and held.scan.id == id { return last.time }
+  delivery_time(records[..records.size - 1], id)
+}
+
+spec fn is_in_time(delivered_at: Time?, scan: Scan) -> Bool {
+  delivered_at is some(time) and time <= scan.deadline
+}
+
 // A scan's history has its plans and losses until it's delivered. A verbose one has everything.
 pub fn write(scenario: Scenario, outcome: Outcome, is_verbose: Bool) -> Report {
+  require every at, made in scenario.submissions { made.scan.id == ScanId(at) }
+
+  // The exit code comes from this count.
+  claim result.missed_deadlines == scenario.submissions.count(
+    made => not is_in_time(delivery_time(outcome.records, made.scan.id), made.scan)
+  )
+
   stories = gather(scenario, outcome, is_verbose)
   var text = ""
   for story in stories { text.add("{tell(story, scenario)}\n") }
@@ -47,9 +65,20 @@ pub fn write(scenario: Scenario, outcome: Outcome, is_verbose: Bool) -> Report {
   Report { text, missed_deadlines: late + undelivered }
 }
 
+// Each scan has its own story, which says when it was delivered.
+spec fn are_stories_of(stories: [Story], submissions: [Submission], records: [Record]) -> Bool {
+  stories.size == submissions.size and every at, story in stories {
+    story.made == submissions[at] and story.delivered_at == delivery_time(records, ScanId(at))
+  }
+}
+
 fn gather(scenario: Scenario, outcome: Outcome, is_verbose: Bool) -> List<Story> {
+  claim are_stories_of(result, scenario.submissions, outcome.records)
+
   var stories = scenario.submissions.map(made => Story { made })
-  for record in outcome.records {
+  for at, record in outcome.records {
+    invariant are_stories_of(stories, scenario.submissions, outcome.records[..at])
+
     edit story = stories[Int(subject(record.happening) else continue)]
     if record.happening is :logged(_, :delivered(held)) {
       story.delivered_at = record.time
@@ -62,6 +91,8 @@ fn gather(scenario: Scenario, outcome: Outcome, is_verbose: Bool) -> List<Story>
 
   // An undelivered scan's itinerary is that of the copy that got furthest.
   for holding in outcome.holdings {
+    invariant are_stories_of(stories, scenario.submissions, outcome.records)
+
     edit story = stories[Int(holding.held.scan.id)]
     story.holders.push(holding.node)
     if story.delivered_at is none and holding.held.hops() > story.itinerary.size {
@@ -96,6 +127,8 @@ fn tell(story: Story, scenario: Scenario) -> Text {
 }
 
 fn describe_verdict(story: Story, names: Names) -> Text {
+  claim result.starts_with("MISSED DEADLINE") == not is_in_time(story.delivered_at, story.made.scan)
+
   match story.verdict() {
     :on_time(time) => "Delivered on time, at {format_time(time)}"
     :late(time) => {
