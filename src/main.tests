@@ -225,6 +225,21 @@ test "--loss loses handovers, and the same ones for the same seed" with scenario
   })
 }
 
+test "--loss can lose a radio reply after the scan has got through" with scenarios {
+  with_tool(() => {
+    lines = "radio R A O 08:00 08:05 1MB\nscan S A 07:00 18:00 1kB"
+    var replies_lost = 0
+    for seed in 1..=12 {
+      output = run_lines(lines, "--verbose --loss 50 --seed {seed}").stdout
+      if output.contains("O takes delivery\n    08:05  The reply on R is lost\n") {
+        replies_lost += 1
+      }
+    }
+
+    expect replies_lost > 0
+  })
+}
+
 fn refusal(message: Str) -> CommandResult {
   CommandResult { exit_code: 2, stderr: "tally-ferry: {message}\n" }
 }

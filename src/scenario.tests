@@ -72,3 +72,49 @@ test complaint {
   "lose F S"                      => "there's no scan named S"
   "lose-reply F"                  => "only a radio window has a reply, and F is a ferry"
 }
+
+// 5,000 ferries and 5,000 radio windows, of which the first ferry is canceled.
+fn with_losses(chance: Percent) -> Scenario {
+  var world = parse("office O\nrelay A\nferry F A O 08:00 09:00 1MB\ncancel F")
+  world.contacts = List.filled_by(10_000, at => Contact {
+    ..ferry(at, canna, office, 10, 20),
+    medium: if at % 2 == 0 { :ferry } else { :radio },
+  })
+
+  world.add_random_losses(chance, seed: 1)
+  world
+}
+
+// How many contacts of this kind lose just their cargo, just their reply, and both.
+fn count_losses(world: Scenario, medium: Medium) -> (Int, Int, Int) {
+  losses = world.contacts
+    .filter(contact => contact.medium == medium)
+    .map(
+      contact => (
+        world.faults.has(:cargo_lost(contact.id)),
+        world.faults.has(:reply_lost(contact.id)),
+      )
+    )
+
+  (
+    losses.count(lost => lost == (true, false)),
+    losses.count(lost => lost == (false, true)),
+    losses.count(lost => lost == (true, true)),
+  )
+}
+
+test "random losses can spare everything or nothing, and keep the scenario's own faults" {
+  expect with_losses(0).faults == Set.of([:canceled(ContactId(0))])
+  world = with_losses(100)
+  expect count_losses(world, :ferry) == (5000, 0, 0)
+  expect count_losses(world, :radio) == (0, 0, 5000)
+  expect world.faults.has(:canceled(ContactId(0)))
+}
+
+test "cargoes and radio replies are each lost at the given rate, independently" {
+  // 100 is about three standard deviations, and the seed is fixed.
+  world = with_losses(30)
+  expect (count_losses(world, :ferry).0 - 1500).abs() < 100
+  (cargo, reply, both) = count_losses(world, :radio)
+  expect (cargo - 1050).abs() < 100 and (reply - 1050).abs() < 100 and (both - 450).abs() < 100
+}
