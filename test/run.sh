@@ -25,6 +25,13 @@ diff "$examples/small-isles.out" out
 printf 'office O\nscan S O 08:00 09:00 1kB\n' | expect_exit 0 "$PROGRAM"
 expect_text out '1 scan: 1 on time'
 
+# Standard output is open only for reading. A lost report exits with 3, whatever it would have said.
+printf 'office O\nscan S O 08:00 09:00 1kB\n' > on-time.txt
+for scenario in on-time.txt "$examples/small-isles.txt"; do
+  expect_exit 3 sh -c 'exec "$0" "$1" 1< /dev/null' "$PROGRAM" "$scenario"
+  expect_text err 'tally-ferry: the output is incomplete'
+done
+
 expect_exit 2 "$PROGRAM" missing
 expect_text err 'no such file or folder'
 
