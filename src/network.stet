@@ -51,6 +51,7 @@ pub fn run(scenario: Scenario) -> Outcome {
   var network = Network(scenario)
   steps = agenda(scenario)
   for at, (time, step) in steps {
+    // Every confirmation is backed by a copy, so each scan that has been made is still held.
     invariant network.is_sound()
     invariant every done in 0..at {
       if steps[done].1 is :submit(made) { is_held(network.nodes, made.scan.id, 0) }

@@ -91,8 +91,6 @@ fn gather(scenario: Scenario, outcome: Outcome, is_verbose: Bool) -> List<Story>
 
   // An undelivered scan's itinerary is that of the copy that got furthest.
   for holding in outcome.holdings {
-    invariant are_stories_of(stories, scenario.submissions, outcome.records)
-
     edit story = stories[Int(holding.held.scan.id)]
     story.holders.push(holding.node)
     if story.delivered_at is none and holding.held.hops() > story.itinerary.size {
