@@ -28,11 +28,13 @@
 - A node keeps the route that it or the last holder planned, unless that's closed or another is sooner.
 - A scan that can't be on time still goes by the earliest route.
 - When a booking is given up, the node's other scans move to any earlier route that this opens.
+  The most urgent has the first choice, of that room and of any that the others leave as they move.
 - A scan may go back to a node that has had it before.
 - Spare copies take turns for room. The next holder can't tell whether the first copy got through,
   and treats a spare as any other scan.
 - A scan is delivered when its first copy reaches the office, and its itinerary is that copy's. An
-  undelivered scan's is that of the copy with the most hops.
+  undelivered scan's is that of the copy with the most hops, and a tie goes to the node that's
+  declared first.
 - Without `--verbose`, a scan's history stops when it's delivered.
 - A run ends when the timetable does, and a scan that isn't delivered by then has missed its deadline.
 - A contact has to take at least a minute, and a scan has to have at least a byte. A contact with no

@@ -27,7 +27,7 @@ The first run ends like this:
 `--verbose` adds every handover, confirmation and notice. `--loss` also loses that percentage of
 handovers and radio replies at random, and `--seed` chooses which. With no file, the scenario is read
 from standard input. The exit code is 0 if every scan is on time, 1 if one isn't, 2 for bad input,
-and 3 if the output can't be written.
+and 3 if the report can't be written. If its reader goes away, as with `| head`, the code is 141.
 
 ## Scenarios
 
@@ -52,21 +52,41 @@ src/network.stet is the simulated network. NOTES.md has the choices that the spe
 
 ## What's proved
 
+The proofs are about runs that finish. They start from the scenario once it has been read.
+
+- No scan is ever lost. Whatever is canceled or fails, some node holds each scan after every step of
+  a run, from when it's made to the end.
+- A node drops a copy only on a confirmation of that very copy, or for one that has gone further.
+- A node confirms each copy that it receives, in its reply and in its news, and only once it has
+  stored that one, or one that had gone at least as far.
+- A node forgets no notice or confirmation, makes up none, and loads them all on each contact that
+  leaves, even one with no capacity. When they arrive is only tested.
 - A plan starts at the node that makes it, and never uses a departure before the scan would be there.
 - A node books only its own contacts, and never books or loads more bytes than one can carry.
-- A node drops a copy only on a confirmation of that very copy, or for one that has gone further. It
-  confirms a copy only once it has stored that one, or one that had gone at least as far.
-- When a node chooses a route, it avoids the contacts that it knows are canceled or full, and no such
-  route arrives sooner. It finds none only if there's none.
+- When a node chooses a route, it avoids the contacts that it has heard are canceled or has filled,
+  and no such route arrives sooner. It finds none only if there's none. That it chooses again when
+  things change is only tested.
+- A scan's verdict says MISSED DEADLINE, and it's counted as missed, exactly if the run's log doesn't
+  have it delivered by its deadline. The log itself, and the report around the verdict, are only tested.
+
+## What's checked as it runs
+
+The program stops with a panic if a node's plans, bookings and copies are found not to match, if a
+scan is handed to a node that its contact doesn't go to, or if scans aren't numbered in order.
 
 ## What's only tested
 
-- Across the whole network, some node always holds each scan. That's also checked at the end of each
-  run, for every scan that wasn't delivered.
-- A node chooses again whenever it should, sends again when a confirmation is overdue, and breaks a
-  tie by the fewest handovers.
-- The simulation keeps to the timetable, and notices travel exactly as fast as the contacts allow.
-- Reading scenarios, and the report, including which deadlines were missed.
+Most of these are compared with slow models, on generated timetables.
+
+- Notices and confirmations travel exactly as fast as the contacts allow, by way of any node, and a
+  copy is dropped as soon as its confirmation comes.
+- A sender waits just until a confirmation could have come, and then plans again or sends a spare copy.
+- A node chooses again whenever it should, gives room to the most urgent scan first and to spare
+  copies last, and breaks a tie by the fewest handovers.
+- A plan that's taken over from the last holder has only scheduled contacts.
+- The simulation keeps to the timetable, loses just what the scenario and `--loss` say, and logs each
+  delivery once, when it happens.
+- Reading scenarios, the report's itineraries, histories and totals, and the exit codes.
 
 Every node keeps every notice and confirmation, so cost grows with nodes times scans. A week with 50
 nodes and 1,000 scans takes under a second. One with 400 nodes and 15,000 scans takes a minute and 3 GB.
