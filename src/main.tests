@@ -147,6 +147,25 @@ test "room that a canceled plan frees goes to a scan that was stranded" with sce
   })
 }
 
+test "a scan keeps its room when a second copy of it comes by a longer way" with scenarios {
+  with_tool(() => {
+    result = run_lines("""
+      relay C
+      radio R1 A B 08:00 08:05 1MB
+      radio R2 A C 08:10 08:15 1MB
+      radio R3 C B 09:00 09:05 1MB
+      ferry F B O 10:00 11:00 1MB
+      scan Booked A 07:00 18:00 1MB
+      scan Urgent B 08:30 12:00 1MB
+      lose-reply R1
+      """)
+
+    expect result.stdout.starts_with(
+      "Booked: 1MB, ready at A at 07:00, due by 18:00\n  Delivered on time, at 11:00\n"
+    )
+  })
+}
+
 test "a scan that's made at the office is delivered at once" with scenarios {
   with_tool(() => {
     expect run_lines("scan S O 07:00 07:00 1kB").stdout.contains("Delivered on time, at 07:00")
