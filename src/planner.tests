@@ -265,3 +265,38 @@ test "when room is scarce, it goes to the most urgent scan that can use it" (see
     for id, _ in model.jobs { expect booked_legs(planner, id) == booked_legs(model, id) }
   }
 }
+
+test "a booked scan is never put back, unless its route is canceled or it's a spare" (seed: u32) {
+  contacts = busy_world(seed).contacts
+  var planner = planner_at_canna(contacts), rng = random.stream(seed, 1)
+  scans = List.filled_by(6, id => scan(id, rng.between(1, 2), rng.below(13)))
+  for now in 0..13 {
+    var promised = Map<ScanId, Route>()
+    for id, job in planner.jobs {
+      if job.blind_sends == 0 and job.stage is :booked(route) { promised[id] = route }
+    }
+
+    for _ in 0..rng.below(5) {
+      item = scans[rng.below(scans.size)]
+      match rng.below(6) {
+        0 => planner.cancel(ContactId(rng.below(contacts.size)))
+        1 => {
+          planner.remove(item.id)
+          _ = promised.swap_remove(item.id)
+        }
+        else => planner.add(item, [])
+      }
+    }
+
+    _ = planner.review(now)
+    for id, was in promised {
+      if was.legs.any(leg => planner.canceled.has(leg.id)) { continue }
+      expect planner.jobs[id].stage is :booked(route)
+        and (route.legs == was.legs or route.arrives() < was.arrives())
+    }
+
+    for contact in contacts {
+      if contact.from == canna and contact.departs == now { _ = planner.depart(contact) }
+    }
+  }
+}
