@@ -29,7 +29,7 @@
 - A scan that can't be on time still goes by the earliest route.
 - When a booking is given up, the node's other scans move to any earlier route that this opens.
   The most urgent has the first choice, of that room and of any that the others leave as they move.
-- A scan may go back to a node that has had it before.
+- A scan may go back to a node that has had it before. If it's still booked there, it keeps that room.
 - Spare copies take turns for room. The next holder can't tell whether the first copy got through,
   and treats a spare as any other scan.
 - A scan is delivered when its first copy reaches the office, and its itinerary is that copy's. An

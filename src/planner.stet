@@ -63,7 +63,9 @@ pub fn Planner.new(owner: NodeId, timetable: Frozen<Timetable>) -> Planner {
 }
 
 // Takes on a scan, in place of any earlier copy. `intended` is the rest of its last holder's plan.
+// If the earlier copy has a booking, and isn't a spare, this one inherits it.
 pub fn Planner.add(edit self, scan: Scan, intended: [Contact]) {
+  if @jobs.get(scan.id) is some(job) and job.stage is :booked(_) and not job.is_spare() { return }
   @remove(scan.id)
   @jobs[scan.id] = Job { scan, stage: :unbooked(intended) }
   @needs_review = true

@@ -161,6 +161,17 @@ test "a scan that comes back isn't a spare copy any more" {
   expect reviewed(edit planner, 20) == [(1, :new_scan, [2]), (2, :new_scan, none)]
 }
 
+test "a scan that comes back while its spare copy is booked isn't a spare either" {
+  var planner = planner_at_canna([early, late])
+  planner.add(scan(1, 6, deadline: 50), [])
+  _ = planner.review(0)
+  _ = planner.depart(early)
+  _ = planner.review(20)
+  planner.add(scan(1, 6, deadline: 50), [])
+  planner.add(scan(2, 6, deadline: 90), [])
+  expect reviewed(edit planner, 21) == [(1, :new_scan, [2]), (2, :new_scan, none)]
+}
+
 test "of spare copies that have been sent as often, the most urgent goes first" {
   roomy = Contact { ..early, capacity: 12 }
   var planner = planner_at_canna([roomy, late])
@@ -185,6 +196,12 @@ test "spare copies take turns" {
   }
 
   expect sent == [1, 2, 1, 2]
+}
+
+// Adds a scan in place of any other with its id, which frees that one's room.
+fn swap_in(edit planner: Planner, item: Scan) {
+  planner.remove(item.id)
+  planner.add(item, [])
 }
 
 // The contacts that could take this job's scan, beside those booked for other scans. A spare copy
@@ -212,7 +229,7 @@ test "after every review, each waiting scan has the earliest route that's open t
       match rng.below(4) {
         0 => planner.cancel(ContactId(rng.below(contacts.size)))
         1 => planner.remove(ScanId(rng.below(6)))
-        else => planner.add(scan(rng.below(6), rng.between(1, 2), rng.below(13)), [])
+        else => swap_in(edit planner, scan(rng.below(6), rng.between(1, 2), rng.below(13)))
       }
     }
 
@@ -256,8 +273,8 @@ test "when room is scarce, it goes to the most urgent scan that can use it" (see
   for _ in 0..30 {
     for _ in 0..rng.between(1, 3) {
       item = scan(rng.below(12), rng.between(1, 7), rng.below(6))
-      planner.add(item, [])
-      model.add(item, [])
+      swap_in(edit planner, item)
+      swap_in(edit model, item)
     }
 
     _ = planner.review(0)
