@@ -129,6 +129,23 @@ test "a sender stops waiting when a ferry that it didn't know was canceled is du
   })
 }
 
+test "a sender stops waiting when it hears that its last way back is canceled" with scenarios {
+  with_tool(() => {
+    (heard, replanned) = each(("08:30", "09:00"), ("10:00", "10:00"))
+    result = run_lines("""
+      ferry F1 A O 08:00 09:00 1MB
+      ferry F2 A O 12:00 13:00 1MB
+      ferry Back O A 17:00 18:00 1MB
+      scan S A 07:00 18:00 1kB
+      lose F1
+      cancel Back A {heard}
+      """)
+
+    expect result.stdout.contains("Delivered on time, at 13:00")
+    expect result.stdout.contains("{replanned}  A can't get a confirmation of F1, and plans F2 ")
+  })
+}
+
 test "room that a canceled plan frees goes to a scan that was stranded" with scenarios {
   with_tool(() => {
     result = run_lines("""
