@@ -215,19 +215,36 @@ fn acts_on(event: Event, id: ScanId) -> Bool {
   }
 }
 
-test "a sender waits just until a confirmation could have come, and then plans again" (seed: u32) {
+// When and why the sender gives up on the handover that's logged at `index`, if it hears nothing.
+fn end_of_wait(
+  world: Scenario,
+  events: [(Time, NodeId, Event)],
+  index: Int,
+  contact: Contact,
+) -> (Int, Cause) {
+  if contact.medium is :radio { return (contact.arrives, :unconfirmed(contact)) }
+
+  var due: Int? = none
+  for later in index..events.size {
+    (time, at, event) = events[later]
+    if due is some(end) and time > end { break }
+    if later > index and not (at == contact.from and event is :heard_canceled(_)) { continue }
+    running = believed_to_run(world, events[..later + 1], contact.from)
+    (back, _) = every_way(running, contact.to, contact.arrives, contact.from).min()
+      else return (max(time, contact.arrives), :no_way_back(contact))
+
+    due = due else back
+  }
+
+  (due else panic("the handover itself is looked at"), :unconfirmed(contact))
+}
+
+test "a sender plans again once a confirmation is overdue, or it knows none can come" (seed: u32) {
   world = busy_world(seed)
   events = logs(world)
   for index, (_, sender, sent) in events {
     :sent(id, contact) = sent else continue
-    running = believed_to_run(world, events[..index], sender)
-    way_back = every_way(running, contact.to, contact.arrives, sender).min()
-    (due, cause): (Int, Cause) = match (contact.medium, way_back) {
-      (:radio, _) => (contact.arrives, :unconfirmed(contact))
-      (:ferry, some((time, _))) => (time, :unconfirmed(contact))
-      (:ferry, none) => (contact.arrives, :no_way_back(contact))
-    }
-
+    (due, cause) = end_of_wait(world, events, index, contact)
     (time, _, next) = events[index + 1..].first_where(
       ((_, at, event)) => at == sender and acts_on(event, id)
     ) else panic("a sender never waits for ever")
