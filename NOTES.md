@@ -5,8 +5,9 @@
   Here a radio window is answered at once, and a ferry's confirmation has to come back on later
   contacts, as a notice does.
 - **How long does a sender wait for it?** Until the timetable says that it could have come, even if
-  that's after the scan's deadline. If the timetable has no way back, the sender can't tell a lost
-  handover from a good one, so it keeps sending spare copies in room that no other scan needs.
+  that's after the scan's deadline. If the timetable has no way back, or the sender hears that every
+  one is canceled, it can't tell a lost handover from a good one. So it stops waiting, and keeps
+  sending spare copies in room that no other scan needs.
 - **Do notices and confirmations use up capacity?** Here they don't, since they're tiny beside a scan.
 - **May a scan be split over several contacts?** Here it may not.
 - **May an urgent scan take the room that another has booked?** Here it may not, unless the other is
@@ -30,6 +31,7 @@
 - When a booking is given up, the node's other scans move to any earlier route that this opens.
   The most urgent has the first choice, of that room and of any that the others leave as they move.
 - A scan may go back to a node that has had it before. If it's still booked there, it keeps that room.
+- A notice that leaves a sender some way back doesn't change how long it waits.
 - Spare copies take turns for room. The next holder can't tell whether the first copy got through,
   and treats a spare as any other scan.
 - A scan is delivered when its first copy reaches the office, and its itinerary is that copy's. An

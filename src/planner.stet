@@ -81,7 +81,25 @@ pub fn Planner.remove(edit self, id: ScanId) {
 }
 
 pub fn Planner.cancel(edit self, contact: ContactId) {
-  if @canceled.add(contact) { @needs_review = true }
+  if not @canceled.add(contact) { return }
+  @needs_review = true
+  @end_hopeless_waits()
+}
+
+// A handover that has lost its last way back is treated as one that never had any.
+fn Planner.end_hopeless_waits(edit self) {
+  var awaited = Set<Contact>()
+  for _, job in @jobs {
+    if job.stage is :sent(contact, _) and not job.is_spare() { awaited.add(contact) }
+  }
+
+  hopeless = awaited.filter(contact => @confirmation_due(contact) is none)
+  for _, edit job in @jobs {
+    if job.stage is :sent(contact, _) and hopeless.has(contact) {
+      job.stage = :sent(contact, contact.arrives)
+      job.blind_sends = 1
+    }
+  }
 }
 
 // Returns the scans that are booked on a contact that's leaving now, and starts to wait for their
