@@ -114,6 +114,25 @@ test "a spare copy makes up for a lost handover on a one-way timetable" with sce
   })
 }
 
+test "a spare copy that loses its room isn't reported as the scan itself" with scenarios {
+  with_tool(() => {
+    result = run_lines("""
+      ferry F1 A B 08:00 09:00 1MB
+      ferry F2 B O 12:00 13:00 1MB
+      ferry F3 A O 13:00 14:00 1MB
+      ferry F4 A O 19:00 20:00 1MB
+      scan S A 07:00 18:00 1MB
+      scan T A 10:00 18:00 1MB
+      scan U A 11:00 21:00 1MB
+      """)
+
+    expect result.stdout.contains("""
+      10:00  A has no room on F3, and plans F4 for a spare copy, to arrive at 20:00 (too late)
+          11:00  A has no room on F4, and has no route for a spare copy
+      """)
+  })
+}
+
 test "a sender stops waiting when a ferry that it didn't know was canceled is due" with scenarios {
   with_tool(() => {
     result = run_lines("""
