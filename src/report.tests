@@ -84,3 +84,22 @@ test "a history has a scan's plans and losses until it's delivered" (seed: u32) 
     expect story.records == expected
   }
 }
+
+test "a plan is said to be for a spare copy just while its node can't get a confirmation" (
+  seed: u32,
+) {
+  world = busy_world(seed)
+  var spares = Set<(NodeId, ScanId)>()
+  for record in network.run(world).records {
+    match record.happening {
+      :logged(at, :stored(id, _)) => spares.swap_remove((at, id))
+      :logged(at, :planned(decision)) => {
+        if decision.cause is :no_way_back(_) { spares.add((at, decision.scan)) }
+        if decision.cause is :unconfirmed(_) { spares.swap_remove((at, decision.scan)) }
+        expect history_row(record, world)[1].contains("for a spare copy")
+          == spares.has((at, decision.scan))
+      }
+      else => {}
+    }
+  }
+}
