@@ -14,7 +14,7 @@ pub type Cause =
   | no_way_back(Contact)  // No confirmation of it can come, so the plan is for a spare copy.
 
 // A new or changed plan. With no route, the scan is stranded where it is.
-pub data Decision { scan: ScanId, cause: Cause, route: Route? }
+pub data Decision { scan: ScanId, cause: Cause, route: Route?, is_spare: Bool }
 
 // A Route is always connected, so a plan that starts here and now can be caught all the way.
 pub spec fn starts_from(decision: Decision, here: NodeId, now: Time) -> Bool {
@@ -259,7 +259,7 @@ fn Planner.plan(edit self, id: ScanId, now: Time) -> Decision? {
     @jobs[id].stage = :stranded
   }
 
-  Decision { scan: id, cause: try cause, route }
+  Decision { scan: id, cause: try cause, route, is_spare: job.is_spare() }
 }
 
 fn Planner.can_carry(self, contact: Contact, scan: Scan) -> Bool {

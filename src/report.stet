@@ -194,7 +194,7 @@ fn describe_decision(decision: Decision, scan: Scan, names: Names) -> Text {
     :no_way_back(contact) => "can't get a confirmation of {names.contact(contact.id)}, and "
   }
 
-  purpose = if decision.cause is :no_way_back(_) { " for a spare copy" } else { "" }
+  purpose = if decision.is_spare { " for a spare copy" } else { "" }
   route = decision.route else return "{because}has no route{purpose}"
   legs = route.legs.map(leg => names.contact(leg.id)).join(" > ")
   warning = if route.arrives() > scan.deadline { " (too late)" } else { "" }
