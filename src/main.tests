@@ -202,6 +202,28 @@ test "a scan keeps its room when a second copy of it comes by a longer way" with
   })
 }
 
+test "a history says why a plan ended at a relay that had passed the scan on" with scenarios {
+  with_tool(() => {
+    result = run_lines("""
+      relay C
+      radio R1 A B 08:00 08:05 1MB
+      radio R2 B C 08:10 08:15 1MB
+      ferry F1 C O 09:00 10:00 1MB
+      radio R3 A B 11:00 11:05 1MB
+      ferry F2 B O 12:00 13:00 1MB
+      scan S A 07:00 18:00 1MB
+      lose-reply R1
+      cancel F1
+      """)
+
+    expect result.stdout.contains("""
+      08:05  A has no confirmation of R1, and plans R3 > F2, to arrive at 13:00
+          09:00  C knows that F1 is canceled, and has no route
+          11:05  B gets it again from R3, and discards the repeat
+      """)
+  })
+}
+
 test "a scan that's made at the office is delivered at once" with scenarios {
   with_tool(() => {
     expect run_lines("scan S O 07:00 07:00 1kB").stdout.contains("Delivered on time, at 07:00")
