@@ -103,3 +103,26 @@ test "a plan is said to be for a spare copy just while its node can't get a conf
     }
   }
 }
+
+test "a history accounts for each handover that wasn't stored, until the delivery" (seed: u32) {
+  world = busy_world(seed)
+  outcome = network.run(world)
+  for story in gather(world, outcome, is_verbose: false) {
+    for record in outcome.records {
+      :logged(_, :sent(id, contact)) = record.happening else continue
+      if id != story.made.scan.id { continue }
+      if story.delivered_at is some(time) and time <= contact.arrives { continue }
+      was_stored = outcome.records.has(Record {
+        time: contact.arrives,
+        happening: :logged(contact.to, :stored(id, contact)),
+      })
+
+      is_explained = story.records.any(line => match line.happening {
+        :scan_lost(_, by) | :logged(_, :stored_before(_, by)) => by == contact
+        else => false
+      })
+
+      expect was_stored != is_explained
+    }
+  }
+}
