@@ -37,7 +37,8 @@
 - A scan is delivered when its first copy reaches the office, and its itinerary is that copy's. An
   undelivered scan's is that of the copy with the most hops, and a tie goes to the node that's
   declared first.
-- Without `--verbose`, a scan's history stops when it's delivered.
+- Without `--verbose`, a scan's history has its plans, losses and discarded repeats, and stops when
+  it's delivered.
 - A run ends when the timetable does, and a scan that isn't delivered by then has missed its deadline.
 - A contact has to take at least a minute, and a scan has to have at least a byte. A contact with no
   capacity still carries notices and confirmations.

@@ -255,7 +255,7 @@ test "--verbose follows each copy to the end, and shows how notices spread" with
           08:05  The reply on R1 is lost
           08:05  A has no confirmation of R1, and plans R2, to arrive at 09:05
           09:00  A sends it to O on R2
-          09:05  O gets it again from R2
+          09:05  O gets it again from R2, and discards the repeat
           09:05  A hears that O has stored it, and drops its own copy
 
       Cancellations

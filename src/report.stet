@@ -36,7 +36,8 @@ spec fn is_in_time(delivered_at: Time?, scan: Scan) -> Bool {
   delivered_at is some(time) and time <= scan.deadline
 }
 
-// A scan's history has its plans and losses until it's delivered. A verbose one has everything.
+// A scan's history has its plans, losses and discarded repeats until it's delivered. A verbose one
+// has everything.
 pub fn write(scenario: Scenario, outcome: Outcome, is_verbose: Bool) -> Report {
   require every at, made in scenario.submissions { made.scan.id == ScanId(at) }
 
@@ -85,7 +86,8 @@ fn gather(scenario: Scenario, outcome: Outcome, is_verbose: Bool) -> List<Story>
       story.itinerary = held.itinerary
     }
 
-    is_routine = record.happening is :logged(_, event) and event is not :planned(_)
+    is_routine =
+      record.happening is :logged(_, event) and event is not :planned(_) | :stored_before(_, _)
     if is_verbose or (story.delivered_at is none and not is_routine) { story.records.push(record) }
   }
 
@@ -175,7 +177,9 @@ fn describe_event(event: Event, scenario: Scenario) -> Text {
     }
     :sent(_, contact) => "sends it to {names.node(contact.to)} on {names.contact(contact.id)}"
     :stored(_, contact) => "stores it from {names.contact(contact.id)}"
-    :stored_before(_, contact) => "gets it again from {names.contact(contact.id)}"
+    :stored_before(_, contact) => {
+      "gets it again from {names.contact(contact.id)}, and discards the repeat"
+    }
     :delivered(_) => "takes delivery"
     :released(confirmation) => {
       "hears that {names.node(confirmation.holder)} has stored it, and drops its own copy"

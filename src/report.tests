@@ -66,7 +66,7 @@ test "an itinerary is the delivered copy's, or else that of a copy with most hop
   }
 }
 
-test "a history has a scan's plans and losses until it's delivered" (seed: u32) {
+test "a history has a scan's plans, losses and repeats until it's delivered" (seed: u32) {
   world = busy_world(seed)
   outcome = network.run(world)
   for story in gather(world, outcome, is_verbose: false) {
@@ -77,6 +77,7 @@ test "a history has a scan's plans and losses until it's delivered" (seed: u32) 
         :logged(_, :delivered(held)) if held.scan.id == id => break
         :logged(_, :planned(decision)) if decision.scan == id => expected.push(record)
         :scan_lost(scan, _) | :reply_lost(scan, _) if scan == id => expected.push(record)
+        :logged(_, :stored_before(scan, _)) if scan == id => expected.push(record)
         else => {}
       }
     }
