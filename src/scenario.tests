@@ -39,6 +39,11 @@ test "a byte-order mark, tabs and CR LF are accepted" {
   expect parse("\u{feff}office\tMallaig\r\nrelay Rùm\r\n").names.nodes == ["Mallaig", "Rùm"]
 }
 
+test "a comment ends at a CR, and doesn't swallow the scans after it" {
+  scenario = parse("office O  # Election day\rrelay A\rscan S A 08:00 09:00 1kB\r")
+  expect scenario.names.scans == ["S"]
+}
+
 test "there has to be an office" {
   expect parse("relay A") fails ScenarioError { line_number: none, message: "there's no office" }
 }
