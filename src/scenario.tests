@@ -44,6 +44,26 @@ test "a comment ends at a CR, and doesn't swallow the scans after it" {
   expect scenario.names.scans == ["S"]
 }
 
+table Ending | text: Str {
+  lf         | "\n"
+  cr_lf      | "\r\n"
+  cr         | "\r"
+}
+
+test "every line is read and counted, however each one ends" (lines: List<(Bool, Ending)>) {
+  var text = "office O\n", nodes: List<Text> = ["O"]
+  for at, (has_comment, ending) in lines {
+    text.add("relay N{at}{if has_comment { " # note" } else { "" }}{ending.text}")
+    nodes.push("N{at}")
+  }
+
+  expect parse(text).names.nodes == nodes
+  expect parse("{text}office P") fails ScenarioError {
+    line_number: lines.size + 2,
+    message: "there's already an office",
+  }
+}
+
 test "there has to be an office" {
   expect parse("relay A") fails ScenarioError { line_number: none, message: "there's no office" }
 }
