@@ -40,5 +40,6 @@
 - Without `--verbose`, a scan's history has its plans, losses and discarded repeats, and stops when
   it's delivered.
 - A run ends when the timetable does, and a scan that isn't delivered by then has missed its deadline.
+- A scenario's lines may end in LF, CR LF or CR.
 - A contact has to take at least a minute, and a scan has to have at least a byte. A contact with no
   capacity still carries notices and confirmations.

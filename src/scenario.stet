@@ -117,7 +117,8 @@ pub fn parse(text: Str) -> Scenario {
 
 fn read_lines(text: Str) -> List<Line> {
   var lines = List<Line>()
-  for index, line in text.trim_prefix("\u{feff}").lines() {
+  lf_text = text.replace("\r\n", "\n").replace("\r", "\n")
+  for index, line in lf_text.trim_prefix("\u{feff}").lines() {
     number = index + 1
     words = line.cut('#').0.words().map(word => Text(word))
     first = words.first() else continue
