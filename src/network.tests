@@ -110,6 +110,23 @@ test "a node hears of a cancellation just when the contacts could bring the news
   }
 }
 
+test "a contact isn't loaded with news that has already gone the same way" (seed: u32) {
+  world = busy_world(seed)
+  var network = Network(world)
+  var loaded = Map<ContactId, List<News>>(), brought = Set<(NodeId, NodeId, News)>()
+  for (time, step) in agenda(world) {
+    network.perform(step, time)
+    if step is :depart(contact) {
+      loaded[contact.id] = network.under_way[contact.id].news
+      expect not loaded[contact.id].any(news => brought.has((contact.from, contact.to, news)))
+    }
+
+    if step is :arrive(contact) and working_contacts(world).has(contact) {
+      for news in loaded[contact.id] { brought.add((contact.from, contact.to, news)) }
+    }
+  }
+}
+
 fn is_lost(world: Scenario, id: ScanId, contact: Contact) -> Bool {
   world.faults.has(:cargo_lost(contact.id)) or world.faults.has(:scan_lost(contact.id, id))
 }
