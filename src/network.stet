@@ -5,7 +5,7 @@ part proofs/network
 import ./custody { ScanCopy }
 import ./node { Cargo, Event, News, Node }
 import ./scenario { Fault, Notice, Scenario, Submission }
-import ./timetable { Contact, ContactId, NodeId, ScanId, Timetable }
+import ./timetable { Contact, NodeId, ScanId, Timetable }
 import ./units { Time }
 
 pub type Happening =
@@ -38,7 +38,10 @@ table phase(step: Step) -> Int {
 type Network {
   nodes: List<Node>,
   faults: Set<Fault>,
-  under_way: Map<ContactId, Cargo> = Map(),
+  under_way: Map<Contact, Cargo> = Map(),
+  // How much of one node's news has got through to another. It would tell that node nothing to
+  // carry those items again, and a long run would spend nearly all its time on them.
+  news_passed: Map<(NodeId, NodeId), Size> = Map(),
   records: List<Record> = [],
 }
 
@@ -133,11 +136,22 @@ fn Network.perform(edit self, step: Step, now: Time) {
     :post(notice) => @tell(notice.node, now, :canceled(notice.contact))
     :miss(contact) => @tell(contact.from, now, :canceled(contact.id))
     :review => for at in 0..@nodes.size { @visit(NodeId(at), now, node => node.review(now)) }
-    :depart(contact) => {
-      cargo = @visit(contact.from, now, node => node.depart(contact))
-      @under_way[contact.id] = cargo
-    }
+    :depart(contact) => @depart(contact)
   }
+}
+
+fn Network.depart(edit self, contact: Contact) {
+  proved require @is_sound()
+  claim @is_sound() and keeps_every_scan(@nodes, old @nodes)
+
+  // Each item of the sender's news is on board, unless the far end already has it.
+  claim every news in @nodes[Int(contact.from)].news {
+    @under_way[contact].news.has(news) or @nodes[Int(contact.to)].news.has(news)
+  }
+
+  passed = @news_passed.get((contact.from, contact.to)) else 0
+  cargo = @visit(contact.from, contact.departs, node => node.depart(contact, passed))
+  @under_way[contact] = cargo
 }
 
 fn Network.arrive(edit self, contact: Contact) {
@@ -145,7 +159,7 @@ fn Network.arrive(edit self, contact: Contact) {
   claim @is_sound() and keeps_every_scan(@nodes, old @nodes)
 
   now = contact.arrives
-  var cargo = @under_way.swap_remove(contact.id) else return
+  var cargo = @under_way.swap_remove(contact) else return
   is_all_lost = @faults.has(:cargo_lost(contact.id))
   cargo.parcels.retain(parcel => {
     id = parcel.sent.scan.id
@@ -161,6 +175,8 @@ fn Network.arrive(edit self, contact: Contact) {
   spec before = self
   reply = @visit(contact.to, now, node => node.receive(contact, cargo))
   proof stays_sound(before, self, contact.to, cargo.news)
+  edit passed = @news_passed.get_or_insert((contact.from, contact.to), 0)
+  passed = max(passed, cargo.news_count)
 
   // A ferry has no reply. Its confirmations go out with the receiver's news.
   if contact.medium is :ferry { return }

@@ -1,6 +1,7 @@
 // These tests judge whole runs by what was recorded, and use none of the nodes' own logic.
 import ./planner { Cause }
 import ./samples { busy_world, every_way, office }
+import ./timetable { ContactId }
 
 fn logs(world: Scenario) -> List<(Time, NodeId, Event)> {
   run(world).records.filter_map(record => if record.happening is :logged(at, event) {
@@ -117,7 +118,7 @@ test "a contact isn't loaded with news that has already gone the same way" (seed
   for (time, step) in agenda(world) {
     network.perform(step, time)
     if step is :depart(contact) {
-      loaded[contact.id] = network.under_way[contact.id].news
+      loaded[contact.id] = network.under_way[contact].news
       expect not loaded[contact.id].any(news => brought.has((contact.from, contact.to, news)))
     }
 

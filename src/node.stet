@@ -4,14 +4,15 @@ import ./planner { Decision, Planner, starts_from }
 import ./timetable { Contact, ContactId, NodeId, Scan, ScanId, Timetable }
 import ./units { Time }
 
-// Every contact carries all the news that its sender has, so news spreads as fast as the timetable
-// allows, and one lost handover doesn't stop it.
+// Every contact brings its far end all the news that its sender has, so news spreads as fast as the
+// timetable allows, and one lost handover doesn't stop it.
 pub type News = canceled(ContactId) | confirmed(Confirmation)
 
 // A copy on its way, with the legs that its sender planned after this one.
 pub data Parcel { sent: ScanCopy, onward: List<Contact> }
 
-pub data Cargo { parcels: List<Parcel>, news: List<News> }
+// `news` is the latest of the `news_count` items that the sender had. The far end has the rest.
+pub data Cargo { parcels: List<Parcel>, news: List<News>, news_count: Size = 0 }
 
 // What a node writes in its log.
 pub type Event =
@@ -67,8 +68,10 @@ pub spec fn Node.follows(self, earlier: Node, heard: [News]) -> Bool {
     and every id, held in earlier.custody.copies {
       @custody.holds(id, held.hops()) or any news in heard { confirms(news, @custody.owner, held) }
     }
-    // No news is forgotten, and none is made up.
+    // No news is forgotten, reordered or made up.
     and every news in earlier.news { @news.has(news) }
+    and earlier.news.size <= @news.size
+    and every at in 0..earlier.news.size { @news.key_at(at) == earlier.news.key_at(at) }
     and every news in heard { @news.has(news) }
     and every news in @news {
       earlier.news.has(news)
@@ -166,15 +169,17 @@ pub fn Node.review(edit self, now: Time) {
   for decision in @planner.review(now) { @log.push(:planned(decision)) }
 }
 
-// Loads one of this node's contacts as it leaves.
-pub fn Node.depart(edit self, contact: Contact) -> Cargo {
+// Loads one of this node's contacts as it leaves. The far end has already had the first
+// `news_passed` items of this node's news.
+pub fn Node.depart(edit self, contact: Contact, news_passed: Size = 0) -> Cargo {
+  require news_passed <= @news.size
   claim result.parcels.sum(parcel => parcel.sent.scan.size) <= contact.capacity
 
   // Sending a scan doesn't give it up.
   claim identical(@custody, old @custody) and identical(@news, old @news)
 
-  // All the news goes along, whoever it came from and however little room there is.
-  claim every news: News { result.news.has(news) == @news.has(news) }
+  // All the other news goes along, whoever it came from and however little room there is.
+  claim result.news == @news.keys()[news_passed..] and result.news_count == @news.size
 
   parcels = @planner.depart(contact).map(departure => Parcel {
     sent: ScanCopy {
@@ -185,7 +190,8 @@ pub fn Node.depart(edit self, contact: Contact) -> Cargo {
   })
 
   for parcel in parcels { @log.push(:sent(parcel.sent.scan.id, contact)) }
-  Cargo { parcels, news: @news.keys() }
+  news = List.filled_by(@news.size - news_passed, at => @news.key_at(news_passed + at))
+  Cargo { parcels, news, news_count: @news.size }
 }
 
 // Returns what has happened since the last call.

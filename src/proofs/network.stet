@@ -19,6 +19,18 @@ spec fn Network.is_sound(self) -> Bool {
     and every _, cargo in @under_way {
       every news in cargo.news { is_backed(@nodes, news) }
     }
+    and every (from, to), count in @news_passed { has_passed(@nodes, from, to, count, []) }
+    and every contact, cargo in @under_way {
+      has_passed(@nodes, contact.from, contact.to, cargo.news_count, cargo.news)
+    }
+}
+
+// Each of the sender's first `count` items of news is known at the far end, or is on its way.
+spec fn has_passed(nodes: [Node], from: NodeId, to: NodeId, count: Int, on_way: [News]) -> Bool {
+  0 <= Int(from) < nodes.size and count <= nodes[Int(from)].news.size and every at in 0..count {
+    news = nodes[Int(from)].news.key_at(at)
+    on_way.has(news) or (0 <= Int(to) < nodes.size and nodes[Int(to)].news.has(news))
+  }
 }
 
 // One node has acted, on news that was backed.
@@ -31,6 +43,7 @@ proof fn stays_sound(before: Network, after: Network, actor: NodeId, heard: [New
 
   require after.nodes[Int(actor)].follows(before.nodes[Int(actor)], heard)
   require identical(after.under_way, before.under_way)
+  require identical(after.news_passed, before.news_passed)
   claim after.is_sound() and keeps_every_scan(after.nodes, before.nodes)
 
   // The confirmation of a dropped copy was backed by a further one, which is at another node.
