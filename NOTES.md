@@ -7,7 +7,19 @@
 - **How long does a sender wait for it?** Until the timetable says that it could have come, even if
   that's after the scan's deadline. If the timetable has no way back, or the sender hears that every
   one is canceled, it can't tell a lost handover from a good one. So it stops waiting, and keeps
-  sending spare copies in room that no other scan needs.
+  sending spare copies in room that none of its other scans needs. Waiting can cost a deadline: if a
+  09:00 handover is lost and the ferry back comes at 18:00, a noon sailing leaves empty. A spare
+  could be sent meanwhile, at the cost of more copies.
+- **Should a spare copy give way at later holders too?** Here it doesn't. So even when nothing fails,
+  a spare of a delivered scan can fill a relay's last ferry and strand another scan. It could be
+  marked as a spare, but then the only copy left after a lost handover would go last all the way.
+- **Should a relay forward a repeat of a scan that it has already passed on?** Here it confirms the
+  repeat and discards it, unless it has come by more hops than any before. If the first copy is
+  stranded further on, the scan stays undelivered, though the relay had a route for the repeat.
+  Forwarding repeats would save that scan, but takes room from others.
+- **Should a node count its own scans against a later leg's capacity?** Here it doesn't. So it may
+  send two scans toward a window that holds one, and strand the second, though its own later ferry
+  had room. Crowded neighbours can also pass a scan back and forth, each unaware that the other is full.
 - **Do notices and confirmations use up capacity?** Here they don't, since they're tiny beside a scan.
 - **May a scan be split over several contacts?** Here it may not.
 - **May an urgent scan take the room that another has booked?** Here it may not, unless the other is
@@ -27,6 +39,7 @@
 - Scans that need room at the same time get it by earliest deadline, and then in the file's order.
 - A node can't see other nodes' bookings, so it plans on any later leg that's large enough.
 - A node keeps the route that it or the last holder planned, unless that's closed or another is sooner.
+- A scan whose route has a canceled leg gives up its booking, and needs room like a new scan.
 - A scan that can't be on time still goes by the earliest route.
 - When a booking is given up, the node's other scans move to any earlier route that this opens.
   The most urgent has the first choice, of that room and of any that the others leave as they move.
@@ -40,6 +53,8 @@
 - Without `--verbose`, a scan's history has its plans, losses and discarded repeats, and stops when
   it's delivered.
 - A run ends when the timetable does, and a scan that isn't delivered by then has missed its deadline.
+- `--loss` picks whole contacts, and each loses all that it carries, news included.
+- A deadline may be before its scan is made, and is then missed.
 - A scenario's lines may end in LF, CR LF or CR.
 - A contact has to take at least a minute, and a scan has to have at least a byte. A contact with no
   capacity still carries notices and confirmations.

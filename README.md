@@ -52,20 +52,21 @@ src/network.stet is the simulated network. NOTES.md has the choices that the spe
 
 ## What's proved
 
-The proofs are about runs that finish. They start from the scenario once it has been read.
+The proofs are about runs that finish. They start from the scenario once it has been read. That each
+node is given the scenario's timetable and the right time is only tested.
 
 - No scan is ever lost. Whatever is canceled or fails, some node holds each scan after every step of
   a run, from when it's made to the end.
 - A node drops a copy only on a confirmation of that very copy, or for one that has gone further.
 - A node confirms each copy that it receives, in its reply and in its news, and only once it has
-  stored that one, or one that had gone at least as far.
-- A node forgets no notice or confirmation, makes up none, and loads them all on each contact that
-  leaves, even one with no capacity. When they arrive is only tested.
+  stored that one, or one that had gone at least as far. It may have passed that one on by then.
+- A node forgets no notice or confirmation, and makes up none. Each contact that leaves, even one with
+  no capacity, carries all that its far end doesn't have yet. When they arrive is only tested.
 - A plan starts at the node that makes it, and never uses a departure before the scan would be there.
 - A node books only its own contacts, and never books or loads more bytes than one can carry.
 - When a node chooses a route, it avoids the contacts that it has heard are canceled or has filled,
-  and no such route arrives sooner. It finds none only if there's none. That it chooses again when
-  things change is only tested.
+  and no such route arrives sooner. It finds none only if there's none. That it frees room and chooses
+  again when things change is only tested.
 - A scan's verdict says MISSED DEADLINE, and it's counted as missed, exactly if the run's log doesn't
   have it delivered by its deadline. The log itself, and the report around the verdict, are only tested.
 
@@ -80,7 +81,9 @@ Most of these are compared with slow models, on generated timetables.
 
 - Notices and confirmations travel exactly as fast as the contacts allow, by way of any node, and a
   copy is dropped as soon as its confirmation comes.
-- A sender waits just until a confirmation could have come, and then plans again or sends a spare copy.
+- A sender waits just until a confirmation is overdue, or it knows that none can come, and then plans
+  again or sends a spare copy.
+- A booked scan keeps its route or gets a sooner one, unless a leg is canceled or it's a spare copy.
 - A node chooses again whenever it should, gives room to the most urgent scan first and to spare
   copies last, and breaks a tie by the fewest handovers.
 - A plan that's taken over from the last holder has only scheduled contacts.
@@ -88,5 +91,10 @@ Most of these are compared with slow models, on generated timetables.
   delivery once, when it happens.
 - Reading scenarios, the report's itineraries, histories and totals, and the exit codes.
 
-Every node keeps every notice and confirmation, so cost grows with nodes times scans. A week with 50
-nodes and 1,000 scans takes under a second. One with 400 nodes and 15,000 scans takes a minute and 3 GB.
+## Time and memory
+
+Every node keeps every notice and confirmation, so memory grows with nodes times handovers. A week with
+50 nodes and 1,000 scans takes under a second, or a few if it's crowded. One with 400 nodes and 15,000
+scans takes 5 seconds and 2.5 GB. It's slowest where room is short and no confirmation can come back,
+since spare copies are planned over and over. With hourly ferries and none that leaves the office, 50
+nodes take 10 seconds for 1,000 scans, and half a minute for 3,000.
