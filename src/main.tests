@@ -165,6 +165,36 @@ test "a sender stops waiting when it hears that its last way back is canceled" w
   })
 }
 
+test "a sender doesn't wait while its last on-time sailing leaves empty" with scenarios {
+  with_tool(() => {
+    result = run_command("", input: """
+      office O
+      relay A
+      ferry F1 A O 08:00 09:00 1MB
+      ferry F2 A O 12:00 13:00 1MB
+      ferry B1 O A 17:00 18:00 1MB
+      ferry F3 A O 08:00+1 09:00+1 1MB
+      scan S A 07:00 20:00 1MB
+      lose F1
+      """)
+
+    expect result.exit_code == 0
+    expect result.stdout == """
+      S: 1MB, ready at A at 07:00, due by 20:00
+        Delivered on time, at 13:00
+        Itinerary
+          12:00 - 13:00  ferry F2  A to O
+        History
+          07:00  A plans F1, to arrive at 09:00
+          09:00  The handover on F1 fails
+          09:00  A can't wait for a confirmation of F1, and plans F2 for a spare copy, to arrive at 13:00
+
+      1 scan: 1 on time, 0 late, 0 not delivered
+
+      """
+  })
+}
+
 test "room that a canceled plan frees goes to a scan that was stranded" with scenarios {
   with_tool(() => {
     result = run_lines("""
