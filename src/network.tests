@@ -1,7 +1,7 @@
 // These tests judge whole runs by what was recorded, and use none of the nodes' own logic.
 import ./planner { Cause }
 import ./samples { busy_world, every_way, office }
-import ./timetable { ContactId }
+import ./timetable { ContactId, Scan }
 
 fn logs(world: Scenario) -> List<(Time, NodeId, Event)> {
   run(world).records.filter_map(record => if record.happening is :logged(at, event) {
@@ -271,6 +271,32 @@ test "a sender plans again once a confirmation is overdue, or it knows none can 
       expect (Int(time), decision.cause) == (due, cause)
     } else {
       expect time <= due and next is :released(_) | :stored(_, _)
+    }
+  }
+}
+
+// Whether these contacts, however they're booked, could get the scan to the office in time.
+fn can_be_on_time(contacts: [Contact], scan: Scan, from: NodeId, start: Time) -> Bool {
+  every_way(contacts.filter(contact => contact.capacity >= scan.size), from, start, office)
+    .any(((arrives, _)) => arrives <= scan.deadline)
+}
+
+test "a sender never waits away its last chance to be on time" (seed: u32) {
+  world = busy_world(seed)
+  events = logs(world)
+  for index, (_, sender, sent) in events {
+    :sent(id, contact) = sent else continue
+    scan = world.submissions[Int(id)].scan
+    running_at_first = believed_to_run(world, events[..index], sender)
+    (due, _) = every_way(running_at_first, contact.to, contact.arrives, sender).min() else continue
+    (stopped, _, _) = events[index + 1..].first_where(
+      ((_, at, event)) => at == sender and acts_on(event, id)
+    ) else panic("a sender never waits for ever")
+
+    for now in contact.arrives..stopped {
+      running = believed_to_run(world, events.filter(((time, _, _)) => time <= now), sender)
+      expect can_be_on_time(running, scan, sender, due)
+        or not can_be_on_time(running, scan, sender, now)
     }
   }
 }
