@@ -1,15 +1,11 @@
 # Notes
 
 ## Open questions about the spec
+- **Is a confirmation ever overdue once it can't come?** Here it isn't. A sender that couldn't wait,
+  and then hears that its last way back is canceled, keeps its copy as a spare.
 - **How does a confirmation get back?** The spec only says that cancellation notices travel slowly.
   Here a radio window is answered at once, and a ferry's confirmation has to come back on later
   contacts, as a notice does.
-- **How long does a sender wait for it?** Until the timetable says that it could have come, even if
-  that's after the scan's deadline. If the timetable has no way back, or the sender hears that every
-  one is canceled, it can't tell a lost handover from a good one. So it stops waiting, and keeps
-  sending spare copies in room that none of its other scans needs. Waiting can cost a deadline: if a
-  09:00 handover is lost and the ferry back comes at 18:00, a noon sailing leaves empty. A spare
-  could be sent meanwhile, at the cost of more copies.
 - **Should a spare copy give way at later holders too?** Here it doesn't. So even when nothing fails,
   a spare of a delivered scan can fill a relay's last ferry and strand another scan. It could be
   marked as a spare, but then the only copy left after a lost handover would go last all the way.
@@ -32,6 +28,8 @@
 4. A node's plan is the earliest arrival that it can see, and it gives up only if it sees no route.
 5. A node learns of a cancellation only where it's posted, by missing the sailing, or from a contact.
 6. Every scan that misses its deadline is reported.
+7. Once its ferry is due to have arrived, a sender never goes on waiting when it has an on-time route
+   now and would have none after the wait.
 
 ## Other rules
 - A scan can leave in the minute that it's made or arrives, and is on time in its deadline's minute.
@@ -44,7 +42,14 @@
 - When a booking is given up, the node's other scans move to any earlier route that this opens.
   The most urgent has the first choice, of that room and of any that the others leave as they move.
 - A scan may go back to a node that has had it before. If it's still booked there, it keeps that room.
-- A notice that leaves a sender some way back doesn't change how long it waits.
+- A sender waits until the timetable says that its confirmation could have come, and then plans the
+  scan again. A notice that leaves it some way back doesn't change when that is.
+- If there's no way back, or the sender hears that every one is canceled, it stops waiting once its
+  ferry is due to have arrived, and keeps sending spare copies.
+- It also stops waiting, and plans a spare, as soon as rule 7 says so. For that, a contact counts if
+  it's large enough for the scan and not known to be canceled, however it's booked. If the spare hasn't
+  left when the confirmation is overdue, the scan is planned again as an ordinary one.
+- Once a spare leaves, its sender goes by that latest handover, under the same rules.
 - Spare copies take turns for room. The next holder can't tell whether the first copy got through,
   and treats a spare as any other scan.
 - A scan is delivered when its first copy reaches the office, and its itinerary is that copy's. An

@@ -67,6 +67,9 @@ node is given the scenario's timetable and the right time is only tested.
 - When a node chooses a route, it avoids the contacts that it has heard are canceled or has filled,
   and no such route arrives sooner. It finds none only if there's none. That it frees room and chooses
   again when things change is only tested.
+- When a sender decides whether to wait for a confirmation that can still come, it waits unless it has
+  an on-time route now and would have none then. That it decides when its ferry is due, and again when
+  a notice matters, is only tested.
 - A scan's verdict says MISSED DEADLINE, and it's counted as missed, exactly if the run's log doesn't
   have it delivered by its deadline. The log itself, and the report around the verdict, are only tested.
 
@@ -81,8 +84,8 @@ Most of these are compared with slow models, on generated timetables.
 
 - Notices and confirmations travel exactly as fast as the contacts allow, by way of any node, and a
   copy is dropped as soon as its confirmation comes.
-- A sender waits just until a confirmation is overdue, or it knows that none can come, and then plans
-  again or sends a spare copy.
+- A sender waits just until a confirmation is overdue, it knows that none can come, or waiting would
+  cost its last chance to be on time. It then plans again or sends a spare copy.
 - A booked scan keeps its route or gets a sooner one, unless a leg is canceled or it's a spare copy.
 - A node chooses again whenever it should, gives room to the most urgent scan first and to spare
   copies last, and breaks a tie by the fewest handovers.

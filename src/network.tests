@@ -233,52 +233,72 @@ fn acts_on(event: Event, id: ScanId) -> Bool {
   }
 }
 
-// When and why the sender gives up on the handover that's logged at `index`, if it hears nothing.
-fn end_of_wait(
-  world: Scenario,
-  events: [(Time, NodeId, Event)],
-  index: Int,
-  contact: Contact,
-) -> (Int, Cause) {
-  if contact.medium is :radio { return (contact.arrives, :unconfirmed(contact)) }
-
-  var due: Int? = none
-  for later in index..events.size {
-    (time, at, event) = events[later]
-    if due is some(end) and time > end { break }
-    if later > index and not (at == contact.from and event is :heard_canceled(_)) { continue }
-    running = believed_to_run(world, events[..later + 1], contact.from)
-    (back, _) = every_way(running, contact.to, contact.arrives, contact.from).min()
-      else return (max(time, contact.arrives), :no_way_back(contact))
-
-    due = due else back
-  }
-
-  (due else panic("the handover itself is looked at"), :unconfirmed(contact))
-}
-
-test "a sender plans again once a confirmation is overdue, or it knows none can come" (seed: u32) {
-  world = busy_world(seed)
-  events = logs(world)
-  for index, (_, sender, sent) in events {
-    :sent(id, contact) = sent else continue
-    (due, cause) = end_of_wait(world, events, index, contact)
-    (time, _, next) = events[index + 1..].first_where(
-      ((_, at, event)) => at == sender and acts_on(event, id)
-    ) else panic("a sender never waits for ever")
-
-    if next is :planned(decision) {
-      expect (Int(time), decision.cause) == (due, cause)
-    } else {
-      expect time <= due and next is :released(_) | :stored(_, _)
-    }
-  }
-}
-
 // Whether these contacts, however they're booked, could get the scan to the office in time.
 fn can_be_on_time(contacts: [Contact], scan: Scan, from: NodeId, start: Time) -> Bool {
   every_way(contacts.filter(contact => contact.capacity >= scan.size), from, start, office)
     .any(((arrives, _)) => arrives <= scan.deadline)
+}
+
+// When and why the sender plans again after the handover that's logged at `index`, if it hears no
+// confirmation and sends nothing more.
+fn plans_after(
+  world: Scenario,
+  events: [(Time, NodeId, Event)],
+  index: Int,
+  scan: Scan,
+  contact: Contact,
+) -> List<(Int, Cause)> {
+  if contact.medium is :radio { return [(contact.arrives, :unconfirmed(contact))] }
+
+  sender = contact.from
+  running_at_first = believed_to_run(world, events[..index], sender)
+  (due, _) = every_way(running_at_first, contact.to, contact.arrives, sender).min()
+    else return [(contact.arrives, :no_way_back(contact))]
+
+  var plans = List<(Int, Cause)>()
+  for now in contact.arrives..=due {
+    running = believed_to_run(world, events.filter(((time, _, _)) => time <= now), sender)
+    if every_way(running, contact.to, contact.arrives, sender).is_empty() {
+      return if plans.is_empty() { [(now, :no_way_back(contact))] } else { plans }
+    }
+
+    if plans.is_empty()
+        and can_be_on_time(running, scan, sender, now)
+        and not can_be_on_time(running, scan, sender, due) {
+      plans.push((now, :cannot_wait(contact)))
+    }
+  }
+
+  plans + [(due, :unconfirmed(contact))]
+}
+
+test "a sender plans again once a confirmation is overdue, can't come or can't be waited for" (
+  seed: u32,
+) {
+  world = busy_world(seed)
+  events = logs(world)
+  for index, (_, sender, sent) in events {
+    :sent(id, contact) = sent else continue
+    var expected = plans_after(world, events, index, world.submissions[Int(id)].scan, contact)
+    var is_waiting = true
+    for (time, at, event) in events[index + 1..] {
+      if at != sender or not acts_on(event, id) { continue }
+      :planned(decision) = event else {
+        // It may drop the copy or get another at any time, but sends one only after planning it.
+        if event is :sent(_, _) { expect not is_waiting }
+        expected.retain(((due, _)) => due < time or (due == time and event is :sent(_, _)))
+        break
+      }
+
+      if is_waiting or decision.cause is :unconfirmed(_) | :no_way_back(_) | :cannot_wait(_) {
+        expect expected.first() == (Int(time), decision.cause)
+        expected.remove(0)
+        is_waiting = false
+      }
+    }
+
+    expect expected == []
+  }
 }
 
 test "a sender never waits away its last chance to be on time" (seed: u32) {

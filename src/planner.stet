@@ -12,6 +12,7 @@ pub type Cause =
   | better_route
   | unconfirmed(Contact)  // The confirmation of this handover is overdue.
   | no_way_back(Contact)  // No confirmation of it can come, so the plan is for a spare copy.
+  | cannot_wait(Contact)  // Waiting for it would cost the deadline, so this is for a spare too.
 
 // A new or changed plan. With no route, the scan is stranded where it is.
 pub data Decision { scan: ScanId, cause: Cause, route: Route?, is_spare: Bool }
@@ -25,13 +26,32 @@ type Stage =
   | unbooked(intended: List<Contact>)  // The legs that it was last meant to take, if any.
   | booked(Route)
   | stranded
-  | sent(Contact, wait_until: Time)
+  // At `until`, the sender asks whether to go on waiting. `fallback` would still be on time then.
+  | waiting(until: Time, fallback: List<Contact>)
+  | done_waiting(Cause, intended: List<Contact>)
 
-// `blind_sends` counts the latest handovers, if no confirmation of them could come back.
-type Job { scan: Scan, stage: Stage, blind_sends: Int = 0 }
+// `due` is when its confirmation could be back, or none if it never can.
+type Handover { contact: Contact, due: Time? }
 
-// A spare copy has probably got through already, so it only gets room that other scans leave.
-fn Job.is_spare(self) -> Bool { @blind_sends > 0 }
+type Job {
+  scan: Scan,
+  stage: Stage,
+  handover: Handover? = none,  // The latest one, until its confirmation is overdue.
+  sends: Int = 0,              // How often it has left since it was last planned as ordinary.
+}
+
+// A spare copy has probably got through already, so it only gets room that other scans leave. Any
+// copy that's planned while its last handover isn't overdue is one.
+fn Job.is_spare(self) -> Bool { @handover is not none }
+
+fn Job.intended(self) -> List<Contact> {
+  if @stage is :unbooked(legs) | :done_waiting(_, legs) { legs } else { [] }
+}
+
+// When the clock alone may next change this scan's plan.
+fn Job.wakes_at(self) -> Time? {
+  if @stage is :waiting(until, _) { until } else { @handover?.due }
+}
 
 // Whether more room on a contact could give this scan an earlier route than it has.
 fn Job.may_gain(self, contact: Contact, room_before: Int, room_now: Int) -> Bool {
@@ -83,21 +103,24 @@ pub fn Planner.remove(edit self, id: ScanId) {
 pub fn Planner.cancel(edit self, contact: ContactId) {
   if not @canceled.add(contact) { return }
   @needs_review = true
-  @end_hopeless_waits()
+  @reconsider_waits(contact)
 }
 
-// A handover that has lost its last way back is treated as one that never had any.
-fn Planner.end_hopeless_waits(edit self) {
+// A handover that has lost its last way back is treated as one that never had any. Its wait is
+// looked at again, and so is one that has lost its fallback.
+fn Planner.reconsider_waits(edit self, canceled: ContactId) {
   var awaited = Set<Contact>()
   for _, job in @jobs {
-    if job.stage is :sent(contact, _) and not job.is_spare() { awaited.add(contact) }
+    if job.handover is some(handover) and handover.due is not none { awaited.add(handover.contact) }
   }
 
   hopeless = awaited.filter(contact => @confirmation_due(contact) is none)
   for _, edit job in @jobs {
-    if job.stage is :sent(contact, _) and hopeless.has(contact) {
-      job.stage = :sent(contact, contact.arrives)
-      job.blind_sends = 1
+    contact = job.handover?.contact else continue
+    if hopeless.has(contact) { job.handover = Handover { contact, due: none } }
+    :waiting(_, fallback) = job.stage else continue
+    if hopeless.has(contact) or fallback.any(leg => leg.id == canceled) {
+      job.stage = :waiting(contact.arrives, [])
     }
   }
 }
@@ -110,9 +133,8 @@ pub fn Planner.depart(edit self, contact: Contact) -> List<Departure> {
   scans = @bookings.close(contact)
   if scans.is_empty() { return [] }
 
-  due = @confirmation_due(contact)
-  wait_until = due else contact.arrives
-  @next_wait_ends = min(@next_wait_ends else wait_until, wait_until)
+  handover = Handover { contact, due: @confirmation_due(contact) }
+  @next_wait_ends = min(@next_wait_ends else contact.arrives, contact.arrives)
 
   var departures = List<Departure>()
   for at, scan in scans {
@@ -121,8 +143,9 @@ pub fn Planner.depart(edit self, contact: Contact) -> List<Departure> {
     edit job = @jobs[scan.id]
     :booked(route) = job.stage else panic("a scan on a manifest has a booked route")
     departures.push(Departure { scan, onward: route.legs[1..] })
-    job.stage = :sent(contact, wait_until)
-    job.blind_sends = if due is none { job.blind_sends + 1 } else { 0 }
+    job.sends = if job.is_spare() { job.sends + 1 } else { 1 }
+    job.stage = :waiting(contact.arrives, [])
+    job.handover = handover
   }
 
   departures
@@ -152,7 +175,14 @@ pub fn Planner.review(edit self, now: Time) -> List<Decision> {
 
   if not (@needs_review or (@next_wait_ends is some(time) and time <= now)) { return [] }
 
-  (queue, spares) = @ready_scans(now)
+  woken = @jobs.filter_map((id, job) => if job.wakes_at() is some(time) and time <= now {
+    id
+  } else {
+    none
+  })
+
+  for id in woken { @review_wait(id, now) }
+  (queue, spares) = @ready_scans()
   for id in spares { @unbook(id) }
   var decisions = @settle(queue, now)
   for id in spares {
@@ -160,24 +190,76 @@ pub fn Planner.review(edit self, now: Time) -> List<Decision> {
   }
 
   @needs_review = false
-  @next_wait_ends = @jobs
-    .filter_map((_, job) => if job.stage is :sent(_, wait_until) { wait_until } else { none })
-    .min()
-
+  @next_wait_ends = @jobs.filter_map((_, job) => job.wakes_at()).min()
   decisions
+}
+
+// Ends a scan's wait if its confirmation is overdue, can't come or would come too late to act on.
+fn Planner.review_wait(edit self, id: ScanId, now: Time) {
+  handover = @jobs[id].handover else panic("only a handover is waited for")
+  if handover.due is some(due) and due <= now {
+    @unbook(id)
+    edit job = @jobs[id]
+    job.stage = :done_waiting(:unconfirmed(handover.contact), job.intended())
+    job.handover = none
+  } else {
+    @jobs[id].stage = @wait_or_not(@jobs[id].scan, handover, now)
+  }
+}
+
+// Time by itself opens no route, so a choice to wait stands until something is canceled.
+fn Planner.wait_or_not(self, scan: Scan, handover: Handover, now: Time) -> Stage {
+  // It waits just if a confirmation can come, and that doesn't cost its last chance to be on time.
+  claim (result is :waiting(_, _))
+    == (handover.due is some(due)
+      and (@can_be_on_time(scan, due) or not @can_be_on_time(scan, now)))
+  claim if result is :waiting(until, _) { handover.due == until }
+
+  due = handover.due else return :done_waiting(:no_way_back(handover.contact), [])
+  if @on_time_route(scan, due) is some(fallback) { return :waiting(due, fallback.legs) }
+  if @on_time_route(scan, now) is none { return :waiting(due, []) }
+  :done_waiting(:cannot_wait(handover.contact), [])
+}
+
+// As far as this node knows, the route would be on time if nothing else were booked on it.
+spec fn Planner.is_in_time(self, route: Route, scan: Scan, start: Time) -> Bool {
+  joins(route, @owner(), start, @timetable.office)
+    and route.arrives() <= scan.deadline
+    and every leg in route.legs {
+      @timetable.contacts.has(leg) and not @knows_canceled(leg.id) and scan.size <= leg.capacity
+    }
+}
+
+spec fn Planner.can_be_on_time(self, scan: Scan, start: Time) -> Bool {
+  any route: Route { @is_in_time(route, scan, start) }
+}
+
+fn Planner.on_time_route(self, scan: Scan, start: Time) -> Route? {
+  claim (result is not none) == @can_be_on_time(scan, start)
+  claim if result is some(route) { @is_in_time(route, scan, start) }
+
+  route = try earliest_route(
+    @timetable.value,
+    @bookings.owner,
+    start,
+    @timetable.office,
+    leg => not @canceled.has(leg.id) and scan.size <= leg.capacity,
+  )
+
+  if route.arrives() <= scan.deadline { route } else { none }
 }
 
 // The scans that aren't waiting for a confirmation, in the order that they get room: first the
 // ordinary ones, by deadline, and then the spares, which take turns.
-fn Planner.ready_scans(self, now: Time) -> (List<ScanId>, List<ScanId>) {
+fn Planner.ready_scans(self) -> (List<ScanId>, List<ScanId>) {
   var queue = List<ScanId>(), spares = List<ScanId>()
   for id, job in @jobs {
-    if job.stage is :sent(_, wait_until) and now < wait_until { continue }
+    if job.stage is :waiting(_, _) { continue }
     if job.is_spare() { spares.push(id) } else { queue.push(id) }
   }
 
   queue.sort_by(id => (@jobs[id].scan.deadline, id))
-  spares.sort_by(id => (@jobs[id].blind_sends, @jobs[id].scan.deadline, id))
+  spares.sort_by(id => (@jobs[id].sends, @jobs[id].scan.deadline, id))
   (queue, spares)
 }
 
@@ -193,7 +275,8 @@ fn Planner.settle(edit self, queue: [ScanId], now: Time) -> List<Decision> {
   }
 
   may_improve = replace(edit @has_freed_room, false)
-  var needs_plan = queue.map(id => may_improve or @jobs[id].stage is :unbooked(_) | :sent(_, _))
+  var needs_plan =
+    queue.map(id => may_improve or @jobs[id].stage is :unbooked(_) | :done_waiting(_, _))
   var decisions = List<Decision>(), at = 0
   while at < queue.size {
     if not replace(edit needs_plan[at], false) {
@@ -250,7 +333,7 @@ fn Planner.plan(edit self, id: ScanId, now: Time) -> Decision? {
 
   @unbook(id)
   job = @jobs[id]
-  route = @choose_route(job.scan, now, if job.stage is :unbooked(legs) { legs } else { [] })
+  route = @choose_route(job.scan, now, job.intended())
   cause = @cause_of_change(job, route)
   if route is some(chosen) {
     @bookings.book(chosen.legs[0], job.scan)
@@ -309,7 +392,7 @@ fn Planner.cause_of_change(self, job: Job, route: Route?) -> Cause? {
       :better_route
     }
     :stranded => if route is none { none } else { :better_route }
-    :sent(contact, _) => if job.is_spare() { :no_way_back(contact) } else { :unconfirmed(contact) }
-    :booked(_) => panic("a scan is unbooked before it's planned again")
+    :done_waiting(cause, _) => cause
+    :booked(_) | :waiting(_, _) => panic("a scan isn't planned while it's booked or waiting")
   }
 }

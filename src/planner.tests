@@ -183,19 +183,70 @@ test "of spare copies that have been sent as often, the most urgent goes first" 
     == [(2, :no_way_back(roomy), [2]), (1, :no_way_back(roomy), none)]
 }
 
-test "spare copies take turns" {
-  contacts = List.filled_by(4, at => ferry(at, canna, office, at * 10, at * 10 + 5))
-  var planner = planner_at_canna(contacts)
-  planner.add(scan(1, 6, deadline: 50), [])
-  planner.add(scan(2, 6, deadline: 90), [])
-
+// The scans that leave on these contacts, in order.
+fn sent_on(edit planner: Planner, contacts: [Contact]) -> List<Int> {
   var sent = List<Int>()
   for contact in contacts {
     _ = planner.review(contact.departs)
     for departure in planner.depart(contact) { sent.push(Int(departure.scan.id)) }
   }
 
-  expect sent == [1, 2, 1, 2]
+  sent
+}
+
+test "spare copies take turns" {
+  contacts = List.filled_by(4, at => ferry(at, canna, office, at * 10, at * 10 + 5))
+  var planner = planner_at_canna(contacts)
+  planner.add(scan(1, 6, deadline: 50), [])
+  planner.add(scan(2, 6, deadline: 90), [])
+  expect sent_on(edit planner, contacts) == [1, 2, 1, 2]
+}
+
+const slow_way_back = ferry(9, office, canna, 41, 45)
+const too_late = ferry(8, canna, office, 50, 60)
+
+// Scan 1 has left on the early ferry, and would miss its deadline by waiting for a confirmation.
+fn in_a_hurry(contacts: [Contact]) -> Planner {
+  var planner = planner_at_canna([early, late, slow_way_back] + contacts)
+  planner.add(scan(1, 6, deadline: 40), [])
+  _ = planner.review(0)
+  _ = planner.depart(early)
+  planner
+}
+
+test "a sender that can't wait has no route for its spare if the last chance is booked" {
+  var planner = in_a_hurry([])
+  planner.add(scan(2, 6), [])
+  expect reviewed(edit planner, 19) == [(2, :new_scan, [2])]
+  expect reviewed(edit planner, 20) == [(1, :cannot_wait(early), none)]
+  expect reviewed(edit planner, 45) == [(1, :unconfirmed(early), none)]
+}
+
+test "a sender goes on waiting if its last chance is canceled before its ferry arrives" {
+  var planner = in_a_hurry([too_late])
+  planner.cancel(late.id)
+  expect reviewed(edit planner, 15) == [] and reviewed(edit planner, 20) == []
+  expect reviewed(edit planner, 45) == [(1, :unconfirmed(early), [8])]
+}
+
+test "a spare that couldn't wait stays a spare if its last way back is then canceled" {
+  var planner = in_a_hurry([too_late])
+  planner.add(scan(2, 6), [])
+  expect reviewed(edit planner, 20) == [(2, :new_scan, [2]), (1, :cannot_wait(early), [8])]
+  planner.cancel(slow_way_back.id)
+  _ = planner.depart(late)
+  planner.remove(ScanId(2))
+  expect reviewed(edit planner, 45) == []
+  planner.add(scan(3, 6), [])
+  expect reviewed(edit planner, 46) == [(3, :new_scan, [8]), (1, :full(too_late), none)]
+}
+
+test "spare copies that can't wait take turns too" {
+  contacts = List.filled_by(6, at => ferry(at, canna, office, at * 5, at * 5 + 2))
+  var planner = planner_at_canna(contacts + [slow_way_back])
+  planner.add(scan(1, 6, deadline: 30), [])
+  planner.add(scan(2, 6, deadline: 40), [])
+  expect sent_on(edit planner, contacts) == [1, 2, 1, 2, 1, 2]
 }
 
 // Adds a scan in place of any other with its id, which frees that one's room.
@@ -211,7 +262,7 @@ fn open_contacts(planner: Planner, job: Job) -> List<Contact> {
     taken = planner.jobs.values()
       .filter(
         other => other.scan != job.scan
-          and (other.blind_sends == 0 or job.blind_sends > 0)
+          and (not other.is_spare() or job.is_spare())
           and other.stage is :booked(route)
           and route.legs[0] == contact
       )
@@ -235,8 +286,8 @@ test "after every review, each waiting scan has the earliest route that's open t
 
     _ = planner.review(now)
     for _, job in planner.jobs {
-      if job.stage is :sent(_, wait_until) {
-        expect now < wait_until
+      if job.stage is :waiting(until, _) {
+        expect now < until
       } else {
         planned = if job.stage is :booked(route) { Int(route.arrives()) } else { none }
         expect planned
@@ -290,7 +341,7 @@ test "a booked scan is never put back, unless its route is canceled or it's a sp
   for now in 0..13 {
     var promised = Map<ScanId, Route>()
     for id, job in planner.jobs {
-      if job.blind_sends == 0 and job.stage is :booked(route) { promised[id] = route }
+      if not job.is_spare() and job.stage is :booked(route) { promised[id] = route }
     }
 
     for _ in 0..rng.below(5) {

@@ -196,6 +196,7 @@ fn describe_decision(decision: Decision, scan: Scan, names: Names) -> Text {
     :better_route => "sees a better route, and "
     :unconfirmed(contact) => "has no confirmation of {names.contact(contact.id)}, and "
     :no_way_back(contact) => "can't get a confirmation of {names.contact(contact.id)}, and "
+    :cannot_wait(contact) => "can't wait for a confirmation of {names.contact(contact.id)}, and "
   }
 
   purpose = if decision.is_spare { " for a spare copy" } else { "" }
