@@ -343,6 +343,40 @@ test "a spare that hasn't left is ordinary again when the confirmation is overdu
   })
 }
 
+test "a spare of a delivered scan doesn't strand another scan at a relay" with scenarios {
+  with_tool(() => {
+    result = run_command("", input: """
+      office O
+      relay A B
+      ferry F1 A O 08:00 09:00 1MB
+      ferry F2 A B 10:00 11:00 1MB
+      ferry F3 B O 14:00 15:00 1MB
+      scan S A 07:00 16:00 1MB
+      scan T B 12:00 18:00 1MB
+      """)
+
+    expect result.exit_code == 0
+    expect result.stdout == """
+      S: 1MB, ready at A at 07:00, due by 16:00
+        Delivered on time, at 09:00
+        Itinerary
+          08:00 - 09:00  ferry F1  A to O
+        History
+          07:00  A plans F1, to arrive at 09:00
+
+      T: 1MB, ready at B at 12:00, due by 18:00
+        Delivered on time, at 15:00
+        Itinerary
+          14:00 - 15:00  ferry F3  B to O
+        History
+          12:00  B plans F3, to arrive at 15:00
+
+      2 scans: 2 on time, 0 late, 0 not delivered
+
+      """
+  })
+}
+
 test "room that a canceled plan frees goes to a scan that was stranded" with scenarios {
   with_tool(() => {
     result = run_lines("""
