@@ -1,0 +1,130 @@
+// A model of which copies are spares. It follows a run's log, and uses none of the nodes' own
+// logic.
+import ./network
+import ./planner { Decision }
+import ./samples { busy_world, every_way, office }
+import ./scenario { Scenario }
+import ./timetable { Contact, ContactId, NodeId, ScanId }
+
+// A node's copy of a scan.
+type Held {
+  is_spare: Bool = false,
+  was_handed_spare: Bool = false,
+  legs: List<Contact> = [],
+  left_on: Contact? = none,  // Its latest handover, unless that's overdue.
+  is_waiting: Bool = false,
+}
+
+type Model {
+  contacts: List<Contact>,
+  copies: Map<(NodeId, ScanId), Held> = Map(),
+  parcels: Map<(Contact, ScanId), Held> = Map(),  // Each copy as it was when it left.
+  heard: Set<(NodeId, ContactId)> = Set(),
+}
+
+fn Model.believed_to_run(self, at: NodeId) -> List<Contact> {
+  @contacts.filter(contact => not @heard.has((at, contact.id)))
+}
+
+fn Model.has_way_back(self, sent: Contact) -> Bool {
+  sent.medium is :radio
+    or not every_way(@believed_to_run(sent.from), sent.to, sent.arrives, sent.from).is_empty()
+}
+
+fn Model.follow(edit self, happening: network.Happening) {
+  :logged(at, event) = happening else return
+  match event {
+    :heard_canceled(contact) => _ = @heard.add((at, contact))
+    :planned(decision) => @plan(at, decision)
+    :sent(id, contact) => {
+      @parcels[(contact, id)] = @copies[(at, id)]
+      edit held = @copies[(at, id)]
+      held.left_on = contact
+      held.is_waiting = true
+    }
+    :stored(id, contact) => @store(at, id, @parcels[(contact, id)])
+    :stored_before(id, contact) => if not @parcels[(contact, id)].is_spare {
+      edit held = @copies.get((at, id)) else return
+      if not held.was_handed_spare { return }
+      held.was_handed_spare = false
+      held.is_spare = false
+      if not held.is_waiting { held.left_on = none }
+    }
+    :released(confirmation) => _ = @copies.swap_remove((at, confirmation.scan))
+    :delivered(_) => {}
+  }
+}
+
+fn Model.plan(edit self, at: NodeId, decision: Decision) {
+  edit held = @copies.get_or_insert((at, decision.scan), Held {})
+  held.legs = decision.route?.legs else []
+  held.is_waiting = false
+  if decision.cause is :no_way_back(_) | :cannot_wait(_) { held.is_spare = true }
+  if decision.cause is :unconfirmed(_) {
+    held.is_spare = held.was_handed_spare
+    held.left_on = none
+  }
+}
+
+fn Model.store(edit self, at: NodeId, id: ScanId, parcel: Held) {
+  var fresh = Held {
+    is_spare: parcel.is_spare,
+    was_handed_spare: parcel.is_spare,
+    legs: parcel.legs[1..],
+  }
+
+  if @copies.get((at, id)) is some(held) and not held.was_handed_spare {
+    match held.left_on {
+      none => fresh = Held { legs: if held.legs.is_empty() { fresh.legs } else { held.legs } }
+      some(sent) if not @has_way_back(sent) => {}
+      some(_) if held.is_waiting or not parcel.is_spare => fresh = Held { legs: fresh.legs }
+      some(_) => fresh = Held { ..held, legs: fresh.legs }
+    }
+  }
+
+  @copies[(at, id)] = fresh
+}
+
+test "a plan is for a spare just while the node's copy is one, wherever it has got to" (seed: u32) {
+  world = busy_world(seed)
+  var model = Model { contacts: world.contacts }
+  for record in network.run(world).records {
+    model.follow(record.happening)
+    if record.happening is :logged(at, :planned(decision)) {
+      expect decision.is_spare == model.copies[(at, decision.scan)].is_spare
+    }
+  }
+}
+
+// No ordinary scan that this contact has left behind could have arrived sooner in the spares' room.
+fn Model.has_put_spares_last(self, world: Scenario, contact: Contact) -> Bool {
+  var room: Int = contact.capacity
+  for (by, id), parcel in @parcels {
+    if by == contact and not parcel.is_spare { room -= world.submissions[Int(id)].scan.size }
+  }
+
+  for (at, id), held in @copies {
+    size = world.submissions[Int(id)].scan.size
+    if at != contact.from or held.is_spare or held.is_waiting or size > room { continue }
+
+    // A route that comes back here would need more of this node's room.
+    onward = @believed_to_run(at).filter(leg => leg.capacity >= size and leg.from != at)
+    (soonest, _) = every_way(onward, contact.to, contact.arrives, office).min() else continue
+    if not (held.legs.last() is some(leg) and leg.arrives <= soonest) { return false }
+  }
+
+  true
+}
+
+test "no spare leaves in room that an ordinary scan could have used to arrive sooner" (seed: u32) {
+  world = busy_world(seed)
+  var model = Model { contacts: world.contacts }
+  for minute in network.run(world).records.chunks_by(record => record.time) {
+    for record in minute { model.follow(record.happening) }
+    for record in minute {
+      if record.happening is :logged(_, :sent(_, contact)) {
+        expect model.has_put_spares_last(world, contact)
+      }
+    }
+  }
+}
