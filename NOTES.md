@@ -3,45 +3,38 @@
 ## Open questions about the spec
 - **Is a confirmation ever overdue once it can't come?** Here it isn't. A sender that couldn't wait,
   and then hears that its last way back is canceled, keeps its copy as a spare.
-- **How does a confirmation get back?** The spec only says that cancellation notices travel slowly.
-  Here a radio window is answered at once, and a ferry's confirmation has to come back on later
-  contacts, as a notice does.
-- **Should a spare copy give way at later holders too?** Here it doesn't. So even when nothing fails,
-  a spare of a delivered scan can fill a relay's last ferry and strand another scan. It could be
-  marked as a spare, but then the only copy left after a lost handover would go last all the way.
-- **Should a relay forward a repeat of a scan that it has already passed on?** Here it confirms the
-  repeat and discards it, unless it has come by more hops than any before. If the first copy is
-  stranded further on, the scan stays undelivered, though the relay had a route for the repeat.
-  Forwarding repeats would save that scan, but takes room from others.
-- **Should a node count its own scans against a later leg's capacity?** Here it doesn't. So it may
-  send two scans toward a window that holds one, and strand the second, though its own later ferry
-  had room. Crowded neighbours can also pass a scan back and forth, each unaware that the other is full.
-- **Do notices and confirmations use up capacity?** Here they don't, since they're tiny beside a scan.
-- **May a scan be split over several contacts?** Here it may not.
-- **May an urgent scan take the room that another has booked?** Here it may not, unless the other is
-  a spare copy.
+- **What if an ordinary copy comes after a handed spare has been sent on?** Here the held copy still
+  becomes ordinary. If the node is waiting on that handover, it goes on waiting by the usual rules.
 
 ## Rules that must always hold
 1. A plan never uses a departure before the scan would arrive there.
 2. A node never books more bytes than a contact can carry, and books only its own contacts.
-3. A node keeps its copy until the next holder confirms having stored it, so no scan is ever lost.
+3. A node keeps its copy, spare or not, until the next holder confirms having stored it, so no scan is
+   ever lost.
 4. A node's plan is the earliest arrival that it can see, and it gives up only if it sees no route.
 5. A node learns of a cancellation only where it's posted, by missing the sailing, or from a contact.
 6. Every scan that misses its deadline is reported.
 7. Once its ferry is due to have arrived, a sender never goes on waiting when it has an on-time route
    now and would have none after the wait.
+8. At every node, a spare copy has only room that no ordinary scan there could use to arrive sooner.
 
 ## Other rules
 - A scan can leave in the minute that it's made or arrives, and is on time in its deadline's minute.
 - A scan has to be at a radio window when it opens, and is stored when it closes.
 - Scans that need room at the same time get it by earliest deadline, and then in the file's order.
-- A node can't see other nodes' bookings, so it plans on any later leg that's large enough.
+- A scan travels whole, and doesn't take the room that an ordinary scan has booked.
+- A node can't see other nodes' bookings, and doesn't count its own scans against a later leg. So it
+  plans on any later leg that's large enough.
 - A node keeps the route that it or the last holder planned, unless that's closed or another is sooner.
 - A scan whose route has a canceled leg gives up its booking, and needs room like a new scan.
 - A scan that can't be on time still goes by the earliest route.
 - When a booking is given up, the node's other scans move to any earlier route that this opens.
   The most urgent has the first choice, of that room and of any that the others leave as they move.
 - A scan may go back to a node that has had it before. If it's still booked there, it keeps that room.
+- A relay confirms and discards a repeat of a scan, even one that it has passed on, unless the repeat
+  has come by more hops than any before.
+- A radio window is answered at once. A ferry's confirmation comes back on later contacts.
+- Notices and confirmations use no capacity.
 - A sender waits until the timetable says that its confirmation could have come, and then plans the
   scan again. A notice that leaves it some way back doesn't change when that is.
 - If there's no way back, or the sender hears that every one is canceled, it stops waiting once its
@@ -50,8 +43,14 @@
   it's large enough for the scan and not known to be canceled, however it's booked. If the spare hasn't
   left when the confirmation is overdue, the scan is planned again as an ordinary one.
 - Once a spare leaves, its sender goes by that latest handover, under the same rules.
-- Spare copies take turns for room. The next holder can't tell whether the first copy got through,
-  and treats a spare as any other scan.
+- A copy that leaves as a spare is a spare at every later holder, also after an overdue confirmation
+  there. The office takes delivery of a spare as of any copy.
+- Spares take turns for room, the least often sent first. One that has just arrived counts as not yet
+  sent.
+- A spare's arrival never turns a node's ordinary copy into a spare, or stops one that couldn't wait
+  from being ordinary again when its confirmation is overdue.
+- If an ordinary copy reaches a node that holds a spare it was handed, the held copy becomes ordinary,
+  even if the new one is discarded as a repeat. It then needs room like a new scan.
 - A scan is delivered when its first copy reaches the office, and its itinerary is that copy's. An
   undelivered scan's is that of the copy with the most hops, and a tie goes to the node that's
   declared first.

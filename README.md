@@ -29,6 +29,11 @@ handovers and radio replies at random, and `--seed` chooses which. With no file,
 from standard input. The exit code is 0 if every scan is on time, 1 if one isn't, 2 for bad input,
 and 3 if the report can't be written. If its reader goes away, as with `| head`, the code is 141.
 
+A sender that can't get a confirmation, or can't wait for one without missing the deadline, sends a
+spare copy. A spare gets only the room that ordinary scans leave, at every node that it reaches. That
+has a limit: a relay can't know that a spare is the only copy to have got through, so that copy still
+gives way, and may be late or never arrive.
+
 ## Scenarios
 
 Lines may come in any order, and `#` begins a comment. A time is `08:30`, or `08:30+1` for the next
@@ -87,6 +92,8 @@ Most of these are compared with slow models, on generated timetables.
 - A sender waits just until a confirmation is overdue, it knows that none can come, or waiting would
   cost its last chance to be on time. It then plans again or sends a spare copy.
 - A booked scan keeps its route or gets a sooner one, unless a leg is canceled or it's a spare copy.
+- A spare stays a spare at later holders until an ordinary copy reaches them, and never makes an
+  ordinary copy a spare. It has no room that an ordinary scan there could use to arrive sooner.
 - A node chooses again whenever it should, gives room to the most urgent scan first and to spare
   copies last, and breaks a tie by the fewest handovers.
 - A plan that's taken over from the last holder has only scheduled contacts.

@@ -1,6 +1,7 @@
 // These tests judge whole runs by what was recorded, and use none of the nodes' own logic.
 import ./planner { Cause }
 import ./samples { busy_world, every_way, office }
+import ./spares { promotions }
 import ./timetable { ContactId, Scan }
 
 fn logs(world: Scenario) -> List<(Time, NodeId, Event)> {
@@ -275,14 +276,27 @@ fn plans_after(
 test "a sender plans again once a confirmation is overdue, can't come or can't be waited for" (
   seed: u32,
 ) {
-  world = busy_world(seed)
+  check_waits(busy_world(seed))
+}
+
+test "a spare that couldn't wait, and is then made ordinary, has nothing left to wait for" {
+  check_waits(busy_world(2648088902))
+}
+
+fn check_waits(world: Scenario) {
   events = logs(world)
+  promoted = promotions(world)
   for index, (_, sender, sent) in events {
     :sent(id, contact) = sent else continue
     var expected = plans_after(world, events, index, world.submissions[Int(id)].scan, contact)
     var is_waiting = true
     for (time, at, event) in events[index + 1..] {
-      if at != sender or not acts_on(event, id) { continue }
+      is_promoted = not is_waiting
+        and event is :stored_before(scan, by)
+        and scan == id
+        and promoted.has((id, by))
+
+      if at != sender or not (acts_on(event, id) or is_promoted) { continue }
       :planned(decision) = event else {
         // It may drop the copy or get another at any time, but sends one only after planning it.
         if event is :sent(_, _) { expect not is_waiting }

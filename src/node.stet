@@ -9,7 +9,7 @@ import ./units { Time }
 pub type News = canceled(ContactId) | confirmed(Confirmation)
 
 // A copy on its way, with the legs that its sender planned after this one.
-pub data Parcel { sent: ScanCopy, onward: List<Contact> }
+pub data Parcel { sent: ScanCopy, onward: List<Contact>, is_spare: Bool }
 
 // `news` is the latest of the `news_count` items that the sender had. The far end has the rest.
 pub data Cargo { parcels: List<Parcel>, news: List<News>, news_count: Size = 0 }
@@ -149,9 +149,10 @@ fn Node.store(edit self, contact: Contact, parcel: Parcel) -> Confirmation {
   if @is_office and is_first {
     @log.push(:delivered(@custody.copies[scan.id]))
   } else if not @is_office and acceptance.is_new {
-    @planner.add(scan, parcel.onward)
+    @planner.add(scan, parcel.onward, parcel.is_spare)
     @log.push(:stored(scan.id, contact))
   } else {
+    if not parcel.is_spare { @planner.promote(scan.id) }
     @log.push(:stored_before(scan.id, contact))
   }
 
@@ -187,6 +188,7 @@ pub fn Node.depart(edit self, contact: Contact, news_passed: Size = 0) -> Cargo 
       itinerary: @custody.copies[departure.scan.id].itinerary,
     },
     onward: departure.onward,
+    is_spare: departure.is_spare,
   })
 
   for parcel in parcels { @log.push(:sent(parcel.sent.scan.id, contact)) }

@@ -89,7 +89,12 @@ test "a copy that comes too late to be stored is still confirmed in the news" {
 
   // Rum then gets a copy that has gone no further than its own.
   from_eigg = ferry(6, eigg, rum, 21, 22)
-  repeat = Parcel { sent: ScanCopy { scan: scan(1, 5), itinerary: [] }, onward: [onward] }
+  repeat = Parcel {
+    sent: ScanCopy { scan: scan(1, 5), itinerary: [] },
+    onward: [onward],
+    is_spare: false,
+  }
+
   reply = nodes[Int(rum)].receive(from_eigg, Cargo { parcels: [repeat], news: [] })
   expect nodes[Int(rum)].take_log().last() == :stored_before(sheet, from_eigg)
   expect reply.map(confirmation => confirmation.sender) == [eigg]

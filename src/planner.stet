@@ -36,13 +36,19 @@ type Handover { contact: Contact, due: Time? }
 type Job {
   scan: Scan,
   stage: Stage,
+  came_as_spare: Bool,
   handover: Handover? = none,  // The latest one, until its confirmation is overdue.
   sends: Int = 0,              // How often it has left since it was last planned as ordinary.
 }
 
-// A spare copy has probably got through already, so it only gets room that other scans leave. Any
-// copy that's planned while its last handover isn't overdue is one.
-fn Job.is_spare(self) -> Bool { @handover is not none }
+// A spare copy has probably got through already, so it only gets room that other scans leave.
+// Besides one that came as a spare, it's any copy that's planned before its handover is overdue.
+fn Job.is_spare(self) -> Bool { @came_as_spare or @handover is not none }
+
+// It's ordinary, or will be if its confirmation is overdue.
+fn Job.may_be_ordinary(self) -> Bool {
+  not @came_as_spare and not (@handover is some(handover) and handover.due is none)
+}
 
 fn Job.intended(self) -> List<Contact> {
   if @stage is :unbooked(legs) | :done_waiting(_, legs) { legs } else { [] }
@@ -60,7 +66,7 @@ fn Job.may_gain(self, contact: Contact, room_before: Int, room_now: Int) -> Bool
 }
 
 // A scan that's leaving, with the legs that are planned after this one.
-pub data Departure { scan: Scan, onward: List<Contact> }
+pub data Departure { scan: Scan, onward: List<Contact>, is_spare: Bool }
 
 pub type Planner {
   timetable: Frozen<Timetable>,
@@ -82,12 +88,48 @@ pub fn Planner.new(owner: NodeId, timetable: Frozen<Timetable>) -> Planner {
   Planner { timetable, bookings: Bookings(owner) }
 }
 
+pub spec fn Planner.has_spare(self, id: ScanId) -> Bool {
+  @jobs.get(id) is some(job) and job.is_spare()
+}
+
 // Takes on a scan, in place of any earlier copy. `intended` is the rest of its last holder's plan.
 // If the earlier copy has a booking, and isn't a spare, this one inherits it.
-pub fn Planner.add(edit self, scan: Scan, intended: [Contact]) {
-  if @jobs.get(scan.id) is some(job) and job.stage is :booked(_) and not job.is_spare() { return }
+pub fn Planner.add(edit self, scan: Scan, intended: [Contact], is_spare: Bool = false) {
+  claim if not (old @jobs).has(scan.id) { @has_spare(scan.id) == is_spare }
+
+  // A spare's arrival never turns an ordinary copy into a spare, and an ordinary one is never a
+  // spare.
+  claim if not is_spare or ((old @jobs).has(scan.id) and not (old self).has_spare(scan.id)) {
+    @jobs.has(scan.id) and not @has_spare(scan.id)
+  }
+
+  var job = Job { scan, stage: :unbooked(intended), came_as_spare: is_spare }
+  if @jobs.get(scan.id) is some(earlier) {
+    if earlier.stage is :booked(_) and not earlier.is_spare() { return }
+    if is_spare and earlier.may_be_ordinary() {
+      job.came_as_spare = false
+
+      // A spare that couldn't wait is still ordinary again when its confirmation is overdue.
+      if earlier.stage is not :waiting(_, _) { job.handover = earlier.handover }
+    }
+  }
+
   @remove(scan.id)
-  @jobs[scan.id] = Job { scan, stage: :unbooked(intended) }
+  @jobs[scan.id] = job
+  @needs_review = true
+}
+
+// An ordinary copy has come and been discarded, so a spare that this node was handed stands in for
+// it.
+pub fn Planner.promote(edit self, id: ScanId) {
+  if not (@jobs.get(id) is some(job) and job.came_as_spare) { return }
+  @jobs[id].came_as_spare = false
+  if @jobs[id].stage is :waiting(_, _) { return }
+  @jobs[id].handover = none
+
+  // It needs room like a new scan, and the other spares' room is now open to it.
+  @unbook(id)
+  @has_freed_room = true
   @needs_review = true
 }
 
@@ -142,7 +184,7 @@ pub fn Planner.depart(edit self, contact: Contact) -> List<Departure> {
 
     edit job = @jobs[scan.id]
     :booked(route) = job.stage else panic("a scan on a manifest has a booked route")
-    departures.push(Departure { scan, onward: route.legs[1..] })
+    departures.push(Departure { scan, onward: route.legs[1..], is_spare: job.is_spare() })
     job.sends = if job.is_spare() { job.sends + 1 } else { 1 }
     job.stage = :waiting(contact.arrives, [])
     job.handover = handover

@@ -97,7 +97,7 @@ test "a ferry's scan is planned again once its confirmation could have come back
   var planner = planner_at_canna([early, back, late])
   planner.add(scan(1, 6), [])
   _ = planner.review(0)
-  expect planner.depart(early) == [Departure { scan: scan(1, 6), onward: [] }]
+  expect planner.depart(early) == [Departure { scan: scan(1, 6), onward: [], is_spare: false }]
   expect reviewed(edit planner, 24) == []
   expect reviewed(edit planner, 25) == [(1, :unconfirmed(early), [2])]
 }
@@ -249,10 +249,76 @@ test "spare copies that can't wait take turns too" {
   expect sent_on(edit planner, contacts) == [1, 2, 1, 2, 1, 2]
 }
 
+test "a spare that was handed over stays one after an overdue confirmation, and takes turns" {
+  windows = List.filled_by(4, at => Contact {
+    ..ferry(at, canna, office, at * 5, at * 5 + 2),
+    medium: :radio,
+  })
+
+  var planner = planner_at_canna(windows + [late])
+  planner.add(scan(1, 6, deadline: 50), [], is_spare: true)
+  planner.add(scan(2, 6, deadline: 90), [], is_spare: true)
+  expect sent_on(edit planner, windows) == [1, 2, 1, 2]
+  planner.add(scan(3, 6, deadline: 99), [])
+  expect sent_on(edit planner, [late]) == [3]
+}
+
+test "a spare that has just arrived goes before one that has been sent" {
+  var planner = planner_at_canna([early, late])
+  planner.add(scan(1, 6, deadline: 50), [])
+  expect sent_on(edit planner, [early]) == [1]
+  planner.add(scan(2, 6, deadline: 90), [late], is_spare: true)
+  expect sent_on(edit planner, [late]) == [2]
+}
+
+test "a spare's arrival leaves an ordinary copy ordinary, even one that's stranded or waiting" {
+  var planner = planner_at_canna([early, slow_way_back])
+  planner.add(scan(1, 6), [])
+  planner.add(scan(2, 6), [])
+  steps = each(0..3)
+  if steps > 0 { _ = planner.review(0) }
+  if steps > 1 { _ = planner.depart(early) }
+  for id in 1..=2 { planner.add(scan(id, 6), [], is_spare: true) }
+  _ = planner.review(10)
+  expect planner.jobs.all((_, job) => not job.is_spare())
+}
+
+test "a spare's arrival neither brings forward nor calls off an overdue confirmation" {
+  var planner = in_a_hurry([too_late])
+  _ = planner.review(20)
+  planner.add(scan(1, 6, deadline: 40), [late], is_spare: true)
+  planner.add(scan(2, 6), [])
+  expect reviewed(edit planner, 21) == [(2, :new_scan, [2]), (1, :full(late), [8])]
+  _ = planner.depart(late)
+  planner.remove(ScanId(2))
+  planner.add(scan(3, 6), [])
+  expect reviewed(edit planner, 45) == [(1, :unconfirmed(early), [8]), (3, :new_scan, none)]
+}
+
+test "a spare that's made ordinary takes the other spares' room" {
+  var planner = planner_at_canna([early])
+  planner.add(scan(1, 6, deadline: 50), [], is_spare: true)
+  planner.add(scan(2, 6, deadline: 90), [], is_spare: true)
+  _ = planner.review(0)
+  planner.promote(ScanId(2))
+  expect reviewed(edit planner, 1) == [(2, :better_route, [1]), (1, :full(early), none)]
+}
+
+test "a repeat makes a spare ordinary only if it was handed over, even if it has been sent since" {
+  is_spare = each(true, false)
+  var planner = planner_at_canna([early, late])
+  planner.add(scan(1, 6, deadline: 50), [], is_spare)
+  expect sent_on(edit planner, [early]) == [1]
+  _ = planner.review(20)
+  planner.promote(ScanId(1))
+  planner.add(scan(2, 6, deadline: 90), [])
+  expect sent_on(edit planner, [late]) == if is_spare { [1] } else { [2] }
+}
+
 // Adds a scan in place of any other with its id, which frees that one's room.
-fn swap_in(edit planner: Planner, item: Scan) {
+fn swap_in(edit planner: Planner, item: Scan, is_spare: Bool = false) {
   planner.remove(item.id)
-  planner.add(item, [])
+  planner.add(item, [], is_spare)
 }
 
 // The contacts that could take this job's scan, beside those booked for other scans. A spare copy
@@ -277,9 +343,11 @@ test "after every review, each waiting scan has the earliest route that's open t
   var planner = planner_at_canna(contacts), rng = random.stream(seed, 1)
   for now in 0..13 {
     for _ in 0..rng.below(4) {
-      match rng.below(4) {
+      match rng.below(6) {
         0 => planner.cancel(ContactId(rng.below(contacts.size)))
         1 => planner.remove(ScanId(rng.below(6)))
+        2 => planner.promote(ScanId(rng.below(6)))
+        3 => swap_in(edit planner, scan(rng.below(6), rng.between(1, 2), rng.below(13)), true)
         else => swap_in(edit planner, scan(rng.below(6), rng.between(1, 2), rng.below(13)))
       }
     }
@@ -346,12 +414,14 @@ test "a booked scan is never put back, unless its route is canceled or it's a sp
 
     for _ in 0..rng.below(5) {
       item = scans[rng.below(scans.size)]
-      match rng.below(6) {
+      match rng.below(8) {
         0 => planner.cancel(ContactId(rng.below(contacts.size)))
         1 => {
           planner.remove(item.id)
           _ = promised.swap_remove(item.id)
         }
+        2 => planner.promote(item.id)
+        3 => planner.add(item, [], is_spare: true)
         else => planner.add(item, [])
       }
     }

@@ -86,21 +86,12 @@ test "a history has a scan's plans, losses and repeats until it's delivered" (se
   }
 }
 
-test "a plan is said to be for a spare copy just while its node has given up a wait early" (
-  seed: u32,
-) {
+// spares.tests checks which plans are for spares.
+test "a plan is said to be for a spare copy just if it is" (seed: u32) {
   world = busy_world(seed)
-  var spares = Set<(NodeId, ScanId)>()
   for record in network.run(world).records {
-    match record.happening {
-      :logged(at, :stored(id, _)) => spares.swap_remove((at, id))
-      :logged(at, :planned(decision)) => {
-        if decision.cause is :no_way_back(_) | :cannot_wait(_) { spares.add((at, decision.scan)) }
-        if decision.cause is :unconfirmed(_) { spares.swap_remove((at, decision.scan)) }
-        expect history_row(record, world)[1].contains("for a spare copy")
-          == spares.has((at, decision.scan))
-      }
-      else => {}
+    if record.happening is :logged(_, :planned(decision)) {
+      expect history_row(record, world)[1].contains("for a spare copy") == decision.is_spare
     }
   }
 }

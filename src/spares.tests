@@ -85,6 +85,22 @@ fn Model.store(edit self, at: NodeId, id: ScanId, parcel: Held) {
   @copies[(at, id)] = fresh
 }
 
+// The discarded repeats that made a node's spare ordinary.
+pub fn promotions(world: Scenario) -> List<(ScanId, Contact)> {
+  var model = Model { contacts: world.contacts }, found = List<(ScanId, Contact)>()
+  for record in network.run(world).records {
+    if record.happening is :logged(at, :stored_before(id, contact))
+        and model.copies.get((at, id))?.was_handed_spare == true
+        and not model.parcels[(contact, id)].is_spare {
+      found.push((id, contact))
+    }
+
+    model.follow(record.happening)
+  }
+
+  found
+}
+
 test "a plan is for a spare just while the node's copy is one, wherever it has got to" (seed: u32) {
   world = busy_world(seed)
   var model = Model { contacts: world.contacts }
