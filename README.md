@@ -73,8 +73,8 @@ node is given the scenario's timetable and the right time is only tested.
   and no such route arrives sooner. It finds none only if there's none. That it frees room and chooses
   again when things change is only tested.
 - When a sender decides whether to wait for a confirmation that can still come, it waits unless it has
-  an on-time route now and would have none then. That it decides when its ferry is due, and again when
-  a notice matters, is only tested.
+  an on-time route now and would have none when that's due. Working out when it's due, and deciding as
+  its ferry arrives and again when a notice matters, are only tested.
 - A scan's verdict says MISSED DEADLINE, and it's counted as missed, exactly if the run's log doesn't
   have it delivered by its deadline. The log itself, and the report around the verdict, are only tested.
 
@@ -103,8 +103,9 @@ Most of these are compared with slow models, on generated timetables.
 
 ## Time and memory
 
-Every node keeps every notice and confirmation, so memory grows with nodes times handovers. A week with
-50 nodes and 1,000 scans takes under a second, or a few if it's crowded. One with 400 nodes and 15,000
-scans takes 5 seconds and 2.5 GB. It's slowest where room is short and no confirmation can come back,
-since spare copies are planned over and over. With hourly ferries and none that leaves the office, 50
-nodes take 10 seconds for 1,000 scans, and half a minute for 3,000.
+Every node keeps every notice and confirmation, so memory grows with nodes times handovers. A week
+with 50 nodes and 1,000 scans takes under a second, or a few if it's crowded. One with 400 nodes and
+15,000 scans takes 5 seconds and 2.5 GB. It's slowest where there are many spare copies, since a node
+plans all of its spares again at each change. A relay that holds 3,000 while it makes 2,000 scans
+takes a second or two. With hourly ferries and none that leaves the office, 50 nodes take 10 seconds
+for 1,000 scans, and half a minute for 3,000.

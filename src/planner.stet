@@ -97,8 +97,7 @@ pub spec fn Planner.has_spare(self, id: ScanId) -> Bool {
 pub fn Planner.add(edit self, scan: Scan, intended: [Contact], is_spare: Bool = false) {
   claim if not (old @jobs).has(scan.id) { @has_spare(scan.id) == is_spare }
 
-  // A spare's arrival never turns an ordinary copy into a spare, and an ordinary one is never a
-  // spare.
+  // If either the new copy or the one that it replaces is ordinary, so is the one that's kept.
   claim if not is_spare or ((old @jobs).has(scan.id) and not (old self).has_spare(scan.id)) {
     @jobs.has(scan.id) and not @has_spare(scan.id)
   }
@@ -119,8 +118,7 @@ pub fn Planner.add(edit self, scan: Scan, intended: [Contact], is_spare: Bool = 
   @needs_review = true
 }
 
-// An ordinary copy has come and been discarded, so a spare that this node was handed stands in for
-// it.
+// An ordinary copy has been discarded as a repeat, so a spare that was handed over takes its part.
 pub fn Planner.promote(edit self, id: ScanId) {
   if not (@jobs.get(id) is some(job) and job.came_as_spare) { return }
   @jobs[id].came_as_spare = false

@@ -1,5 +1,4 @@
-// A model of which copies are spares. It follows a run's log, and uses none of the nodes' own
-// logic.
+// A model of which copies are spares. It follows a run's log, and uses none of the nodes' logic.
 import ./network
 import ./planner { Decision }
 import ./samples { busy_world, every_way, office }
