@@ -30,7 +30,8 @@
 - A scan that can't be on time still goes by the earliest route.
 - When a booking is given up, the node's other scans move to any earlier route that this opens.
   The most urgent has the first choice, of that room and of any that the others leave as they move.
-- A scan may go back to a node that has had it before. If it's still booked there, it keeps that room.
+- A scan may go back to a node that has had it before. If it's still booked there, and not as a spare,
+  it keeps that room.
 - A relay confirms and discards a repeat of a scan, even one that it has passed on, unless the repeat
   has come by more hops than any before.
 - A radio window is answered at once. A ferry's confirmation comes back on later contacts.
