@@ -1,9 +1,9 @@
 // The room that one node has set aside on its own outgoing contacts.
-import ./timetable { Contact, NodeId, Scan, ScanId }
+import ./timetable { Contact, NodeId, Piece, PieceId }
 
-// The scans that are booked on one contact.
-type Manifest { scans: Map<ScanId, Scan> = Map(), bytes: Int = 0 }
-  claim @bytes == @scans.values().sum(scan => scan.size)
+// The pieces that are booked on one contact.
+type Manifest { pieces: Map<PieceId, Piece> = Map(), bytes: Int = 0 }
+  claim @bytes == @pieces.values().sum(piece => piece.size)
 
 pub type Bookings { pub readonly owner: NodeId, manifests: Map<Contact, Manifest> }
   // No contact is booked for more than it can carry, and none belongs to another node.
@@ -15,7 +15,7 @@ pub fn Bookings.new(owner: NodeId) -> Bookings { Bookings { owner, manifests: Ma
 
 pub spec fn Bookings.booked_bytes(self, contact: Contact) -> Int {
   if @manifests.get(contact) is some(manifest) {
-    manifest.scans.values().sum(scan => scan.size)
+    manifest.pieces.values().sum(piece => piece.size)
   } else {
     0
   }
@@ -35,30 +35,30 @@ pub fn Bookings.room_on(self, contact: Contact) -> Int {
   contact.capacity - (@manifests.get(contact)?.bytes else 0)
 }
 
-pub fn Bookings.book(edit self, contact: Contact, scan: Scan) {
-  proved require contact.from == @owner and scan.size <= @room_on(contact)
-  claim @booked_bytes(contact) == (old self).booked_bytes(contact) + scan.size
+pub fn Bookings.book(edit self, contact: Contact, piece: Piece) {
+  proved require contact.from == @owner and piece.size <= @room_on(contact)
+  claim @booked_bytes(contact) == (old self).booked_bytes(contact) + piece.size
   claim @only_differs_on(contact, old self)
 
   edit manifest = @manifests.get_or_insert(contact, Manifest {})
-  if manifest.scans.has(scan.id) { panic("a scan is booked only once") }
-  manifest.scans[scan.id] = scan
-  manifest.bytes += scan.size
+  if manifest.pieces.has(piece.id) { panic("a piece is booked only once") }
+  manifest.pieces[piece.id] = piece
+  manifest.bytes += piece.size
 }
 
-pub fn Bookings.release(edit self, contact: Contact, id: ScanId) {
+pub fn Bookings.release(edit self, contact: Contact, id: PieceId) {
   claim @booked_bytes(contact) <= (old self).booked_bytes(contact)
   claim @only_differs_on(contact, old self)
 
   edit manifest = @manifests.get(contact) else panic("only a booked contact is released")
-  scan = manifest.scans.swap_remove(id) else panic("only a booked scan is released")
-  manifest.bytes -= scan.size
+  piece = manifest.pieces.swap_remove(id) else panic("only a booked piece is released")
+  manifest.bytes -= piece.size
 }
 
-// Removes and returns the scans that are booked on a contact, as it departs.
-pub fn Bookings.close(edit self, contact: Contact) -> List<Scan> {
-  claim result.sum(scan => scan.size) <= contact.capacity
+// Removes and returns the pieces that are booked on a contact, as it departs.
+pub fn Bookings.close(edit self, contact: Contact) -> List<Piece> {
+  claim result.sum(piece => piece.size) <= contact.capacity
 
   manifest = @manifests.swap_remove(contact) else return []
-  manifest.scans.values()
+  manifest.pieces.values()
 }

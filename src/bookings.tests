@@ -7,7 +7,7 @@ test "a contact can be filled exactly, and released room can be booked again" {
   bookings.book(contact, scan(2, 6))
   expect bookings.room_on(contact) == 0
 
-  bookings.release(contact, ScanId(1))
+  bookings.release(contact, PieceId(1))
   expect bookings.room_on(contact) == 4
   bookings.book(contact, scan(3, 4))
   expect bookings.close(contact) == [scan(2, 6), scan(3, 4)]
@@ -19,7 +19,7 @@ test "another node's contact looks empty" {
 
 test "bookings agree with a plain list" (steps: List<(Few, Few)>) {
   contacts = [1, 2, 3].map(id => ferry(id, canna, rum, 10, 20, capacity: id + 1))
-  var bookings = Bookings(canna), model = List<(Contact, Scan)>()
+  var bookings = Bookings(canna), model = List<(Contact, Piece)>()
 
   // Each step books a scan on a contact, or releases it if it's there already.
   for (which, size) in steps {

@@ -1,6 +1,6 @@
 import ./samples { Few, Place, canna, eigg, ferry, rum, scan }
 
-const sheet = ScanId(1)
+const sheet = PieceId(1)
 
 fn with_sheet(owner: NodeId) -> Custody {
   var custody = Custody(owner)
@@ -44,7 +44,7 @@ test "some node holds the scan, in whatever order copies and confirmations arriv
   steps: List<Step>,
 ) {
   var nodes = List.filled_by(4, at => Custody(NodeId(at)))
-  var sent = List<(ScanCopy, Contact)>(), confirmations = List<Confirmation>()
+  var sent = List<(PieceCopy, Contact)>(), confirmations = List<Confirmation>()
   nodes[0].add(scan(1, 5))
   for step in steps {
     match step {

@@ -2,27 +2,27 @@
 // module knows the faults: a node has to find them out from what arrives, and what doesn't.
 part proofs/network
 
-import ./custody { ScanCopy }
+import ./custody { PieceCopy }
 import ./node { Cargo, Event, News, Node }
-import ./scenario { Fault, Notice, Scenario, Submission }
-import ./timetable { Contact, NodeId, ScanId, Timetable }
+import ./scenario { Fault, Notice, Scenario }
+import ./timetable { Contact, NodeId, Piece, PieceId, Timetable }
 import ./units { Time }
 
 pub type Happening =
   | logged(NodeId, Event)
-  | scan_lost(ScanId, Contact)
-  | reply_lost(ScanId, Contact)
+  | piece_lost(PieceId, Contact)
+  | reply_lost(PieceId, Contact)
 
 pub data Record { time: Time, happening: Happening }
 
-pub data Holding { node: NodeId, held: ScanCopy }
+pub data Holding { node: NodeId, held: PieceCopy }
 
 // All that happened, in order, and the copies that were left when the timetable ran out.
 pub data Outcome { records: List<Record>, holdings: List<Holding> }
 
 type Step =
   | arrive(Contact)
-  | submit(Submission)
+  | submit(NodeId, Piece)
   | post(Notice)
   | miss(Contact)
   | review
@@ -30,7 +30,7 @@ type Step =
 
 // Within a minute, nodes learn all that they can before they plan, and plan before anything leaves.
 table phase(step: Step) -> Int {
-  :arrive(_) or :submit(_) or :post(_) or :miss(_) => 0
+  :arrive(_) or :submit(_, _) or :post(_) or :miss(_) => 0
   :review    => 1
   :depart(_) => 2
 }
@@ -46,18 +46,20 @@ type Network {
 }
 
 pub fn run(scenario: Scenario) -> Outcome {
-  // Whatever is canceled or lost, some node still has each scan at the end.
+  // Whatever is canceled or lost, some node still has each piece at the end.
   claim every made in scenario.submissions {
-    any holding in result.holdings { holding.held.scan.id == made.scan.id }
+    every piece in made.pieces {
+      any holding in result.holdings { holding.held.piece.id == piece.id }
+    }
   }
 
   var network = Network(scenario)
   steps = agenda(scenario)
   for at, (time, step) in steps {
-    // Every confirmation is backed by a copy, so each scan that has been made is still held.
+    // Every confirmation is backed by a copy, so each piece that has been made is still held.
     invariant network.is_sound()
     invariant every done in 0..at {
-      if steps[done].1 is :submit(made) { is_held(network.nodes, made.scan.id, 0) }
+      if steps[done].1 is :submit(_, piece) { is_held(network.nodes, piece.id, 0) }
     }
 
     network.perform(step, time)
@@ -67,20 +69,20 @@ pub fn run(scenario: Scenario) -> Outcome {
   Outcome { records: network.records, holdings }
 }
 
-// Some node holds a copy of the scan that has gone at least this far.
-spec fn is_held(nodes: [Node], id: ScanId, hops: Int) -> Bool {
+// Some node holds a copy of the piece that has gone at least this far.
+spec fn is_held(nodes: [Node], id: PieceId, hops: Int) -> Bool {
   any each in nodes { each.custody.holds(id, hops) }
 }
 
-// No scan has been lost since `earlier`, and none has lost any of the hops that it had made.
-spec fn keeps_every_scan(nodes: [Node], earlier: [Node]) -> Bool {
-  every id: ScanId, hops: Int { not is_held(earlier, id, hops) or is_held(nodes, id, hops) }
+// No piece has been lost since `earlier`, and none has lost any of the hops that it had made.
+spec fn keeps_every_piece(nodes: [Node], earlier: [Node]) -> Bool {
+  every id: PieceId, hops: Int { not is_held(earlier, id, hops) or is_held(nodes, id, hops) }
 }
 
 fn Network.holdings(self) -> List<Holding> {
-  claim every id: ScanId {
+  claim every id: PieceId {
     if is_held(@nodes, id, 0) {
-      any holding in result { holding.held.scan.id == id }
+      any holding in result { holding.held.piece.id == id }
     }
   }
 
@@ -93,10 +95,15 @@ fn Network.holdings(self) -> List<Holding> {
 }
 
 fn agenda(scenario: Scenario) -> List<(Time, Step)> {
-  claim every made in scenario.submissions { result.has((made.ready, :submit(made))) }
+  claim every made in scenario.submissions {
+    every piece in made.pieces { result.has((made.ready, :submit(made.origin, piece))) }
+  }
 
   var steps = List<(Time, Step)>()
-  for submission in scenario.submissions { steps.push((submission.ready, :submit(submission))) }
+  for made in scenario.submissions {
+    for piece in made.pieces { steps.push((made.ready, :submit(made.origin, piece))) }
+  }
+
   for notice in scenario.notices { steps.push((notice.time, :post(notice))) }
   for contact in scenario.contacts {
     is_canceled = scenario.faults.has(:canceled(contact.id))
@@ -123,15 +130,15 @@ fn Network.new(scenario: Scenario) -> Network {
 
 fn Network.perform(edit self, step: Step, now: Time) {
   proved require @is_sound()
-  claim @is_sound() and keeps_every_scan(@nodes, old @nodes)
-  claim if step is :submit(made) { is_held(@nodes, made.scan.id, 0) }
+  claim @is_sound() and keeps_every_piece(@nodes, old @nodes)
+  claim if step is :submit(_, piece) { is_held(@nodes, piece.id, 0) }
 
   match step {
     :arrive(contact) => @arrive(contact)
-    :submit(submission) => {
+    :submit(origin, piece) => {
       spec before = self
-      @visit(submission.origin, now, node => node.add_scan(submission.scan))
-      proof stays_sound(before, self, submission.origin, [])
+      @visit(origin, now, node => node.add_piece(piece))
+      proof stays_sound(before, self, origin, [])
     }
     :post(notice) => @tell(notice.node, now, :canceled(notice.contact))
     :miss(contact) => @tell(contact.from, now, :canceled(contact.id))
@@ -142,7 +149,7 @@ fn Network.perform(edit self, step: Step, now: Time) {
 
 fn Network.depart(edit self, contact: Contact) {
   proved require @is_sound()
-  claim @is_sound() and keeps_every_scan(@nodes, old @nodes)
+  claim @is_sound() and keeps_every_piece(@nodes, old @nodes)
 
   // Each item of the sender's news is on board, unless the far end already has it.
   claim every news in @nodes[Int(contact.from)].news {
@@ -156,16 +163,16 @@ fn Network.depart(edit self, contact: Contact) {
 
 fn Network.arrive(edit self, contact: Contact) {
   proved require @is_sound()
-  claim @is_sound() and keeps_every_scan(@nodes, old @nodes)
+  claim @is_sound() and keeps_every_piece(@nodes, old @nodes)
 
   now = contact.arrives
   var cargo = @under_way.swap_remove(contact) else return
   is_all_lost = @faults.has(:cargo_lost(contact.id))
   cargo.parcels.retain(parcel => {
-    id = parcel.sent.scan.id
-    is_lost = is_all_lost or @faults.has(:scan_lost(contact.id, id))
+    piece = parcel.sent.piece
+    is_lost = is_all_lost or @faults.has(:scan_lost(contact.id, piece.scan.id))
     if is_lost {
-      @records.push(Record { time: now, happening: :scan_lost(id, contact) })
+      @records.push(Record { time: now, happening: :piece_lost(piece.id, contact) })
     }
 
     not is_lost
@@ -181,11 +188,11 @@ fn Network.arrive(edit self, contact: Contact) {
   // A ferry has no reply. Its confirmations go out with the receiver's news.
   if contact.medium is :ferry { return }
   for confirmation in reply {
-    invariant @is_sound() and keeps_every_scan(@nodes, old @nodes)
-    invariant every each in reply { is_held(@nodes, each.scan, each.hops + 1) }
+    invariant @is_sound() and keeps_every_piece(@nodes, old @nodes)
+    invariant every each in reply { is_held(@nodes, each.piece, each.hops + 1) }
 
     if @faults.has(:reply_lost(contact.id)) {
-      @records.push(Record { time: now, happening: :reply_lost(confirmation.scan, contact) })
+      @records.push(Record { time: now, happening: :reply_lost(confirmation.piece, contact) })
     } else {
       @tell(contact.from, now, :confirmed(confirmation))
     }
@@ -194,7 +201,7 @@ fn Network.arrive(edit self, contact: Contact) {
 
 fn Network.tell(edit self, id: NodeId, now: Time, news: News) {
   proved require @is_sound() and is_backed(@nodes, news)
-  claim @is_sound() and keeps_every_scan(@nodes, old @nodes)
+  claim @is_sound() and keeps_every_piece(@nodes, old @nodes)
 
   spec before = self
   @visit(id, now, node => node.hear(news))

@@ -1,8 +1,8 @@
 // These tests judge whole runs by what was recorded, and use none of the nodes' own logic.
 import ./planner { Cause }
-import ./samples { busy_world, every_way, office }
+import ./samples { busy_world, every_way, office, pieces_of }
 import ./spares { promotions }
-import ./timetable { ContactId, Scan }
+import ./timetable { ContactId }
 
 fn logs(world: Scenario) -> List<(Time, NodeId, Event)> {
   run(world).records.filter_map(record => if record.happening is :logged(at, event) {
@@ -31,14 +31,14 @@ test "every plan can be caught, and every delivery came by contacts that worked"
     }
 
     if event is :delivered(held) {
-      made = world.submissions[Int(held.scan.id)]
+      made = world.submissions[Int(held.piece.scan.id)]
       expect can_be_travelled(held.itinerary, made.origin, made.ready)
       expect time == (held.itinerary.last()?.arrives else made.ready)
       for leg in held.itinerary {
         expect not world.faults.has_any(Set.of([
           :canceled(leg.id),
           :cargo_lost(leg.id),
-          :scan_lost(leg.id, held.scan.id),
+          :scan_lost(leg.id, held.piece.scan.id),
         ]))
       }
     }
@@ -51,18 +51,18 @@ test "no contact carries more than its capacity" (seed: u32) {
   for (time, at, event) in logs(world) {
     :sent(id, contact) = event else continue
     expect (time, at) == (contact.departs, contact.from)
-    loads[Int(contact.id)] += world.submissions[Int(id)].scan.size
+    loads[Int(contact.id)] += pieces_of(world)[Int(id)].size
     expect loads[Int(contact.id)] <= contact.capacity
   }
 }
 
 test "a copy goes only when its next holder has stored it, and one always remains" (seed: u32) {
   world = busy_world(seed)
-  var network = Network(world), made = List<ScanId>()
+  var network = Network(world), made = List<PieceId>()
   for (time, step) in agenda(world) {
     before = network.nodes.map(each => copy each.custody.copies)
     network.perform(step, time)
-    if step is :submit(submission) { made.push(submission.scan.id) }
+    if step is :submit(_, piece) { made.push(piece.id) }
     expect made.all(id => network.nodes.any(each => each.custody.copies.has(id)))
     for at, copies in before {
       for id, _ in copies {
@@ -71,7 +71,7 @@ test "a copy goes only when its next holder has stored it, and one always remain
           :logged(_, :stored(scan, by)) | :logged(_, :stored_before(scan, by)) =>
             scan == id and by.from == NodeId(at)
           :logged(_, :delivered(held)) =>
-            held.scan.id == id and held.itinerary.last()?.from == NodeId(at)
+            held.piece.id == id and held.itinerary.last()?.from == NodeId(at)
           else => false
         })
       }
@@ -129,23 +129,24 @@ test "a contact isn't loaded with news that has already gone the same way" (seed
   }
 }
 
-fn is_lost(world: Scenario, id: ScanId, contact: Contact) -> Bool {
-  world.faults.has(:cargo_lost(contact.id)) or world.faults.has(:scan_lost(contact.id, id))
+fn is_lost(world: Scenario, id: PieceId, contact: Contact) -> Bool {
+  world.faults.has(:cargo_lost(contact.id))
+    or world.faults.has(:scan_lost(contact.id, pieces_of(world)[Int(id)].scan.id))
 }
 
 // What became of one scan on one contact, as it arrived.
 type Fate = received | lost | reply_lost
 
-fn fates(records: [Record], id: ScanId, contact: Contact) -> List<Fate> {
+fn fates(records: [Record], id: PieceId, contact: Contact) -> List<Fate> {
   records
     .filter(record => record.time == contact.arrives)
     .filter_map(record => match record.happening {
       :logged(at, :stored(scan, by) | :stored_before(scan, by))
         if (at, scan, by) == (contact.to, id, contact) => Fate.received
       :logged(at, :delivered(held))
-        if (at, held.scan.id) == (contact.to, id) and held.itinerary.last() == contact =>
+        if (at, held.piece.id) == (contact.to, id) and held.itinerary.last() == contact =>
           Fate.received
-      :scan_lost(scan, by) if (scan, by) == (id, contact) => Fate.lost
+      :piece_lost(scan, by) if (scan, by) == (id, contact) => Fate.lost
       :reply_lost(scan, by) if (scan, by) == (id, contact) => Fate.reply_lost
       else => none
     })
@@ -170,7 +171,7 @@ test "a handover or a reply fails just when the scenario says so" (seed: u32) {
 }
 
 // When the sender first hears that this handover worked, if it ever does.
-fn confirmed_at(world: Scenario, id: ScanId, contact: Contact) -> Int? {
+fn confirmed_at(world: Scenario, id: PieceId, contact: Contact) -> Int? {
   if is_lost(world, id, contact) { return none }
   if contact.medium is :radio and not world.faults.has(:reply_lost(contact.id)) {
     return contact.arrives
@@ -184,13 +185,13 @@ test "a copy is dropped just when the contacts could bring its confirmation" (se
   world = busy_world(seed)
 
   // When each confirmation will come, for the copy that a node now holds of a scan.
-  var awaited = Map<(NodeId, ScanId), List<Int>>()
+  var awaited = Map<(NodeId, PieceId), List<Int>>()
   for (time, at, event) in logs(world) {
     match event {
       :sent(id, contact) => if confirmed_at(world, id, contact) is some(due) {
         awaited.get_or_insert((at, id), []).push(due)
       }
-      :released(confirmation) => expect awaited.swap_remove((at, confirmation.scan))?.min() == time
+      :released(confirmation) => expect awaited.swap_remove((at, confirmation.piece))?.min() == time
       // A copy that has gone further takes the old one's place.
       :stored(id, _) => expect (awaited.swap_remove((at, id)) else []).all(due => due >= time)
       else => {}
@@ -225,19 +226,19 @@ test "a plan is made of scheduled contacts, and none that's known to be canceled
 }
 
 // The node has taken on a copy of the scan, planned for it, sent it or dropped it.
-fn acts_on(event: Event, id: ScanId) -> Bool {
+fn acts_on(event: Event, id: PieceId) -> Bool {
   match event {
-    :planned(decision) => decision.scan == id
+    :planned(decision) => decision.piece == id
     :sent(scan, _) | :stored(scan, _) => scan == id
-    :released(confirmation) => confirmation.scan == id
+    :released(confirmation) => confirmation.piece == id
     :stored_before(_, _) | :delivered(_) | :heard_canceled(_) => false
   }
 }
 
 // Whether these contacts, however they're booked, could get the scan to the office in time.
-fn can_be_on_time(contacts: [Contact], scan: Scan, from: NodeId, start: Time) -> Bool {
-  every_way(contacts.filter(contact => contact.capacity >= scan.size), from, start, office)
-    .any(((arrives, _)) => arrives <= scan.deadline)
+fn can_be_on_time(contacts: [Contact], piece: Piece, from: NodeId, start: Time) -> Bool {
+  every_way(contacts.filter(contact => contact.capacity >= piece.size), from, start, office)
+    .any(((arrives, _)) => arrives <= piece.scan.deadline)
 }
 
 // When and why the sender plans again after the handover that's logged at `index`, if it hears no
@@ -246,7 +247,7 @@ fn plans_after(
   world: Scenario,
   events: [(Time, NodeId, Event)],
   index: Int,
-  scan: Scan,
+  piece: Piece,
   contact: Contact,
 ) -> List<(Int, Cause)> {
   if contact.medium is :radio { return [(contact.arrives, :unconfirmed(contact))] }
@@ -264,8 +265,8 @@ fn plans_after(
     }
 
     if plans.is_empty()
-        and can_be_on_time(running, scan, sender, now)
-        and not can_be_on_time(running, scan, sender, due) {
+        and can_be_on_time(running, piece, sender, now)
+        and not can_be_on_time(running, piece, sender, due) {
       plans.push((now, :cannot_wait(contact)))
     }
   }
@@ -288,7 +289,7 @@ fn check_waits(world: Scenario) {
   promoted = promotions(world)
   for index, (_, sender, sent) in events {
     :sent(id, contact) = sent else continue
-    var expected = plans_after(world, events, index, world.submissions[Int(id)].scan, contact)
+    var expected = plans_after(world, events, index, pieces_of(world)[Int(id)], contact)
     var is_waiting = true
     for (time, at, event) in events[index + 1..] {
       is_promoted = not is_waiting
@@ -320,7 +321,7 @@ test "a sender never waits away its last chance to be on time" (seed: u32) {
   events = logs(world)
   for index, (_, sender, sent) in events {
     :sent(id, contact) = sent else continue
-    scan = world.submissions[Int(id)].scan
+    piece = pieces_of(world)[Int(id)]
     running_at_first = believed_to_run(world, events[..index], sender)
     (due, _) = every_way(running_at_first, contact.to, contact.arrives, sender).min() else continue
     (stopped, _, _) = events[index + 1..].first_where(
@@ -329,8 +330,8 @@ test "a sender never waits away its last chance to be on time" (seed: u32) {
 
     for now in contact.arrives..stopped {
       running = believed_to_run(world, events.filter(((time, _, _)) => time <= now), sender)
-      expect can_be_on_time(running, scan, sender, due)
-        or not can_be_on_time(running, scan, sender, now)
+      expect can_be_on_time(running, piece, sender, due)
+        or not can_be_on_time(running, piece, sender, now)
     }
   }
 }
@@ -343,7 +344,7 @@ test "with no faults and plenty of room, each scan arrives as early as it could"
   events = logs(world)
   for made in world.submissions {
     times = events.filter_map(
-      ((time, _, event)) => if event is :delivered(held) and held.scan == made.scan {
+      ((time, _, event)) => if event is :delivered(held) and held.piece.scan == made.scan {
         Int(time)
       } else {
         none
@@ -366,7 +367,8 @@ test "whatever went wrong, every scan is delivered once the ferries run again" (
 
   events = logs(world)
   for made in world.submissions {
-    expect events.count(((_, _, event)) => event is :delivered(held) and held.scan == made.scan)
-      == 1
+    expect events.count(
+      ((_, _, event)) => event is :delivered(held) and held.piece.scan == made.scan
+    ) == 1
   }
 }

@@ -1,7 +1,7 @@
 // The rules that every node follows. A node knows only its timetable and what has reached it.
-import ./custody { Confirmation, Custody, ScanCopy }
+import ./custody { Confirmation, Custody, PieceCopy }
 import ./planner { Decision, Planner, starts_from }
-import ./timetable { Contact, ContactId, NodeId, Scan, ScanId, Timetable }
+import ./timetable { Contact, ContactId, NodeId, Piece, PieceId, Timetable }
 import ./units { Time }
 
 // Every contact brings its far end all the news that its sender has, so news spreads as fast as the
@@ -9,7 +9,7 @@ import ./units { Time }
 pub type News = canceled(ContactId) | confirmed(Confirmation)
 
 // A copy on its way, with the legs that its sender planned after this one.
-pub data Parcel { sent: ScanCopy, onward: List<Contact>, is_spare: Bool }
+pub data Parcel { sent: PieceCopy, onward: List<Contact>, is_spare: Bool }
 
 // `news` is the latest of the `news_count` items that the sender had. The far end has the rest.
 pub data Cargo { parcels: List<Parcel>, news: List<News>, news_count: Size = 0 }
@@ -17,10 +17,10 @@ pub data Cargo { parcels: List<Parcel>, news: List<News>, news_count: Size = 0 }
 // What a node writes in its log.
 pub type Event =
   | planned(Decision)
-  | sent(ScanId, Contact)
-  | stored(ScanId, Contact)
-  | stored_before(ScanId, Contact)
-  | delivered(ScanCopy)
+  | sent(PieceId, Contact)
+  | stored(PieceId, Contact)
+  | stored_before(PieceId, Contact)
+  | delivered(PieceCopy)
   | released(Confirmation)
   | heard_canceled(ContactId)
 
@@ -41,23 +41,27 @@ pub fn Node.new(id: NodeId, timetable: Frozen<Timetable>) -> Node {
   Node { custody: Custody(id), is_office: id == timetable.office, planner: Planner(id, timetable) }
 }
 
-// Takes charge of a scan that was made here.
-pub fn Node.add_scan(edit self, scan: Scan) {
-  claim @custody.holds(scan.id, 0) and @custody.keeps_all_of(old @custody)
+// Takes charge of a piece that was made here.
+pub fn Node.add_piece(edit self, piece: Piece) {
+  claim @custody.holds(piece.id, 0) and @custody.keeps_all_of(old @custody)
   claim @follows(old self, [])
 
-  @custody.add(scan)
-  if @is_office { @log.push(:delivered(@custody.copies[scan.id])) } else { @planner.add(scan, []) }
+  @custody.add(piece)
+  if @is_office {
+    @log.push(:delivered(@custody.copies[piece.id]))
+  } else {
+    @planner.add(piece, [])
+  }
 }
 
-spec fn confirms(news: News, owner: NodeId, held: ScanCopy) -> Bool {
+spec fn confirms(news: News, owner: NodeId, held: PieceCopy) -> Bool {
   news is :confirmed(confirmation) and confirmation.is_for(owner, held)
 }
 
 // This node issued the confirmation, and has stored what it says.
 spec fn Node.vouches_for(self, confirmation: Confirmation) -> Bool {
   confirmation.holder == @custody.owner
-    and @custody.has_stored_beyond(confirmation.scan, confirmation.hops)
+    and @custody.has_stored_beyond(confirmation.piece, confirmation.hops)
 }
 
 // What may have changed since `earlier`, for a node that has been told `heard` in between.
@@ -95,17 +99,17 @@ pub fn Node.hear(edit self, news: News) {
       @log.push(:heard_canceled(contact))
     }
     :confirmed(confirmation) => if @custody.release(confirmation) {
-      @planner.remove(confirmation.scan)
+      @planner.remove(confirmation.piece)
       @log.push(:released(confirmation))
     }
   }
 }
 
-// Takes in what a contact has brought, and returns a confirmation for each of its scans.
+// Takes in what a contact has brought, and returns a confirmation for each of its pieces.
 pub fn Node.receive(edit self, contact: Contact, cargo: Cargo) -> List<Confirmation> {
   claim @follows(old self, cargo.news)
 
-  // Each scan is confirmed, in the reply and in the news, and only once it's stored.
+  // Each piece is confirmed, in the reply and in the news, and only once it's stored.
   claim result.size == cargo.parcels.size
   claim every at in 0..result.size { @has_confirmed(result[at], contact, cargo.parcels[at]) }
 
@@ -142,18 +146,18 @@ fn Node.store(edit self, contact: Contact, parcel: Parcel) -> Confirmation {
   claim @custody.keeps_all_of(old @custody) and @follows(old self, [])
   claim @has_confirmed(result, contact, parcel)
 
-  scan = parcel.sent.scan
-  is_first = not @custody.copies.has(scan.id)
+  piece = parcel.sent.piece
+  is_first = not @custody.copies.has(piece.id)
   acceptance = @custody.accept(parcel.sent, contact)
   _ = @news.add(:confirmed(acceptance.confirmation))
   if @is_office and is_first {
-    @log.push(:delivered(@custody.copies[scan.id]))
+    @log.push(:delivered(@custody.copies[piece.id]))
   } else if not @is_office and acceptance.is_new {
-    @planner.add(scan, parcel.onward, parcel.is_spare)
-    @log.push(:stored(scan.id, contact))
+    @planner.add(piece, parcel.onward, parcel.is_spare)
+    @log.push(:stored(piece.id, contact))
   } else {
-    if not parcel.is_spare { @planner.promote(scan.id) }
-    @log.push(:stored_before(scan.id, contact))
+    if not parcel.is_spare { @planner.promote(piece.id) }
+    @log.push(:stored_before(piece.id, contact))
   }
 
   acceptance.confirmation
@@ -174,24 +178,24 @@ pub fn Node.review(edit self, now: Time) {
 // `news_passed` items of this node's news.
 pub fn Node.depart(edit self, contact: Contact, news_passed: Size = 0) -> Cargo {
   require news_passed <= @news.size
-  claim result.parcels.sum(parcel => parcel.sent.scan.size) <= contact.capacity
+  claim result.parcels.sum(parcel => parcel.sent.piece.size) <= contact.capacity
 
-  // Sending a scan doesn't give it up.
+  // Sending a piece doesn't give it up.
   claim identical(@custody, old @custody) and identical(@news, old @news)
 
   // All the other news goes along, whoever it came from and however little room there is.
   claim result.news == @news.keys()[news_passed..] and result.news_count == @news.size
 
   parcels = @planner.depart(contact).map(departure => Parcel {
-    sent: ScanCopy {
-      scan: departure.scan,
-      itinerary: @custody.copies[departure.scan.id].itinerary,
+    sent: PieceCopy {
+      piece: departure.piece,
+      itinerary: @custody.copies[departure.piece.id].itinerary,
     },
     onward: departure.onward,
     is_spare: departure.is_spare,
   })
 
-  for parcel in parcels { @log.push(:sent(parcel.sent.scan.id, contact)) }
+  for parcel in parcels { @log.push(:sent(parcel.sent.piece.id, contact)) }
   news = List.filled_by(@news.size - news_passed, at => @news.key_at(news_passed + at))
   Cargo { parcels, news, news_count: @news.size }
 }

@@ -1,7 +1,7 @@
-// One node's plans: which route each of its scans will take, and when to think again.
+// One node's plans: which route each of its pieces will take, and when to think again.
 import ./bookings { Bookings }
 import ./routing { Route, earliest_route, joins }
-import ./timetable { Contact, ContactId, NodeId, Scan, ScanId, Timetable }
+import ./timetable { Contact, ContactId, NodeId, Piece, PieceId, Timetable }
 import ./units { Time }
 
 // Why a node made a plan.
@@ -14,8 +14,8 @@ pub type Cause =
   | no_way_back(Contact)  // No confirmation of it can come, so the plan is for a spare copy.
   | cannot_wait(Contact)  // Waiting for it would cost the deadline, so this is for a spare too.
 
-// A new or changed plan. With no route, the scan is stranded where it is.
-pub data Decision { scan: ScanId, cause: Cause, route: Route?, is_spare: Bool }
+// A new or changed plan. With no route, the piece is stranded where it is.
+pub data Decision { piece: PieceId, cause: Cause, route: Route?, is_spare: Bool }
 
 // A Route is always connected, so a plan that starts here and now can be caught all the way.
 pub spec fn starts_from(decision: Decision, here: NodeId, now: Time) -> Bool {
@@ -34,14 +34,14 @@ type Stage =
 type Handover { contact: Contact, due: Time? }
 
 type Job {
-  scan: Scan,
+  piece: Piece,
   stage: Stage,
   came_as_spare: Bool,
   handover: Handover? = none,  // The latest one, until its confirmation is overdue.
   sends: Int = 0,              // How often it has left since it was last planned as ordinary.
 }
 
-// A spare copy has probably got through already, so it only gets room that other scans leave.
+// A spare copy has probably got through already, so it only gets room that other pieces leave.
 // Besides one that came as a spare, it's any copy that's planned before its handover is overdue.
 fn Job.is_spare(self) -> Bool { @came_as_spare or @handover is not none }
 
@@ -54,25 +54,25 @@ fn Job.intended(self) -> List<Contact> {
   if @stage is :unbooked(legs) | :done_waiting(_, legs) { legs } else { [] }
 }
 
-// When the clock alone may next change this scan's plan.
+// When the clock alone may next change this piece's plan.
 fn Job.wakes_at(self) -> Time? {
   if @stage is :waiting(until, _) { until } else { @handover?.due }
 }
 
-// Whether more room on a contact could give this scan an earlier route than it has.
+// Whether more room on a contact could give this piece an earlier route than it has.
 fn Job.may_gain(self, contact: Contact, room_before: Int, room_now: Int) -> Bool {
   if @stage is :booked(route) and route.arrives() <= contact.arrives { return false }
-  room_before < @scan.size <= room_now
+  room_before < @piece.size <= room_now
 }
 
-// A scan that's leaving, with the legs that are planned after this one.
-pub data Departure { scan: Scan, onward: List<Contact>, is_spare: Bool }
+// A piece that's leaving, with the legs that are planned after this one.
+pub data Departure { piece: Piece, onward: List<Contact>, is_spare: Bool }
 
 pub type Planner {
   timetable: Frozen<Timetable>,
   canceled: Set<ContactId> = Set(),
   bookings: Bookings,
-  jobs: Map<ScanId, Job> = Map(),
+  jobs: Map<PieceId, Job> = Map(),
   needs_review: Bool = false,
   next_wait_ends: Time? = none,
   // Only freed room can make a better route possible, so until then a sound plan isn't searched
@@ -88,22 +88,22 @@ pub fn Planner.new(owner: NodeId, timetable: Frozen<Timetable>) -> Planner {
   Planner { timetable, bookings: Bookings(owner) }
 }
 
-pub spec fn Planner.has_spare(self, id: ScanId) -> Bool {
+pub spec fn Planner.has_spare(self, id: PieceId) -> Bool {
   @jobs.get(id) is some(job) and job.is_spare()
 }
 
-// Takes on a scan, in place of any earlier copy. `intended` is the rest of its last holder's plan.
+// Takes on a piece, in place of any earlier copy. `intended` is the rest of its last holder's plan.
 // If the earlier copy has a booking, and isn't a spare, this one inherits it.
-pub fn Planner.add(edit self, scan: Scan, intended: [Contact], is_spare: Bool = false) {
-  claim if not (old @jobs).has(scan.id) { @has_spare(scan.id) == is_spare }
+pub fn Planner.add(edit self, piece: Piece, intended: [Contact], is_spare: Bool = false) {
+  claim if not (old @jobs).has(piece.id) { @has_spare(piece.id) == is_spare }
 
   // If either the new copy or the one that it replaces is ordinary, so is the one that's kept.
-  claim if not is_spare or ((old @jobs).has(scan.id) and not (old self).has_spare(scan.id)) {
-    @jobs.has(scan.id) and not @has_spare(scan.id)
+  claim if not is_spare or ((old @jobs).has(piece.id) and not (old self).has_spare(piece.id)) {
+    @jobs.has(piece.id) and not @has_spare(piece.id)
   }
 
-  var job = Job { scan, stage: :unbooked(intended), came_as_spare: is_spare }
-  if @jobs.get(scan.id) is some(earlier) {
+  var job = Job { piece, stage: :unbooked(intended), came_as_spare: is_spare }
+  if @jobs.get(piece.id) is some(earlier) {
     if earlier.stage is :booked(_) and not earlier.is_spare() { return }
     if is_spare and earlier.may_be_ordinary() {
       job.came_as_spare = false
@@ -113,25 +113,25 @@ pub fn Planner.add(edit self, scan: Scan, intended: [Contact], is_spare: Bool = 
     }
   }
 
-  @remove(scan.id)
-  @jobs[scan.id] = job
+  @remove(piece.id)
+  @jobs[piece.id] = job
   @needs_review = true
 }
 
 // An ordinary copy has been discarded as a repeat, so a spare that was handed over takes its part.
-pub fn Planner.promote(edit self, id: ScanId) {
+pub fn Planner.promote(edit self, id: PieceId) {
   if not (@jobs.get(id) is some(job) and job.came_as_spare) { return }
   @jobs[id].came_as_spare = false
   if @jobs[id].stage is :waiting(_, _) { return }
   @jobs[id].handover = none
 
-  // It needs room like a new scan, and the other spares' room is now open to it.
+  // It needs room like a new piece, and the other spares' room is now open to it.
   @unbook(id)
   @has_freed_room = true
   @needs_review = true
 }
 
-pub fn Planner.remove(edit self, id: ScanId) {
+pub fn Planner.remove(edit self, id: PieceId) {
   job = @jobs.swap_remove(id) else return
   if job.stage is :booked(route) {
     @bookings.release(route.legs[0], id)
@@ -165,24 +165,25 @@ fn Planner.reconsider_waits(edit self, canceled: ContactId) {
   }
 }
 
-// Returns the scans that are booked on a contact that's leaving now, and starts to wait for their
+// Returns the pieces that are booked on a contact that's leaving now, and starts to wait for their
 // confirmations.
 pub fn Planner.depart(edit self, contact: Contact) -> List<Departure> {
-  claim result.sum(departure => departure.scan.size) <= contact.capacity
+  claim result.sum(departure => departure.piece.size) <= contact.capacity
 
-  scans = @bookings.close(contact)
-  if scans.is_empty() { return [] }
+  pieces = @bookings.close(contact)
+  if pieces.is_empty() { return [] }
 
   handover = Handover { contact, due: @confirmation_due(contact) }
   @next_wait_ends = min(@next_wait_ends else contact.arrives, contact.arrives)
 
   var departures = List<Departure>()
-  for at, scan in scans {
-    invariant departures.sum(departure => departure.scan.size) == scans[..at].sum(each => each.size)
+  for at, piece in pieces {
+    invariant departures.sum(departure => departure.piece.size)
+      == pieces[..at].sum(each => each.size)
 
-    edit job = @jobs[scan.id]
-    :booked(route) = job.stage else panic("a scan on a manifest has a booked route")
-    departures.push(Departure { scan, onward: route.legs[1..], is_spare: job.is_spare() })
+    edit job = @jobs[piece.id]
+    :booked(route) = job.stage else panic("a piece on a manifest has a booked route")
+    departures.push(Departure { piece, onward: route.legs[1..], is_spare: job.is_spare() })
     job.sends = if job.is_spare() { job.sends + 1 } else { 1 }
     job.stage = :waiting(contact.arrives, [])
     job.handover = handover
@@ -222,7 +223,7 @@ pub fn Planner.review(edit self, now: Time) -> List<Decision> {
   })
 
   for id in woken { @review_wait(id, now) }
-  (queue, spares) = @ready_scans()
+  (queue, spares) = @ready_pieces()
   for id in spares { @unbook(id) }
   var decisions = @settle(queue, now)
   for id in spares {
@@ -234,8 +235,8 @@ pub fn Planner.review(edit self, now: Time) -> List<Decision> {
   decisions
 }
 
-// Ends a scan's wait if its confirmation is overdue, can't come or would come too late to act on.
-fn Planner.review_wait(edit self, id: ScanId, now: Time) {
+// Ends a piece's wait if its confirmation is overdue, can't come or would come too late to act on.
+fn Planner.review_wait(edit self, id: PieceId, now: Time) {
   handover = @jobs[id].handover else panic("only a handover is waited for")
   if handover.due is some(due) and due <= now {
     @unbook(id)
@@ -243,68 +244,68 @@ fn Planner.review_wait(edit self, id: ScanId, now: Time) {
     job.stage = :done_waiting(:unconfirmed(handover.contact), job.intended())
     job.handover = none
   } else {
-    @jobs[id].stage = @wait_or_not(@jobs[id].scan, handover, now)
+    @jobs[id].stage = @wait_or_not(@jobs[id].piece, handover, now)
   }
 }
 
 // Time by itself opens no route, so a choice to wait stands until something is canceled.
-fn Planner.wait_or_not(self, scan: Scan, handover: Handover, now: Time) -> Stage {
+fn Planner.wait_or_not(self, piece: Piece, handover: Handover, now: Time) -> Stage {
   // It waits just if a confirmation can come, and that doesn't cost its last chance to be on time.
   claim (result is :waiting(_, _))
     == (handover.due is some(due)
-      and (@can_be_on_time(scan, due) or not @can_be_on_time(scan, now)))
+      and (@can_be_on_time(piece, due) or not @can_be_on_time(piece, now)))
   claim if result is :waiting(until, _) { handover.due == until }
 
   due = handover.due else return :done_waiting(:no_way_back(handover.contact), [])
-  if @on_time_route(scan, due) is some(fallback) { return :waiting(due, fallback.legs) }
-  if @on_time_route(scan, now) is none { return :waiting(due, []) }
+  if @on_time_route(piece, due) is some(fallback) { return :waiting(due, fallback.legs) }
+  if @on_time_route(piece, now) is none { return :waiting(due, []) }
   :done_waiting(:cannot_wait(handover.contact), [])
 }
 
 // As far as this node knows, the route would be on time if nothing else were booked on it.
-spec fn Planner.is_in_time(self, route: Route, scan: Scan, start: Time) -> Bool {
+spec fn Planner.is_in_time(self, route: Route, piece: Piece, start: Time) -> Bool {
   joins(route, @owner(), start, @timetable.office)
-    and route.arrives() <= scan.deadline
+    and route.arrives() <= piece.scan.deadline
     and every leg in route.legs {
-      @timetable.contacts.has(leg) and not @knows_canceled(leg.id) and scan.size <= leg.capacity
+      @timetable.contacts.has(leg) and not @knows_canceled(leg.id) and piece.size <= leg.capacity
     }
 }
 
-spec fn Planner.can_be_on_time(self, scan: Scan, start: Time) -> Bool {
-  any route: Route { @is_in_time(route, scan, start) }
+spec fn Planner.can_be_on_time(self, piece: Piece, start: Time) -> Bool {
+  any route: Route { @is_in_time(route, piece, start) }
 }
 
-fn Planner.on_time_route(self, scan: Scan, start: Time) -> Route? {
-  claim (result is not none) == @can_be_on_time(scan, start)
-  claim if result is some(route) { @is_in_time(route, scan, start) }
+fn Planner.on_time_route(self, piece: Piece, start: Time) -> Route? {
+  claim (result is not none) == @can_be_on_time(piece, start)
+  claim if result is some(route) { @is_in_time(route, piece, start) }
 
   route = try earliest_route(
     @timetable.value,
     @bookings.owner,
     start,
     @timetable.office,
-    leg => not @canceled.has(leg.id) and scan.size <= leg.capacity,
+    leg => not @canceled.has(leg.id) and piece.size <= leg.capacity,
   )
 
-  if route.arrives() <= scan.deadline { route } else { none }
+  if route.arrives() <= piece.scan.deadline { route } else { none }
 }
 
-// The scans that aren't waiting for a confirmation, in the order that they get room: first the
+// The pieces that aren't waiting for a confirmation, in the order that they get room: first the
 // ordinary ones, by deadline, and then the spares, which take turns.
-fn Planner.ready_scans(self) -> (List<ScanId>, List<ScanId>) {
-  var queue = List<ScanId>(), spares = List<ScanId>()
+fn Planner.ready_pieces(self) -> (List<PieceId>, List<PieceId>) {
+  var queue = List<PieceId>(), spares = List<PieceId>()
   for id, job in @jobs {
     if job.stage is :waiting(_, _) { continue }
     if job.is_spare() { spares.push(id) } else { queue.push(id) }
   }
 
-  queue.sort_by(id => (@jobs[id].scan.deadline, id))
-  spares.sort_by(id => (@jobs[id].sends, @jobs[id].scan.deadline, id))
+  queue.sort_by(id => (@jobs[id].piece.scan.deadline, id))
+  spares.sort_by(id => (@jobs[id].sends, @jobs[id].piece.scan.deadline, id))
   (queue, spares)
 }
 
-// Plans these scans until each has the earliest route that the others' bookings leave it.
-fn Planner.settle(edit self, queue: [ScanId], now: Time) -> List<Decision> {
+// Plans these pieces until each has the earliest route that the others' bookings leave it.
+fn Planner.settle(edit self, queue: [PieceId], now: Time) -> List<Decision> {
   claim every decision in result { starts_from(decision, @bookings.owner, now) }
 
   for id in queue {
@@ -327,12 +328,12 @@ fn Planner.settle(edit self, queue: [ScanId], now: Time) -> List<Decision> {
     before = @jobs[queue[at]]
     decisions.push(@plan(queue[at], now) else continue)
 
-    // The room that this scan has left is offered to the more urgent ones before going on.
+    // The room that this piece has left is offered to the more urgent ones before going on.
     :booked(given_up) = before.stage else continue
     contact = given_up.legs[0]
     room = @bookings.room_on(contact)
     for other, id in queue {
-      if @jobs[id].may_gain(contact, room - before.scan.size, room) {
+      if @jobs[id].may_gain(contact, room - before.piece.size, room) {
         needs_plan[other] = true
         at = min(at, other)
       }
@@ -342,30 +343,30 @@ fn Planner.settle(edit self, queue: [ScanId], now: Time) -> List<Decision> {
   decisions
 }
 
-fn Planner.unbook(edit self, id: ScanId) {
+fn Planner.unbook(edit self, id: PieceId) {
   edit job = @jobs[id]
   :booked(route) = job.stage else return
   @bookings.release(route.legs[0], id)
   job.stage = :unbooked(route.legs)
 }
 
-spec fn Planner.route_of(self, id: ScanId) -> Route? {
+spec fn Planner.route_of(self, id: PieceId) -> Route? {
   if @jobs.get(id) is some(job) and job.stage is :booked(route) { route } else { none }
 }
 
-// Chooses a scan's route and books its first leg. Returns none if the plan is as it was.
-fn Planner.plan(edit self, id: ScanId, now: Time) -> Decision? {
+// Chooses a piece's route and books its first leg. Returns none if the plan is as it was.
+fn Planner.plan(edit self, id: PieceId, now: Time) -> Decision? {
   claim if result is some(decision) { starts_from(decision, @bookings.owner, now) }
 
   // The route that's announced is the one that's booked.
-  claim if result is some(decision) { decision.scan == id and decision.route == @route_of(id) }
+  claim if result is some(decision) { decision.piece == id and decision.route == @route_of(id) }
   claim if @route_of(id) is some(route) {
     joins(route, @owner(), now, @timetable.office)
       and every leg in route.legs { not @knows_canceled(leg.id) }
   }
 
   claim every rival: Route {
-    if (old self).is_open(rival, @jobs[id].scan, now)
+    if (old self).is_open(rival, @jobs[id].piece, now)
         and rival.legs.all(leg => @timetable.contacts.has(leg)) {
       @route_of(id) is some(route) and route.arrives() <= rival.arrives()
     }
@@ -373,46 +374,46 @@ fn Planner.plan(edit self, id: ScanId, now: Time) -> Decision? {
 
   @unbook(id)
   job = @jobs[id]
-  route = @choose_route(job.scan, now, job.intended())
+  route = @choose_route(job.piece, now, job.intended())
   cause = @cause_of_change(job, route)
   if route is some(chosen) {
-    @bookings.book(chosen.legs[0], job.scan)
+    @bookings.book(chosen.legs[0], job.piece)
     @jobs[id].stage = :booked(chosen)
   } else {
     @jobs[id].stage = :stranded
   }
 
-  Decision { scan: id, cause: try cause, route, is_spare: job.is_spare() }
+  Decision { piece: id, cause: try cause, route, is_spare: job.is_spare() }
 }
 
-fn Planner.can_carry(self, contact: Contact, scan: Scan) -> Bool {
-  not @canceled.has(contact.id) and scan.size <= @bookings.room_on(contact)
+fn Planner.can_carry(self, contact: Contact, piece: Piece) -> Bool {
+  not @canceled.has(contact.id) and piece.size <= @bookings.room_on(contact)
 }
 
-// As far as this node knows, the route could take the scan from here to the office.
-spec fn Planner.is_open(self, route: Route, scan: Scan, now: Time) -> Bool {
+// As far as this node knows, the route could take the piece from here to the office.
+spec fn Planner.is_open(self, route: Route, piece: Piece, now: Time) -> Bool {
   joins(route, @bookings.owner, now, @timetable.office) and every leg in route.legs {
-    not @canceled.has(leg.id) and @bookings.booked_bytes(leg) + scan.size <= leg.capacity
+    not @canceled.has(leg.id) and @bookings.booked_bytes(leg) + piece.size <= leg.capacity
   }
 }
 
 // The earliest route to the office. A tie goes to the intended legs, so that plans don't change for
 // nothing.
-fn Planner.choose_route(self, scan: Scan, now: Time, intended: [Contact]) -> Route? {
-  claim if result is some(route) { @is_open(route, scan, now) }
+fn Planner.choose_route(self, piece: Piece, now: Time, intended: [Contact]) -> Route? {
+  claim if result is some(route) { @is_open(route, piece, now) }
   claim every rival: Route {
-    if @is_open(rival, scan, now) and rival.legs.all(leg => @timetable.contacts.has(leg)) {
+    if @is_open(rival, piece, now) and rival.legs.all(leg => @timetable.contacts.has(leg)) {
       result is some(route) and route.arrives() <= rival.arrives()
     }
   }
 
   here = @bookings.owner
   office = @timetable.office
-  earliest = try earliest_route(@timetable.value, here, now, office, leg => @can_carry(leg, scan))
+  earliest = try earliest_route(@timetable.value, here, now, office, leg => @can_carry(leg, piece))
   if Route.along(here, now, intended) is some(route)
       and route.destination() == office
       and route.arrives() <= earliest.arrives()
-      and route.legs.all(leg => @can_carry(leg, scan)) {
+      and route.legs.all(leg => @can_carry(leg, piece)) {
     return route
   }
 
@@ -425,7 +426,7 @@ fn Planner.cause_of_change(self, job: Job, route: Route?) -> Cause? {
       if intended.is_empty() { return :new_scan }
       if route is some(chosen) and chosen.legs == intended { return none }
       if intended.first_where(leg => @canceled.has(leg.id)) is some(leg) { return :canceled(leg) }
-      if intended.first_where(leg => not @can_carry(leg, job.scan)) is some(leg) {
+      if intended.first_where(leg => not @can_carry(leg, job.piece)) is some(leg) {
         return :full(leg)
       }
 
@@ -433,6 +434,6 @@ fn Planner.cause_of_change(self, job: Job, route: Route?) -> Cause? {
     }
     :stranded => if route is none { none } else { :better_route }
     :done_waiting(cause, _) => cause
-    :booked(_) | :waiting(_, _) => panic("a scan isn't planned while it's booked or waiting")
+    :booked(_) | :waiting(_, _) => panic("a piece isn't planned while it's booked or waiting")
   }
 }

@@ -9,7 +9,7 @@ fn planner_at_canna(contacts: [Contact]) -> Planner {
 fn reviewed(edit planner: Planner, now: Time) -> List<(Int, Cause, List<Int>?)> {
   planner.review(now).map(
     decision => (
-      Int(decision.scan),
+      Int(decision.piece),
       decision.cause,
       decision.route.map(route => route.legs.map(leg => Int(leg.id))),
     )
@@ -65,7 +65,7 @@ test "freed room moves the other scans up" {
   var planner = planner_at_canna([early, late])
   for id in 1..=3 { planner.add(scan(id, 6), []) }
   _ = planner.review(0)
-  planner.remove(ScanId(1))
+  planner.remove(PieceId(1))
   expect reviewed(edit planner, 1) == [(2, :better_route, [1]), (3, :better_route, [2])]
 }
 
@@ -79,7 +79,7 @@ test "room that a scan leaves for a better route goes to the most urgent scan th
   planner.add(scan(4, 10, deadline: 90), [])
   expect reviewed(edit planner, 1) == [(3, :new_scan, none), (4, :new_scan, none)]
 
-  planner.remove(ScanId(1))
+  planner.remove(PieceId(1))
   expect reviewed(edit planner, 2) == [(2, :better_route, [1]), (3, :better_route, [2])]
 }
 
@@ -97,7 +97,7 @@ test "a ferry's scan is planned again once its confirmation could have come back
   var planner = planner_at_canna([early, back, late])
   planner.add(scan(1, 6), [])
   _ = planner.review(0)
-  expect planner.depart(early) == [Departure { scan: scan(1, 6), onward: [], is_spare: false }]
+  expect planner.depart(early) == [Departure { piece: scan(1, 6), onward: [], is_spare: false }]
   expect reviewed(edit planner, 24) == []
   expect reviewed(edit planner, 25) == [(1, :unconfirmed(early), [2])]
 }
@@ -188,7 +188,7 @@ fn sent_on(edit planner: Planner, contacts: [Contact]) -> List<Int> {
   var sent = List<Int>()
   for contact in contacts {
     _ = planner.review(contact.departs)
-    for departure in planner.depart(contact) { sent.push(Int(departure.scan.id)) }
+    for departure in planner.depart(contact) { sent.push(Int(departure.piece.id)) }
   }
 
   sent
@@ -205,7 +205,7 @@ test "spare copies take turns" {
 const slow_way_back = ferry(9, office, canna, 41, 45)
 const too_late = ferry(8, canna, office, 50, 60)
 
-// Scan 1 has left on the early ferry, and would miss its deadline by waiting for a confirmation.
+// Piece 1 has left on the early ferry, and would miss its deadline by waiting for a confirmation.
 fn in_a_hurry(contacts: [Contact]) -> Planner {
   var planner = planner_at_canna([early, late, slow_way_back] + contacts)
   planner.add(scan(1, 6, deadline: 40), [])
@@ -235,7 +235,7 @@ test "a spare that couldn't wait stays a spare if its last way back is then canc
   expect reviewed(edit planner, 20) == [(2, :new_scan, [2]), (1, :cannot_wait(early), [8])]
   planner.cancel(slow_way_back.id)
   _ = planner.depart(late)
-  planner.remove(ScanId(2))
+  planner.remove(PieceId(2))
   expect reviewed(edit planner, 45) == []
   planner.add(scan(3, 6), [])
   expect reviewed(edit planner, 46) == [(3, :new_scan, [8]), (1, :full(too_late), none)]
@@ -290,7 +290,7 @@ test "a spare's arrival neither brings forward nor calls off an overdue confirma
   planner.add(scan(2, 6), [])
   expect reviewed(edit planner, 21) == [(2, :new_scan, [2]), (1, :full(late), [8])]
   _ = planner.depart(late)
-  planner.remove(ScanId(2))
+  planner.remove(PieceId(2))
   planner.add(scan(3, 6), [])
   expect reviewed(edit planner, 45) == [(1, :unconfirmed(early), [8]), (3, :new_scan, none)]
 }
@@ -300,7 +300,7 @@ test "a spare that's made ordinary takes the other spares' room" {
   planner.add(scan(1, 6, deadline: 50), [], is_spare: true)
   planner.add(scan(2, 6, deadline: 90), [], is_spare: true)
   _ = planner.review(0)
-  planner.promote(ScanId(2))
+  planner.promote(PieceId(2))
   expect reviewed(edit planner, 1) == [(2, :better_route, [1]), (1, :full(early), none)]
 }
 
@@ -310,13 +310,13 @@ test "a repeat makes a spare ordinary only if it was handed over, even if it has
   planner.add(scan(1, 6, deadline: 50), [], is_spare)
   expect sent_on(edit planner, [early]) == [1]
   _ = planner.review(20)
-  planner.promote(ScanId(1))
+  planner.promote(PieceId(1))
   planner.add(scan(2, 6, deadline: 90), [])
   expect sent_on(edit planner, [late]) == if is_spare { [1] } else { [2] }
 }
 
 // Adds a scan in place of any other with its id, which frees that one's room.
-fn swap_in(edit planner: Planner, item: Scan, is_spare: Bool = false) {
+fn swap_in(edit planner: Planner, item: Piece, is_spare: Bool = false) {
   planner.remove(item.id)
   planner.add(item, [], is_spare)
 }
@@ -327,14 +327,14 @@ fn open_contacts(planner: Planner, job: Job) -> List<Contact> {
   planner.timetable.contacts.filter(contact => {
     taken = planner.jobs.values()
       .filter(
-        other => other.scan != job.scan
+        other => other.piece != job.piece
           and (not other.is_spare() or job.is_spare())
           and other.stage is :booked(route)
           and route.legs[0] == contact
       )
-      .sum(other => other.scan.size)
+      .sum(other => other.piece.size)
 
-    not planner.canceled.has(contact.id) and taken + job.scan.size <= contact.capacity
+    not planner.canceled.has(contact.id) and taken + job.piece.size <= contact.capacity
   })
 }
 
@@ -345,8 +345,8 @@ test "after every review, each waiting scan has the earliest route that's open t
     for _ in 0..rng.below(4) {
       match rng.below(6) {
         0 => planner.cancel(ContactId(rng.below(contacts.size)))
-        1 => planner.remove(ScanId(rng.below(6)))
-        2 => planner.promote(ScanId(rng.below(6)))
+        1 => planner.remove(PieceId(rng.below(6)))
+        2 => planner.promote(PieceId(rng.below(6)))
         3 => swap_in(edit planner, scan(rng.below(6), rng.between(1, 2), rng.below(13)), true)
         else => swap_in(edit planner, scan(rng.below(6), rng.between(1, 2), rng.below(13)))
       }
@@ -369,13 +369,13 @@ test "after every review, each waiting scan has the earliest route that's open t
   }
 }
 
-fn booked_legs(planner: Planner, id: ScanId) -> List<Contact>? {
+fn booked_legs(planner: Planner, id: PieceId) -> List<Contact>? {
   if planner.jobs[id].stage is :booked(route) { route.legs } else { none }
 }
 
 // A slow model of who gets room. After any change, it starts again with the most urgent scan.
 fn plan_most_urgent_first(edit planner: Planner, now: Time) {
-  queue = planner.jobs.values().map(job => (job.scan.deadline, job.scan.id)).sorted()
+  queue = planner.jobs.values().map(job => (job.piece.scan.deadline, job.piece.id)).sorted()
   var at = 0
   while at < queue.size {
     (_, id) = queue[at]
@@ -407,7 +407,7 @@ test "a booked scan is never put back, unless its route is canceled or it's a sp
   var planner = planner_at_canna(contacts), rng = random.stream(seed, 1)
   scans = List.filled_by(6, id => scan(id, rng.between(1, 2), rng.below(13)))
   for now in 0..13 {
-    var promised = Map<ScanId, Route>()
+    var promised = Map<PieceId, Route>()
     for id, job in planner.jobs {
       if not job.is_spare() and job.stage is :booked(route) { promised[id] = route }
     }

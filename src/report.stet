@@ -4,7 +4,7 @@ import ./network { Happening, Holding, Outcome, Record }
 import ./node { Event }
 import ./planner { Cause, Decision }
 import ./scenario { Names, Scenario, Submission }
-import ./timetable { Contact, NodeId, Scan, ScanId }
+import ./timetable { Contact, NodeId, PieceId, Scan }
 import ./units { Time, format_delay, format_size, format_time }
 
 pub data Report { text: Text, missed_deadlines: Int }
@@ -26,9 +26,9 @@ fn Story.verdict(self) -> Verdict {
 }
 
 // When these records say that the scan was delivered. If several did, the last would count.
-spec fn delivery_time(records: [Record], id: ScanId) -> Time? {
+spec fn delivery_time(records: [Record], id: PieceId) -> Time? {
   last = try records.last()
-  if last.happening is :logged(_, :delivered(held)) and held.scan.id == id { return last.time }
+  if last.happening is :logged(_, :delivered(held)) and held.piece.id == id { return last.time }
   delivery_time(records[..records.size - 1], id)
 }
 
@@ -39,11 +39,11 @@ spec fn is_in_time(delivered_at: Time?, scan: Scan) -> Bool {
 // A scan's history has its plans, losses and discarded repeats until it's delivered. A verbose one
 // has everything.
 pub fn write(scenario: Scenario, outcome: Outcome, is_verbose: Bool) -> Report {
-  require every at, made in scenario.submissions { made.scan.id == ScanId(at) }
+  require every at, made in scenario.submissions { made.pieces[0].id == PieceId(at) }
 
   // The exit code comes from this count.
   claim result.missed_deadlines == scenario.submissions.count(
-    made => not is_in_time(delivery_time(outcome.records, made.scan.id), made.scan)
+    made => not is_in_time(delivery_time(outcome.records, made.pieces[0].id), made.scan)
   )
 
   stories = gather(scenario, outcome, is_verbose)
@@ -69,7 +69,7 @@ pub fn write(scenario: Scenario, outcome: Outcome, is_verbose: Bool) -> Report {
 // Each scan has its own story, which says when it was delivered.
 spec fn are_stories_of(stories: [Story], submissions: [Submission], records: [Record]) -> Bool {
   stories.size == submissions.size and every at, story in stories {
-    story.made == submissions[at] and story.delivered_at == delivery_time(records, ScanId(at))
+    story.made == submissions[at] and story.delivered_at == delivery_time(records, PieceId(at))
   }
 }
 
@@ -93,7 +93,7 @@ fn gather(scenario: Scenario, outcome: Outcome, is_verbose: Bool) -> List<Story>
 
   // An undelivered scan's itinerary is that of the copy that got furthest.
   for holding in outcome.holdings {
-    edit story = stories[Int(holding.held.scan.id)]
+    edit story = stories[Int(holding.held.piece.id)]
     story.holders.push(holding.node)
     if story.delivered_at is none and holding.held.hops() > story.itinerary.size {
       story.itinerary = holding.held.itinerary
@@ -103,14 +103,14 @@ fn gather(scenario: Scenario, outcome: Outcome, is_verbose: Bool) -> List<Story>
   stories
 }
 
-fn subject(happening: Happening) -> ScanId? {
+fn subject(happening: Happening) -> PieceId? {
   match happening {
-    :logged(_, :planned(decision)) => decision.scan
-    :logged(_, :delivered(held)) => held.scan.id
+    :logged(_, :planned(decision)) => decision.piece
+    :logged(_, :delivered(held)) => held.piece.id
     :logged(_, :sent(id, _) | :stored(id, _) | :stored_before(id, _)) => id
-    :logged(_, :released(confirmation)) => confirmation.scan
+    :logged(_, :released(confirmation)) => confirmation.piece
     :logged(_, :heard_canceled(_)) => none
-    :scan_lost(id, _) | :reply_lost(id, _) => id
+    :piece_lost(id, _) | :reply_lost(id, _) => id
   }
 }
 
@@ -162,7 +162,7 @@ fn history_row(record: Record, scenario: Scenario) -> List<Text> {
   names = scenario.names
   sentence = match record.happening {
     :logged(at, event) => "{names.node(at)} {describe_event(event, scenario)}"
-    :scan_lost(_, contact) => "The handover on {names.contact(contact.id)} fails"
+    :piece_lost(_, contact) => "The handover on {names.contact(contact.id)} fails"
     :reply_lost(_, contact) => "The reply on {names.contact(contact.id)} is lost"
   }
 
@@ -173,7 +173,7 @@ fn describe_event(event: Event, scenario: Scenario) -> Text {
   names = scenario.names
   match event {
     :planned(decision) => {
-      describe_decision(decision, scenario.submissions[Int(decision.scan)].scan, names)
+      describe_decision(decision, scenario.submissions[Int(decision.piece)].scan, names)
     }
     :sent(_, contact) => "sends it to {names.node(contact.to)} on {names.contact(contact.id)}"
     :stored(_, contact) => "stores it from {names.contact(contact.id)}"

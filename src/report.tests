@@ -14,7 +14,7 @@ test "a scan is marked as missed unless the office had it by its deadline" (
     was_in_time = outcome.records.any(
       record => record.time <= made.scan.deadline
         and record.happening is :logged(_, :delivered(held))
-        and held.scan == made.scan
+        and held.piece.scan == made.scan
     )
 
     expect paragraphs[at].starts_with("S{at}: ")
@@ -46,7 +46,8 @@ test "an itinerary is the delivered copy's, or else that of a copy with most hop
   paragraphs = write(world, outcome, is_verbose: false).text.split_text("\n\n").list()
   for at, made in world.submissions {
     delivered = outcome.records.filter_map(
-      record => if record.happening is :logged(_, :delivered(held)) and held.scan == made.scan {
+      record => if record.happening is :logged(_, :delivered(held))
+          and held.piece.scan == made.scan {
         held
       } else {
         none
@@ -54,7 +55,7 @@ test "an itinerary is the delivered copy's, or else that of a copy with most hop
     )
 
     left = outcome.holdings
-      .filter(holding => holding.held.scan == made.scan)
+      .filter(holding => holding.held.piece.scan == made.scan)
       .map(holding => holding.held)
 
     furthest = left.filter(held => left.all(other => other.itinerary.size <= held.itinerary.size))
@@ -70,13 +71,13 @@ test "a history has a scan's plans, losses and repeats until it's delivered" (se
   world = busy_world(seed)
   outcome = network.run(world)
   for story in gather(world, outcome, is_verbose: false) {
-    id = story.made.scan.id
+    id = story.made.pieces[0].id
     var expected = List<Record>()
     for record in outcome.records {
       match record.happening {
-        :logged(_, :delivered(held)) if held.scan.id == id => break
-        :logged(_, :planned(decision)) if decision.scan == id => expected.push(record)
-        :scan_lost(scan, _) | :reply_lost(scan, _) if scan == id => expected.push(record)
+        :logged(_, :delivered(held)) if held.piece.id == id => break
+        :logged(_, :planned(decision)) if decision.piece == id => expected.push(record)
+        :piece_lost(scan, _) | :reply_lost(scan, _) if scan == id => expected.push(record)
         :logged(_, :stored_before(scan, _)) if scan == id => expected.push(record)
         else => {}
       }
@@ -102,7 +103,7 @@ test "a history accounts for each handover that wasn't stored, until the deliver
   for story in gather(world, outcome, is_verbose: false) {
     for record in outcome.records {
       :logged(_, :sent(id, contact)) = record.happening else continue
-      if id != story.made.scan.id { continue }
+      if id != story.made.pieces[0].id { continue }
       if story.delivered_at is some(time) and time <= contact.arrives { continue }
       was_stored = outcome.records.has(Record {
         time: contact.arrives,
@@ -110,7 +111,7 @@ test "a history accounts for each handover that wasn't stored, until the deliver
       })
 
       is_explained = story.records.any(line => match line.happening {
-        :scan_lost(_, by) | :logged(_, :stored_before(_, by)) => by == contact
+        :piece_lost(_, by) | :logged(_, :stored_before(_, by)) => by == contact
         else => false
       })
 

@@ -1,7 +1,7 @@
 // Small timetables and scenarios for the other modules' tests.
 import random
 import ./scenario { Fault, Names, Notice, Scenario, Submission }
-import ./timetable { Contact, ContactId, Medium, NodeId, Scan, ScanId }
+import ./timetable { Contact, ContactId, Medium, NodeId, Piece, PieceId, Scan, ScanId }
 import ./units { ByteCount, Time }
 
 pub const office = NodeId(0)
@@ -20,9 +20,13 @@ pub fn ferry(
   Contact { id: ContactId(id), medium: :ferry, from, to, departs, arrives, capacity }
 }
 
-pub fn scan(id: Int, size: ByteCount, deadline: Time = 1000) -> Scan {
-  Scan { id: ScanId(id), size, deadline }
+// A scan that travels whole.
+pub fn scan(id: Int, size: ByteCount, deadline: Time = 1000) -> Piece {
+  Piece { id: PieceId(id), size, scan: Scan { id: ScanId(id), size, deadline } }
 }
+
+// Each piece is at the position that its id gives.
+pub fn pieces_of(world: Scenario) -> List<Piece> { world.submissions.flat_map(made => made.pieces) }
 
 // With so few places, times and sizes, generated contacts often connect, tie and fill up.
 pub type Place = Int where 0 <= it <= 3
@@ -70,10 +74,14 @@ pub fn busy_world(seed: u32) -> Scenario {
     room: if rng.chance(0.1) { 0 } else { rng.between(1, 3) },
   }))
 
-  submissions = List.filled_by(rng.between(1, 7), at => Submission {
-    scan: Scan { id: ScanId(at), size: rng.between(1, 2), deadline: rng.below(13) },
-    origin: NodeId(rng.below(4)),
-    ready: rng.below(6),
+  submissions = List.filled_by(rng.between(1, 7), at => {
+    whole = scan(at, rng.between(1, 2), rng.below(13))
+    Submission {
+      scan: whole.scan,
+      pieces: [whole],
+      origin: NodeId(rng.below(4)),
+      ready: rng.below(6),
+    }
   })
 
   var faults = Set<Fault>(), notices = List<Notice>()

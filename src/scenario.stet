@@ -1,10 +1,11 @@
 // Reads a scenario: the nodes, their timetable, the scans and what will go wrong.
 import random
-import ./timetable { Contact, ContactId, Medium, NodeId, Scan, ScanId }
+import ./timetable { Contact, ContactId, Medium, NodeId, Piece, PieceId, Scan, ScanId }
 import ./units { ByteCount, Time, parse_size, parse_time }
 
-// A scan, with where and when it's made.
-pub data Submission { scan: Scan, origin: NodeId, ready: Time }
+// A scan and the pieces that it travels in, with where and when it's made.
+pub data Submission { scan: Scan, pieces: List<Piece>, origin: NodeId, ready: Time }
+  where not pieces.is_empty()
 
 // A cancellation is posted at one node, from which the news has to travel.
 pub data Notice { contact: ContactId, node: NodeId, time: Time }
@@ -152,7 +153,8 @@ fn Draft.add(edit self, keyword: Keyword, fields: [Text]) {
       id = ScanId(@scan_names.declare(name))
       scan = Scan { id, size: read_size(size), deadline: read_time(deadline) }
       if scan.size == 0 { fail Mistake { message: "a scan can't be empty" } }
-      @submissions.push(Submission { scan, origin: @node(node), ready: read_time(ready) })
+      pieces = [Piece { id: PieceId(Int(id)), size: scan.size, scan }]
+      @submissions.push(Submission { scan, pieces, origin: @node(node), ready: read_time(ready) })
     }
     (:cancel, [name]) => _ = @faults.add(:canceled(@contact(name)))
     (:cancel, [name, node, time]) => {

@@ -16,6 +16,7 @@ test "every kind of line is read, in any order" {
     """)
 
   (f1, r1) = (ContactId(0), ContactId(1))
+  whole = samples.scan(0, 400_000, 1080)
   expect scenario == Scenario {
     names: Names { nodes: ["Mallaig", "Canna", "Rum"], contacts: ["F1", "R1"], scans: ["Canna-1"] },
     office,
@@ -23,7 +24,7 @@ test "every kind of line is read, in any order" {
       ferry(0, canna, rum, 480, 570, 5_000_000),
       Contact { ..ferry(1, rum, office, 1438, 1443, 0), medium: :radio },
     ],
-    submissions: [Submission { scan: samples.scan(0, 400_000, 1080), origin: canna, ready: 450 }],
+    submissions: [Submission { scan: whole.scan, pieces: [whole], origin: canna, ready: 450 }],
     notices: [Notice { contact: f1, node: rum, time: 360 }],
     faults: Set.of([
       :canceled(f1),

@@ -1,9 +1,9 @@
 // A model of which copies are spares. It follows a run's log, and uses none of the nodes' logic.
 import ./network
 import ./planner { Decision }
-import ./samples { busy_world, every_way, office }
+import ./samples { busy_world, every_way, office, pieces_of }
 import ./scenario { Scenario }
-import ./timetable { Contact, ContactId, NodeId, ScanId }
+import ./timetable { Contact, ContactId, NodeId, PieceId }
 
 // A node's copy of a scan.
 type Held {
@@ -16,8 +16,8 @@ type Held {
 
 type Model {
   contacts: List<Contact>,
-  copies: Map<(NodeId, ScanId), Held> = Map(),
-  parcels: Map<(Contact, ScanId), Held> = Map(),  // Each copy as it was when it left.
+  copies: Map<(NodeId, PieceId), Held> = Map(),
+  parcels: Map<(Contact, PieceId), Held> = Map(),  // Each copy as it was when it left.
   heard: Set<(NodeId, ContactId)> = Set(),
 }
 
@@ -49,13 +49,13 @@ fn Model.follow(edit self, happening: network.Happening) {
       held.is_spare = false
       if not held.is_waiting { held.left_on = none }
     }
-    :released(confirmation) => _ = @copies.swap_remove((at, confirmation.scan))
+    :released(confirmation) => _ = @copies.swap_remove((at, confirmation.piece))
     :delivered(_) => {}
   }
 }
 
 fn Model.plan(edit self, at: NodeId, decision: Decision) {
-  edit held = @copies.get_or_insert((at, decision.scan), Held {})
+  edit held = @copies.get_or_insert((at, decision.piece), Held {})
   held.legs = decision.route?.legs else []
   held.is_waiting = false
   if decision.cause is :no_way_back(_) | :cannot_wait(_) { held.is_spare = true }
@@ -65,7 +65,7 @@ fn Model.plan(edit self, at: NodeId, decision: Decision) {
   }
 }
 
-fn Model.store(edit self, at: NodeId, id: ScanId, parcel: Held) {
+fn Model.store(edit self, at: NodeId, id: PieceId, parcel: Held) {
   var fresh = Held {
     is_spare: parcel.is_spare,
     was_handed_spare: parcel.is_spare,
@@ -85,8 +85,8 @@ fn Model.store(edit self, at: NodeId, id: ScanId, parcel: Held) {
 }
 
 // The discarded repeats that made a node's spare ordinary.
-pub fn promotions(world: Scenario) -> List<(ScanId, Contact)> {
-  var model = Model { contacts: world.contacts }, found = List<(ScanId, Contact)>()
+pub fn promotions(world: Scenario) -> List<(PieceId, Contact)> {
+  var model = Model { contacts: world.contacts }, found = List<(PieceId, Contact)>()
   for record in network.run(world).records {
     if record.happening is :logged(at, :stored_before(id, contact))
         and model.copies.get((at, id))?.was_handed_spare == true
@@ -106,7 +106,7 @@ test "a plan is for a spare just while the node's copy is one, wherever it has g
   for record in network.run(world).records {
     model.follow(record.happening)
     if record.happening is :logged(at, :planned(decision)) {
-      expect decision.is_spare == model.copies[(at, decision.scan)].is_spare
+      expect decision.is_spare == model.copies[(at, decision.piece)].is_spare
     }
   }
 }
@@ -115,11 +115,11 @@ test "a plan is for a spare just while the node's copy is one, wherever it has g
 fn Model.has_put_spares_last(self, world: Scenario, contact: Contact) -> Bool {
   var room: Int = contact.capacity
   for (by, id), parcel in @parcels {
-    if by == contact and not parcel.is_spare { room -= world.submissions[Int(id)].scan.size }
+    if by == contact and not parcel.is_spare { room -= pieces_of(world)[Int(id)].size }
   }
 
   for (at, id), held in @copies {
-    size = world.submissions[Int(id)].scan.size
+    size = pieces_of(world)[Int(id)].size
     if at != contact.from or held.is_spare or held.is_waiting or size > room { continue }
 
     // A route that comes back here would need more of this node's room.

@@ -5,6 +5,9 @@ pub type NodeId = distinct Int
 pub type ContactId = distinct Int
 pub type ScanId = distinct Int
 
+// Pieces are numbered through a whole scenario, in the order of their scans.
+pub type PieceId = distinct Int
+
 pub type Medium = ferry | radio
 
 // One chance to hand scans over, in one direction. A radio window "departs" when it opens, and
@@ -20,6 +23,9 @@ pub data Contact {
 } where departs < arrives and from != to
 
 pub data Scan { id: ScanId, size: ByteCount, deadline: Time }
+
+// What nodes plan, send and store. A scan that travels whole is a single piece.
+pub data Piece { id: PieceId, size: ByteCount, scan: Scan }
 
 pub type Timetable { pub readonly office: NodeId, pub readonly contacts: List<Contact> }
   claim in_departure_order(@contacts)

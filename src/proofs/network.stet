@@ -1,11 +1,11 @@
-// Why no scan is ever lost. A node drops a copy only for its confirmation, and while a confirmation
-// is anywhere in the network, another node holds a copy that has gone further.
+// Why no piece is ever lost. A node drops a copy only for its confirmation, and while a
+// confirmation is anywhere in the network, another node holds a copy that has gone further.
 part of network
 
 // It's safe to act on this news.
 spec fn is_backed(nodes: [Node], news: News) -> Bool {
   if news is :confirmed(confirmation) {
-    is_held(nodes, confirmation.scan, confirmation.hops + 1)
+    is_held(nodes, confirmation.piece, confirmation.hops + 1)
   } else {
     true
   }
@@ -44,10 +44,10 @@ proof fn stays_sound(before: Network, after: Network, actor: NodeId, heard: [New
   require after.nodes[Int(actor)].follows(before.nodes[Int(actor)], heard)
   require identical(after.under_way, before.under_way)
   require identical(after.news_passed, before.news_passed)
-  claim after.is_sound() and keeps_every_scan(after.nodes, before.nodes)
+  claim after.is_sound() and keeps_every_piece(after.nodes, before.nodes)
 
   // The confirmation of a dropped copy was backed by a further one, which is at another node.
-  prove keeps_every_scan(after.nodes, before.nodes)
+  prove keeps_every_piece(after.nodes, before.nodes)
   prove every news: News {
     not is_backed(before.nodes, news) or is_backed(after.nodes, news)
   }
