@@ -228,7 +228,7 @@ test "a plan is made of scheduled contacts, and none that's known to be canceled
 // The node has taken on a copy of the scan, planned for it, sent it or dropped it.
 fn acts_on(event: Event, id: PieceId) -> Bool {
   match event {
-    :planned(decision) => decision.piece == id
+    :planned(decision) => decision.piece.id == id
     :sent(scan, _) | :stored(scan, _) => scan == id
     :released(confirmation) => confirmation.piece == id
     :stored_before(_, _) | :delivered(_) | :heard_canceled(_) => false

@@ -15,7 +15,7 @@ pub type Cause =
   | cannot_wait(Contact)  // Waiting for it would cost the deadline, so this is for a spare too.
 
 // A new or changed plan. With no route, the piece is stranded where it is.
-pub data Decision { piece: PieceId, cause: Cause, route: Route?, is_spare: Bool }
+pub data Decision { piece: Piece, cause: Cause, route: Route?, is_spare: Bool }
 
 // A Route is always connected, so a plan that starts here and now can be caught all the way.
 pub spec fn starts_from(decision: Decision, here: NodeId, now: Time) -> Bool {
@@ -359,7 +359,10 @@ fn Planner.plan(edit self, id: PieceId, now: Time) -> Decision? {
   claim if result is some(decision) { starts_from(decision, @bookings.owner, now) }
 
   // The route that's announced is the one that's booked.
-  claim if result is some(decision) { decision.piece == id and decision.route == @route_of(id) }
+  claim if result is some(decision) {
+    decision.piece == @jobs[id].piece and decision.route == @route_of(id)
+  }
+
   claim if @route_of(id) is some(route) {
     joins(route, @owner(), now, @timetable.office)
       and every leg in route.legs { not @knows_canceled(leg.id) }
@@ -383,7 +386,7 @@ fn Planner.plan(edit self, id: PieceId, now: Time) -> Decision? {
     @jobs[id].stage = :stranded
   }
 
-  Decision { piece: id, cause: try cause, route, is_spare: job.is_spare() }
+  Decision { piece: job.piece, cause: try cause, route, is_spare: job.is_spare() }
 }
 
 fn Planner.can_carry(self, contact: Contact, piece: Piece) -> Bool {

@@ -9,7 +9,7 @@ fn planner_at_canna(contacts: [Contact]) -> Planner {
 fn reviewed(edit planner: Planner, now: Time) -> List<(Int, Cause, List<Int>?)> {
   planner.review(now).map(
     decision => (
-      Int(decision.piece),
+      Int(decision.piece.id),
       decision.cause,
       decision.route.map(route => route.legs.map(leg => Int(leg.id))),
     )

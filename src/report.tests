@@ -76,14 +76,14 @@ test "a history has a scan's plans, losses and repeats until it's delivered" (se
     for record in outcome.records {
       match record.happening {
         :logged(_, :delivered(held)) if held.piece.id == id => break
-        :logged(_, :planned(decision)) if decision.piece == id => expected.push(record)
+        :logged(_, :planned(decision)) if decision.piece.id == id => expected.push(record)
         :piece_lost(scan, _) | :reply_lost(scan, _) if scan == id => expected.push(record)
         :logged(_, :stored_before(scan, _)) if scan == id => expected.push(record)
         else => {}
       }
     }
 
-    expect story.records == expected
+    expect story.trails[0].records == expected
   }
 }
 
@@ -92,7 +92,7 @@ test "a plan is said to be for a spare copy just if it is" (seed: u32) {
   world = busy_world(seed)
   for record in network.run(world).records {
     if record.happening is :logged(_, :planned(decision)) {
-      expect history_row(record, world)[1].contains("for a spare copy") == decision.is_spare
+      expect history_row(record, world.names)[1].contains("for a spare copy") == decision.is_spare
     }
   }
 }
@@ -104,13 +104,13 @@ test "a history accounts for each handover that wasn't stored, until the deliver
     for record in outcome.records {
       :logged(_, :sent(id, contact)) = record.happening else continue
       if id != story.made.pieces[0].id { continue }
-      if story.delivered_at is some(time) and time <= contact.arrives { continue }
+      if story.trails[0].delivered_at is some(time) and time <= contact.arrives { continue }
       was_stored = outcome.records.has(Record {
         time: contact.arrives,
         happening: :logged(contact.to, :stored(id, contact)),
       })
 
-      is_explained = story.records.any(line => match line.happening {
+      is_explained = story.trails[0].records.any(line => match line.happening {
         :piece_lost(_, by) | :logged(_, :stored_before(_, by)) => by == contact
         else => false
       })
@@ -118,4 +118,11 @@ test "a history accounts for each handover that wasn't stored, until the deliver
       expect was_stored != is_explained
     }
   }
+}
+
+test describe_pieces {
+  [2]                         => "piece 2"
+  [1, 2]                      => "pieces 1-2"
+  [1, 3, 4]                   => "pieces 1, 3-4"
+  [1, 2, 3, 5, 7, 8, 9, 1000] => "pieces 1-3, 5, 7-9, 1000"
 }

@@ -7,6 +7,10 @@ import ./units { ByteCount, Time, parse_size, parse_time }
 pub data Submission { scan: Scan, pieces: List<Piece>, origin: NodeId, ready: Time }
   where not pieces.is_empty()
 
+pub fn Submission.is_cut(self) -> Bool { @pieces.size > 1 }
+
+const max_pieces = 1000
+
 // A cancellation is posted at one node, from which the news has to travel.
 pub data Notice { contact: ContactId, node: NodeId, time: Time }
 
@@ -52,6 +56,7 @@ pub data ScenarioError { line_number: Int?, message: Text }
 table Keyword | word: Str    | pass: Int | usage: Str {
   office      | "office"     | 0         | "NODE"
   relay       | "relay"      | 0         | "NODE..."
+  split       | "split"      | 0         | "SIZE"
   ferry       | "ferry"      | 1         | "NAME FROM TO DEPARTS ARRIVES CAPACITY"
   radio       | "radio"      | 1         | "NAME FROM TO OPENS CLOSES CAPACITY"
   scan        | "scan"       | 1         | "NAME NODE READY DEADLINE SIZE"
@@ -87,6 +92,8 @@ type Draft {
   contact_names: Register = Register { kind: "contact" },
   scan_names: Register = Register { kind: "scan" },
   office: NodeId? = none,
+  piece_size: ByteCount? = none,
+  piece_count: Int = 0,
   contacts: List<Contact> = [],
   submissions: List<Submission> = [],
   notices: List<Notice> = [],
@@ -147,13 +154,18 @@ fn Draft.add(edit self, keyword: Keyword, fields: [Text]) {
       @office = NodeId(@node_names.declare(name))
     }
     (:relay, [_, ..]) => for name in fields { _ = @node_names.declare(name) }
+    (:split, [size]) => {
+      if @piece_size is not none { fail Mistake { message: "there's already a split" } }
+      @piece_size = read_size(size)
+      if @piece_size == 0 { fail Mistake { message: "a piece can't be empty" } }
+    }
     (:ferry, [_, _, _, _, _, _]) => @add_contact(:ferry, fields)
     (:radio, [_, _, _, _, _, _]) => @add_contact(:radio, fields)
     (:scan, [name, node, ready, deadline, size]) => {
       id = ScanId(@scan_names.declare(name))
       scan = Scan { id, size: read_size(size), deadline: read_time(deadline) }
       if scan.size == 0 { fail Mistake { message: "a scan can't be empty" } }
-      pieces = [Piece { id: PieceId(Int(id)), size: scan.size, scan }]
+      pieces = @cut(scan)
       @submissions.push(Submission { scan, pieces, origin: @node(node), ready: read_time(ready) })
     }
     (:cancel, [name]) => _ = @faults.add(:canceled(@contact(name)))
@@ -176,6 +188,17 @@ fn Draft.add(edit self, keyword: Keyword, fields: [Text]) {
     }
     else => fail Mistake { message: "expected {keyword.word} {keyword.usage}" }
   }
+}
+
+fn Draft.cut(edit self, scan: Scan) -> List<Piece> {
+  size = @piece_size else scan.size
+  if scan.size.ceil_div(size) > max_pieces {
+    fail Mistake { message: "a scan can't have over {max_pieces.with_commas()} pieces" }
+  }
+
+  pieces = scan.cut(size, PieceId(@piece_count))
+  @piece_count += pieces.size
+  pieces
 }
 
 fn Draft.add_contact(edit self, medium: Medium, fields: [Text]) {

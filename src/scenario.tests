@@ -69,6 +69,35 @@ test "there has to be an office" {
   expect parse("relay A") fails ScenarioError { line_number: none, message: "there's no office" }
 }
 
+// The sizes of each scan's pieces, under a `split` line that comes after the scans.
+fn piece_sizes(split: Str, sizes: [Str]) -> List<List<Int>> {
+  var text = "office O\n"
+  for at, size in sizes { text.add("scan S{at} O 08:00 09:00 {size}\n") }
+  world = parse("{text}split {split}")
+  for at, piece in samples.pieces_of(world) { expect piece.id == PieceId(at) }
+  world.submissions.map(made => made.pieces.map(piece => Int(piece.size)))
+}
+
+test "only a larger scan is cut, and its last piece has what remains" {
+  expect piece_sizes("4", ["9", "3", "8", "4", "5"]) == [[4, 4, 1], [3], [4, 4], [4], [4, 1]]
+  expect piece_sizes("{Int.max_value() - 1}", ["{Int.max_value()}"]) == [[Int.max_value() - 1, 1]]
+}
+
+test "a scan may have 1,000 pieces, and no more" {
+  expect piece_sizes("1kB", ["1MB"]) == [List.filled(1000, 1000)]
+  expect piece_sizes("1kB", ["1MB", each("1000001", "9000000000GB")]) fails ScenarioError {
+    line_number: 3,
+    message: "a scan can't have over 1,000 pieces",
+  }
+}
+
+test "there's only one split" {
+  expect parse("split 1kB\noffice O\nsplit 1kB") fails ScenarioError {
+    line_number: 3,
+    message: "there's already a split",
+  }
+}
+
 // The message for a line that follows three good ones.
 fn complaint(line: Str) -> Text {
   _ = parse("office O\nrelay A\nferry F A O 08:00 09:00 1MB\n{line}") catch e {
@@ -80,7 +109,7 @@ fn complaint(line: Str) -> Text {
 }
 
 test complaint {
-  "boat B"                        => "expected one of office, relay, ferry, radio, scan, cancel, lose, lose-reply, not boat"
+  "boat B"                        => "expected one of office, relay, split, ferry, radio, scan, cancel, lose, lose-reply, not boat"
   "office P"                      => "there's already an office"
   "relay"                         => "expected relay NODE..."
   "relay O"                       => "there's already a node named O"
@@ -93,6 +122,9 @@ test complaint {
   "ferry G A O 8am 09:00 1MB"     => "expected a time such as 08:30+1, not 8am"
   "ferry G A O 08:00 09:00 1.5MB" => "expected a size such as 400kB, not 1.5MB"
   "scan S A 08:00 09:00 0"        => "a scan can't be empty"
+  "split 0kB"                     => "a piece can't be empty"
+  "split"                         => "expected split SIZE"
+  "split half"                    => "expected a size such as 400kB, not half"
   "cancel G"                      => "there's no contact named G"
   "cancel F A"                    => "expected cancel CONTACT [NODE TIME]"
   "lose F S"                      => "there's no scan named S"

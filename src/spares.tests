@@ -55,7 +55,7 @@ fn Model.follow(edit self, happening: network.Happening) {
 }
 
 fn Model.plan(edit self, at: NodeId, decision: Decision) {
-  edit held = @copies.get_or_insert((at, decision.piece), Held {})
+  edit held = @copies.get_or_insert((at, decision.piece.id), Held {})
   held.legs = decision.route?.legs else []
   held.is_waiting = false
   if decision.cause is :no_way_back(_) | :cannot_wait(_) { held.is_spare = true }
@@ -106,7 +106,7 @@ test "a plan is for a spare just while the node's copy is one, wherever it has g
   for record in network.run(world).records {
     model.follow(record.happening)
     if record.happening is :logged(at, :planned(decision)) {
-      expect decision.is_spare == model.copies[(at, decision.piece)].is_spare
+      expect decision.is_spare == model.copies[(at, decision.piece.id)].is_spare
     }
   }
 }

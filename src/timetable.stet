@@ -27,6 +27,26 @@ pub data Scan { id: ScanId, size: ByteCount, deadline: Time }
 // What nodes plan, send and store. A scan that travels whole is a single piece.
 pub data Piece { id: PieceId, size: ByteCount, scan: Scan }
 
+// Cuts a scan into pieces of `size`, with ids from `first` on. The last has what remains.
+pub fn Scan.cut(self, size: ByteCount, first: PieceId) -> List<Piece> {
+  require @size > 0 and size > 0
+  claim result.size > 0 and result.sum(piece => piece.size) == @size
+  claim every at, piece in result {
+    piece.scan == self
+      and Int(piece.id) == Int(first) + at
+      and if at + 1 < result.size { piece.size == size } else { 0 < piece.size <= size }
+  }
+
+  var pieces = List<Piece>(), left = @size
+  while left > 0 {
+    piece = Piece { id: PieceId(Int(first) + pieces.size), size: min(size, left), scan: self }
+    pieces.push(piece)
+    left -= piece.size
+  }
+
+  pieces
+}
+
 pub type Timetable { pub readonly office: NodeId, pub readonly contacts: List<Contact> }
   claim in_departure_order(@contacts)
 
