@@ -610,6 +610,21 @@ test "a repeat doesn't stand in for a missing piece" with scenarios {
   })
 }
 
+test "a contact can lose one piece of a scan, or all of them" with scenarios {
+  with_tool(() => {
+    (piece, lost) = each((" 2", "piece 2   "), ("", "pieces 1-3"))
+    result = run_lines("""
+      split 1kB
+      radio R A O 08:00 08:05 1MB
+      scan S A 07:00 18:00 3kB
+      lose R S{piece}
+      """)
+
+    expect result.stdout.contains("08:05  {lost}  The handover on R fails\n")
+    expect result.stdout.contains("not delivered, with {lost.trim()} still held at A\n")
+  })
+}
+
 test "only the holders of missing pieces are named, in the order that they're declared"
     with scenarios {
   with_tool(() => {

@@ -170,7 +170,9 @@ fn Network.arrive(edit self, contact: Contact) {
   is_all_lost = @faults.has(:cargo_lost(contact.id))
   cargo.parcels.retain(parcel => {
     piece = parcel.sent.piece
-    is_lost = is_all_lost or @faults.has(:scan_lost(contact.id, piece.scan.id))
+    is_lost = is_all_lost
+      or @faults.has(:scan_lost(contact.id, piece.scan.id))
+      or @faults.has(:piece_lost(contact.id, piece.id))
     if is_lost {
       @records.push(Record { time: now, happening: :piece_lost(piece.id, contact) })
     }

@@ -1,6 +1,6 @@
 // These tests judge whole runs by what was recorded, and use none of the nodes' own logic.
 import ./planner { Cause }
-import ./samples { busy_world, every_way, office, pieces_of }
+import ./samples { busy_world, each_world, every_way, office, pieces_of }
 import ./spares { promotions }
 import ./timetable { ContactId }
 
@@ -24,7 +24,7 @@ fn can_be_travelled(legs: [Contact], from: NodeId, ready: Time) -> Bool {
 }
 
 test "every plan can be caught, and every delivery came by contacts that worked" (seed: u32) {
-  world = busy_world(seed)
+  world = each_world(seed)
   for (time, at, event) in logs(world) {
     if event is :planned(decision) and decision.route is some(route) {
       expect can_be_travelled(route.legs, at, time)
@@ -39,6 +39,7 @@ test "every plan can be caught, and every delivery came by contacts that worked"
           :canceled(leg.id),
           :cargo_lost(leg.id),
           :scan_lost(leg.id, held.piece.scan.id),
+          :piece_lost(leg.id, held.piece.id),
         ]))
       }
     }
@@ -46,7 +47,7 @@ test "every plan can be caught, and every delivery came by contacts that worked"
 }
 
 test "no contact carries more than its capacity" (seed: u32) {
-  world = busy_world(seed)
+  world = each_world(seed)
   var loads = List.filled(world.contacts.size, 0)
   for (time, at, event) in logs(world) {
     :sent(id, contact) = event else continue
@@ -57,7 +58,7 @@ test "no contact carries more than its capacity" (seed: u32) {
 }
 
 test "a copy goes only when its next holder has stored it, and one always remains" (seed: u32) {
-  world = busy_world(seed)
+  world = each_world(seed)
   var network = Network(world), made = List<PieceId>()
   for (time, step) in agenda(world) {
     before = network.nodes.map(each => copy each.custody.copies)
@@ -88,7 +89,7 @@ fn working_contacts(world: Scenario) -> List<Contact> {
 }
 
 test "a node hears of a cancellation just when the contacts could bring the news" (seed: u32) {
-  world = busy_world(seed)
+  world = each_world(seed)
   heard = logs(world)
   working = working_contacts(world)
   for contact in world.contacts {
@@ -113,7 +114,7 @@ test "a node hears of a cancellation just when the contacts could bring the news
 }
 
 test "a contact isn't loaded with news that has already gone the same way" (seed: u32) {
-  world = busy_world(seed)
+  world = each_world(seed)
   var network = Network(world)
   var loaded = Map<ContactId, List<News>>(), brought = Set<(NodeId, NodeId, News)>()
   for (time, step) in agenda(world) {
@@ -132,6 +133,7 @@ test "a contact isn't loaded with news that has already gone the same way" (seed
 fn is_lost(world: Scenario, id: PieceId, contact: Contact) -> Bool {
   world.faults.has(:cargo_lost(contact.id))
     or world.faults.has(:scan_lost(contact.id, pieces_of(world)[Int(id)].scan.id))
+    or world.faults.has(:piece_lost(contact.id, id))
 }
 
 // What became of one scan on one contact, as it arrived.
@@ -153,7 +155,7 @@ fn fates(records: [Record], id: PieceId, contact: Contact) -> List<Fate> {
 }
 
 test "a handover or a reply fails just when the scenario says so" (seed: u32) {
-  world = busy_world(seed)
+  world = each_world(seed)
   records = run(world).records
   for record in records {
     :logged(_, :sent(id, contact)) = record.happening else continue
@@ -182,7 +184,7 @@ fn confirmed_at(world: Scenario, id: PieceId, contact: Contact) -> Int? {
 }
 
 test "a copy is dropped just when the contacts could bring its confirmation" (seed: u32) {
-  world = busy_world(seed)
+  world = each_world(seed)
 
   // When each confirmation will come, for the copy that a node now holds of a scan.
   var awaited = Map<(NodeId, PieceId), List<Int>>()
@@ -215,7 +217,7 @@ fn believed_to_run(
 }
 
 test "a plan is made of scheduled contacts, and none that's known to be canceled" (seed: u32) {
-  world = busy_world(seed)
+  world = each_world(seed)
   events = logs(world)
   for index, (_, at, event) in events {
     if event is :planned(decision) and decision.route is some(route) {
@@ -277,7 +279,7 @@ fn plans_after(
 test "a sender plans again once a confirmation is overdue, can't come or can't be waited for" (
   seed: u32,
 ) {
-  check_waits(busy_world(seed))
+  check_waits(each_world(seed))
 }
 
 test "a spare that couldn't wait, and is then made ordinary, has nothing left to wait for" {
@@ -317,7 +319,7 @@ fn check_waits(world: Scenario) {
 }
 
 test "a sender never waits away its last chance to be on time" (seed: u32) {
-  world = busy_world(seed)
+  world = each_world(seed)
   events = logs(world)
   for index, (_, sender, sent) in events {
     :sent(id, contact) = sent else continue
@@ -337,7 +339,7 @@ test "a sender never waits away its last chance to be on time" (seed: u32) {
 }
 
 test "with no faults and plenty of room, each scan arrives as early as it could" (seed: u32) {
-  var world = busy_world(seed)
+  var world = each_world(seed)
   world.faults = Set()
   world.notices = []
   world.contacts = world.contacts.map(contact => Contact { ..contact, capacity: 100 })
@@ -352,13 +354,13 @@ test "with no faults and plenty of room, each scan arrives as early as it could"
     )
 
     soonest = every_way(world.contacts, made.origin, made.ready, office).min()
-    expect times == if soonest is some((time, _)) { [time] } else { [] }
+    expect times == if soonest is some((time, _)) { made.pieces.map(_ => time) } else { [] }
   }
 }
 
 test "whatever went wrong, every scan is delivered once the ferries run again" (seed: u32) {
-  var world = busy_world(seed)
-  for round in 0..12 {
+  var world = each_world(seed)
+  for round in 0..max(12, pieces_of(world).size + 5) {
     for island in 1..=3 {
       (id, time) = (world.contacts.size, 20 + 2 * round)
       world.contacts.push(samples.ferry(id, NodeId(island), office, time, time + 1, capacity: 2))
@@ -366,9 +368,7 @@ test "whatever went wrong, every scan is delivered once the ferries run again" (
   }
 
   events = logs(world)
-  for made in world.submissions {
-    expect events.count(
-      ((_, _, event)) => event is :delivered(held) and held.piece.scan == made.scan
-    ) == 1
+  for piece in pieces_of(world) {
+    expect events.count(((_, _, event)) => event is :delivered(held) and held.piece == piece) == 1
   }
 }

@@ -1,35 +1,79 @@
 import ./network
-import ./samples { busy_world }
+import ./samples { busy_world, cut_world, each_world }
 
-test "a scan is marked as missed unless the office had it by its deadline" (
+// The office had a copy of each of the scan's pieces by this time.
+fn had_all(outcome: Outcome, made: Submission, time: Time) -> Bool {
+  made.pieces.all(
+    piece => outcome.records.any(
+      record => record.time <= time
+        and record.happening is :logged(_, :delivered(held))
+        and held.piece == piece
+    )
+  )
+}
+
+test "a scan is marked as missed unless the office had all of it by its deadline" (
   seed: u32,
   is_verbose: Bool,
 ) {
-  world = busy_world(seed)
+  world = each_world(seed)
   outcome = network.run(world)
   report = write(world, outcome, is_verbose)
   paragraphs = report.text.split_text("\n\n").list()
-  var missed = 0
+  var missed = 0, delivered = 0
   for at, made in world.submissions {
-    was_in_time = outcome.records.any(
-      record => record.time <= made.scan.deadline
-        and record.happening is :logged(_, :delivered(held))
-        and held.piece.scan == made.scan
-    )
-
+    was_in_time = had_all(outcome, made, made.scan.deadline)
     expect paragraphs[at].starts_with("S{at}: ")
     expect paragraphs[at].contains("MISSED DEADLINE") == not was_in_time
     if not was_in_time { missed += 1 }
+
+    verdict = paragraphs[at].lines()[1]
+    if outcome.records.first_where(record => had_all(outcome, made, record.time)) is some(last) {
+      expect verdict.ends_with(", at {format_time(last.time)}")
+      delivered += 1
+    } else {
+      expect verdict.contains("not delivered")
+    }
   }
 
   expect report.missed_deadlines == missed
 
-  delivered = outcome.records.count(record => record.happening is :logged(_, :delivered(_)))
   total = world.submissions.size
   (on_time, undelivered) = (total - missed, total - delivered)
   expect report.text.ends_with(
     ": {on_time} on time, {delivered - on_time} late, {undelivered} not delivered\n"
   )
+}
+
+// The numbers in a text such as "pieces 1, 3-4".
+fn numbers_in(label: Str) -> List<Int> {
+  var numbers = List<Int>()
+  for run in label.replace(",", "").words().list()[1..] {
+    (first, last) = run.cut('-')
+    (some(low), some(high)) = (first.to_int(), (last else first).to_int()) else panic("not a range")
+    for number in low..=high { numbers.push(number) }
+  }
+
+  numbers
+}
+
+test "a cut scan's history gives each piece its own lines, in order" (seed: u32, is_verbose: Bool) {
+  world = cut_world(seed)
+  for story in gather(world, network.run(world), is_verbose) {
+    if not story.made.is_cut() { continue }
+    rows = history_rows(story, world.names)
+    expect rows.map(row => (copy row[0], numbers_in(row[1])[0])).is_sorted()
+    for at, trail in story.trails {
+      expect rows
+          .filter(row => numbers_in(row[1]).has(at + 1))
+          .map(row => [row[0], row[2]].map(cell => Text(cell)))
+        == trail.records.map(record => history_row(record, world.names))
+    }
+
+    // No two groups in a minute have the same lines.
+    groups = rows.chunks_by(row => copy row[..2]).map(group => group.map(row => row[0] + row[2]))
+    expect Set.of(groups).size == groups.size
+  }
 }
 
 // The names of the contacts in a scan's itinerary.
@@ -67,23 +111,22 @@ test "an itinerary is the delivered copy's, or else that of a copy with most hop
   }
 }
 
-test "a history has a scan's plans, losses and repeats until it's delivered" (seed: u32) {
-  world = busy_world(seed)
+test "a history has a piece's plans, losses and repeats until it's delivered" (seed: u32) {
+  world = each_world(seed)
   outcome = network.run(world)
-  for story in gather(world, outcome, is_verbose: false) {
-    id = story.made.pieces[0].id
+  for id, trail in follow_pieces(outcome, is_verbose: false) {
     var expected = List<Record>()
     for record in outcome.records {
       match record.happening {
         :logged(_, :delivered(held)) if held.piece.id == id => break
         :logged(_, :planned(decision)) if decision.piece.id == id => expected.push(record)
-        :piece_lost(scan, _) | :reply_lost(scan, _) if scan == id => expected.push(record)
-        :logged(_, :stored_before(scan, _)) if scan == id => expected.push(record)
+        :piece_lost(piece, _) | :reply_lost(piece, _) if piece == id => expected.push(record)
+        :logged(_, :stored_before(piece, _)) if piece == id => expected.push(record)
         else => {}
       }
     }
 
-    expect story.trails[0].records == expected
+    expect trail.records == expected
   }
 }
 
@@ -98,19 +141,19 @@ test "a plan is said to be for a spare copy just if it is" (seed: u32) {
 }
 
 test "a history accounts for each handover that wasn't stored, until the delivery" (seed: u32) {
-  world = busy_world(seed)
+  world = each_world(seed)
   outcome = network.run(world)
-  for story in gather(world, outcome, is_verbose: false) {
+  for piece, trail in follow_pieces(outcome, is_verbose: false) {
     for record in outcome.records {
       :logged(_, :sent(id, contact)) = record.happening else continue
-      if id != story.made.pieces[0].id { continue }
-      if story.trails[0].delivered_at is some(time) and time <= contact.arrives { continue }
+      if id != piece { continue }
+      if trail.delivered_at is some(time) and time <= contact.arrives { continue }
       was_stored = outcome.records.has(Record {
         time: contact.arrives,
         happening: :logged(contact.to, :stored(id, contact)),
       })
 
-      is_explained = story.trails[0].records.any(line => match line.happening {
+      is_explained = trail.records.any(line => match line.happening {
         :piece_lost(_, by) | :logged(_, :stored_before(_, by)) => by == contact
         else => false
       })

@@ -107,3 +107,27 @@ pub fn busy_world(seed: u32) -> Scenario {
 
   Scenario { names, office, contacts, submissions, notices, faults }
 }
+
+// A busy world whose scans are larger, and are cut. Some contacts lose a single piece.
+pub fn cut_world(seed: u32) -> Scenario {
+  var world = busy_world(seed), rng = random.stream(seed, 2), count = 0
+  split = rng.between(1, 2)
+  for edit made in world.submissions {
+    whole = Scan { ..made.scan, size: rng.between(1, 3 + split) }
+    made = Submission { ..made, scan: whole, pieces: whole.cut(split, PieceId(count)) }
+    count += made.pieces.size
+  }
+
+  for contact in world.contacts {
+    if rng.chance(0.3) {
+      world.faults.add(:piece_lost(contact.id, PieceId(rng.below(count))))
+    }
+  }
+
+  world
+}
+
+// The test that calls this runs with whole scans, and again with cut ones.
+pub fn each_world(seed: u32) -> Scenario {
+  if each(false, true) { cut_world(seed) } else { busy_world(seed) }
+}

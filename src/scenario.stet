@@ -18,6 +18,7 @@ pub type Fault =
   | canceled(ContactId)
   | cargo_lost(ContactId)
   | scan_lost(ContactId, ScanId)
+  | piece_lost(ContactId, PieceId)
   | reply_lost(ContactId)
 
 // Each id is a position in its list of names, and in `contacts` or `submissions`.
@@ -61,7 +62,7 @@ table Keyword | word: Str    | pass: Int | usage: Str {
   radio       | "radio"      | 1         | "NAME FROM TO OPENS CLOSES CAPACITY"
   scan        | "scan"       | 1         | "NAME NODE READY DEADLINE SIZE"
   cancel      | "cancel"     | 2         | "CONTACT [NODE TIME]"
-  lose        | "lose"       | 2         | "CONTACT [SCAN]"
+  lose        | "lose"       | 2         | "CONTACT [SCAN [PIECE]]"
   lose_reply  | "lose-reply" | 2         | "RADIO"
 }
 
@@ -178,6 +179,9 @@ fn Draft.add(edit self, keyword: Keyword, fields: [Text]) {
     (:lose, [name, scan]) => {
       _ = @faults.add(:scan_lost(@contact(name), ScanId(@scan_names.find(scan))))
     }
+    (:lose, [name, scan, number]) => {
+      _ = @faults.add(:piece_lost(@contact(name), @piece(scan, number)))
+    }
     (:lose_reply, [name]) => {
       contact = @contact(name)
       if @contacts[Int(contact)].medium is not :radio {
@@ -221,6 +225,19 @@ fn Draft.add_contact(edit self, medium: Medium, fields: [Text]) {
 fn Draft.node(self, name: Str) -> NodeId { NodeId(@node_names.find(name)) }
 
 fn Draft.contact(self, name: Str) -> ContactId { ContactId(@contact_names.find(name)) }
+
+fn Draft.piece(self, scan: Str, number: Str) -> PieceId {
+  made = @submissions[@scan_names.find(scan)]
+  if not made.is_cut() {
+    fail Mistake { message: "{scan} travels whole, so it has no pieces" }
+  }
+
+  if number.parse_digits(10) is some(position) and 1 <= position <= made.pieces.size {
+    return made.pieces[Int(position) - 1].id
+  }
+
+  fail Mistake { message: "expected a piece from 1 to {made.pieces.size}, not {number}" }
+}
 
 fn read_time(text: Str) -> Time {
   parse_time(text) else fail Mistake { message: "expected a time such as 08:30+1, not {text}" }

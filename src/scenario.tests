@@ -98,6 +98,35 @@ test "there's only one split" {
   }
 }
 
+// The faults that a line makes, where S has three pieces and T travels whole.
+fn faults_of(line: Str) -> List<Fault> {
+  parse("""
+    {line}
+    office O
+    relay A
+    ferry F A O 08:00 09:00 1MB
+    scan T A 07:00 18:00 1kB
+    scan S A 07:00 18:00 3kB
+    split 1kB
+    """).faults
+    .keys()
+}
+
+test "a piece can be lost only if it exists" {
+  expect faults_of("lose F S 1") == [:piece_lost(ContactId(0), PieceId(1))]
+  expect faults_of("lose F S 3") == [:piece_lost(ContactId(0), PieceId(3))]
+  expect faults_of("lose F T 1") fails ScenarioError {
+    line_number: 1,
+    message: "T travels whole, so it has no pieces",
+  }
+
+  number = each("0", "4", "-1", "1-2", "18446744073709551615", "99999999999999999999")
+  expect faults_of("lose F S {number}") fails ScenarioError {
+    line_number: 1,
+    message: "expected a piece from 1 to 3, not {number}",
+  }
+}
+
 // The message for a line that follows three good ones.
 fn complaint(line: Str) -> Text {
   _ = parse("office O\nrelay A\nferry F A O 08:00 09:00 1MB\n{line}") catch e {
@@ -128,6 +157,7 @@ test complaint {
   "cancel G"                      => "there's no contact named G"
   "cancel F A"                    => "expected cancel CONTACT [NODE TIME]"
   "lose F S"                      => "there's no scan named S"
+  "lose F S 1 2"                  => "expected lose CONTACT [SCAN [PIECE]]"
   "lose-reply F"                  => "only a radio window has a reply, and F is a ferry"
 }
 

@@ -1,7 +1,7 @@
 // A model of which copies are spares. It follows a run's log, and uses none of the nodes' logic.
 import ./network
 import ./planner { Decision }
-import ./samples { busy_world, every_way, office, pieces_of }
+import ./samples { each_world, every_way, office, pieces_of }
 import ./scenario { Scenario }
 import ./timetable { Contact, ContactId, NodeId, PieceId }
 
@@ -101,7 +101,7 @@ pub fn promotions(world: Scenario) -> List<(PieceId, Contact)> {
 }
 
 test "a plan is for a spare just while the node's copy is one, wherever it has got to" (seed: u32) {
-  world = busy_world(seed)
+  world = each_world(seed)
   var model = Model { contacts: world.contacts }
   for record in network.run(world).records {
     model.follow(record.happening)
@@ -132,7 +132,7 @@ fn Model.has_put_spares_last(self, world: Scenario, contact: Contact) -> Bool {
 }
 
 test "no spare leaves in room that an ordinary scan could have used to arrive sooner" (seed: u32) {
-  world = busy_world(seed)
+  world = each_world(seed)
   var model = Model { contacts: world.contacts }
   for minute in network.run(world).records.chunks_by(record => record.time) {
     for record in minute { model.follow(record.happening) }
