@@ -227,6 +227,40 @@ test "a sender waits if it can still be on time when the confirmation is due" wi
   })
 }
 
+test "a piece waits only if its whole scan could be on time afterwards" with scenarios {
+  with_tool(() => {
+    result = run_command("", input: """
+      # R1 could carry a piece, but not the whole scan, so A can't wait for B1.
+      office O
+      relay A
+      split 100kB
+      ferry F1 A O 08:00 09:00 1MB
+      ferry F2 A O 12:00 13:00 1MB
+      ferry B1 O A 17:00 18:00 1MB
+      radio R1 A O 19:00 19:05 100kB
+      scan S A 07:00 20:00 400kB
+      lose F1 S 2
+      """)
+
+    expect result.exit_code == 0
+    expect result.stdout == """
+      S: 400kB in 4 pieces, ready at A at 07:00, due by 20:00
+        Delivered on time, at 13:00
+        Itinerary of pieces 1, 3-4
+          08:00 - 09:00  ferry F1  A to O
+        Itinerary of piece 2
+          12:00 - 13:00  ferry F2  A to O
+        History
+          07:00  pieces 1-4  A plans F1, to arrive at 09:00
+          09:00  piece 2     The handover on F1 fails
+          09:00  piece 2     A can't wait for a confirmation of F1, and plans F2 for a spare copy, to arrive at 13:00
+
+      1 scan: 1 on time, 0 late, 0 not delivered
+
+      """
+  })
+}
+
 test "a notice can leave a sender unable to wait" with scenarios {
   with_tool(() => {
     result = run_command("", input: """

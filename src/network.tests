@@ -237,11 +237,13 @@ fn acts_on(event: Event, id: PieceId) -> Bool {
   }
 }
 
-// Whether these contacts, however they're booked, could get the scan to the office in time.
+// Whether these contacts, however they're booked, could get the piece to the office in time.
 fn can_be_on_time(contacts: [Contact], piece: Piece, from: NodeId, start: Time) -> Bool {
   every_way(contacts.filter(contact => contact.capacity >= piece.size), from, start, office)
     .any(((arrives, _)) => arrives <= piece.scan.deadline)
 }
+
+fn as_whole_scan(piece: Piece) -> Piece { Piece { ..piece, size: piece.scan.size } }
 
 // When and why the sender plans again after the handover that's logged at `index`, if it hears no
 // confirmation and sends nothing more.
@@ -267,8 +269,9 @@ fn plans_after(
     }
 
     if plans.is_empty()
+        and now < due
         and can_be_on_time(running, piece, sender, now)
-        and not can_be_on_time(running, piece, sender, due) {
+        and not can_be_on_time(running, as_whole_scan(piece), sender, due) {
       plans.push((now, :cannot_wait(contact)))
     }
   }
@@ -332,7 +335,7 @@ test "a sender never waits away its last chance to be on time" (seed: u32) {
 
     for now in contact.arrives..stopped {
       running = believed_to_run(world, events.filter(((time, _, _)) => time <= now), sender)
-      expect can_be_on_time(running, piece, sender, due)
+      expect can_be_on_time(running, as_whole_scan(piece), sender, due)
         or not can_be_on_time(running, piece, sender, now)
     }
   }

@@ -1,8 +1,8 @@
 // One node's plans: which route each of its pieces will take, and when to think again.
 import ./bookings { Bookings }
 import ./routing { Route, earliest_route, joins }
-import ./timetable { Contact, ContactId, NodeId, Piece, PieceId, Timetable }
-import ./units { Time }
+import ./timetable { Contact, ContactId, NodeId, Piece, PieceId, Scan, Timetable }
+import ./units { ByteCount, Time }
 
 // Why a node made a plan.
 pub type Cause =
@@ -248,46 +248,52 @@ fn Planner.review_wait(edit self, id: PieceId, now: Time) {
   }
 }
 
+// Every piece of the scan may have been lost, so a route after the wait has to fit them all.
 // Time by itself opens no route, so a choice to wait stands until something is canceled.
 fn Planner.wait_or_not(self, piece: Piece, handover: Handover, now: Time) -> Stage {
   // It waits just if a confirmation can come, and that doesn't cost its last chance to be on time.
   claim (result is :waiting(_, _))
     == (handover.due is some(due)
-      and (@can_be_on_time(piece, due) or not @can_be_on_time(piece, now)))
+      and (@can_be_on_time(piece.scan, piece.scan.size, due)
+        or not @can_be_on_time(piece.scan, piece.size, now)))
   claim if result is :waiting(until, _) { handover.due == until }
 
   due = handover.due else return :done_waiting(:no_way_back(handover.contact), [])
-  if @on_time_route(piece, due) is some(fallback) { return :waiting(due, fallback.legs) }
-  if @on_time_route(piece, now) is none { return :waiting(due, []) }
+  if @on_time_route(piece.scan, piece.scan.size, due) is some(fallback) {
+    return :waiting(due, fallback.legs)
+  }
+
+  if @on_time_route(piece.scan, piece.size, now) is none { return :waiting(due, []) }
   :done_waiting(:cannot_wait(handover.contact), [])
 }
 
-// As far as this node knows, the route would be on time if nothing else were booked on it.
-spec fn Planner.is_in_time(self, route: Route, piece: Piece, start: Time) -> Bool {
+// As far as this node knows, the route would bring `size` bytes of the scan in time, if nothing
+// else were booked on it.
+spec fn Planner.is_in_time(self, route: Route, scan: Scan, size: ByteCount, start: Time) -> Bool {
   joins(route, @owner(), start, @timetable.office)
-    and route.arrives() <= piece.scan.deadline
+    and route.arrives() <= scan.deadline
     and every leg in route.legs {
-      @timetable.contacts.has(leg) and not @knows_canceled(leg.id) and piece.size <= leg.capacity
+      @timetable.contacts.has(leg) and not @knows_canceled(leg.id) and size <= leg.capacity
     }
 }
 
-spec fn Planner.can_be_on_time(self, piece: Piece, start: Time) -> Bool {
-  any route: Route { @is_in_time(route, piece, start) }
+spec fn Planner.can_be_on_time(self, scan: Scan, size: ByteCount, start: Time) -> Bool {
+  any route: Route { @is_in_time(route, scan, size, start) }
 }
 
-fn Planner.on_time_route(self, piece: Piece, start: Time) -> Route? {
-  claim (result is not none) == @can_be_on_time(piece, start)
-  claim if result is some(route) { @is_in_time(route, piece, start) }
+fn Planner.on_time_route(self, scan: Scan, size: ByteCount, start: Time) -> Route? {
+  claim (result is not none) == @can_be_on_time(scan, size, start)
+  claim if result is some(route) { @is_in_time(route, scan, size, start) }
 
   route = try earliest_route(
     @timetable.value,
     @bookings.owner,
     start,
     @timetable.office,
-    leg => not @canceled.has(leg.id) and piece.size <= leg.capacity,
+    leg => not @canceled.has(leg.id) and size <= leg.capacity,
   )
 
-  if route.arrives() <= piece.scan.deadline { route } else { none }
+  if route.arrives() <= scan.deadline { route } else { none }
 }
 
 // The pieces that aren't waiting for a confirmation, in the order that they get room: first the
