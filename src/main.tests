@@ -644,6 +644,39 @@ test "a repeat doesn't stand in for a missing piece" with scenarios {
   })
 }
 
+test "a later leg isn't sent more of a scan than it can carry" with scenarios {
+  with_tool(() => {
+    result = run_command("", input: """
+      # R3 has room for one piece. Once that has left, A still doesn't send another that way.
+      office O
+      relay A B
+      split 500kB
+      radio R1 A B 20:00 20:10 2MB
+      radio R2 A B 20:30 20:40 2MB
+      radio R3 B O 21:00 21:10 500kB
+      ferry F1 A O 08:00+1 09:00+1 50MB
+      scan S A 19:00 12:00+1 1500kB
+      """)
+
+    expect result.exit_code == 0
+    expect result.stdout == """
+      S: 1500kB in 3 pieces, ready at A at 19:00, due by 12:00+1
+        Delivered on time, at 09:00+1
+        Itinerary of piece 1
+          20:00 - 20:10  radio R1  A to B
+          21:00 - 21:10  radio R3  B to O
+        Itinerary of pieces 2-3
+          08:00+1 - 09:00+1  ferry F1  A to O
+        History
+          19:00  piece 1     A plans R1 > R3, to arrive at 21:10
+          19:00  pieces 2-3  A plans F1, to arrive at 09:00+1
+
+      1 scan: 1 on time, 0 late, 0 not delivered
+
+      """
+  })
+}
+
 test "a contact can lose one piece of a scan, or all of them" with scenarios {
   with_tool(() => {
     (piece, lost) = each((" 2", "piece 2   "), ("", "pieces 1-3"))

@@ -1,5 +1,6 @@
 // One node's plans: which route each of its pieces will take, and when to think again.
 import ./bookings { Bookings }
+import ./later_legs { LaterLegs }
 import ./routing { Route, earliest_route, joins }
 import ./timetable { Contact, ContactId, NodeId, Piece, PieceId, Scan, Timetable }
 import ./units { ByteCount, Time }
@@ -72,6 +73,7 @@ pub type Planner {
   timetable: Frozen<Timetable>,
   canceled: Set<ContactId> = Set(),
   bookings: Bookings,
+  later_legs: LaterLegs = LaterLegs(),
   jobs: Map<PieceId, Job> = Map(),
   needs_review: Bool = false,
   next_wait_ends: Time? = none,
@@ -132,12 +134,13 @@ pub fn Planner.promote(edit self, id: PieceId) {
 }
 
 pub fn Planner.remove(edit self, id: PieceId) {
-  job = @jobs.swap_remove(id) else return
-  if job.stage is :booked(route) {
-    @bookings.release(route.legs[0], id)
+  if @jobs.get(id)?.stage is some(:booked(_)) {
+    @unbook(id)
     @has_freed_room = true
     @needs_review = true
   }
+
+  _ = @jobs.swap_remove(id)
 }
 
 pub fn Planner.cancel(edit self, contact: ContactId) {
@@ -183,7 +186,16 @@ pub fn Planner.depart(edit self, contact: Contact) -> List<Departure> {
 
     edit job = @jobs[piece.id]
     :booked(route) = job.stage else panic("a piece on a manifest has a booked route")
-    departures.push(Departure { piece, onward: route.legs[1..], is_spare: job.is_spare() })
+    onward = route.legs[1..]
+    departures.push(Departure { piece, onward, is_spare: job.is_spare() })
+    if not job.is_spare() {
+      @later_legs.mark_sent(onward, piece)
+    } else if not piece.is_whole() and not onward.is_empty() {
+      // Another spare of this scan may now have room on those legs.
+      @later_legs.drop_plan(onward, piece)
+      @needs_review = true
+    }
+
     job.sends = if job.is_spare() { job.sends + 1 } else { 1 }
     job.stage = :waiting(contact.arrives, [])
     job.handover = handover
@@ -339,7 +351,9 @@ fn Planner.settle(edit self, queue: [PieceId], now: Time) -> List<Decision> {
     contact = given_up.legs[0]
     room = @bookings.room_on(contact)
     for other, id in queue {
-      if @jobs[id].may_gain(contact, room - before.piece.size, room) {
+      job = @jobs[id]
+      if job.may_gain(contact, room - before.piece.size, room)
+          or @may_gain_later(job, before.piece, given_up.legs[1..]) {
         needs_plan[other] = true
         at = min(at, other)
       }
@@ -349,10 +363,19 @@ fn Planner.settle(edit self, queue: [PieceId], now: Time) -> List<Decision> {
   decisions
 }
 
+// Whether a job could get an earlier route, now that `moved` has given up these later legs.
+fn Planner.may_gain_later(self, job: Job, moved: Piece, legs: [Contact]) -> Bool {
+  job.piece.scan.id == moved.scan.id and job.piece != moved and legs.any(leg => {
+    room = @later_legs.room_on(leg, moved.scan.id)
+    job.may_gain(leg, room - moved.size, room)
+  })
+}
+
 fn Planner.unbook(edit self, id: PieceId) {
   edit job = @jobs[id]
   :booked(route) = job.stage else return
   @bookings.release(route.legs[0], id)
+  @later_legs.drop_plan(route.legs[1..], job.piece)
   job.stage = :unbooked(route.legs)
 }
 
@@ -372,6 +395,8 @@ fn Planner.plan(edit self, id: PieceId, now: Time) -> Decision? {
   claim if @route_of(id) is some(route) {
     joins(route, @owner(), now, @timetable.office)
       and every leg in route.legs { not @knows_canceled(leg.id) }
+      and (@jobs[id].piece.is_whole()
+        or every leg in route.legs[1..] { @later_legs.counts(leg, @jobs[id].piece) })
   }
 
   claim every rival: Route {
@@ -387,6 +412,7 @@ fn Planner.plan(edit self, id: PieceId, now: Time) -> Decision? {
   cause = @cause_of_change(job, route)
   if route is some(chosen) {
     @bookings.book(chosen.legs[0], job.piece)
+    @later_legs.add_plan(chosen.legs[1..], job.piece)
     @jobs[id].stage = :booked(chosen)
   } else {
     @jobs[id].stage = :stranded
@@ -396,13 +422,17 @@ fn Planner.plan(edit self, id: PieceId, now: Time) -> Decision? {
 }
 
 fn Planner.can_carry(self, contact: Contact, piece: Piece) -> Bool {
-  not @canceled.has(contact.id) and piece.size <= @bookings.room_on(contact)
+  not @canceled.has(contact.id)
+    and piece.size <= @bookings.room_on(contact)
+    and @later_legs.has_room(contact, piece)
 }
 
 // As far as this node knows, the route could take the piece from here to the office.
 spec fn Planner.is_open(self, route: Route, piece: Piece, now: Time) -> Bool {
   joins(route, @bookings.owner, now, @timetable.office) and every leg in route.legs {
-    not @canceled.has(leg.id) and @bookings.booked_bytes(leg) + piece.size <= leg.capacity
+    not @canceled.has(leg.id)
+      and @bookings.booked_bytes(leg) + piece.size <= leg.capacity
+      and @later_legs.has_room(leg, piece)
   }
 }
 

@@ -1,5 +1,5 @@
 import random
-import ./samples { busy_world, canna, eigg, every_way, ferry, office, rum, scan }
+import ./samples { busy_world, canna, cut_scan, eigg, every_way, ferry, office, rum, scan }
 
 fn planner_at_canna(contacts: [Contact]) -> Planner {
   Planner(canna, Frozen.of(Timetable(office, contacts)))
@@ -315,6 +315,39 @@ test "a repeat makes a spare ordinary only if it was handed over, even if it has
   expect sent_on(edit planner, [late]) == if is_spare { [1] } else { [2] }
 }
 
+const first_window = Contact { ..ferry(3, canna, rum, 1, 3), medium: :radio }
+const second_window = Contact { ..ferry(4, canna, rum, 3, 4), medium: :radio }
+const narrow_leg = ferry(5, rum, office, 5, 6, capacity: 3)
+
+// Scan 1 has two pieces, and only one of them fits on the quick way's second leg.
+fn with_narrow_leg(is_spare: Bool = false) -> Planner {
+  var planner = planner_at_canna([first_window, second_window, narrow_leg, late])
+  for piece in cut_scan(1, 6, split: 3) { planner.add(piece, [], is_spare) }
+  expect reviewed(edit planner, 0) == [(10, :new_scan, [3, 5]), (11, :new_scan, [2])]
+  planner
+}
+
+test "only a scan's own pieces count against it on a later leg" {
+  var planner = with_narrow_leg()
+  for piece in cut_scan(2, 4, split: 2) { planner.add(piece, [first_window, narrow_leg]) }
+  expect reviewed(edit planner, 0) == [(21, :full(narrow_leg), [2])]
+}
+
+test "a piece that's sent again counts once on a later leg, and still does when it's confirmed" {
+  var planner = with_narrow_leg()
+  _ = planner.depart(first_window)
+  expect reviewed(edit planner, 3) == [(10, :unconfirmed(first_window), [4, 5])]
+  planner.remove(PieceId(10))
+  expect reviewed(edit planner, 3) == []
+}
+
+test "a plan that's given up, or a spare that has left, no longer counts on a later leg" {
+  is_spare = each(false, true)
+  var planner = with_narrow_leg(is_spare)
+  if is_spare { _ = planner.depart(first_window) } else { planner.remove(PieceId(10)) }
+  expect reviewed(edit planner, 2) == [(11, :better_route, [4, 5])]
+}
+
 // Adds a scan in place of any other with its id, which frees that one's room.
 fn swap_in(edit planner: Planner, item: Piece, is_spare: Bool = false) {
   planner.remove(item.id)
@@ -369,6 +402,71 @@ test "after every review, each waiting scan has the earliest route that's open t
   }
 }
 
+// What this job's scan has on a later leg, counting the job itself. `sent` has the pieces that have
+// left as ordinary copies, with each of their later legs.
+fn later_load(planner: Planner, sent: [(Piece, Contact)], job: Job, leg: Contact) -> Int {
+  var pieces = Set.of([job.piece])
+  for (piece, by) in sent {
+    if by == leg { pieces.add(piece) }
+  }
+
+  for _, other in planner.jobs {
+    if (not other.is_spare() or job.is_spare())
+        and other.stage is :booked(route)
+        and route.legs[1..].has(leg) {
+      pieces.add(other.piece)
+    }
+  }
+
+  pieces.keys().filter(piece => piece.scan == job.piece.scan).sum(piece => piece.size)
+}
+
+// Canna has wide contacts to the other islands, and theirs are narrow.
+fn narrowing_contacts(seed: u32) -> List<Contact> {
+  busy_world(seed).contacts.map(contact => if contact.from == canna and contact.to != office {
+    Contact { ..contact, capacity: contact.capacity * 2 }
+  } else {
+    contact
+  })
+}
+
+test "each piece has the earliest route whose later legs have room for it" (seed: u32) {
+  contacts = narrowing_contacts(seed)
+  var planner = planner_at_canna(contacts), rng = random.stream(seed, 1)
+  var sent = List<(Piece, Contact)>()
+  pieces = [0, 1].flat_map(id => cut_scan(id, rng.between(3, 7), rng.between(1, 2), rng.below(13)))
+  for now in 0..13 {
+    for _ in 0..rng.below(8) {
+      piece = pieces[rng.below(pieces.size)]
+      match rng.below(8) {
+        0 => planner.cancel(ContactId(rng.below(contacts.size)))
+        1 => planner.remove(piece.id)
+        2 => planner.promote(piece.id)
+        3 => planner.add(piece, [], is_spare: true)
+        else => planner.add(piece, [])
+      }
+    }
+
+    _ = planner.review(now)
+    for _, job in planner.jobs {
+      if job.stage is :waiting(_, _) { continue }
+      open = open_contacts(planner, job)
+        .filter(leg => later_load(planner, sent, job, leg) <= leg.capacity)
+      planned = if job.stage is :booked(route) { Int(route.arrives()) } else { none }
+      expect planned == every_way(open, canna, now, office).min().map(way => way.0)
+      if job.stage is :booked(route) { expect route.legs.all(leg => open.has(leg)) }
+    }
+
+    for contact in contacts.filter(contact => contact.from == canna and contact.departs == now) {
+      for departure in planner.depart(contact) {
+        if not departure.is_spare {
+          sent.append(departure.onward.map(leg => (departure.piece, leg)))
+        }
+      }
+    }
+  }
+}
+
 fn booked_legs(planner: Planner, id: PieceId) -> List<Contact>? {
   if planner.jobs[id].stage is :booked(route) { route.legs } else { none }
 }
@@ -394,6 +492,29 @@ test "when room is scarce, it goes to the most urgent scan that can use it" (see
       item = scan(rng.below(12), rng.between(1, 7), rng.below(6))
       swap_in(edit planner, item)
       swap_in(edit model, item)
+    }
+
+    _ = planner.review(0)
+    plan_most_urgent_first(edit model, 0)
+    for id, _ in model.jobs { expect booked_legs(planner, id) == booked_legs(model, id) }
+  }
+}
+
+test "room that a piece leaves on a later leg goes to the first of its scan that can use it" (
+  seed: u32,
+) {
+  contacts = narrowing_contacts(seed)
+  var planner = planner_at_canna(contacts), model = planner_at_canna(contacts)
+  var rng = random.stream(seed, 1)
+  pieces = [0, 1].flat_map(id => cut_scan(id, rng.between(3, 7), rng.between(1, 2), deadline: 0))
+  for _ in 0..30 {
+    piece = pieces[rng.below(pieces.size)]
+    if planner.jobs.has(piece.id) {
+      planner.remove(piece.id)
+      model.remove(piece.id)
+    } else {
+      planner.add(piece, [])
+      model.add(piece, [])
     }
 
     _ = planner.review(0)

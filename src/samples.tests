@@ -25,6 +25,11 @@ pub fn scan(id: Int, size: ByteCount, deadline: Time = 1000) -> Piece {
   Piece { id: PieceId(id), size, scan: Scan { id: ScanId(id), size, deadline } }
 }
 
+// The pieces of a scan. Their ids begin at ten times its own.
+pub fn cut_scan(id: Int, size: ByteCount, split: ByteCount, deadline: Time = 1000) -> List<Piece> {
+  Scan { id: ScanId(id), size, deadline }.cut(split, PieceId(id * 10))
+}
+
 // Each piece is at the position that its id gives.
 pub fn pieces_of(world: Scenario) -> List<Piece> { world.submissions.flat_map(made => made.pieces) }
 

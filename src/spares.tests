@@ -1,9 +1,9 @@
 // A model of which copies are spares. It follows a run's log, and uses none of the nodes' logic.
 import ./network
 import ./planner { Decision }
-import ./samples { each_world, every_way, office, pieces_of }
+import ./samples { cut_world, each_world, every_way, office, pieces_of }
 import ./scenario { Scenario }
-import ./timetable { Contact, ContactId, NodeId, PieceId }
+import ./timetable { Contact, ContactId, NodeId, Piece, PieceId }
 
 // A node's copy of a scan.
 type Held {
@@ -17,7 +17,8 @@ type Held {
 type Model {
   contacts: List<Contact>,
   copies: Map<(NodeId, PieceId), Held> = Map(),
-  parcels: Map<(Contact, PieceId), Held> = Map(),  // Each copy as it was when it left.
+  parcels: Map<(Contact, PieceId), Held> = Map(),           // Each copy as it was when it left.
+  sent_by_way_of: Set<(NodeId, Contact, PieceId)> = Set(),  // The later legs of ordinary copies.
   heard: Set<(NodeId, ContactId)> = Set(),
 }
 
@@ -38,6 +39,10 @@ fn Model.follow(edit self, happening: network.Happening) {
     :sent(id, contact) => {
       @parcels[(contact, id)] = @copies[(at, id)]
       edit held = @copies[(at, id)]
+      if not held.is_spare {
+        @sent_by_way_of.extend(held.legs[1..].map(leg => (at, leg, id)))
+      }
+
       held.left_on = contact
       held.is_waiting = true
     }
@@ -111,6 +116,17 @@ test "a plan is for a spare just while the node's copy is one, wherever it has g
   }
 }
 
+// What a node counts on a later leg for this ordinary piece's scan, with the piece itself.
+fn Model.later_load(self, world: Scenario, at: NodeId, piece: Piece, leg: Contact) -> Int {
+  world.submissions[Int(piece.scan.id)].pieces
+    .filter(
+      other => other == piece
+        or @sent_by_way_of.has((at, leg, other.id))
+        or (@copies.get((at, other.id)) is some(held) and not held.is_spare and held.legs.has(leg))
+    )
+    .sum(other => other.size)
+}
+
 // No ordinary scan that this contact has left behind could have arrived sooner in the spares' room.
 fn Model.has_put_spares_last(self, world: Scenario, contact: Contact) -> Bool {
   var room: Int = contact.capacity
@@ -119,11 +135,12 @@ fn Model.has_put_spares_last(self, world: Scenario, contact: Contact) -> Bool {
   }
 
   for (at, id), held in @copies {
-    size = pieces_of(world)[Int(id)].size
-    if at != contact.from or held.is_spare or held.is_waiting or size > room { continue }
+    piece = pieces_of(world)[Int(id)]
+    if at != contact.from or held.is_spare or held.is_waiting or piece.size > room { continue }
 
     // A route that comes back here would need more of this node's room.
-    onward = @believed_to_run(at).filter(leg => leg.capacity >= size and leg.from != at)
+    onward = @believed_to_run(at)
+      .filter(leg => leg.from != at and @later_load(world, at, piece, leg) <= leg.capacity)
     (soonest, _) = every_way(onward, contact.to, contact.arrives, office).min() else continue
     if not (held.legs.last() is some(leg) and leg.arrives <= soonest) { return false }
   }
@@ -141,5 +158,16 @@ test "no spare leaves in room that an ordinary scan could have used to arrive so
         expect model.has_put_spares_last(world, contact)
       }
     }
+  }
+}
+
+test "no node sends a later leg more of a scan in ordinary copies than it can carry" (seed: u32) {
+  world = cut_world(seed)
+  var model = Model { contacts: world.contacts }
+  for record in network.run(world).records { model.follow(record.happening) }
+  for (at, leg, id) in model.sent_by_way_of {
+    made = world.submissions[Int(pieces_of(world)[Int(id)].scan.id)]
+    sent = made.pieces.filter(piece => model.sent_by_way_of.has((at, leg, piece.id)))
+    expect sent.sum(piece => piece.size) <= leg.capacity
   }
 }

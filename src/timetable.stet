@@ -27,6 +27,8 @@ pub data Scan { id: ScanId, size: ByteCount, deadline: Time }
 // What nodes plan, send and store. A scan that travels whole is a single piece.
 pub data Piece { id: PieceId, size: ByteCount, scan: Scan }
 
+pub fn Piece.is_whole(self) -> Bool { @size == @scan.size }
+
 // Cuts a scan into pieces of `size`, with ids from `first` on. The last has what remains.
 pub fn Scan.cut(self, size: ByteCount, first: PieceId) -> List<Piece> {
   require @size > 0 and size > 0
