@@ -727,6 +727,137 @@ test "a scan of too many pieces is refused at its own line" with scenarios {
   })
 }
 
+test "a scan that can wait gives its room to one that can't" with scenarios {
+  with_tool(() => {
+    result = run_command("", input: """
+      # Whole scans. S can wait for the ferry, and T can't.
+      office O
+      relay A
+      radio R1 A O 22:00 22:10 1MB
+      ferry F1 A O 08:00+1 09:00+1 50MB
+      scan S A 19:00 12:00+1 1MB
+      scan T A 21:00 06:00+1 1MB
+      """)
+
+    expect result.exit_code == 0
+    expect result.stdout == """
+      S: 1MB, ready at A at 19:00, due by 12:00+1
+        Delivered on time, at 09:00+1
+        Itinerary
+          08:00+1 - 09:00+1  ferry F1  A to O
+        History
+          19:00  A plans R1, to arrive at 22:10
+          21:00  A reshares its room, and plans F1, to arrive at 09:00+1
+
+      T: 1MB, ready at A at 21:00, due by 06:00+1
+        Delivered on time, at 22:10
+        Itinerary
+          22:00 - 22:10  radio R1  A to O
+        History
+          21:00  A plans F1, to arrive at 09:00+1 (too late)
+          21:00  A reshares its room, and plans R1, to arrive at 22:10
+
+      2 scans: 2 on time, 0 late, 0 not delivered
+
+      """
+  })
+}
+
+test "pieces of a scan that can't be on time give way, though it's due first" with scenarios {
+  with_tool(() => {
+    result = run_command("", input: """
+      # S can't be on time, so its pieces give way to T's, though it's due first.
+      office O
+      relay A
+      split 300kB
+      radio R1 A O 22:00 22:10 900kB
+      ferry F1 A O 08:00+1 09:00+1 50MB
+      scan S A 19:00 05:00+1 1200kB
+      scan T A 21:00 06:00+1 600kB
+      """)
+
+    expect result.exit_code == 1
+    expect result.stdout == """
+      S: 1200kB in 4 pieces, ready at A at 19:00, due by 05:00+1
+        MISSED DEADLINE: delivered 4 h late, at 09:00+1
+        Itinerary of piece 1
+          22:00 - 22:10  radio R1  A to O
+        Itinerary of pieces 2-4
+          08:00+1 - 09:00+1  ferry F1  A to O
+        History
+          19:00  pieces 1-3  A plans R1, to arrive at 22:10
+          19:00  piece 4     A plans F1, to arrive at 09:00+1 (too late)
+          21:00  pieces 2-3  A reshares its room, and plans F1, to arrive at 09:00+1 (too late)
+
+      T: 600kB in 2 pieces, ready at A at 21:00, due by 06:00+1
+        Delivered on time, at 22:10
+        Itinerary of pieces 1-2
+          22:00 - 22:10  radio R1  A to O
+        History
+          21:00  pieces 1-2  A plans F1, to arrive at 09:00+1 (too late)
+          21:00  pieces 1-2  A reshares its room, and plans R1, to arrive at 22:10
+
+      2 scans: 1 on time, 1 late, 0 not delivered
+
+      """
+  })
+}
+
+test "room isn't reshared if that would make a scan late, even to save two" with scenarios {
+  with_tool(() => {
+    result = run_command("", input: """
+      # Resharing would save T and U, but make S late, so nothing changes.
+      office O
+      relay A
+      radio R1 A O 22:00 22:10 1MB
+      ferry F1 A O 08:00+1 09:00+1 50MB
+      scan S A 19:00 07:00+1 1MB
+      scan T A 21:00 06:00+1 500kB
+      scan U A 21:00 06:00+1 500kB
+      """)
+
+    expect result.exit_code == 1
+    expect result.stdout == """
+      S: 1MB, ready at A at 19:00, due by 07:00+1
+        Delivered on time, at 22:10
+        Itinerary
+          22:00 - 22:10  radio R1  A to O
+        History
+          19:00  A plans R1, to arrive at 22:10
+
+      T: 500kB, ready at A at 21:00, due by 06:00+1
+        MISSED DEADLINE: delivered 3 h late, at 09:00+1
+        Itinerary
+          08:00+1 - 09:00+1  ferry F1  A to O
+        History
+          21:00  A plans F1, to arrive at 09:00+1 (too late)
+
+      U: 500kB, ready at A at 21:00, due by 06:00+1
+        MISSED DEADLINE: delivered 3 h late, at 09:00+1
+        Itinerary
+          08:00+1 - 09:00+1  ferry F1  A to O
+        History
+          21:00  A plans F1, to arrive at 09:00+1 (too late)
+
+      3 scans: 1 on time, 2 late, 0 not delivered
+
+      """
+  })
+}
+
+test "resharing can leave a late scan with no route" with scenarios {
+  with_tool(() => {
+    result = run_lines("""
+      radio R A O 22:00 22:10 1MB
+      scan S A 19:00 20:00 1MB
+      scan T A 21:00 23:00 1MB
+      """)
+
+    expect result.stdout.contains("21:00  A reshares its room, and has no route\n")
+    expect result.stdout.ends_with("2 scans: 1 on time, 0 late, 1 not delivered\n")
+  })
+}
+
 test "a scan that's made at the office is delivered at once" with scenarios {
   with_tool(() => {
     expect run_lines("scan S O 07:00 07:00 1kB").stdout.contains("Delivered on time, at 07:00")

@@ -1,8 +1,10 @@
 // One node's plans: which route each of its pieces will take, and when to think again.
+part resharing
+
 import ./bookings { Bookings }
 import ./later_legs { LaterLegs }
 import ./routing { Route, earliest_route, joins }
-import ./timetable { Contact, ContactId, NodeId, Piece, PieceId, Scan, Timetable }
+import ./timetable { Contact, ContactId, NodeId, Piece, PieceId, Scan, ScanId, Timetable }
 import ./units { ByteCount, Time }
 
 // Why a node made a plan.
@@ -11,6 +13,7 @@ pub type Cause =
   | canceled(Contact)
   | full(Contact)
   | better_route
+  | reshared
   | unconfirmed(Contact)  // The confirmation of this handover is overdue.
   | no_way_back(Contact)  // No confirmation of it can come, so the plan is for a spare copy.
   | cannot_wait(Contact)  // Waiting for it would cost the deadline, so this is for a spare too.
@@ -238,6 +241,7 @@ pub fn Planner.review(edit self, now: Time) -> List<Decision> {
   (queue, spares) = @ready_pieces()
   for id in spares { @unbook(id) }
   var decisions = @settle(queue, now)
+  decisions.append(@reshare(queue, now))
   for id in spares {
     if @plan(id, now) is some(decision) { decisions.push(decision) }
   }

@@ -29,12 +29,22 @@ test "the most urgent scan books first, and one that fits nowhere is stranded" {
   expect reviewed(edit planner, 1) == []
 }
 
-test "room that's set aside isn't taken by a more urgent scan" {
+test "room that's set aside isn't taken by a more urgent scan that's on time without it" {
   var planner = planner_at_canna([early, late])
   planner.add(scan(1, 6, deadline: 90), [])
   _ = planner.review(0)
-  planner.add(scan(2, 6, deadline: 25), [])
+  planner.add(scan(2, 6, deadline: 40), [])
   expect reviewed(edit planner, 1) == [(2, :new_scan, [2])]
+}
+
+test "room that's set aside is reshared for a scan that would be late, and spares come after" {
+  var planner = planner_at_canna([early, late])
+  planner.add(scan(1, 6, deadline: 90), [])
+  planner.add(scan(3, 4), [], is_spare: true)
+  _ = planner.review(0)
+  planner.add(scan(2, 7, deadline: 25), [])
+  expect reviewed(edit planner, 1)
+    == [(2, :new_scan, [2]), (2, :reshared, [1]), (1, :reshared, [2]), (3, :full(early), [2])]
 }
 
 test "a scan that can't be on time still goes, however late" {
@@ -148,7 +158,12 @@ test "a spare copy is an ordinary scan again after a handover that can be confir
   _ = planner.depart(window)
 
   planner.add(scan(2, 6, deadline: 90), [])
-  expect reviewed(edit planner, 40) == [(1, :unconfirmed(window), [3]), (2, :new_scan, none)]
+  expect reviewed(edit planner, 40) == [
+    (1, :unconfirmed(window), [3]),
+    (2, :new_scan, none),
+    (1, :reshared, none),
+    (2, :reshared, [3]),
+  ]
 }
 
 test "a scan that comes back isn't a spare copy any more" {
@@ -292,7 +307,12 @@ test "a spare's arrival neither brings forward nor calls off an overdue confirma
   _ = planner.depart(late)
   planner.remove(PieceId(2))
   planner.add(scan(3, 6), [])
-  expect reviewed(edit planner, 45) == [(1, :unconfirmed(early), [8]), (3, :new_scan, none)]
+  expect reviewed(edit planner, 45) == [
+    (1, :unconfirmed(early), [8]),
+    (3, :new_scan, none),
+    (1, :reshared, none),
+    (3, :reshared, [8]),
+  ]
 }
 
 test "a spare that's made ordinary takes the other spares' room" {
@@ -481,6 +501,8 @@ fn plan_most_urgent_first(edit planner: Planner, now: Time) {
     _ = planner.plan(id, now)
     at = if booked_legs(planner, id) == before { at + 1 } else { 0 }
   }
+
+  _ = planner.reshare(queue.map(((_, id)) => id), now)  // This has a model of its own.
 }
 
 test "when room is scarce, it goes to the most urgent scan that can use it" (seed: u32) {
@@ -523,7 +545,7 @@ test "room that a piece leaves on a later leg goes to the first of its scan that
   }
 }
 
-test "a booked scan is never put back, unless its route is canceled or it's a spare" (seed: u32) {
+test "a booked scan is put back only by resharing, by a cancellation or as a spare" (seed: u32) {
   contacts = busy_world(seed).contacts
   var planner = planner_at_canna(contacts), rng = random.stream(seed, 1)
   scans = List.filled_by(6, id => scan(id, rng.between(1, 2), rng.below(13)))
@@ -547,7 +569,10 @@ test "a booked scan is never put back, unless its route is canceled or it's a sp
       }
     }
 
-    _ = planner.review(now)
+    for decision in planner.review(now) {
+      if decision.cause is :reshared { _ = promised.swap_remove(decision.piece.id) }
+    }
+
     for id, was in promised {
       if was.legs.any(leg => planner.canceled.has(leg.id)) { continue }
       expect planner.jobs[id].stage is :booked(route)

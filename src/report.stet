@@ -293,6 +293,7 @@ fn describe_decision(decision: Decision, names: Names) -> Text {
     :canceled(contact) => "knows that {names.contact(contact.id)} is canceled, and "
     :full(contact) => "has no room on {names.contact(contact.id)}, and "
     :better_route => "sees a better route, and "
+    :reshared => "reshares its room, and "
     :unconfirmed(contact) => "has no confirmation of {names.contact(contact.id)}, and "
     :no_way_back(contact) => "can't get a confirmation of {names.contact(contact.id)}, and "
     :cannot_wait(contact) => "can't wait for a confirmation of {names.contact(contact.id)}, and "

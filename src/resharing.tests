@@ -1,0 +1,140 @@
+// A slow model of resharing. It keeps no bookings, and adds up the plans whenever it needs to.
+import random
+import ./samples { busy_world, canna, cut_scan, office }
+
+// Each ordinary piece's legs. One with no route has none.
+type Plans = Map<Piece, List<Contact>>
+
+type Sharer {
+  timetable: Timetable,
+  canceled: Set<ContactId> = Set(),
+  sent: List<(Piece, Contact)> = [],  // The later legs of the ordinary copies that have left.
+}
+
+fn Sharer.has_room(self, plans: Plans, piece: Piece, leg: Contact) -> Bool {
+  var load = Set.of([piece])
+  for other, legs in plans {
+    if legs.has(leg) and (leg.from == canna or other.scan == piece.scan) { load.add(other) }
+  }
+
+  for (other, by) in @sent {
+    if by == leg and other.scan == piece.scan { load.add(other) }
+  }
+
+  not @canceled.has(leg.id) and load.keys().sum(each => each.size) <= leg.capacity
+}
+
+fn Sharer.choose(self, edit plans: Plans, piece: Piece, old_legs: [Contact], now: Time) {
+  best = earliest_route(@timetable, canna, now, office, leg => @has_room(plans, piece, leg))
+  is_tie = old_legs.last()?.arrives == best?.arrives()
+    and old_legs.all(leg => @has_room(plans, piece, leg))
+
+  plans[piece] = if is_tie { copy old_legs } else { best?.legs else [] }
+}
+
+fn scans_on_time(plans: Plans) -> Set<Scan> {
+  Set.of(
+    plans.keys()
+      .map(piece => piece.scan)
+      .filter(
+        scan => plans.all(
+          (piece, legs) => piece.scan != scan
+            or (legs.last() is some(leg) and leg.arrives <= scan.deadline)
+        )
+      )
+  )
+}
+
+fn Sharer.reshare(self, before: Plans, now: Time) -> Plans {
+  queue = before.keys().sorted_by(piece => (piece.scan.deadline, piece.scan.id, piece.id))
+  var plans = Plans()
+  for scan, pieces in queue.group_by(piece => piece.scan) {
+    for piece in pieces { @choose(edit plans, piece, before[piece], now) }
+    if not scans_on_time(plans).has(scan) { plans.retain((piece, _) => piece.scan != scan) }
+  }
+
+  for piece in queue {
+    if not plans.has(piece) { @choose(edit plans, piece, before[piece], now) }
+  }
+
+  (had, has) = (scans_on_time(before), scans_on_time(plans))
+  if has.has_all(had) and has.size > had.size { plans } else { before }
+}
+
+fn ordinary_plans(planner: Planner) -> Plans {
+  var plans = Plans()
+  for _, job in planner.jobs {
+    if job.is_spare() or job.stage is :waiting(_, _) { continue }
+    plans[job.piece] = job.booked_route()?.legs else []
+  }
+
+  plans
+}
+
+// Reviews the plans, and compares what resharing did with the model.
+fn check_review(edit planner: Planner, model: Sharer, now: Time) {
+  will_plan = planner.needs_review or (planner.next_wait_ends is some(time) and time <= now)
+  earlier = copy planner.jobs
+  decisions = planner.review(now)
+  after = ordinary_plans(planner)
+
+  // The plans as they stood just before it reshared.
+  var before = Plans()
+  for piece, _ in after {
+    before[piece] = earlier[piece.id].booked_route()?.legs else earlier[piece.id].intended()
+  }
+
+  var announced = Plans()
+  for decision in decisions.filter(decision => not decision.is_spare) {
+    edit plans = if decision.cause is :reshared { announced } else { before }
+    plans[decision.piece] = decision.route?.legs else []
+  }
+
+  expect after == if will_plan { model.reshare(before, now) } else { before }
+  expect scans_on_time(after).has_all(scans_on_time(before))
+  for piece, legs in after {
+    expect announced.get(piece) == if legs == before[piece] { none } else { legs }
+  }
+}
+
+test "a node reshares just as the model does, and says what has changed" (seed: u32) {
+  var rng = random.stream(seed, 1)
+
+  // Two timetables are merged, so that many scans can be on time by more than one route.
+  contacts = (
+    busy_world(seed).contacts + busy_world(seed +% 1).contacts
+      .map(contact => Contact { ..contact, id: ContactId(Int(contact.id) + 100) })
+  )
+
+  var planner = Planner(canna, Frozen.of(Timetable(office, contacts)))
+  var model = Sharer { timetable: Timetable(office, contacts) }
+  split = rng.between(1, 4)
+  scans = List.filled_by(8, id => cut_scan(id, rng.between(1, 4), split, rng.between(3, 14)))
+  for now in 0..13 {
+    for _ in 0..rng.below(4) {
+      pieces = scans[rng.below(scans.size)]
+      piece = pieces[rng.below(pieces.size)]
+      match rng.below(10) {
+        0 => {
+          id = contacts[rng.below(contacts.size)].id
+          planner.cancel(id)
+          model.canceled.add(id)
+        }
+        1 => planner.remove(piece.id)
+        2 => planner.promote(piece.id)
+        3 => planner.add(piece, [], is_spare: true)
+        4 => planner.add(piece, [])
+        else => for each in pieces { planner.add(each, []) }
+      }
+
+      check_review(edit planner, model, now)
+    }
+
+    check_review(edit planner, model, now)
+    for contact in contacts.filter(contact => contact.from == canna and contact.departs == now) {
+      for departure in planner.depart(contact).filter(departure => not departure.is_spare) {
+        model.sent.append(departure.onward.map(leg => (departure.piece, leg)))
+      }
+    }
+  }
+}
