@@ -83,6 +83,8 @@ pub type Planner {
   // Only freed room can make a better route possible, so until then a sound plan isn't searched
   // again.
   has_freed_room: Bool = false,
+  // Pieces that were found to have no on-time route, however it's booked. Nothing can open one.
+  hopeless: Set<Piece> = Set(),
 }
 
 pub spec fn Planner.owner(self) -> NodeId { @bookings.owner }

@@ -37,14 +37,17 @@ fn Planner.reshare(edit self, queue: [PieceId], now: Time) -> List<Decision> {
     if @is_late(scan) { (old self).is_late(scan) }
   }
 
-  claim (result.is_empty() and identical(self, old self))
+  claim (result.is_empty() and identical(self, Planner { ..old self, hopeless: @hopeless }))
     or any scan: ScanId { (old self).is_late(scan) and not @is_late(scan) }
 
   late = @late_scans()
   if late.is_empty() { return [] }
+  scans = queue.chunks_by(id => @jobs[id].piece.scan.id)
+  last_hope = @last_hope(scans, now) else return []
 
   var trial = copy self
-  trial.share_afresh(queue, now)
+  for id in queue { trial.unbook(id) }
+  if not trial.share_afresh(scans, late, last_hope, now) { return [] }
   still_late = trial.late_scans()
   if not late.has_all(still_late) or still_late.has_all(late) { return [] }
 
@@ -65,27 +68,71 @@ fn Planner.reshare(edit self, queue: [PieceId], now: Time) -> List<Decision> {
   decisions
 }
 
-fn Planner.share_afresh(edit self, queue: [PieceId], now: Time) {
-  for id in queue { @unbook(id) }
-  var put_off = List<PieceId>()
-  for pieces in queue.chunks_by(id => @jobs[id].piece.scan.id) {
-    if not @plan_on_time(pieces, now) { put_off.extend(pieces) }
+// The position of the last of these scans that's late, and that more room might save.
+fn Planner.last_hope(edit self, scans: [[PieceId]], now: Time) -> Int? {
+  for at, pieces in reverse scans {
+    piece = @jobs[pieces.first_where(id => @jobs[id].is_late()) else continue].piece
+    if @is_hopeless(piece, now) { continue }
+    if @on_time_route(piece.scan, piece.size, now) is not none { return at }
+    @hopeless.add(piece)
   }
 
-  for id in put_off { _ = @plan(id, now) }
+  none
 }
 
-// Plans one scan's unbooked pieces. If they aren't all on time, it leaves them as they were, so
-// that a tie still goes to their old routes, and returns false.
-fn Planner.plan_on_time(edit self, pieces: [PieceId], now: Time) -> Bool {
-  stages = pieces.map(id => copy @jobs[id].stage)
-  for id in pieces { _ = @plan(id, now) }
-  if not pieces.any(id => @jobs[id].is_late()) { return true }
+fn Planner.is_hopeless(self, piece: Piece, now: Time) -> Bool {
+  piece.scan.deadline <= now or @hopeless.has(piece)
+}
 
-  for at, id in pieces {
-    @unbook(id)
-    @jobs[id].stage = stages[at]
+// How a scan fared when its turn came. One that's shut out has a piece that can't be on time in the
+// room that's left. One that's crowded may still be on time when it chooses again, since its pieces
+// may then take routes that aren't in each other's way.
+type Turn = on_time | crowded | shut_out
+
+// Plans each scan's unbooked pieces. A crowded node tries this at nearly every review, so it stops
+// and returns false once it's sure to save none of the `late` scans, or to add to them.
+fn Planner.share_afresh(
+  edit self,
+  scans: [[PieceId]],
+  late: Set<ScanId>,
+  last_hope: Int,
+  now: Time,
+) -> Bool {
+  var put_off = List<PieceId>(), may_save = false
+  for at, pieces in scans {
+    was_late = late.has(@jobs[pieces[0]].piece.scan.id)
+    turn = @take_turn(pieces, now)
+    if turn is not :on_time { put_off.extend(pieces) }
+    if turn is :shut_out and not was_late { return false }
+    if turn is not :shut_out and was_late { may_save = true }
+    if at == last_hope and not may_save { return false }
   }
 
-  false
+  for id in put_off {
+    _ = @plan(id, now)
+    if @jobs[id].is_late() and not late.has(@jobs[id].piece.scan.id) { return false }
+  }
+
+  true
+}
+
+// Plans one scan's unbooked pieces. If one isn't on time, it leaves them all as they were, so that
+// a tie still goes to their old routes.
+fn Planner.take_turn(edit self, pieces: [PieceId], now: Time) -> Turn {
+  if pieces.any(id => @is_hopeless(@jobs[id].piece, now)) { return :shut_out }
+
+  var tried = List<(PieceId, List<Contact>)>()
+  for id in pieces {
+    tried.push((id, @jobs[id].intended()))
+    _ = @plan(id, now)
+    if not @jobs[id].is_late() { continue }
+    for (planned, old_legs) in tried {
+      @unbook(planned)
+      @jobs[planned].stage = :unbooked(old_legs)
+    }
+
+    return if tried.size == 1 { :shut_out } else { :crowded }
+  }
+
+  :on_time
 }

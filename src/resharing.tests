@@ -1,6 +1,6 @@
 // A slow model of resharing. It keeps no bookings, and adds up the plans whenever it needs to.
 import random
-import ./samples { busy_world, canna, cut_scan, office }
+import ./samples { busy_world, canna, cut_scan, ferry, office, rum, scan }
 
 // Each ordinary piece's legs. One with no route has none.
 type Plans = Map<Piece, List<Contact>>
@@ -137,4 +137,20 @@ test "a node reshares just as the model does, and says what has changed" (seed: 
       }
     }
   }
+}
+
+test "a scan whose pieces were in each other's way can be saved when it chooses again" {
+  first = ferry(1, canna, rum, 1, 2, capacity: 2)
+  second = ferry(2, canna, rum, 3, 4, capacity: 2)
+  narrow = ferry(3, rum, office, 2, 3, capacity: 1)
+  wide = ferry(4, rum, office, 4, 5, capacity: 2)
+  var planner = Planner(canna, Frozen.of(Timetable(office, [first, second, narrow, wide])))
+  for piece in cut_scan(1, 3, split: 2, deadline: 5) { planner.add(piece, []) }
+  _ = planner.review(0)
+  expect ordinary_plans(planner).values() == [[first, wide], []]
+
+  // This one takes enough of the first ferry to send the larger piece by the second.
+  planner.add(scan(2, 1), [])
+  _ = planner.review(0)
+  expect ordinary_plans(planner).values() == [[second, wide], [first, narrow], [first, narrow]]
 }
