@@ -25,20 +25,31 @@ pub fn LaterLegs.has_room(self, leg: Contact, piece: Piece) -> Bool {
   piece.is_whole() or piece.size <= @room_on(leg, piece.scan.id) or @counts(leg, piece)
 }
 
+pub spec fn LaterLegs.has_all_room_of(self, earlier: LaterLegs) -> Bool {
+  every leg: Contact, piece: Piece { @has_room(leg, piece) or not earlier.has_room(leg, piece) }
+}
+
 pub fn LaterLegs.add_plan(edit self, legs: [Contact], piece: Piece) {
   proved require every leg in legs { @has_room(leg, piece) }
   claim piece.is_whole() or every leg in legs { @counts(leg, piece) }
 
   if piece.is_whole() { return }
-  for leg in legs {
+  for at, leg in legs {
+    invariant every each in legs { @has_room(each, piece) }
+    invariant every done in legs[..at] { @counts(done, piece) }
+
     edit load = @loads.get_or_insert((leg, piece.scan.id), Load {})
     if load.pieces.add(piece) { load.bytes += piece.size }
   }
 }
 
 pub fn LaterLegs.drop_plan(edit self, legs: [Contact], piece: Piece) {
+  claim @has_all_room_of(old self)
+
   if piece.is_whole() { return }
   for leg in legs {
+    invariant @has_all_room_of(old self)
+
     edit load = @loads[(leg, piece.scan.id)]
     if not load.sent.has(piece) and load.pieces.swap_remove(piece) { load.bytes -= piece.size }
   }

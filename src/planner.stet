@@ -1,5 +1,5 @@
 // One node's plans: which route each of its pieces will take, and when to think again.
-part resharing
+part resharing, proofs/planner
 
 import ./bookings { Bookings }
 import ./later_legs { LaterLegs }
@@ -230,6 +230,7 @@ fn Planner.confirmation_due(self, contact: Contact) -> Time? {
 // Brings every plan up to date, and returns those that are new or have changed.
 pub fn Planner.review(edit self, now: Time) -> List<Decision> {
   claim every decision in result { starts_from(decision, @bookings.owner, now) }
+  claim @owner() == (old self).owner() and identical(@canceled, old @canceled)
 
   if not (@needs_review or (@next_wait_ends is some(time) and time <= now)) { return [] }
 
@@ -245,6 +246,8 @@ pub fn Planner.review(edit self, now: Time) -> List<Decision> {
   var decisions = @settle(queue, now)
   decisions.append(@reshare(queue, now))
   for id in spares {
+    invariant every decision in decisions { starts_from(decision, @bookings.owner, now) }
+
     if @plan(id, now) is some(decision) { decisions.push(decision) }
   }
 
@@ -392,6 +395,8 @@ spec fn Planner.route_of(self, id: PieceId) -> Route? {
 // Chooses a piece's route and books its first leg. Returns none if the plan is as it was.
 fn Planner.plan(edit self, id: PieceId, now: Time) -> Decision? {
   claim if result is some(decision) { starts_from(decision, @bookings.owner, now) }
+
+  claim @is_replanned(old self, now)
 
   // The route that's announced is the one that's booked.
   claim if result is some(decision) {

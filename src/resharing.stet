@@ -2,10 +2,11 @@
 // afresh. It does that on a copy of its plans, so a try that doesn't help leaves no trace.
 part of planner
 
-// It's an ordinary copy that's here to be sent, and it has no plan that's on time.
+// It's an ordinary copy, and isn't waiting for a confirmation.
+fn Job.is_to_send(self) -> Bool { not @is_spare() and @stage is not :waiting(_, _) }
+
 fn Job.is_late(self) -> Bool {
-  if @is_spare() or @stage is :waiting(_, _) { return false }
-  not (@stage is :booked(route) and route.arrives() <= @piece.scan.deadline)
+  @is_to_send() and not (@stage is :booked(route) and route.arrives() <= @piece.scan.deadline)
 }
 
 fn Job.booked_route(self) -> read Route? {
@@ -31,12 +32,17 @@ fn Planner.late_scans(self) -> Set<ScanId> {
 // that have changed.
 fn Planner.reshare(edit self, queue: [PieceId], now: Time) -> List<Decision> {
   claim every decision in result { starts_from(decision, @bookings.owner, now) }
+  claim @owner() == (old self).owner() and identical(@canceled, old @canceled)
 
-  // No scan that was on time is made late, and nothing changes unless another is saved.
-  claim every scan: ScanId {
-    if @is_late(scan) { (old self).is_late(scan) }
+  // Each piece of a scan that was on time still has a route, and that meets the deadline.
+  claim every id, job in old @jobs {
+    if job.is_to_send() and not (old self).is_late(job.piece.scan.id) {
+      @route_of(id) is some(route) and route.arrives() <= job.piece.scan.deadline
+    }
   }
 
+  // No plan changes unless a late scan is saved.
+  claim @still_sends(old self)
   claim (result.is_empty() and identical(self, Planner { ..old self, hopeless: @hopeless }))
     or any scan: ScanId { (old self).is_late(scan) and not @is_late(scan) }
 
@@ -46,7 +52,12 @@ fn Planner.reshare(edit self, queue: [PieceId], now: Time) -> List<Decision> {
   last_hope = @last_hope(scans, now) else return []
 
   var trial = copy self
-  for id in queue { trial.unbook(id) }
+  for at, id in queue {
+    invariant trial.still_sends(self) and every done in queue[..at] { trial.is_fresh(done, now) }
+
+    trial.unbook(id)
+  }
+
   if not trial.share_afresh(scans, late, last_hope, now) { return [] }
   still_late = trial.late_scans()
   if not late.has_all(still_late) or still_late.has_all(late) { return [] }
@@ -98,8 +109,12 @@ fn Planner.share_afresh(
   last_hope: Int,
   now: Time,
 ) -> Bool {
+  claim @is_replanned(old self, now)
+
   var put_off = List<PieceId>(), may_save = false
   for at, pieces in scans {
+    invariant @is_replanned(old self, now)
+
     was_late = late.has(@jobs[pieces[0]].piece.scan.id)
     turn = @take_turn(pieces, now)
     if turn is not :on_time { put_off.extend(pieces) }
@@ -109,6 +124,8 @@ fn Planner.share_afresh(
   }
 
   for id in put_off {
+    invariant @is_replanned(old self, now)
+
     _ = @plan(id, now)
     if @jobs[id].is_late() and not late.has(@jobs[id].piece.scan.id) { return false }
   }
@@ -119,14 +136,20 @@ fn Planner.share_afresh(
 // Plans one scan's unbooked pieces. If one isn't on time, it leaves them all as they were, so that
 // a tie still goes to their old routes.
 fn Planner.take_turn(edit self, pieces: [PieceId], now: Time) -> Turn {
+  claim @is_replanned(old self, now)
+
   if pieces.any(id => @is_hopeless(@jobs[id].piece, now)) { return :shut_out }
 
   var tried = List<(PieceId, List<Contact>)>()
   for id in pieces {
+    invariant @is_replanned(old self, now)
+
     tried.push((id, @jobs[id].intended()))
     _ = @plan(id, now)
     if not @jobs[id].is_late() { continue }
     for (planned, old_legs) in tried {
+      invariant @is_replanned(old self, now)
+
       @unbook(planned)
       @jobs[planned].stage = :unbooked(old_legs)
     }

@@ -41,6 +41,10 @@ pub fn Scan.cut(self, size: ByteCount, first: PieceId) -> List<Piece> {
 
   var pieces = List<Piece>(), left = @size
   while left > 0 {
+    invariant every at, piece in pieces {
+      piece.size == size or (at + 1 == pieces.size and left == 0)
+    }
+
     piece = Piece { id: PieceId(Int(first) + pieces.size), size: min(size, left), scan: self }
     pieces.push(piece)
     left -= piece.size
