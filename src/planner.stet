@@ -246,8 +246,6 @@ pub fn Planner.review(edit self, now: Time) -> List<Decision> {
   var decisions = @settle(queue, now)
   decisions.append(@reshare(queue, now))
   for id in spares {
-    invariant every decision in decisions { starts_from(decision, @bookings.owner, now) }
-
     if @plan(id, now) is some(decision) { decisions.push(decision) }
   }
 

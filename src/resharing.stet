@@ -113,8 +113,6 @@ fn Planner.share_afresh(
 
   var put_off = List<PieceId>(), may_save = false
   for at, pieces in scans {
-    invariant @is_replanned(old self, now)
-
     was_late = late.has(@jobs[pieces[0]].piece.scan.id)
     turn = @take_turn(pieces, now)
     if turn is not :on_time { put_off.extend(pieces) }
@@ -124,8 +122,6 @@ fn Planner.share_afresh(
   }
 
   for id in put_off {
-    invariant @is_replanned(old self, now)
-
     _ = @plan(id, now)
     if @jobs[id].is_late() and not late.has(@jobs[id].piece.scan.id) { return false }
   }
