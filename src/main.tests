@@ -709,7 +709,17 @@ test "only the holders of missing pieces are named, in the order that they're de
       cancel F4
       """)
 
-    expect result.stdout.contains("not delivered, with pieces 2-3 still held at A, B\n")
+    expect result.stdout.contains("""
+      MISSED DEADLINE: not delivered, with pieces 2-3 still held at A, B
+        Itinerary of piece 1
+          08:00 - 09:00  ferry F1  D to C
+          10:00 - 11:00  ferry F2  C to O
+        Itinerary of piece 2
+          11:00 - 11:05  radio R1  D to B
+        Itinerary of piece 3
+          12:00 - 12:05  radio R2  D to A
+        History
+      """)
   })
 }
 

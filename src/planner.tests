@@ -368,6 +368,19 @@ test "a plan that's given up, or a spare that has left, no longer counts on a la
   expect reviewed(edit planner, 2) == [(11, :better_route, [4, 5])]
 }
 
+test "a piece that moves to a better route leaves its later leg to an earlier piece" {
+  quickest = ferry(6, canna, office, 1, 2, capacity: 1)
+  var planner = planner_at_canna([quickest, first_window, narrow_leg, late])
+  pieces = cut_scan(1, 4, split: 3)
+  planner.add(scan(0, 1), [])
+  planner.add(pieces[1], [])
+  _ = planner.review(0)
+  planner.add(pieces[0], [])
+  expect reviewed(edit planner, 0) == [(10, :new_scan, [2])]
+  planner.remove(PieceId(0))
+  expect reviewed(edit planner, 1) == [(11, :better_route, [6]), (10, :better_route, [3, 5])]
+}
+
 // Adds a scan in place of any other with its id, which frees that one's room.
 fn swap_in(edit planner: Planner, item: Piece, is_spare: Bool = false) {
   planner.remove(item.id)

@@ -154,3 +154,16 @@ test "a scan whose pieces were in each other's way can be saved when it chooses 
   _ = planner.review(0)
   expect ordinary_plans(planner).values() == [[second, wide], [first, narrow], [first, narrow]]
 }
+
+test "a scan that chooses again after the rest still keeps its old route in a tie" {
+  quick = ferry(1, canna, office, 5, 18, capacity: 6)
+  slow = ferry(2, canna, office, 10, 30, capacity: 12)
+  as_slow = ferry(3, canna, office, 12, 30, capacity: 6)
+  var planner = Planner(canna, Frozen.of(Timetable(office, [quick, slow, as_slow])))
+  planner.add(scan(1, 6, deadline: 90), [])
+  _ = planner.review(0)
+  planner.add(scan(2, 6, deadline: 10), [as_slow])
+  planner.add(scan(3, 6, deadline: 18), [])
+  _ = planner.review(1)
+  expect ordinary_plans(planner).values() == [[slow], [as_slow], [quick]]
+}
