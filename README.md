@@ -34,6 +34,15 @@ spare copy. A spare gets only the room that ordinary scans leave, at every node 
 has a limit: a relay can't know that a spare is the only copy to have got through, so that copy still
 gives way, and may be late or never arrive.
 
+With a `split` line, larger scans are cut into pieces, which can use windows too small for the whole.
+Each piece travels like a scan of its own, and the scan is delivered when its last missing piece
+arrives. The report has one entry for it, which says what each piece did.
+
+When a node can't get one of its scans there on time, it tries sharing out all its room afresh, with
+those that can be on time going first. It adopts that only if it saves a scan and costs none that it
+had on time. This has a limit too: a node can't see what others book, so cutting or resharing can
+still make some scan later.
+
 ## Scenarios
 
 Lines may come in any order, and `#` begins a comment. A time is `08:30`, or `08:30+1` for the next
@@ -43,24 +52,28 @@ day. A size is a whole number of `B`, `kB`, `MB` or `GB`, in powers of 1,000.
 |-|-|
 | `office NODE` | The node that every scan has to reach |
 | `relay NODE...` | The other nodes |
+| `split SIZE` | Cuts each larger scan into pieces of this size, numbered from 1. The last has what remains, and a scan may have 1,000 at most |
 | `ferry NAME FROM TO DEPARTS ARRIVES CAPACITY` | A sailing, one way. Its confirmations come back on later contacts |
 | `radio NAME FROM TO OPENS CLOSES CAPACITY` | A window, one way. Its confirmations come back as it closes |
 | `scan NAME NODE READY DEADLINE SIZE` | A scan, and where and when it's made |
 | `cancel CONTACT` | It doesn't run, and its sender finds out when it should have left |
 | `cancel CONTACT NODE TIME` | The same, but a notice is also posted at that node, and spreads by the contacts |
 | `lose CONTACT` | It leaves, but nothing that it carries is received |
-| `lose CONTACT SCAN` | Just that scan isn't received |
+| `lose CONTACT SCAN` | Just that scan isn't received, in any of its pieces |
+| `lose CONTACT SCAN PIECE` | Just that piece of a cut scan isn't received |
 | `lose-reply RADIO` | The scans are stored, but the reply that confirms them is lost |
 
-The nodes' rules are in src/node.stet, which joins routing, bookings, planner and custody.
-src/network.stet is the simulated network. NOTES.md has the choices that the spec left open.
+The nodes' rules are in src/node.stet, which joins routing, bookings, later_legs, planner, resharing
+and custody. src/network.stet is the simulated network. NOTES.md has the choices that the spec left open.
 
 ## What's proved
 
 The proofs are about runs that finish. They start from the scenario once it has been read. That each
-node is given the scenario's timetable and the right time is only tested.
+node is given the scenario's timetable and the right time is only tested. A scan that travels whole
+counts as one piece.
 
-- No scan is ever lost. Whatever is canceled or fails, some node holds each scan after every step of
+- Cutting a scan gives pieces of the size that's asked for, but for the last, and they add up to it.
+- No piece is ever lost. Whatever is canceled or fails, some node holds each piece after every step of
   a run, from when it's made to the end.
 - A node drops a copy only on a confirmation of that very copy, or for one that has gone further.
 - A node confirms each copy that it receives, in its reply and in its news, and only once it has
@@ -69,19 +82,27 @@ node is given the scenario's timetable and the right time is only tested.
   no capacity, carries all that its far end doesn't have yet. When they arrive is only tested.
 - A plan starts at the node that makes it, and never uses a departure before the scan would be there.
 - A node books only its own contacts, and never books or loads more bytes than one can carry.
-- When a node chooses a route, it avoids the contacts that it has heard are canceled or has filled,
-  and no such route arrives sooner. It finds none only if there's none. That it frees room and chooses
-  again when things change is only tested.
+- A node counts each plan for a cut scan against the plan's later legs, and its count for one scan
+  never exceeds what a leg can carry. That a piece stays counted just as long as it should is only tested.
+- When a node chooses a route, it avoids the contacts that it has heard are canceled, has filled or
+  counts as full of that scan, and no such route arrives sooner. It finds none only if there's none.
+  That it frees room and chooses again when things change is only tested.
 - When a sender decides whether to wait for a confirmation that can still come, it waits unless it has
-  an on-time route now and would have none when that's due. Working out when it's due, and deciding as
-  its ferry arrives and again when a notice matters, are only tested.
+  an on-time route for the piece now and would have none for the whole scan when that's due. Working
+  out when it's due, and deciding as its ferry arrives and again when a notice matters, are only tested.
 - A scan's verdict says MISSED DEADLINE, and it's counted as missed, exactly if the run's log doesn't
-  have it delivered by its deadline. The log itself, and the report around the verdict, are only tested.
+  have every one of its pieces delivered by its deadline. It's judged undelivered exactly if the
+  log lacks a piece, however many repeats of the others came. The log itself, and the report around the
+  verdict, are only tested.
 
 ## What's checked as it runs
 
-The program stops with a panic if a node's plans, bookings and copies are found not to match, if a
-scan is handed to a node that its contact doesn't go to, or if scans aren't numbered in order.
+Resharing never leaves a scan late or without a route if that node had it on time, and changes no plan
+unless it saves a scan. The node checks that on every try, before it adopts the new plans, and it's
+proved that no plans which break it get past that check.
+
+The program stops with a panic if a node's plans, bookings and copies are found not to match, or if a
+piece is handed to a node that its contact doesn't go to.
 
 ## What's only tested
 
@@ -91,7 +112,10 @@ Most of these are compared with slow models, on generated timetables.
   copy is dropped as soon as its confirmation comes.
 - A sender waits just until a confirmation is overdue, it knows that none can come, or waiting would
   cost its last chance to be on time. It then plans again or sends a spare copy.
-- A booked scan keeps its route or gets a sooner one, unless a leg is canceled or it's a spare copy.
+- A booked scan keeps its route or gets a sooner one, unless a leg is canceled, it's a spare copy or
+  its node reshares.
+- A node reshares whenever it should, gives each piece the route that NOTES.md says, and reports each
+  change.
 - A spare stays a spare at later holders until an ordinary copy reaches them, and never makes an
   ordinary copy a spare. It has no room that an ordinary scan there could use to arrive sooner.
 - A node chooses again whenever it should, gives room to the most urgent scan first and to spare
@@ -109,3 +133,8 @@ with 50 nodes and 1,000 scans takes under a second, or a few if it's crowded. On
 plans all of its spares again at each change. A relay that holds 3,000 while it makes 2,000 scans
 takes a second or two. With hourly ferries and none that leaves the office, 50 nodes take 10 seconds
 for 1,000 scans, and half a minute for 3,000.
+
+Each piece costs about as much as a scan, and 20 scans of 1,000 pieces take a second. Resharing is slow
+where a node is overloaded for days, since it plans most of its scans again at each change while a late
+one might be saved. With 50 nodes, hourly ferries and 3,000 scans, of which nearly a third miss their
+deadlines, a week takes 6 seconds, or a minute if they're cut into 16,000 pieces.

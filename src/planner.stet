@@ -83,7 +83,7 @@ pub type Planner {
   // Only freed room can make a better route possible, so until then a sound plan isn't searched
   // again.
   has_freed_room: Bool = false,
-  // Pieces that were found to have no on-time route, however it's booked. Nothing can open one.
+  // Pieces that were found to have no on-time route, even on empty contacts. None can open later.
   hopeless: Set<Piece> = Set(),
 }
 

@@ -1,5 +1,5 @@
 // When a scan can't be on time in the room that's left, its node tries sharing out all its room
-// afresh. It does that on a copy of its plans, so a try that doesn't help leaves no trace.
+// afresh. It does that on a copy of its plans, so a try that doesn't help changes none of them.
 part of planner
 
 // It's an ordinary copy, and isn't waiting for a confirmation.
