@@ -1,13 +1,18 @@
 # Notes
 
 ## Open questions about the spec
-None.
+- What if a contact is reduced to less than is booked on it? The ticket says that booked scans keep
+  their routes, but rule 2 forbids that. For now rule 2 wins, just there: those that still fit keep
+  their room, in the usual order, and the rest are planned again. Is that the right order?
+- Should a node try resharing when that costs an ordinary scan its booking? For now it does, as it does
+  whenever such a booking is given up, although the news alone is no reason to.
 
 ## Rules that must always hold
 Each piece of a cut scan follows every rule for a scan, here and below, on its own.
 
 1. A plan never uses a departure before the scan would arrive there.
-2. A node never books more bytes than a contact can carry, and books only its own contacts.
+2. A node never books more bytes than a contact can carry, and books only its own contacts. Once it
+   has learned of a reduction, that's the reduced capacity, for its earlier bookings too.
 3. A node keeps its copy, spare or not, until the next holder confirms having stored it, so no scan or
    piece is ever lost.
 4. A node's plan is the earliest arrival that it can see, and it gives up only if it sees no route.
@@ -19,6 +24,8 @@ Each piece of a cut scan follows every rule for a scan, here and below, on its o
 9. A scan is delivered only when all its pieces have reached the office. A repeat never stands in for
    a missing piece.
 10. Resharing never leaves a scan late or without a route if that node had it on time.
+11. Only a contact's sender goes by its reduced capacity, and never before the given time.
+12. A scenario with no `reduce` line gives the answer that it gave before there was such a line.
 
 ## Other rules
 - A scan can leave in the minute that it's made or arrives, and is on time in its deadline's minute.
@@ -35,13 +42,19 @@ Each piece of a cut scan follows every rule for a scan, here and below, on its o
 - A node keeps the route that it or the last holder planned, unless that's closed, another is sooner
   or the node reshares.
 - A scan whose route has a canceled leg gives up its booking, and needs room like a new scan.
+- A sender learns of a reduction after the minute's other news, and before it plans. From then on it
+  goes by the new capacity when it books, reshares and asks whether it can wait. It tells nobody.
+- While all that's booked on a reduced contact still fits, each scan keeps its route, with no new line.
+- Otherwise each that fits in what's left keeps its room, in the usual order. Spares, and scans with a
+  canceled leg, come last. The rest give up their bookings, and need room like new scans.
 - A scan that can't be on time still goes by the earliest route.
 - When a booking is given up, the node's other scans move to any earlier route that this opens.
   The most urgent has the first choice, of that room and of any that the others leave as they move.
 - A node has a scan on time if all of it that's there to be sent, spares aside, has on-time plans.
 - Whenever a node has planned its ordinary scans and one isn't on time, it tries resharing. It plans
   when a scan comes, a booking is given up, it hears of a cancellation, or a handover is due to have
-  arrived or been confirmed. An ordinary scan's departure isn't by itself a reason to.
+  arrived or been confirmed. An ordinary scan's departure isn't by itself a reason to. Nor is a
+  reduction, unless it costs an ordinary scan its booking.
 - To reshare, it frees all its room. In the usual order, each scan or its pieces take the earliest
   routes left, keeping their old ones in a tie. A scan that isn't then on time gives that room back,
   and such scans choose again after the rest, in the usual order. Spares are planned afterwards.
@@ -63,6 +76,7 @@ Each piece of a cut scan follows every rule for a scan, here and below, on its o
   it's large enough and not known to be canceled, however it's booked. A route now has to fit the
   piece, but a route after the wait has to fit the whole scan. If the spare hasn't left when the
   confirmation is overdue, the scan is planned again as an ordinary one.
+- A reduction can end a wait in that way, in the minute that it's learned.
 - Once a spare leaves, its sender goes by that latest handover, under the same rules.
 - A copy that leaves as a spare is a spare at every later holder, also after an overdue confirmation
   there. The office takes delivery of a spare as of any copy.
@@ -79,6 +93,8 @@ Each piece of a cut scan follows every rule for a scan, here and below, on its o
   declared first.
 - Without `--verbose`, a scan's history has its plans, losses and discarded repeats, and stops when
   it's delivered.
+- With `--verbose`, "Cancellations" has a line for each reduction, even of a canceled contact. It comes
+  after that minute's cancellations.
 - A cut scan has one entry in the report, and counts once. It's delivered when its last missing piece
   arrives. If some never do, the verdict names those pieces, and only their holders.
 - Pieces with the same itinerary share it, and an empty one isn't shown. Within a minute, pieces whose
@@ -91,3 +107,5 @@ Each piece of a cut scan follows every rule for a scan, here and below, on its o
   capacity still carries notices and confirmations.
 - These are bad input: a second `split`, a size of 0 for it, losing a piece that doesn't exist (a whole
   scan has none), and a scan of over 1,000 pieces, which is reported at the scan's line.
+- So is a `reduce` with an unknown contact, a time after the contact leaves or opens, or a capacity that
+  isn't below the timetable's, and a second `reduce` for one contact. The capacity may be 0B.
