@@ -17,6 +17,24 @@ test "another node's contact looks empty" {
   expect Bookings(canna).room_on(ferry(1, rum, office, 10, 20, capacity: 7)) == 7
 }
 
+// The pieces that lose their room, and the room that's then left. Pieces 1 to 3 have 5, 4 and 1
+// bytes.
+fn after_reducing_to(capacity: ByteCount) -> (List<Int>, Int) {
+  contact = ferry(1, canna, rum, 10, 20, capacity: 11)
+  var bookings = Bookings(canna)
+  for item in [scan(3, 1), scan(2, 4), scan(1, 5)] { bookings.book(contact, item) }
+  left_out = bookings.reduce(contact, capacity, piece => piece.id)
+  (left_out.map(piece => Int(piece.id)), bookings.room_on(contact))
+}
+
+test after_reducing_to {
+  10 => ([], 0)
+  9  => ([3], 0)
+  7  => ([2], 1)
+  4  => ([1, 3], 0)
+  0  => ([1, 2, 3], 0)
+}
+
 test "bookings agree with a plain list" (steps: List<(Few, Few)>) {
   contacts = [1, 2, 3].map(id => ferry(id, canna, rum, 10, 20, capacity: id + 1))
   var bookings = Bookings(canna), model = List<(Contact, Piece)>()
