@@ -58,6 +58,10 @@ fn Job.intended(self) -> List<Contact> {
   if @stage is :unbooked(legs) | :done_waiting(_, legs) { legs } else { [] }
 }
 
+fn Job.has_canceled_leg(self, canceled: Set<ContactId>) -> Bool {
+  @stage is :booked(route) and route.legs.any(leg => canceled.has(leg.id))
+}
+
 // When the clock alone may next change this piece's plan.
 fn Job.wakes_at(self) -> Time? {
   if @stage is :waiting(until, _) { until } else { @handover?.due }
@@ -79,6 +83,8 @@ pub type Planner {
   later_legs: LaterLegs = LaterLegs(),
   jobs: Map<PieceId, Job> = Map(),
   needs_review: Bool = false,
+  // A reduction has upset a plan. That needs a review too, but isn't a reason to try resharing.
+  pub readonly is_upset: Bool = false,
   next_wait_ends: Time? = none,
   // Only freed room can make a better route possible, so until then a sound plan isn't searched
   // again.
@@ -90,6 +96,8 @@ pub type Planner {
 pub spec fn Planner.owner(self) -> NodeId { @bookings.owner }
 
 pub spec fn Planner.knows_canceled(self, contact: ContactId) -> Bool { @canceled.has(contact) }
+
+pub spec fn Planner.capacity_of(self, contact: Contact) -> Int { @bookings.capacity_of(contact) }
 
 pub fn Planner.new(owner: NodeId, timetable: Frozen<Timetable>) -> Planner {
   Planner { timetable, bookings: Bookings(owner) }
@@ -173,10 +181,28 @@ fn Planner.reconsider_waits(edit self, canceled: ContactId) {
   }
 }
 
+// One of this node's contacts can carry only this much. Plans that still fit are left alone.
+pub fn Planner.reduce(edit self, contact: Contact, capacity: ByteCount) {
+  // Spares give way first, with the pieces that are about to give up their room anyway.
+  left_out = @bookings.reduce(contact, capacity, piece => {
+    job = @jobs[piece.id]
+    (job.is_spare() or job.has_canceled_leg(@canceled), piece.scan.deadline, piece.id)
+  })
+
+  for piece in left_out {
+    @drop_route(piece.id)
+    @is_upset = true
+    if not @jobs[piece.id].is_spare() {
+      @has_freed_room = true
+      @needs_review = true
+    }
+  }
+}
+
 // Returns the pieces that are booked on a contact that's leaving now, and starts to wait for their
 // confirmations.
 pub fn Planner.depart(edit self, contact: Contact) -> List<Departure> {
-  claim result.sum(departure => departure.piece.size) <= contact.capacity
+  claim result.sum(departure => departure.piece.size) <= (old self).capacity_of(contact)
 
   pieces = @bookings.close(contact)
   if pieces.is_empty() { return [] }
@@ -232,7 +258,8 @@ pub fn Planner.review(edit self, now: Time) -> List<Decision> {
   claim every decision in result { starts_from(decision, @bookings.owner, now) }
   claim @owner() == (old self).owner() and identical(@canceled, old @canceled)
 
-  if not (@needs_review or (@next_wait_ends is some(time) and time <= now)) { return [] }
+  may_reshare = @needs_review or (@next_wait_ends is some(time) and time <= now)
+  if not (may_reshare or @is_upset) { return [] }
 
   woken = @jobs.filter_map((id, job) => if job.wakes_at() is some(time) and time <= now {
     id
@@ -244,12 +271,13 @@ pub fn Planner.review(edit self, now: Time) -> List<Decision> {
   (queue, spares) = @ready_pieces()
   for id in spares { @unbook(id) }
   var decisions = @settle(queue, now)
-  decisions.append(@reshare(queue, now))
+  if may_reshare { decisions.append(@reshare(queue, now)) }
   for id in spares {
     if @plan(id, now) is some(decision) { decisions.push(decision) }
   }
 
   @needs_review = false
+  @is_upset = false
   @next_wait_ends = @jobs.filter_map((_, job) => job.wakes_at()).min()
   decisions
 }
@@ -334,7 +362,7 @@ fn Planner.settle(edit self, queue: [PieceId], now: Time) -> List<Decision> {
   claim every decision in result { starts_from(decision, @bookings.owner, now) }
 
   for id in queue {
-    if @jobs[id].stage is :booked(route) and route.legs.any(leg => @canceled.has(leg.id)) {
+    if @jobs[id].has_canceled_leg(@canceled) {
       @unbook(id)
       @has_freed_room = true
     }
@@ -379,9 +407,15 @@ fn Planner.may_gain_later(self, job: Job, moved: Piece, legs: [Contact]) -> Bool
 }
 
 fn Planner.unbook(edit self, id: PieceId) {
-  edit job = @jobs[id]
-  :booked(route) = job.stage else return
+  :booked(route) = @jobs[id].stage else return
   @bookings.release(route.legs[0], id)
+  @drop_route(id)
+}
+
+// Gives up the rest of the route of a piece that no longer has room on its first leg.
+fn Planner.drop_route(edit self, id: PieceId) {
+  edit job = @jobs[id]
+  :booked(route) = job.stage else panic("a piece on a manifest has a booked route")
   @later_legs.drop_plan(route.legs[1..], job.piece)
   job.stage = :unbooked(route.legs)
 }
@@ -440,7 +474,7 @@ fn Planner.can_carry(self, contact: Contact, piece: Piece) -> Bool {
 spec fn Planner.is_open(self, route: Route, piece: Piece, now: Time) -> Bool {
   joins(route, @bookings.owner, now, @timetable.office) and every leg in route.legs {
     not @canceled.has(leg.id)
-      and @bookings.booked_bytes(leg) + piece.size <= leg.capacity
+      and @bookings.booked_bytes(leg) + piece.size <= @capacity_of(leg)
       and @later_legs.has_room(leg, piece)
   }
 }

@@ -381,6 +381,59 @@ test "a piece that moves to a better route leaves its later leg to an earlier pi
   expect reviewed(edit planner, 1) == [(11, :better_route, [6]), (10, :better_route, [3, 5])]
 }
 
+test "a reduction leaves the scans that fit alone, and later ones go by it" {
+  var planner = planner_at_canna([early, late])
+  planner.add(scan(1, 4), [])
+  planner.add(scan(2, 2), [], is_spare: true)
+  _ = planner.review(0)
+  planner.reduce(early, 6)
+  expect not planner.is_upset and reviewed(edit planner, 1) == []
+  planner.add(scan(3, 3), [early])
+  expect reviewed(edit planner, 2) == [(3, :full(early), [2])]
+  expect sent_on(edit planner, [early]) == [1, 2]
+}
+
+test "when the bookings no longer fit, spares give way first, and then the least urgent scans" {
+  var planner = planner_at_canna([early, late])
+  planner.add(scan(1, 3, deadline: 90), [])
+  planner.add(scan(2, 3, deadline: 10), [], is_spare: true)
+  _ = planner.review(0)
+  planner.add(scan(3, 3, deadline: 50), [])
+  _ = planner.review(1)
+  planner.reduce(early, 3)
+  expect reviewed(edit planner, 2) == [(1, :full(early), [2]), (2, :full(early), [2])]
+  expect sent_on(edit planner, [early]) == [3]
+}
+
+test "room that's left on a reduced contact goes to a scan that didn't fit before" {
+  var planner = planner_at_canna([early, late])
+  planner.add(scan(1, 8), [])
+  planner.add(scan(2, 4), [])
+  _ = planner.review(0)
+  planner.reduce(early, 5)
+  expect reviewed(edit planner, 1)
+    == [(1, :full(early), none), (2, :better_route, [1]), (1, :better_route, [2])]
+}
+
+test "a scan that has just lost a later leg doesn't push another off a reduced contact" {
+  wide_leg = ferry(6, rum, office, 7, 8)
+  var planner = planner_at_canna([first_window, narrow_leg, wide_leg, late])
+  planner.add(scan(1, 3, deadline: 50), [])
+  planner.add(scan(2, 4, deadline: 90), [])
+  _ = planner.review(0)
+  planner.cancel(narrow_leg.id)
+  planner.reduce(first_window, 4)
+  expect reviewed(edit planner, 1) == [(1, :canceled(narrow_leg), [2])]
+}
+
+test "a piece that a reduction leaves out no longer counts on its later leg" {
+  var planner = with_narrow_leg()
+  planner.reduce(first_window, 0)
+  planner.reduce(second_window, 2)
+  _ = planner.review(0)
+  expect planner.later_legs.room_on(narrow_leg, ScanId(1)) == 3
+}
+
 // Adds a scan in place of any other with its id, which frees that one's room.
 fn swap_in(edit planner: Planner, item: Piece, is_spare: Bool = false) {
   planner.remove(item.id)

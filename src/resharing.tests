@@ -167,3 +167,24 @@ test "a scan that chooses again after the rest still keeps its old route in a ti
   _ = planner.review(1)
   expect ordinary_plans(planner).values() == [[slow], [as_slow], [quick]]
 }
+
+test "a reduction is a reason to reshare only if it costs an ordinary scan its booking" {
+  (capacity, is_spare) = (each(10, 6), each(false, true))
+  first = ferry(1, canna, office, 10, 20, capacity: 6)
+  second = ferry(2, canna, office, 30, 40, capacity: 11)
+  third = ferry(3, canna, office, 50, 60)
+  var planner = Planner(canna, Frozen.of(Timetable(office, [first, second, third])))
+  planner.add(scan(1, 6, deadline: 25), [])
+  planner.add(scan(2, 6, deadline: 90), [])
+  planner.add(scan(3, 4), [], is_spare)
+  _ = planner.review(0)
+  planner.add(scan(4, 6, deadline: 20), [])
+  planner.add(scan(5, 6, deadline: 40), [])
+  expect not planner.review(1).any(decision => decision.cause is :reshared)
+
+  // Scan 4 can no longer take scan 1's room, so a try would now save scan 5.
+  _ = planner.depart(first)
+  planner.reduce(second, capacity)
+  expect planner.review(11).any(decision => decision.cause is :reshared)
+    == (capacity == 6 and not is_spare)
+}
