@@ -197,6 +197,16 @@ pub fn Planner.reduce(edit self, contact: Contact, capacity: ByteCount) {
       @needs_review = true
     }
   }
+
+  // A wait is looked at again if the whole scan no longer fits its fallback.
+  for _, edit job in @jobs {
+    :waiting(_, fallback) = job.stage else continue
+    if job.piece.scan.size > capacity and fallback.has(contact) {
+      handover = job.handover else panic("only a handover is waited for")
+      job.stage = :waiting(handover.contact.arrives, [])
+      @is_upset = true
+    }
+  }
 }
 
 // Returns the pieces that are booked on a contact that's leaving now, and starts to wait for their
@@ -296,7 +306,7 @@ fn Planner.review_wait(edit self, id: PieceId, now: Time) {
 }
 
 // Every piece of the scan may have been lost, so a route after the wait has to fit them all.
-// Time by itself opens no route, so a choice to wait stands until something is canceled.
+// Time by itself opens no route, so a choice to wait stands until a cancellation or reduction.
 fn Planner.wait_or_not(self, piece: Piece, handover: Handover, now: Time) -> Stage {
   // It waits just if a confirmation can come, and that doesn't cost its last chance to be on time.
   claim (result is :waiting(_, _))
@@ -320,7 +330,7 @@ spec fn Planner.is_in_time(self, route: Route, scan: Scan, size: ByteCount, star
   joins(route, @owner(), start, @timetable.office)
     and route.arrives() <= scan.deadline
     and every leg in route.legs {
-      @timetable.contacts.has(leg) and not @knows_canceled(leg.id) and size <= leg.capacity
+      @timetable.contacts.has(leg) and not @knows_canceled(leg.id) and size <= @capacity_of(leg)
     }
 }
 
@@ -337,7 +347,7 @@ fn Planner.on_time_route(self, scan: Scan, size: ByteCount, start: Time) -> Rout
     @bookings.owner,
     start,
     @timetable.office,
-    leg => not @canceled.has(leg.id) and size <= leg.capacity,
+    leg => not @canceled.has(leg.id) and size <= @bookings.capacity_of(leg),
   )
 
   if route.arrives() <= scan.deadline { route } else { none }

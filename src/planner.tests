@@ -256,6 +256,38 @@ test "a spare that couldn't wait stays a spare if its last way back is then canc
   expect reviewed(edit planner, 46) == [(3, :new_scan, [8]), (1, :full(too_late), none)]
 }
 
+// A scan of two pieces has left on the early ferry. It can wait, since it could still be on time.
+fn with_fallback(contacts: [Contact]) -> Planner {
+  var planner = planner_at_canna([early, late, slow_way_back, too_late] + contacts)
+  for piece in cut_scan(1, 6, split: 3, deadline: 70) { planner.add(piece, []) }
+  expect sent_on(edit planner, [early]) == [10, 11] and reviewed(edit planner, 20) == []
+  planner
+}
+
+test "a sender stops waiting when a reduction leaves its fallback too small for the whole scan" {
+  var planner = with_fallback([])
+  planner.reduce(too_late, 5)
+  expect reviewed(edit planner, 21)
+    == [(10, :cannot_wait(early), [2]), (11, :cannot_wait(early), [2])]
+}
+
+test "a sender goes on waiting if the scan still fits its fallback, or until it has no other" {
+  other = ferry(7, canna, office, 55, 65)
+  var planner = with_fallback([other])
+  planner.reduce(too_late, each(6, 5))
+  expect reviewed(edit planner, 21) == []
+  has_lost_first = planner.bookings.capacity_of(too_late) < 6
+  planner.reduce(other, 0)
+  expect planner.review(22).size == if has_lost_first { 2 } else { 0 }
+}
+
+test "a sender goes on waiting if a reduction takes its last chance to be on time" {
+  var planner = in_a_hurry([too_late])
+  planner.reduce(late, 5)
+  expect reviewed(edit planner, 20) == []
+  expect reviewed(edit planner, 45) == [(1, :unconfirmed(early), [8])]
+}
+
 test "spare copies that can't wait take turns too" {
   contacts = List.filled_by(6, at => ferry(at, canna, office, at * 5, at * 5 + 2))
   var planner = planner_at_canna(contacts + [slow_way_back])
