@@ -58,6 +58,7 @@ day. A size is a whole number of `B`, `kB`, `MB` or `GB`, in powers of 1,000.
 | `scan NAME NODE READY DEADLINE SIZE` | A scan, and where and when it's made |
 | `cancel CONTACT` | It doesn't run, and its sender finds out when it should have left |
 | `cancel CONTACT NODE TIME` | The same, but a notice is also posted at that node, and spreads by the contacts |
+| `reduce CONTACT TIME CAPACITY` | It can carry only this much, which may be `0B`. Just its sender finds out, at that time, which can't be after it leaves or opens |
 | `lose CONTACT` | It leaves, but nothing that it carries is received |
 | `lose CONTACT SCAN` | Just that scan isn't received, in any of its pieces |
 | `lose CONTACT SCAN PIECE` | Just that piece of a cut scan isn't received |

@@ -868,6 +868,217 @@ test "resharing can leave a late scan with no route" with scenarios {
   })
 }
 
+test "a sender plans by a capacity that's reduced in the same minute" with scenarios {
+  with_tool(() => {
+    result = run_command("", input: """
+      office O
+      relay A
+      radio R1 A O 21:00 21:10 1MB
+      ferry F1 A O 07:00+1 08:00+1 50MB
+      reduce R1 20:00 500kB
+      scan S A 20:00 06:00+1 800kB
+      """)
+
+    expect result.exit_code == 1
+    expect result.stdout == """
+      S: 800kB, ready at A at 20:00, due by 06:00+1
+        MISSED DEADLINE: delivered 2 h late, at 08:00+1
+        Itinerary
+          07:00+1 - 08:00+1  ferry F1  A to O
+        History
+          20:00  A plans F1, to arrive at 08:00+1 (too late)
+
+      1 scan: 0 on time, 1 late, 0 not delivered
+
+      """
+  })
+}
+
+test "--verbose shows a reduction among the cancellations, and it isn't passed on" with scenarios {
+  with_tool(() => {
+    result = run_command("-v", input: """
+      office O
+      relay A
+      split 400kB
+      radio R1 A O 21:00 21:10 1MB
+      radio R2 A O 22:00 22:10 1MB
+      radio R3 A O 23:00 23:10 1MB
+      cancel R3 A 18:00
+      reduce R1 19:00 600kB
+      scan S A 20:00 23:00 1MB
+      """)
+
+    expect result.exit_code == 0
+    expect result.stdout == """
+      S: 1MB in 3 pieces, ready at A at 20:00, due by 23:00
+        Delivered on time, at 22:10
+        Itinerary of pieces 1, 3
+          21:00 - 21:10  radio R1  A to O
+        Itinerary of piece 2
+          22:00 - 22:10  radio R2  A to O
+        History
+          20:00  pieces 1, 3  A plans R1, to arrive at 21:10
+          20:00  piece 2      A plans R2, to arrive at 22:10
+          21:00  pieces 1, 3  A sends it to O on R1
+          21:10  pieces 1, 3  O takes delivery
+          21:10  pieces 1, 3  A hears that O has stored it, and drops its own copy
+          22:00  piece 2      A sends it to O on R2
+          22:10  piece 2      O takes delivery
+          22:10  piece 2      A hears that O has stored it, and drops its own copy
+
+      Cancellations
+        History
+          18:00  A learns that R3 is canceled
+          19:00  A learns that R1 is reduced to 600kB
+          21:10  O learns that R3 is canceled
+
+      1 scan: 1 on time, 0 late, 0 not delivered
+
+      """
+  })
+}
+
+test "a booked scan keeps its room on a reduced contact, and a later one finds it full"
+    with scenarios {
+  with_tool(() => {
+    result = run_command("", input: """
+      office O
+      relay A
+      radio R1 A O 21:00 21:10 1MB
+      radio R2 A O 23:00 23:10 1MB
+      scan S A 19:00 06:00+1 600kB
+      reduce R1 19:30 600kB
+      scan T A 20:00 06:00+1 300kB
+      """)
+
+    expect result.exit_code == 0
+    expect result.stdout == """
+      S: 600kB, ready at A at 19:00, due by 06:00+1
+        Delivered on time, at 21:10
+        Itinerary
+          21:00 - 21:10  radio R1  A to O
+        History
+          19:00  A plans R1, to arrive at 21:10
+
+      T: 300kB, ready at A at 20:00, due by 06:00+1
+        Delivered on time, at 23:10
+        Itinerary
+          23:00 - 23:10  radio R2  A to O
+        History
+          20:00  A plans R2, to arrive at 23:10
+
+      2 scans: 2 on time, 0 late, 0 not delivered
+
+      """
+  })
+}
+
+test "other nodes go by the timetable, even after a contact from the sender" with scenarios {
+  with_tool(() => {
+    result = run_command("", input: """
+      office O
+      relay A B
+      radio R1 A B 20:00 20:10 1MB
+      radio R2 B O 21:00 21:10 1MB
+      radio R3 B O 23:00 23:10 1MB
+      radio R4 B A 18:00 18:10 1MB
+      radio R5 A O 22:00 22:10 1MB
+      reduce R2 17:00 500kB
+      scan S A 19:00 06:00+1 800kB
+      """)
+
+    expect result.exit_code == 0
+    expect result.stdout == """
+      S: 800kB, ready at A at 19:00, due by 06:00+1
+        Delivered on time, at 23:10
+        Itinerary
+          20:00 - 20:10  radio R1  A to B
+          23:00 - 23:10  radio R3  B to O
+        History
+          19:00  A plans R1 > R2, to arrive at 21:10
+          20:10  B has no room on R2, and plans R3, to arrive at 23:10
+
+      1 scan: 1 on time, 0 late, 0 not delivered
+
+      """
+  })
+}
+
+test "a contact that's reduced to nothing still brings a confirmation" with scenarios {
+  with_tool(() => {
+    result = run_command("-v", input: """
+      office O
+      relay A
+      ferry F1 A O 09:00 10:00 5MB
+      ferry F2 O A 11:00 12:00 5MB
+      reduce F2 11:00 0B
+      scan S A 08:00 18:00 1MB
+      """)
+
+    expect result.exit_code == 0
+    expect result.stdout == """
+      S: 1MB, ready at A at 08:00, due by 18:00
+        Delivered on time, at 10:00
+        Itinerary
+          09:00 - 10:00  ferry F1  A to O
+        History
+          08:00  A plans F1, to arrive at 10:00
+          09:00  A sends it to O on F1
+          10:00  O takes delivery
+          12:00  A hears that O has stored it, and drops its own copy
+
+      Cancellations
+        History
+          11:00  O learns that F2 is reduced to 0B
+
+      1 scan: 1 on time, 0 late, 0 not delivered
+
+      """
+  })
+}
+
+test "a sender can't wait for a window that's been reduced" with scenarios {
+  with_tool(() => {
+    result = run_command("", input: """
+      office O
+      relay A
+      ferry F1 A O 09:00 10:00 5MB
+      ferry F2 O A 13:00 14:00 5MB
+      radio R1 A O 11:00 11:10 1MB
+      radio R2 A O 15:00 15:10 1MB
+      lose F1
+      reduce R2 07:00 500kB
+      scan S A 08:00 16:00 800kB
+      """)
+
+    expect result.exit_code == 0
+    expect result.stdout == """
+      S: 800kB, ready at A at 08:00, due by 16:00
+        Delivered on time, at 11:10
+        Itinerary
+          11:00 - 11:10  radio R1  A to O
+        History
+          08:00  A plans F1, to arrive at 10:00
+          10:00  The handover on F1 fails
+          10:00  A can't wait for a confirmation of F1, and plans R1 for a spare copy, to arrive at 11:10
+
+      1 scan: 1 on time, 0 late, 0 not delivered
+
+      """
+  })
+}
+
+test "a reduction that's too late, or isn't one, is refused at its own line" with scenarios {
+  with_tool(() => {
+    start = "office O\nrelay A\nradio R1 A O 21:00 21:10 1MB\n"
+    scan = "scan S A 20:00 23:00 400kB\n"
+    expect run_command("", input: "{start}reduce R1 21:01 500kB\n{scan}")
+      == refusal("line 4: R1 can't be reduced after 21:00")
+    expect run_command("", input: "{start}{scan}reduce R1 19:00 1000kB\n")
+      == refusal("line 5: R1 has to be reduced to less than 1MB")
+  })
+}
+
 test "a scan that's made at the office is delivered at once" with scenarios {
   with_tool(() => {
     expect run_lines("scan S O 07:00 07:00 1kB").stdout.contains("Delivered on time, at 07:00")

@@ -4,7 +4,7 @@ part proofs/network
 
 import ./custody { PieceCopy }
 import ./node { Cargo, Event, News, Node }
-import ./scenario { Fault, Notice, Scenario }
+import ./scenario { Fault, Notice, Reduction, Scenario }
 import ./timetable { Contact, NodeId, Piece, PieceId, Timetable }
 import ./units { Time }
 
@@ -25,14 +25,18 @@ type Step =
   | submit(NodeId, Piece)
   | post(Notice)
   | miss(Contact)
+  | reduce(Reduction)
   | review
+  | review_if_upset(NodeId)
   | depart(Contact)
 
 // Within a minute, nodes learn all that they can before they plan, and plan before anything leaves.
+// A reduction comes after the other news, which may have freed enough room for it.
 table phase(step: Step) -> Int {
   :arrive(_) or :submit(_, _) or :post(_) or :miss(_) => 0
-  :review    => 1
-  :depart(_) => 2
+  :reduce(_)                     => 1
+  :review or :review_if_upset(_) => 2
+  :depart(_)                     => 3
 }
 
 type Network {
@@ -114,6 +118,13 @@ fn agenda(scenario: Scenario) -> List<(Time, Step)> {
   }
 
   for time in Set.of(steps.map(((time, _)) => time)) { steps.push((time, :review)) }
+
+  // A reduction isn't an occasion for every node to plan, as the other events are.
+  for reduction in scenario.reductions {
+    steps.push((reduction.time, :reduce(reduction)))
+    steps.push((reduction.time, :review_if_upset(reduction.contact.from)))
+  }
+
   steps.sort_by(((time, step)) => (time, phase(step)))
   steps
 }
@@ -142,6 +153,10 @@ fn Network.perform(edit self, step: Step, now: Time) {
     }
     :post(notice) => @tell(notice.node, now, :canceled(notice.contact))
     :miss(contact) => @tell(contact.from, now, :canceled(contact.id))
+    :reduce(Reduction { contact, capacity, .. }) => {
+      @visit(contact.from, now, node => node.reduce(contact, capacity))
+    }
+    :review_if_upset(id) => @visit(id, now, node => node.review_if_upset(now))
     :review => for at in 0..@nodes.size { @visit(NodeId(at), now, node => node.review(now)) }
     :depart(contact) => @depart(contact)
   }

@@ -233,7 +233,7 @@ fn acts_on(event: Event, id: PieceId) -> Bool {
     :planned(decision) => decision.piece.id == id
     :sent(scan, _) | :stored(scan, _) => scan == id
     :released(confirmation) => confirmation.piece == id
-    :stored_before(_, _) | :delivered(_) | :heard_canceled(_) => false
+    :stored_before(_, _) | :delivered(_) | :heard_canceled(_) | :heard_reduced(_, _) => false
   }
 }
 

@@ -2,7 +2,7 @@
 import ./custody { Confirmation, Custody, PieceCopy }
 import ./planner { Decision, Planner, starts_from }
 import ./timetable { Contact, ContactId, NodeId, Piece, PieceId, Timetable }
-import ./units { Time }
+import ./units { ByteCount, Time }
 
 // Every contact brings its far end all the news that its sender has, so news spreads as fast as the
 // timetable allows, and one lost handover doesn't stop it.
@@ -23,6 +23,7 @@ pub type Event =
   | delivered(PieceCopy)
   | released(Confirmation)
   | heard_canceled(ContactId)
+  | heard_reduced(ContactId, ByteCount)
 
 pub type Node {
   pub readonly custody: Custody,
@@ -105,6 +106,14 @@ pub fn Node.hear(edit self, news: News) {
   }
 }
 
+// One of this node's contacts can carry only this much. That isn't news to be passed on.
+pub fn Node.reduce(edit self, contact: Contact, capacity: ByteCount) {
+  claim identical(@custody, old @custody) and identical(@news, old @news)
+
+  @planner.reduce(contact, capacity)
+  @log.push(:heard_reduced(contact.id, capacity))
+}
+
 // Takes in what a contact has brought, and returns a confirmation for each of its pieces.
 pub fn Node.receive(edit self, contact: Contact, cargo: Cargo) -> List<Confirmation> {
   claim @follows(old self, cargo.news)
@@ -172,6 +181,11 @@ pub fn Node.review(edit self, now: Time) {
   }
 
   for decision in @planner.review(now) { @log.push(:planned(decision)) }
+}
+
+// Call this in place of `review` if the minute has brought only reductions.
+pub fn Node.review_if_upset(edit self, now: Time) {
+  if @planner.is_upset { @review(now) }
 }
 
 // Loads one of this node's contacts as it leaves. The far end has already had the first

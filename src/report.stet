@@ -65,7 +65,9 @@ pub fn write(scenario: Scenario, outcome: Outcome, is_verbose: Bool) -> Report {
   var text = ""
   for story in stories { text.add("{tell(story, scenario.names)}\n") }
 
-  notices = outcome.records.filter(record => record.happening is :logged(_, :heard_canceled(_)))
+  notices = outcome.records.filter(
+    record => record.happening is :logged(_, :heard_canceled(_) | :heard_reduced(_, _))
+  )
   if is_verbose and not notices.is_empty() {
     rows = notices.map(record => history_row(record, scenario.names))
     text.add("Cancellations\n{section("History", rows)}\n")
@@ -141,7 +143,7 @@ fn subject(happening: Happening) -> PieceId? {
     :logged(_, :delivered(held)) => held.piece.id
     :logged(_, :sent(id, _) | :stored(id, _) | :stored_before(id, _)) => id
     :logged(_, :released(confirmation)) => confirmation.piece
-    :logged(_, :heard_canceled(_)) => none
+    :logged(_, :heard_canceled(_) | :heard_reduced(_, _)) => none
     :piece_lost(id, _) | :reply_lost(id, _) => id
   }
 }
@@ -284,6 +286,9 @@ fn describe_event(event: Event, names: Names) -> Text {
       "hears that {names.node(confirmation.holder)} has stored it, and drops its own copy"
     }
     :heard_canceled(contact) => "learns that {names.contact(contact)} is canceled"
+    :heard_reduced(contact, capacity) => {
+      "learns that {names.contact(contact)} is reduced to {format_size(capacity)}"
+    }
   }
 }
 

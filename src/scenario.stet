@@ -1,7 +1,7 @@
 // Reads a scenario: the nodes, their timetable, the scans and what will go wrong.
 import random
 import ./timetable { Contact, ContactId, Medium, NodeId, Piece, PieceId, Scan, ScanId }
-import ./units { ByteCount, Time, parse_size, parse_time }
+import ./units { ByteCount, Time, format_size, format_time, parse_size, parse_time }
 
 // A scan and the pieces that it travels in, with where and when it's made.
 pub data Submission { scan: Scan, pieces: List<Piece>, origin: NodeId, ready: Time }
@@ -13,6 +13,10 @@ const max_pieces = 1000
 
 // A cancellation is posted at one node, from which the news has to travel.
 pub data Notice { contact: ContactId, node: NodeId, time: Time }
+
+// A contact can carry only this much. Its sender finds out at `time`, and no other node does.
+pub data Reduction { contact: Contact, time: Time, capacity: ByteCount }
+  where time <= contact.departs and capacity < contact.capacity
 
 pub type Fault =
   | canceled(ContactId)
@@ -34,6 +38,7 @@ pub data Scenario {
   contacts: List<Contact>,
   submissions: List<Submission>,
   notices: List<Notice>,
+  reductions: List<Reduction> = [],
   faults: Set<Fault>,
 }
 
@@ -62,6 +67,7 @@ table Keyword | word: Str    | pass: Int | usage: Str {
   radio       | "radio"      | 1         | "NAME FROM TO OPENS CLOSES CAPACITY"
   scan        | "scan"       | 1         | "NAME NODE READY DEADLINE SIZE"
   cancel      | "cancel"     | 2         | "CONTACT [NODE TIME]"
+  reduce      | "reduce"     | 2         | "CONTACT TIME CAPACITY"
   lose        | "lose"       | 2         | "CONTACT [SCAN [PIECE]]"
   lose_reply  | "lose-reply" | 2         | "RADIO"
 }
@@ -98,6 +104,7 @@ type Draft {
   contacts: List<Contact> = [],
   submissions: List<Submission> = [],
   notices: List<Notice> = [],
+  reductions: Map<ContactId, Reduction> = Map(),
   faults: Set<Fault> = Set(),
 }
 
@@ -120,6 +127,7 @@ pub fn parse(text: Str) -> Scenario {
     contacts: draft.contacts,
     submissions: draft.submissions,
     notices: draft.notices,
+    reductions: draft.reductions.values(),
     faults: draft.faults,
   }
 }
@@ -175,6 +183,7 @@ fn Draft.add(edit self, keyword: Keyword, fields: [Text]) {
       _ = @faults.add(:canceled(contact))
       @notices.push(Notice { contact, node: @node(node), time: read_time(time) })
     }
+    (:reduce, [name, time, size]) => @add_reduction(name, read_time(time), read_size(size))
     (:lose, [name]) => _ = @faults.add(:cargo_lost(@contact(name)))
     (:lose, [name, scan]) => {
       _ = @faults.add(:scan_lost(@contact(name), ScanId(@scan_names.find(scan))))
@@ -220,6 +229,22 @@ fn Draft.add_contact(edit self, medium: Medium, fields: [Text]) {
   }
 
   @contacts.push(Contact { id, medium, from, to, departs, arrives, capacity: read_size(fields[5]) })
+}
+
+fn Draft.add_reduction(edit self, name: Str, time: Time, capacity: ByteCount) {
+  contact = @contacts[Int(@contact(name))]
+  if @reductions.has(contact.id) { fail Mistake { message: "{name} is already reduced" } }
+  if time > contact.departs {
+    fail Mistake { message: "{name} can't be reduced after {format_time(contact.departs)}" }
+  }
+
+  if capacity >= contact.capacity {
+    fail Mistake {
+      message: "{name} has to be reduced to less than {format_size(contact.capacity)}",
+    }
+  }
+
+  @reductions[contact.id] = Reduction { contact, time, capacity }
 }
 
 fn Draft.node(self, name: Str) -> NodeId { NodeId(@node_names.find(name)) }

@@ -11,6 +11,7 @@ test "every kind of line is read, in any order" {
     scan Canna-1 Canna 07:30 18:00 400kB
     cancel R1
     lose F1
+    reduce F1 08:00 0B
     lose R1 Canna-1
     lose-reply R1
     """)
@@ -26,6 +27,7 @@ test "every kind of line is read, in any order" {
     ],
     submissions: [Submission { scan: whole.scan, pieces: [whole], origin: canna, ready: 450 }],
     notices: [Notice { contact: f1, node: rum, time: 360 }],
+    reductions: [Reduction { contact: scenario.contacts[0], time: 480, capacity: 0 }],
     faults: Set.of([
       :canceled(f1),
       :canceled(r1),
@@ -98,6 +100,15 @@ test "there's only one split" {
   }
 }
 
+test "a contact is reduced only once, and that may come before it's declared" {
+  text = "reduce F 07:00 2kB\noffice O\nrelay A\nferry F A O 08:00 09:00 1MB\n"
+  expect parse(text).reductions.map(reduction => reduction.capacity) == [2000]
+  expect parse("{text}reduce F {each("06:00 1kB", "07:00 2kB")}") fails ScenarioError {
+    line_number: 5,
+    message: "F is already reduced",
+  }
+}
+
 // The faults that a line makes, where S has three pieces and T travels whole.
 fn faults_of(line: Str) -> List<Fault> {
   parse("""
@@ -138,7 +149,7 @@ fn complaint(line: Str) -> Text {
 }
 
 test complaint {
-  "boat B"                        => "expected one of office, relay, split, ferry, radio, scan, cancel, lose, lose-reply, not boat"
+  "boat B"                        => "expected one of office, relay, split, ferry, radio, scan, cancel, reduce, lose, lose-reply, not boat"
   "office P"                      => "there's already an office"
   "relay"                         => "expected relay NODE..."
   "relay O"                       => "there's already a node named O"
@@ -156,6 +167,14 @@ test complaint {
   "split half"                    => "expected a size such as 400kB, not half"
   "cancel G"                      => "there's no contact named G"
   "cancel F A"                    => "expected cancel CONTACT [NODE TIME]"
+  "reduce G 07:00 1kB"            => "there's no contact named G"
+  "reduce F 08:01 1kB"            => "F can't be reduced after 08:00"
+  "reduce F 07:00 1000kB"         => "F has to be reduced to less than 1MB"
+  "reduce F 07:00 2MB"            => "F has to be reduced to less than 1MB"
+  "reduce F 08:00 999999"         => "accepted"
+  "reduce F 7am 1kB"              => "expected a time such as 08:30+1, not 7am"
+  "reduce F 07:00 -1"             => "expected a size such as 400kB, not -1"
+  "reduce F 1kB"                  => "expected reduce CONTACT TIME CAPACITY"
   "lose F S"                      => "there's no scan named S"
   "lose F S 1 2"                  => "expected lose CONTACT [SCAN [PIECE]]"
   "lose-reply F"                  => "only a radio window has a reply, and F is a ferry"

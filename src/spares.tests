@@ -55,7 +55,7 @@ fn Model.follow(edit self, happening: network.Happening) {
       if not held.is_waiting { held.left_on = none }
     }
     :released(confirmation) => _ = @copies.swap_remove((at, confirmation.piece))
-    :delivered(_) => {}
+    :delivered(_) | :heard_reduced(_, _) => {}
   }
 }
 
