@@ -1,8 +1,11 @@
 // These tests judge whole runs by what was recorded, and use none of the nodes' own logic.
 import ./planner { Cause }
-import ./samples { busy_world, each_world, every_way, office, pieces_of }
+import ./samples {
+  busy_world, cut_world, each_world, every_way, known_capacity, office, pieces_of, some_reductions,
+}
+import ./scenario { Submission }
 import ./spares { promotions }
-import ./timetable { ContactId }
+import ./timetable { ContactId, Scan }
 
 fn logs(world: Scenario) -> List<(Time, NodeId, Event)> {
   run(world).records.filter_map(record => if record.happening is :logged(at, event) {
@@ -53,7 +56,7 @@ test "no contact carries more than its capacity" (seed: u32) {
     :sent(id, contact) = event else continue
     expect (time, at) == (contact.departs, contact.from)
     loads[Int(contact.id)] += pieces_of(world)[Int(id)].size
-    expect loads[Int(contact.id)] <= contact.capacity
+    expect loads[Int(contact.id)] <= known_capacity(world.reductions, contact, at, time)
   }
 }
 
@@ -227,6 +230,20 @@ test "a plan is made of scheduled contacts, and none that's known to be canceled
   }
 }
 
+// The contacts that a node believes will run at this time, with the capacities that it knows.
+fn known_contacts(
+  world: Scenario,
+  events: [(Time, NodeId, Event)],
+  node: NodeId,
+  now: Time,
+) -> List<Contact> {
+  believed_to_run(world, events.filter(((time, _, _)) => time <= now), node)
+    .map(contact => Contact {
+      ..contact,
+      capacity: known_capacity(world.reductions, contact, node, now),
+    })
+}
+
 // The node has taken on a copy of the scan, planned for it, sent it or dropped it.
 fn acts_on(event: Event, id: PieceId) -> Bool {
   match event {
@@ -263,7 +280,7 @@ fn plans_after(
 
   var plans = List<(Int, Cause)>()
   for now in contact.arrives..=due {
-    running = believed_to_run(world, events.filter(((time, _, _)) => time <= now), sender)
+    running = known_contacts(world, events, sender, now)
     if every_way(running, contact.to, contact.arrives, sender).is_empty() {
       return if plans.is_empty() { [(now, :no_way_back(contact))] } else { plans }
     }
@@ -334,7 +351,7 @@ test "a sender never waits away its last chance to be on time" (seed: u32) {
     ) else panic("a sender never waits for ever")
 
     for now in contact.arrives..stopped {
-      running = believed_to_run(world, events.filter(((time, _, _)) => time <= now), sender)
+      running = known_contacts(world, events, sender, now)
       expect can_be_on_time(running, as_whole_scan(piece), sender, due)
         or not can_be_on_time(running, piece, sender, now)
     }
@@ -345,6 +362,7 @@ test "with no faults and plenty of room, each scan arrives as early as it could"
   var world = each_world(seed)
   world.faults = Set()
   world.notices = []
+  world.reductions = []
   world.contacts = world.contacts.map(contact => Contact { ..contact, capacity: 100 })
   events = logs(world)
   for made in world.submissions {
@@ -374,4 +392,71 @@ test "whatever went wrong, every scan is delivered once the ferries run again" (
   for piece in pieces_of(world) {
     expect events.count(((_, _, event)) => event is :delivered(held) and held.piece == piece) == 1
   }
+}
+
+test "each reduction is learned once, by its contact's sender, at its time" (seed: u32) {
+  world = each_world(seed)
+  expect logs(world).filter(((_, _, event)) => event is :heard_reduced(_, _))
+    == world.reductions
+      .sorted_by(reduction => reduction.time)
+      .map(
+        reduction => (
+          reduction.time,
+          reduction.contact.from,
+          Event.heard_reduced(reduction.contact.id, reduction.capacity),
+        )
+      )
+}
+
+// What happened, apart from the reductions themselves.
+fn effects(world: Scenario) -> List<Record> {
+  run(world).records.filter(record => record.happening is not :logged(_, :heard_reduced(_, _)))
+}
+
+test "a reduction changes nothing before its time, or until its sender acts on it" (seed: u32) {
+  var world = each_world(seed)
+  reduced = effects(world)
+  reduction = world.reductions.pop() else return
+  unreduced = effects(world)
+  if reduced == unreduced { return }
+
+  var at = 0
+  while reduced.get(at) == unreduced.get(at) { at += 1 }
+  expect [reduced, unreduced].any(
+    records => records.get(at) is some(record)
+      and record.time >= reduction.time
+      and record.happening is :logged(node, _)
+      and node == reduction.contact.from
+  )
+}
+
+// Doubles every time and size, and gives each contact one more byte, which nothing can use.
+fn doubled(take world: Scenario) -> Scenario {
+  for edit contact in world.contacts {
+    contact = Contact {
+      ..contact,
+      departs: contact.departs * 2,
+      arrives: contact.arrives * 2,
+      capacity: contact.capacity * 2 + 1,
+    }
+  }
+
+  for edit made in world.submissions {
+    scan = Scan { ..made.scan, size: made.scan.size * 2, deadline: made.scan.deadline * 2 }
+    pieces = made.pieces.map(piece => Piece { ..piece, size: piece.size * 2, scan })
+    made = Submission { ..made, scan, pieces, ready: made.ready * 2 }
+  }
+
+  for edit notice in world.notices { notice.time *= 2 }
+  world
+}
+
+test "reductions that take no room that could be used change nothing, even in a quiet minute" (
+  seed: u32,
+) {
+  var world = doubled(cut_world(seed))
+  unreduced = effects(world)
+  world.reductions = some_reductions(world.contacts, seed)
+    .map(reduction => Reduction { ..reduction, capacity: reduction.contact.capacity - 1 })
+  expect effects(world) == unreduced
 }

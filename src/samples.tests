@@ -1,6 +1,6 @@
 // Small timetables and scenarios for the other modules' tests.
 import random
-import ./scenario { Fault, Names, Notice, Scenario, Submission }
+import ./scenario { Fault, Names, Notice, Reduction, Scenario, Submission }
 import ./timetable { Contact, ContactId, Medium, NodeId, Piece, PieceId, Scan, ScanId }
 import ./units { ByteCount, Time }
 
@@ -132,7 +132,37 @@ pub fn cut_world(seed: u32) -> Scenario {
   world
 }
 
-// The test that calls this runs with whole scans, and again with cut ones.
+// Reduces about a third of the contacts, often when they've already been booked.
+pub fn some_reductions(contacts: [Contact], seed: u32) -> List<Reduction> {
+  var rng = random.stream(seed, 3), reductions = List<Reduction>()
+  for contact in contacts {
+    if contact.capacity == 0 or not rng.chance(0.35) { continue }
+    time = max(rng.between(0, contact.departs), rng.between(0, contact.departs))
+    reductions.push(Reduction { contact, time, capacity: rng.below(contact.capacity) })
+  }
+
+  reductions
+}
+
+// What a contact can carry, as far as this node may know by this time.
+pub fn known_capacity(
+  reductions: [Reduction],
+  contact: Contact,
+  node: NodeId,
+  time: Time,
+) -> ByteCount {
+  reduction =
+    reductions.first_where(reduction => reduction.contact == contact) else return contact.capacity
+  if node == contact.from and reduction.time <= time {
+    reduction.capacity
+  } else {
+    contact.capacity
+  }
+}
+
+// The test that calls this runs with whole scans and with cut ones, with and without reductions.
 pub fn each_world(seed: u32) -> Scenario {
-  if each(false, true) { cut_world(seed) } else { busy_world(seed) }
+  var world = if each(false, true) { cut_world(seed) } else { busy_world(seed) }
+  if each(false, true) { world.reductions = some_reductions(world.contacts, seed) }
+  world
 }

@@ -1,7 +1,7 @@
 // A model of which copies are spares. It follows a run's log, and uses none of the nodes' logic.
 import ./network
 import ./planner { Decision }
-import ./samples { cut_world, each_world, every_way, office, pieces_of }
+import ./samples { cut_world, each_world, every_way, known_capacity, office, pieces_of }
 import ./scenario { Scenario }
 import ./timetable { Contact, ContactId, NodeId, Piece, PieceId }
 
@@ -129,7 +129,7 @@ fn Model.later_load(self, world: Scenario, at: NodeId, piece: Piece, leg: Contac
 
 // No ordinary scan that this contact has left behind could have arrived sooner in the spares' room.
 fn Model.has_put_spares_last(self, world: Scenario, contact: Contact) -> Bool {
-  var room: Int = contact.capacity
+  var room: Int = known_capacity(world.reductions, contact, contact.from, contact.departs)
   for (by, id), parcel in @parcels {
     if by == contact and not parcel.is_spare { room -= pieces_of(world)[Int(id)].size }
   }
