@@ -1068,6 +1068,90 @@ test "a sender can't wait for a window that's been reduced" with scenarios {
   })
 }
 
+test "a reduced contact never carries more than it can, though more was booked" with scenarios {
+  with_tool(() => {
+    result = run_lines("""
+      radio R1 A O 21:00 21:10 1MB
+      radio R2 A O 23:00 23:10 1MB
+      scan S A 19:00 06:00+1 600kB
+      scan T A 19:30 23:30 400kB
+      reduce R1 21:00 600kB
+      """)
+
+    expect result.stdout == """
+      S: 600kB, ready at A at 19:00, due by 06:00+1
+        Delivered on time, at 23:10
+        Itinerary
+          23:00 - 23:10  radio R2  A to O
+        History
+          19:00  A plans R1, to arrive at 21:10
+          21:00  A has no room on R1, and plans R2, to arrive at 23:10
+
+      T: 400kB, ready at A at 19:30, due by 23:30
+        Delivered on time, at 21:10
+        Itinerary
+          21:00 - 21:10  radio R1  A to O
+        History
+          19:30  A plans R1, to arrive at 21:10
+
+      2 scans: 2 on time, 0 late, 0 not delivered
+
+      """
+  })
+}
+
+test "a reduction ends a wait in the minute that it's learned" with scenarios {
+  with_tool(() => {
+    result = run_lines("""
+      ferry F1 A O 09:00 10:00 5MB
+      ferry F2 O A 13:00 14:00 5MB
+      radio R1 A O 11:00 11:10 1MB
+      radio R2 A O 15:00 15:10 1MB
+      lose F1
+      reduce R2 10:30 500kB
+      scan S A 08:00 16:00 800kB
+      """)
+
+    expect result.stdout.contains("10:30  A can't wait for a confirmation of F1, and plans R1 for")
+    expect result.stdout.contains("Delivered on time, at 11:10")
+  })
+}
+
+test "a reduction that upsets no plan doesn't bring any node's planning forward" with scenarios {
+  with_tool(() => {
+    // When piece 1's spare leaves at 10:00, A plans its other spare again at the next event.
+    lines = """
+      split 1kB
+      ferry F1 A O 08:00 09:00 2kB
+      ferry F2 A B 10:00 10:30 1kB
+      ferry F3 A B 11:00 11:30 1kB
+      ferry F4 B O 12:00 13:00 1kB
+      ferry F5 A O 20:00 21:00 9kB
+      scan S A 07:00 18:00 2kB
+      lose F1
+      """
+
+    unreduced = run_lines(lines)
+    expect unreduced.stdout.contains("10:30  piece 2     A sees a better route")
+    expect run_lines("{lines}\nreduce {each("F4 10:15 999", "F5 10:15 8kB")}").stdout
+      .contains("10:30  piece 2     A sees a better route")
+  })
+}
+
+test "a reduced contact can still be canceled or lost" with scenarios {
+  with_tool(() => {
+    lines = "radio R A O 08:00 08:05 1MB\nscan S A 07:00 18:00 1kB\nreduce R 08:00 1kB\n"
+    expect run_lines("{lines}lose R").stdout.contains("08:05  The handover on R fails\n")
+    expect run_lines("{lines}cancel R", "-v").stdout.contains("""
+      Cancellations
+        History
+          08:00  A learns that R is canceled
+          08:00  A learns that R is reduced to 1kB
+
+      """)
+  })
+}
+
 test "a reduction that's too late, or isn't one, is refused at its own line" with scenarios {
   with_tool(() => {
     start = "office O\nrelay A\nradio R1 A O 21:00 21:10 1MB\n"

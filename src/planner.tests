@@ -1,5 +1,9 @@
 import random
-import ./samples { busy_world, canna, cut_scan, eigg, every_way, ferry, office, rum, scan }
+import ./samples {
+  busy_world, canna, cut_scan, each_reductions, eigg, every_way, ferry, known_capacity, office, rum,
+  scan,
+}
+import ./scenario { Reduction }
 
 fn planner_at_canna(contacts: [Contact]) -> Planner {
   Planner(canna, Frozen.of(Timetable(office, contacts)))
@@ -472,9 +476,17 @@ fn swap_in(edit planner: Planner, item: Piece, is_spare: Bool = false) {
   planner.add(item, [], is_spare)
 }
 
+fn learn_reductions(edit planner: Planner, reductions: [Reduction], now: Time) {
+  for reduction in reductions {
+    if reduction.contact.from == canna and reduction.time == now {
+      planner.reduce(reduction.contact, reduction.capacity)
+    }
+  }
+}
+
 // The contacts that could take this job's scan, beside those booked for other scans. A spare copy
 // is only in the way of another spare.
-fn open_contacts(planner: Planner, job: Job) -> List<Contact> {
+fn open_contacts(planner: Planner, job: Job, reductions: [Reduction], now: Time) -> List<Contact> {
   planner.timetable.contacts.filter(contact => {
     taken = planner.jobs.values()
       .filter(
@@ -485,12 +497,14 @@ fn open_contacts(planner: Planner, job: Job) -> List<Contact> {
       )
       .sum(other => other.piece.size)
 
-    not planner.canceled.has(contact.id) and taken + job.piece.size <= contact.capacity
+    not planner.canceled.has(contact.id)
+      and taken + job.piece.size <= known_capacity(reductions, contact, canna, now)
   })
 }
 
 test "after every review, each waiting scan has the earliest route that's open to it" (seed: u32) {
   contacts = busy_world(seed).contacts
+  reductions = each_reductions(contacts, seed)
   var planner = planner_at_canna(contacts), rng = random.stream(seed, 1)
   for now in 0..13 {
     for _ in 0..rng.below(4) {
@@ -503,6 +517,7 @@ test "after every review, each waiting scan has the earliest route that's open t
       }
     }
 
+    learn_reductions(edit planner, reductions, now)
     _ = planner.review(now)
     for _, job in planner.jobs {
       if job.stage is :waiting(until, _) {
@@ -510,7 +525,9 @@ test "after every review, each waiting scan has the earliest route that's open t
       } else {
         planned = if job.stage is :booked(route) { Int(route.arrives()) } else { none }
         expect planned
-          == every_way(open_contacts(planner, job), canna, now, office).min().map(way => way.0)
+          == every_way(open_contacts(planner, job, reductions, now), canna, now, office)
+            .min()
+            .map(way => way.0)
       }
     }
 
@@ -550,6 +567,7 @@ fn narrowing_contacts(seed: u32) -> List<Contact> {
 
 test "each piece has the earliest route whose later legs have room for it" (seed: u32) {
   contacts = narrowing_contacts(seed)
+  reductions = each_reductions(contacts, seed)
   var planner = planner_at_canna(contacts), rng = random.stream(seed, 1)
   var sent = List<(Piece, Contact)>()
   pieces = [0, 1].flat_map(id => cut_scan(id, rng.between(3, 7), rng.between(1, 2), rng.below(13)))
@@ -565,10 +583,11 @@ test "each piece has the earliest route whose later legs have room for it" (seed
       }
     }
 
+    learn_reductions(edit planner, reductions, now)
     _ = planner.review(now)
     for _, job in planner.jobs {
       if job.stage is :waiting(_, _) { continue }
-      open = open_contacts(planner, job)
+      open = open_contacts(planner, job, reductions, now)
         .filter(leg => later_load(planner, sent, job, leg) <= leg.capacity)
       planned = if job.stage is :booked(route) { Int(route.arrives()) } else { none }
       expect planned == every_way(open, canna, now, office).min().map(way => way.0)
@@ -681,4 +700,39 @@ test "a booked scan is put back only by resharing, by a cancellation or as a spa
       if contact.from == canna and contact.departs == now { _ = planner.depart(contact) }
     }
   }
+}
+
+test "a reduction puts back no scan that fits after those that come before it" (seed: u32) {
+  var rng = random.new(seed)
+  contacts = List.filled_by(4, at => ferry(at, canna, office, at, at + 1, rng.between(4, 12)))
+  var planner = planner_at_canna(contacts)
+  for id in 0..rng.below(10) {
+    // None can be on time, so there's no resharing.
+    planner.add(scan(id, rng.between(1, 5), 0), [], is_spare: rng.chance(0.3))
+    _ = planner.review(0)
+  }
+
+  contact = contacts[rng.below(contacts.size)]
+  capacity = rng.below(contact.capacity)
+  before = copy planner
+  on_board = planner.jobs.filter_map((id, job) => if booked_legs(planner, id) == [contact] {
+    job
+  } else {
+    none
+  })
+
+  planner.reduce(contact, capacity)
+  decisions = planner.review(0)
+  if on_board.sum(job => job.piece.size) <= capacity {
+    expect decisions == [] and planner.jobs == before.jobs
+  }
+
+  var room = capacity
+  for job in on_board.filter(job => not job.is_spare()).sorted_by(job => job.piece.id) {
+    if job.piece.size > room { continue }
+    room -= job.piece.size
+    expect booked_legs(planner, job.piece.id) is some([leg]) and leg.arrives <= contact.arrives
+  }
+
+  expect planner.depart(contact).sum(departure => departure.piece.size) <= capacity
 }

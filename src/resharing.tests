@@ -1,6 +1,6 @@
 // A slow model of resharing. It keeps no bookings, and adds up the plans whenever it needs to.
 import random
-import ./samples { busy_world, canna, cut_scan, ferry, office, rum, scan }
+import ./samples { busy_world, canna, cut_scan, each_reductions, ferry, office, rum, scan }
 
 // Each ordinary piece's legs. One with no route has none.
 type Plans = Map<Piece, List<Contact>>
@@ -8,6 +8,7 @@ type Plans = Map<Piece, List<Contact>>
 type Sharer {
   timetable: Timetable,
   canceled: Set<ContactId> = Set(),
+  reduced: Map<Contact, ByteCount> = Map(),
   sent: List<(Piece, Contact)> = [],  // The later legs of the ordinary copies that have left.
 }
 
@@ -21,7 +22,8 @@ fn Sharer.has_room(self, plans: Plans, piece: Piece, leg: Contact) -> Bool {
     if by == leg and other.scan == piece.scan { load.add(other) }
   }
 
-  not @canceled.has(leg.id) and load.keys().sum(each => each.size) <= leg.capacity
+  not @canceled.has(leg.id)
+    and load.keys().sum(each => each.size) <= (@reduced.get(leg) else leg.capacity)
 }
 
 fn Sharer.choose(self, edit plans: Plans, piece: Piece, old_legs: [Contact], now: Time) {
@@ -108,6 +110,7 @@ test "a node reshares just as the model does, and says what has changed" (seed: 
 
   var planner = Planner(canna, Frozen.of(Timetable(office, contacts)))
   var model = Sharer { timetable: Timetable(office, contacts) }
+  reductions = each_reductions(contacts, seed).filter(reduction => reduction.contact.from == canna)
   split = rng.between(1, 4)
   scans = List.filled_by(8, id => cut_scan(id, rng.between(1, 4), split, rng.between(3, 14)))
   for now in 0..13 {
@@ -128,6 +131,11 @@ test "a node reshares just as the model does, and says what has changed" (seed: 
       }
 
       check_review(edit planner, model, now)
+    }
+
+    for reduction in reductions.filter(reduction => reduction.time == now) {
+      planner.reduce(reduction.contact, reduction.capacity)
+      model.reduced[reduction.contact] = reduction.capacity
     }
 
     check_review(edit planner, model, now)

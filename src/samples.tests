@@ -144,6 +144,11 @@ pub fn some_reductions(contacts: [Contact], seed: u32) -> List<Reduction> {
   reductions
 }
 
+// The test that calls this runs without reductions, and again with some.
+pub fn each_reductions(contacts: [Contact], seed: u32) -> List<Reduction> {
+  if each(false, true) { some_reductions(contacts, seed) } else { [] }
+}
+
 // What a contact can carry, as far as this node may know by this time.
 pub fn known_capacity(
   reductions: [Reduction],
@@ -163,6 +168,6 @@ pub fn known_capacity(
 // The test that calls this runs with whole scans and with cut ones, with and without reductions.
 pub fn each_world(seed: u32) -> Scenario {
   var world = if each(false, true) { cut_world(seed) } else { busy_world(seed) }
-  if each(false, true) { world.reductions = some_reductions(world.contacts, seed) }
+  world.reductions = each_reductions(world.contacts, seed)
   world
 }
