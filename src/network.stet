@@ -103,6 +103,12 @@ fn agenda(scenario: Scenario) -> List<(Time, Step)> {
     every piece in made.pieces { result.has((made.ready, :submit(made.origin, piece))) }
   }
 
+  // Each reduction is a step at its own time, and at no other.
+  claim every reduction in scenario.reductions { result.has((reduction.time, :reduce(reduction))) }
+  claim every (time, step) in result {
+    if step is :reduce(reduction) { time == reduction.time } else { true }
+  }
+
   var steps = List<(Time, Step)>()
   for made in scenario.submissions {
     for piece in made.pieces { steps.push((made.ready, :submit(made.origin, piece))) }
@@ -143,6 +149,15 @@ fn Network.perform(edit self, step: Step, now: Time) {
   proved require @is_sound()
   claim @is_sound() and keeps_every_piece(@nodes, old @nodes)
   claim if step is :submit(_, piece) { is_held(@nodes, piece.id, 0) }
+
+  // A node's idea of a capacity changes only by a reduction of its own contact, and then it does.
+  claim @nodes.size == (old @nodes).size and every at, node in @nodes {
+    if step is :reduce(reduction) and Int(reduction.contact.from) == at {
+      node.reduced().get(reduction.contact) == reduction.capacity
+    } else {
+      identical(node.reduced(), (old @nodes)[at].reduced())
+    }
+  }
 
   match step {
     :arrive(contact) => @arrive(contact)

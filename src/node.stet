@@ -38,6 +38,9 @@ pub type Node {
     @planner.knows_canceled(contact) == @news.has(:canceled(contact))
   }
 
+// The contacts that this node takes to be smaller than the timetable says.
+pub spec fn Node.reduced(self) -> Map<Contact, ByteCount> { @planner.reduced() }
+
 pub fn Node.new(id: NodeId, timetable: Frozen<Timetable>) -> Node {
   Node { custody: Custody(id), is_office: id == timetable.office, planner: Planner(id, timetable) }
 }
@@ -108,6 +111,11 @@ pub fn Node.hear(edit self, news: News) {
 
 // One of this node's contacts can carry only this much. That isn't news to be passed on.
 pub fn Node.reduce(edit self, contact: Contact, capacity: ByteCount) {
+  claim @reduced().get(contact) == capacity
+  claim every other: Contact {
+    other == contact or @reduced().get(other) == (old self).reduced().get(other)
+  }
+
   claim identical(@custody, old @custody) and identical(@news, old @news)
 
   @planner.reduce(contact, capacity)
@@ -193,6 +201,9 @@ pub fn Node.review_if_upset(edit self, now: Time) {
 pub fn Node.depart(edit self, contact: Contact, news_passed: Size = 0) -> Cargo {
   require news_passed <= @news.size
   claim result.parcels.sum(parcel => parcel.sent.piece.size) <= contact.capacity
+  claim if @reduced().get(contact) is some(capacity) {
+    result.parcels.sum(parcel => parcel.sent.piece.size) <= capacity
+  }
 
   // Sending a piece doesn't give it up.
   claim identical(@custody, old @custody) and identical(@news, old @news)

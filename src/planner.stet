@@ -97,6 +97,8 @@ pub spec fn Planner.owner(self) -> NodeId { @bookings.owner }
 
 pub spec fn Planner.knows_canceled(self, contact: ContactId) -> Bool { @canceled.has(contact) }
 
+pub spec fn Planner.reduced(self) -> Map<Contact, ByteCount> { @bookings.reduced }
+
 pub spec fn Planner.capacity_of(self, contact: Contact) -> Int { @bookings.capacity_of(contact) }
 
 pub fn Planner.new(owner: NodeId, timetable: Frozen<Timetable>) -> Planner {
@@ -183,6 +185,14 @@ fn Planner.reconsider_waits(edit self, canceled: ContactId) {
 
 // One of this node's contacts can carry only this much. Plans that still fit are left alone.
 pub fn Planner.reduce(edit self, contact: Contact, capacity: ByteCount) {
+  claim @capacity_of(contact) == capacity
+
+  // If all that's booked still fits, every route is kept, and there's no new reason to reshare.
+  claim if (old @bookings).booked_bytes(contact) <= capacity {
+    @needs_review == old @needs_review
+      and every id: PieceId { @route_of(id) == (old self).route_of(id) }
+  }
+
   // Spares give way first, with the pieces that are about to give up their room anyway.
   left_out = @bookings.reduce(contact, capacity, piece => {
     job = @jobs[piece.id]
@@ -267,6 +277,7 @@ fn Planner.confirmation_due(self, contact: Contact) -> Time? {
 pub fn Planner.review(edit self, now: Time) -> List<Decision> {
   claim every decision in result { starts_from(decision, @bookings.owner, now) }
   claim @owner() == (old self).owner() and identical(@canceled, old @canceled)
+  claim identical(@reduced(), (old self).reduced())
 
   may_reshare = @needs_review or (@next_wait_ends is some(time) and time <= now)
   if not (may_reshare or @is_upset) { return [] }
@@ -370,6 +381,7 @@ fn Planner.ready_pieces(self) -> (List<PieceId>, List<PieceId>) {
 // Plans these pieces until each has the earliest route that the others' bookings leave it.
 fn Planner.settle(edit self, queue: [PieceId], now: Time) -> List<Decision> {
   claim every decision in result { starts_from(decision, @bookings.owner, now) }
+  claim identical(@reduced(), (old self).reduced())
 
   for id in queue {
     if @jobs[id].has_canceled_leg(@canceled) {

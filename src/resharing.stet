@@ -33,6 +33,7 @@ fn Planner.late_scans(self) -> Set<ScanId> {
 fn Planner.reshare(edit self, queue: [PieceId], now: Time) -> List<Decision> {
   claim every decision in result { starts_from(decision, @bookings.owner, now) }
   claim @owner() == (old self).owner() and identical(@canceled, old @canceled)
+  claim identical(@reduced(), (old self).reduced())
 
   // Each piece of a scan that was on time still has a route, and that meets the deadline.
   claim every id, job in old @jobs {
@@ -54,6 +55,7 @@ fn Planner.reshare(edit self, queue: [PieceId], now: Time) -> List<Decision> {
   var trial = copy self
   for at, id in queue {
     invariant trial.still_sends(self) and every done in queue[..at] { trial.is_fresh(done, now) }
+    invariant identical(trial.reduced(), @reduced())
 
     trial.unbook(id)
   }

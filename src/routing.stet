@@ -112,6 +112,12 @@ pub fn earliest_route(
       is_by(soonest, rival.arrives())
     }
   } by {
+    prove if joins(rival, origin, ready, goal) and is_allowed(rival, timetable, can_use) {
+      every leg in rival.legs {
+        can_use(leg) and (is_by(soonest, leg.departs) or is_explored(found, leg, ready, can_use))
+      }
+    }
+
     keeps_up(found, rival, soonest, can_use, rival.legs.size)
   }
 

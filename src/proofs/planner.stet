@@ -17,5 +17,6 @@ spec fn Planner.still_sends(self, earlier: Planner) -> Bool {
 
 spec fn Planner.is_replanned(self, earlier: Planner, now: Time) -> Bool {
   @still_sends(earlier)
+    and identical(@reduced(), earlier.reduced())
     and every id: PieceId { @is_fresh(id, now) or not earlier.is_fresh(id, now) }
 }
