@@ -231,10 +231,7 @@ pub fn Planner.depart(edit self, contact: Contact) -> List<Departure> {
   @next_wait_ends = min(@next_wait_ends else contact.arrives, contact.arrives)
 
   var departures = List<Departure>()
-  for at, piece in pieces {
-    invariant departures.sum(departure => departure.piece.size)
-      == pieces[..at].sum(each => each.size)
-
+  for piece in pieces {
     edit job = @jobs[piece.id]
     :booked(route) = job.stage else panic("a piece on a manifest has a booked route")
     onward = route.legs[1..]

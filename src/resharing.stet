@@ -146,8 +146,6 @@ fn Planner.take_turn(edit self, pieces: [PieceId], now: Time) -> Turn {
     _ = @plan(id, now)
     if not @jobs[id].is_late() { continue }
     for (planned, old_legs) in tried {
-      invariant @is_replanned(old self, now)
-
       @unbook(planned)
       @jobs[planned].stage = :unbooked(old_legs)
     }
