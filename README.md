@@ -24,10 +24,11 @@ The first run ends like this:
 
     3 scans: 2 on time, 1 late, 0 not delivered
 
-`--verbose` adds every handover, confirmation and notice. `--loss` also loses that percentage of
-handovers and radio replies at random, and `--seed` chooses which. With no file, the scenario is read
-from standard input. The exit code is 0 if every scan is on time, 1 if one isn't, 2 for bad input,
-and 3 if the report can't be written. If its reader goes away, as with `| head`, the code is 141.
+`--verbose` adds every handover, confirmation, notice and reduction. `--loss` also loses that
+percentage of handovers and radio replies at random, and `--seed` chooses which. With no file, the
+scenario is read from standard input. The exit code is 0 if every scan is on time, 1 if one isn't, 2
+for bad input, and 3 if the report can't be written. If its reader goes away, as with `| head`, the
+code is 141.
 
 A sender that can't get a confirmation, or can't wait for one without missing the deadline, sends a
 spare copy. A spare gets only the room that ordinary scans leave, at every node that it reaches. That
@@ -42,6 +43,11 @@ When a node can't get one of its scans there on time, it tries sharing out all i
 those that can be on time going first. It adopts that only if it saves a scan and costs none that it
 had on time. This has a limit too: a node can't see what others book, so cutting or resharing can
 still make some scan later.
+
+With a `reduce` line, a contact's capacity drops and only its sender finds out, so other nodes may still
+send scans its way. Booked scans keep their routes as long as they all fit. If they don't, spares give
+way first, and then the least urgent scans that don't fit. Those are planned again, as after a
+cancellation: "A has no room on R1, and plans R2, to arrive at 23:10".
 
 ## Scenarios
 
@@ -82,7 +88,14 @@ counts as one piece.
 - A node forgets no notice or confirmation, and makes up none. Each contact that leaves, even one with
   no capacity, carries all that its far end doesn't have yet. When they arrive is only tested.
 - A plan starts at the node that makes it, and never uses a departure before the scan would be there.
-- A node books only its own contacts, and never books or loads more bytes than one can carry.
+- A node books only its own contacts, and never books or loads more bytes than one can carry. Once
+  it's told of a reduction, that means the reduced capacity, whatever it had booked before.
+- A node goes by the timetable's capacity for every other node's contacts, and for its own until a
+  reduction's step of the run. That step has the time on its `reduce` line. That the steps are taken in
+  time order is only tested.
+- If all that's booked on a reduced contact still fits, learning of it takes no scan's route away. If
+  not, a piece loses its room only if it doesn't fit beside those that keep theirs. Which ones those
+  are, and the planning afterwards, are only tested.
 - A node counts each plan for a cut scan against the plan's later legs, and its count for one scan
   never exceeds what a leg can carry. That a piece stays counted just as long as it should is only tested.
 - When a node chooses a route, it avoids the contacts that it has heard are canceled, has filled or
@@ -90,7 +103,8 @@ counts as one piece.
   That it frees room and chooses again when things change is only tested.
 - When a sender decides whether to wait for a confirmation that can still come, it waits unless it has
   an on-time route for the piece now and would have none for the whole scan when that's due. Working
-  out when it's due, and deciding as its ferry arrives and again when a notice matters, are only tested.
+  out when it's due, and deciding as its ferry arrives and again when a notice or a reduction
+  matters, are only tested.
 - A scan's verdict says MISSED DEADLINE, and it's counted as missed, exactly if the run's log doesn't
   have every one of its pieces delivered by its deadline. It's judged undelivered exactly if the
   log lacks a piece, however many repeats of the others came. The log itself, and the report around the
@@ -113,8 +127,10 @@ Most of these are compared with slow models, on generated timetables.
   copy is dropped as soon as its confirmation comes.
 - A sender waits just until a confirmation is overdue, it knows that none can come, or waiting would
   cost its last chance to be on time. It then plans again or sends a spare copy.
-- A booked scan keeps its route or gets a sooner one, unless a leg is canceled, it's a spare copy or
-  its node reshares.
+- A booked scan keeps its route or gets a sooner one, unless a leg is canceled, it's a spare copy, its
+  node reshares or a reduction leaves it no room.
+- A reduction changes nothing before its time, or at other nodes before its sender acts on it. One that
+  takes no room that could be used adds no line to any scan's history, and leads to no resharing.
 - A node reshares whenever it should, gives each piece the route that NOTES.md says, and reports each
   change.
 - A spare stays a spare at later holders until an ordinary copy reaches them, and never makes an
@@ -139,3 +155,7 @@ Each piece costs about as much as a scan, and 20 scans of 1,000 pieces take a se
 where a node is overloaded for days, since it plans most of its scans again at each change while a late
 one might be saved. With 50 nodes, hourly ferries and 3,000 scans, of which nearly a third miss their
 deadlines, a week takes 6 seconds, or a minute if they're cut into 16,000 pieces.
+
+A reduction that upsets no plan costs very little. One that costs a booking makes its sender plan all
+its scans again, as a cancellation does. 2,000 of those at a relay that holds 10,000 scans take three
+minutes.
