@@ -137,6 +137,7 @@ fn agenda(scenario: Scenario) -> List<(Time, Step)> {
 
 fn Network.new(scenario: Scenario) -> Network {
   claim result.is_sound()
+  claim every node in result.nodes { node.reduced().is_empty() }
 
   timetable = Frozen.of(Timetable(scenario.office, scenario.contacts))
   Network {
