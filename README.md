@@ -75,40 +75,44 @@ and custody. src/network.stet is the simulated network. NOTES.md has the choices
 
 ## What's proved
 
-The proofs are about runs that finish. They start from the scenario once it has been read. That each
-node is given the scenario's timetable and the right time is only tested. A scan that travels whole
-counts as one piece.
+The proofs are about runs that finish, and start from the scenario once it has been read. It's only
+tested that a run takes its events in time order, and gives each node the scenario's timetable and the
+right time. A scan that travels whole counts as one piece.
 
 - Cutting a scan gives pieces of the size that's asked for, but for the last, and they add up to it.
-- No piece is ever lost. Whatever is canceled or fails, some node holds each piece after every step of
-  a run, from when it's made to the end.
-- A node drops a copy only on a confirmation of that very copy, or for one that has gone further.
-- A node confirms each copy that it receives, in its reply and in its news, and only once it has
-  stored that one, or one that had gone at least as far. It may have passed that one on by then.
+- No piece is ever lost. Whatever is canceled or fails, some node holds each piece from when it's made
+  to the end of the run. That doesn't mean that it reaches the office.
+- A node drops a copy only on a confirmation of that very copy, or to replace it with one that has made
+  at least as many hops.
+- A node confirms each copy that it receives, and only once it has stored that copy or one with at least
+  as many hops. It may have passed that one on by then.
 - A node forgets no notice or confirmation, and makes up none. Each contact that leaves, even one with
-  no capacity, carries all that its far end doesn't have yet. When they arrive is only tested.
+  no capacity, carries all those that its sender has and its far end lacks. When they arrive is only
+  tested.
 - A plan starts at the node that makes it, and never uses a departure before the scan would be there.
 - A node books only its own contacts, and never books or loads more bytes than one can carry. Once
   it's told of a reduction, that means the reduced capacity, whatever it had booked before.
-- A node goes by the timetable's capacity for every other node's contacts, and for its own until a
-  reduction's step of the run. That step has the time on its `reduce` line. That the steps are taken in
-  time order is only tested.
-- If all that's booked on a reduced contact still fits, learning of it takes no scan's route away. If
-  not, a piece loses its room only if it doesn't fit beside those that keep theirs. Which ones those
-  are, and the planning afterwards, are only tested.
+- Only a contact's sender goes by its reduced capacity, and only from the time on the `reduce` line.
+  Otherwise nodes go by the timetable.
+- Booked scans should keep their routes if they all still fit on a reduced contact. That's proved only
+  for the moment when the sender learns of the reduction, and not for the planning that may follow in
+  the same minute. That planning can still take a spare copy's route, as REVIEWS.md shows.
+- If they don't all fit, each piece that's picked to give way is too large for the room that's left.
+  Which are picked, and that the others keep their room, are only tested.
 - A node counts each plan for a cut scan against the plan's later legs, and its count for one scan
-  never exceeds what a leg can carry. That a piece stays counted just as long as it should is only tested.
-- When a node chooses a route, it avoids the contacts that it has heard are canceled, has filled or
-  counts as full of that scan, and no such route arrives sooner. It finds none only if there's none.
-  That it frees room and chooses again when things change is only tested.
-- When a sender decides whether to wait for a confirmation that can still come, it waits unless it has
-  an on-time route for the piece now and would have none for the whole scan when that's due. Working
-  out when it's due, and deciding as its ferry arrives and again when a notice or a reduction
-  matters, are only tested.
+  never exceeds a leg's capacity in the timetable. That a piece stays counted just as long as it should
+  is only tested.
+- When a node chooses a route, it takes the earliest that's open, and finds none only if none is. A
+  route is open unless the node has heard that a leg is canceled, or has too little room on one by its
+  own bookings and counts. That it frees room and chooses again when things change is only tested.
+- When a sender decides whether to wait for a confirmation that can still come, it stops waiting exactly
+  if the piece has an on-time route now, and the whole scan would have none when the confirmation is
+  due. A route counts here even if it's fully booked, so the spare may get no room. Working out when
+  the confirmation is due, and deciding at the right times, are only tested.
 - A scan's verdict says MISSED DEADLINE, and it's counted as missed, exactly if the run's log doesn't
-  have every one of its pieces delivered by its deadline. It's judged undelivered exactly if the
-  log lacks a piece, however many repeats of the others came. The log itself, and the report around the
-  verdict, are only tested.
+  have every one of its pieces delivered by its deadline. It's judged undelivered exactly if some piece
+  has no delivery in the log, however many repeats of the others came. The log itself, and the rest of
+  the report, are only tested.
 
 ## What's checked as it runs
 
