@@ -80,3 +80,105 @@ for a new line, and each also needs `office O` and `relay A B C`.
    README.md warns that overload is slow, but its longest time for that is a minute.
 
 The two open questions at the top of NOTES.md still stand.
+
+## 2027-01-07, a second look
+
+I looked where the review above didn't, and its bug and questions still stand. I wrote a separate
+model of NOTES.md, with none of the program's shortcuts, and compared every piece's verbose history on
+120,000 random scenarios with up to 70 contacts. Where a second copy reaches a node, the model followed
+the code and flagged any wait that was cut short, which is bug 1. Otherwise 12 runs differed: 11 in
+the timing behind bug 2, and one just in the order of two lines.
+
+On 60,000 scenarios I also moved lines about, dropped `--verbose` and added two unconnected islands.
+None of that changed a verdict, but the islands changed 104 reports. Those with no `reduce` line gave
+the same bytes as the commit before that ticket, with `--loss` too. By hand I tried the options, odd
+numbers, invisible characters, other encodings, and weeks with a link out for days, oversized scans or
+50% loss. Nothing panicked.
+
+### Bug 1: a second copy that has come a longer way ends a wait, and can strand another scan
+
+    office O
+    relay A B C
+    ferry F1 A B 08:00 09:00 5MB
+    ferry F2 B O 09:30 10:00 5MB
+    ferry F3 O B 13:00 14:00 5MB
+    radio AC A C 09:10 09:20 1MB
+    radio CB C B 10:20 10:30 1MB
+    radio R1 B O 11:00 11:10 1MB
+    radio R2 B O 15:00 15:10 800kB
+    scan S A 07:00 16:00 800kB
+    scan T B 10:45 17:00 900kB
+
+Nothing fails here. S is delivered at 10:00, and B is to wait until 14:00 for the confirmation, since
+R2 would still be on time. A has no way back, so its spare of S comes by way of C, and reaches B at 10:30.
+
+**Right:** T takes R1, and is delivered at 11:10, as it is without the line for AC. The exit code is 0.
+NOTES.md says "A sender waits until the timetable says that its confirmation could have come", and a
+spare's arrival isn't among the things that end a wait. If B sends the new copy at all, "A copy that
+leaves as a spare is a spare at every later holder", and by rule 8 it gives way to T. The owner's
+ticket "Mend: don't wait past the last sailing, and keep a spare a spare" called this very harm a fault.
+
+**Seen:** B sends S again on R1, ahead of T. T gets "10:45  B has no route" and is never delivered,
+and the exit code is 1. It did that before `reduce` was added, too. Two variants end the same way:
+
+- With F3 at `10:10 10:40`, the office's confirmation reaches B before T is made. B still sends S.
+- With `ferry F1 A C 08:00 09:00 5MB` and `radio AB A B 09:10 09:20 1MB` in place of F1 and AC, and
+  with `ferry F4 C O 09:00 09:20 5MB` and `cancel F4` added, the spare reaches B first. The ordinary
+  copy comes while B waits. For this case NOTES.md says "If the node is waiting on that handover, it
+  goes on waiting by the usual rules".
+
+The model in src/spares.tests ends the wait as the program does, so the tests don't catch this.
+
+### Bug 2: an unrelated event elsewhere decides which scan a relay saves
+
+    office O
+    relay A B
+    split 600kB
+    ferry F1 A O 07:00 08:00 700kB
+    ferry F2 A B 10:00 10:45 100kB
+    ferry F3 B O 11:00 12:00 100kB
+    ferry F4 A O 10:00 11:00 600kB
+    radio R1 A O 10:50 11:10 300kB
+    radio R2 A O 13:00 13:10 250kB
+    scan P A 06:00 23:00 700kB
+    scan V A 08:10 12:00 600kB
+    scan W A 08:20 14:00 250kB
+    scan S A 08:30 11:30 300kB
+    scan U A 10:30 14:00 250kB
+
+Run it as it is, and again with `scan X O 10:15 23:00 1kB` added.
+
+**Right:** both runs say the same of A's scans. X is made at the office and never travels, and nothing
+ever reaches A from there. NOTES.md lists when a node plans, and nothing on that list happens at 10:15.
+It has A plan again when a spare piece of P leaves, which is at 10:00.
+
+**Seen:** without X, U is on time and S is never delivered. With X, there's "10:15  A reshares its
+room", S is on time and U is never delivered. I had to build this case by hand. In the random runs,
+no verdict changed.
+
+### For the owner to decide
+
+These follow the rules as they're written, but could hurt. I saw each one. As above, `;` stands for a
+new line, and each also needs `office O` and `relay A B C`.
+
+7. **Should a sender wait for the sake of a window that it has already filled?** A counts on R2, where
+   it has booked T. So R1 leaves empty, and S is never delivered, though both could be on time.
+   `ferry F1 A O 09:00 10:00 5MB; lose F1; ferry F2 O A 13:00 14:00 5MB;
+   radio R1 A O 11:00 11:10 800kB; radio R2 A O 15:00 15:10 1MB; scan S A 08:00 16:00 800kB;
+   scan T A 09:30 16:00 900kB`
+8. **Should a scan that's already too late wait while its last route leaves empty?** R1 would bring S
+   10 minutes late. A waits until 14:00, and S is never delivered.
+   `ferry F1 A O 09:00 10:00 5MB; lose F1; ferry F2 O A 13:00 14:00 5MB;
+   radio R1 A O 11:00 11:10 1MB; scan S A 08:00 11:00 800kB`
+9. **Should a departure be a reason to try resharing?** Once V has left at 10:00, S could have R1 and W
+   could have R2, both on time. A doesn't try again before R1 opens, and S is never delivered.
+   `ferry F1 A O 10:00 11:00 600kB; radio R1 A O 10:50 11:10 300kB; radio R2 A O 13:00 13:10 250kB;
+   scan V A 08:10 12:00 600kB; scan W A 08:20 14:00 250kB; scan S A 08:30 11:30 300kB`
+10. **Question 1 needs no reduction, and no failure at all.** A's own ferry is full, so it sends S to
+    B's, which would be on time. B returns it for A's ferry, and S is never delivered.
+    `radio AB A B 09:00 09:10 1MB; radio BA B A 10:00 10:10 1MB; ferry F1 A O 12:00 13:00 1MB;
+    ferry F2 B O 11:00 14:00 1MB; scan T A 07:00 18:00 800kB; scan S A 08:00 18:00 800kB`
+
+    If both ferries are full, two relays pass scans to and fro at every window. With windows every 10
+    minutes for a week, and room on the ferries for 20 scans, 400 scans took 17 seconds and 1.2 GB,
+    and 1,000 took 53 seconds and 2.9 GB, on a busy machine.
