@@ -132,6 +132,29 @@ pub fn cut_world(seed: u32) -> Scenario {
   world
 }
 
+// Makes the contacts between islands roomy, and the office's few, late and slow, with deadlines to
+// match. So copies often go round the islands, and come again while a sender waits.
+pub fn far_from_office(take world: Scenario, seed: u32) -> Scenario {
+  var rng = random.stream(seed, 4)
+  for edit contact in world.contacts {
+    if contact.from == office or contact.to == office {
+      departs = contact.departs + rng.below(8)
+      contact = Contact { ..contact, departs, arrives: departs + rng.between(1, 8) }
+      if contact.to == office and departs < 8 { contact.capacity = 0 }
+    } else {
+      contact = Contact { ..contact, capacity: contact.capacity + 4 }
+    }
+  }
+
+  for edit made in world.submissions {
+    later = Scan { ..made.scan, deadline: made.scan.deadline + 16 }
+    pieces = made.pieces.map(piece => Piece { ..piece, scan: later })
+    made = Submission { ..made, scan: later, pieces, origin: NodeId(rng.between(1, 3)) }
+  }
+
+  world
+}
+
 // Reduces about a third of the contacts, often when they've already been booked.
 pub fn some_reductions(contacts: [Contact], seed: u32) -> List<Reduction> {
   var rng = random.stream(seed, 3), reductions = List<Reduction>()
@@ -165,9 +188,11 @@ pub fn known_capacity(
   }
 }
 
-// The test that calls this runs with whole scans and with cut ones, with and without reductions.
+// The test that calls this runs with whole scans and with cut ones, near the office and far from
+// it, and with and without reductions.
 pub fn each_world(seed: u32) -> Scenario {
   var world = if each(false, true) { cut_world(seed) } else { busy_world(seed) }
+  if each(false, true) { world = far_from_office(world, seed) }
   world.reductions = each_reductions(world.contacts, seed)
   world
 }

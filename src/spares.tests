@@ -1,9 +1,11 @@
-// A model of which copies are spares. It follows a run's log, and uses none of the nodes' logic.
+// A model of each node's copies: which are spares, where they've been and what's planned for them.
+// It follows a run's log, and uses none of the nodes' logic.
 import ./network
 import ./planner { Decision }
 import ./samples { cut_world, each_world, every_way, known_capacity, office, pieces_of }
 import ./scenario { Scenario }
 import ./timetable { Contact, ContactId, NodeId, Piece, PieceId }
+import ./units { Time }
 
 // A node's copy of a scan.
 type Held {
@@ -12,6 +14,7 @@ type Held {
   legs: List<Contact> = [],
   left_on: Contact? = none,  // Its latest handover, unless that's overdue.
   is_waiting: Bool = false,
+  been_at: List<NodeId> = [],
 }
 
 type Model {
@@ -46,7 +49,11 @@ fn Model.follow(edit self, happening: network.Happening) {
       held.left_on = contact
       held.is_waiting = true
     }
-    :stored(id, contact) => @store(at, id, @parcels[(contact, id)])
+    :stored(id, contact) => {
+      parcel = @parcels[(contact, id)]
+      @store(at, id, parcel)
+      @copies[(at, id)].been_at = parcel.been_at + [contact.from]
+    }
     :stored_before(id, contact) => if not @parcels[(contact, id)].is_spare {
       edit held = @copies.get((at, id)) else return
       if not held.was_handed_spare { return }
@@ -169,5 +176,58 @@ test "no node sends a later leg more of a scan in ordinary copies than it can ca
     made = world.submissions[Int(pieces_of(world)[Int(id)].scan.id)]
     sent = made.pieces.filter(piece => model.sent_by_way_of.has((at, leg, piece.id)))
     expect sent.sum(piece => piece.size) <= leg.capacity
+  }
+}
+
+// Whether a node could send the piece by these legs, beside all else that it plans or has sent.
+fn Model.is_open(
+  self,
+  world: Scenario,
+  at: NodeId,
+  piece: Piece,
+  legs: [Contact],
+  now: Time,
+) -> Bool {
+  is_spare = @copies[(at, piece.id)].is_spare
+  legs.all(leg => {
+    load = pieces_of(world).filter(other => {
+      is_planned = @copies.get((at, other.id)) is some(held)
+        and held.legs.has(leg)
+        and not held.is_waiting
+        and (is_spare or not held.is_spare)
+
+      other == piece
+        or ((leg.from == at or other.scan == piece.scan)
+          and (is_planned or @sent_by_way_of.has((at, leg, other.id))))
+    })
+
+    now <= leg.departs
+      and not @heard.has((at, leg.id))
+      and load.sum(other => other.size) <= known_capacity(world.reductions, leg, at, now)
+  })
+}
+
+test "no node gives up an open, on-time route to take a copy back where it has been" (seed: u32) {
+  world = each_world(seed)
+  var model = Model { contacts: world.contacts }
+  for minute in network.run(world).records.chunks_by(record => record.time) {
+    now = minute[0].time
+    var given_up = List<(NodeId, Piece, List<Contact>)>()
+    for record in minute {
+      if record.happening is :logged(at, :planned(Decision { piece, route: some(route), .. }))
+          and model.copies.get((at, piece.id)) is some(held)
+          and route.legs != held.legs
+          and route.legs.any(leg => held.been_at.has(leg.to))
+          and held.legs.last() is some(last)
+          and last.arrives <= piece.scan.deadline
+          and model.is_open(world, at, piece, held.legs, now) {
+        given_up.push((at, piece, held.legs))
+      }
+
+      model.follow(record.happening)
+    }
+
+    // In resharing, the room may have gone to a scan whose line comes later.
+    for (at, piece, legs) in given_up { expect not model.is_open(world, at, piece, legs, now) }
   }
 }
