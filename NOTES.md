@@ -15,17 +15,20 @@ Each piece of a cut scan follows every rule for a scan, here and below, on its o
    has learned of a reduction, that's the reduced capacity, for its earlier bookings too.
 3. A node keeps its copy, spare or not, until the next holder confirms having stored it, so no scan or
    piece is ever lost.
-4. A node's plan is the earliest arrival that it can see, and it gives up only if it sees no route.
+4. A node's plan is the earliest arrival that it can see and may use (rule 13), and it gives up only
+   if it sees no route.
 5. A node learns of a cancellation only where it's posted, by missing the sailing, or from a contact.
 6. Every scan that misses its deadline is reported.
 7. Once its ferry is due to have arrived, a sender never goes on waiting when it has an on-time route
    now and would have none after the wait.
 8. At every node, a spare copy has only room that no ordinary scan there could use to arrive sooner.
+   A route that rule 13 forbids isn't one that it could use.
 9. A scan is delivered only when all its pieces have reached the office. A repeat never stands in for
    a missing piece.
 10. Resharing never leaves a scan late or without a route if that node had it on time.
 11. Only a contact's sender goes by its reduced capacity, and never before the given time.
-12. A scenario with no `reduce` line gives the answer that it gave before there was such a line.
+12. The rules for reductions change nothing in a scenario with no `reduce` line.
+13. A node never gives up an open, on-time route for one that takes the copy back where it has been.
 
 ## Other rules
 - A scan can leave in the minute that it's made or arrives, and is on time in its deadline's minute.
@@ -41,6 +44,12 @@ Each piece of a cut scan follows every rule for a scan, here and below, on its o
   spare's plan stops counting when it leaves, and the other spares are then planned again.
 - A node keeps the route that it or the last holder planned, unless that's closed, another is sooner
   or the node reshares.
+- While that route is open and on time, a sooner one counts only if it goes through no node where that
+  copy has been. That holds for spares and in resharing. If it's closed or late, or there's none, a
+  scan may go back.
+- Where a copy has been is its own itinerary, and not that of a copy that it has replaced.
+- A copy that replaces a booked spare goes by its last holder's plan. But if that's closed, is late or
+  goes back, it goes by the spare's route, so long as that's open and on time.
 - A scan whose route has a canceled leg gives up its booking, and needs room like a new scan.
 - A sender learns of a reduction after the minute's other news, and before it plans. From then on it
   goes by the new capacity when it books, reshares and asks whether it can wait. It tells nobody.
@@ -60,8 +69,7 @@ Each piece of a cut scan follows every rule for a scan, here and below, on its o
   and such scans choose again after the rest, in the usual order. Spares are planned afterwards.
 - The node adopts that only if every scan that it had on time still is, and at least one more.
   Whatever changes route then gets a further line in its history. Otherwise nothing changes.
-- A scan may go back to a node that has had it before. If it's still booked there, and not as a spare,
-  it keeps that room.
+- If a scan reaches a node where it's still booked, and not as a spare, it keeps that room.
 - A relay confirms and discards a repeat of a scan, even one that it has passed on, unless the repeat
   has come by more hops than any before.
 - A radio window is answered at once. A ferry's confirmation comes back on later contacts.

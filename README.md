@@ -35,6 +35,11 @@ spare copy. A spare gets only the room that ordinary scans leave, at every node 
 has a limit: a relay can't know that a spare is the only copy to have got through, so that copy still
 gives way, and may be late or never arrive.
 
+While a scan's planned route is open and on time, a node doesn't leave it for a sooner one through a
+node where that copy has already been. If the plan is closed or late, or there's none, the scan may go
+back. That has a limit: neither can see the other's bookings, so two full relays can still pass a scan
+to and fro.
+
 With a `split` line, larger scans are cut into pieces, which can use windows too small for the whole.
 Each piece travels like a scan of its own, and the scan is delivered when its last missing piece
 arrives. The report has one entry for it, which says what each piece did.
@@ -104,7 +109,10 @@ right time. A scan that travels whole counts as one piece.
   is only tested.
 - When a node chooses a route, it takes the earliest that's open, and finds none only if none is. A
   route is open unless the node has heard that a leg is canceled, or has too little room on one by its
-  own bookings and counts. That it frees room and chooses again when things change is only tested.
+  own bookings and counts. The one exception is that, while the planned route is open and on time, it
+  leaves that only for the earliest sooner route that doesn't go back where the copy has been. Keeping
+  track of where that is and of what was planned, and freeing room and choosing again when things
+  change, are only tested.
 - When a sender decides whether to wait for a confirmation that can still come, it stops waiting exactly
   if the piece has an on-time route now, and the whole scan would have none when the confirmation is
   due. A route counts here even if it's fully booked, so the spare may get no room. Working out when

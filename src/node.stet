@@ -170,7 +170,7 @@ fn Node.store(edit self, contact: Contact, parcel: Parcel) -> Confirmation {
   if @is_office and is_first {
     @log.push(:delivered(@custody.copies[piece.id]))
   } else if not @is_office and acceptance.is_new {
-    @planner.add(piece, parcel.onward, parcel.is_spare)
+    @planner.add(piece, parcel.onward, parcel.is_spare, @custody.copies[piece.id].itinerary)
     @log.push(:stored(piece.id, contact))
   } else {
     if not parcel.is_spare { @planner.promote(piece.id) }

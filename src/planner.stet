@@ -43,6 +43,10 @@ type Job {
   came_as_spare: Bool,
   handover: Handover? = none,  // The latest one, until its confirmation is overdue.
   sends: Int = 0,              // How often it has left since it was last planned as ordinary.
+  visited: List<NodeId>,       // Where this copy has already been.
+  // A plan that the copy may still have to keep to, though its stage doesn't show it: this node's
+  // own, for a spare that it has replaced.
+  other_plan: List<Contact> = [],
 }
 
 // A spare copy has probably got through already, so it only gets room that other pieces leave.
@@ -57,6 +61,8 @@ fn Job.may_be_ordinary(self) -> Bool {
 fn Job.intended(self) -> List<Contact> {
   if @stage is :unbooked(legs) | :done_waiting(_, legs) { legs } else { [] }
 }
+
+fn Job.goes_back_by(self, legs: [Contact]) -> Bool { legs.any(leg => @visited.has(leg.to)) }
 
 fn Job.has_canceled_leg(self, canceled: Set<ContactId>) -> Bool {
   @stage is :booked(route) and route.legs.any(leg => canceled.has(leg.id))
@@ -83,7 +89,7 @@ pub type Planner {
   later_legs: LaterLegs = LaterLegs(),
   jobs: Map<PieceId, Job> = Map(),
   needs_review: Bool = false,
-  // A reduction has upset a plan. That needs a review too, but isn't a reason to try resharing.
+  // Some plan may have to change. That needs a review too, but isn't a reason to try resharing.
   pub readonly is_upset: Bool = false,
   next_wait_ends: Time? = none,
   // Only freed room can make a better route possible, so until then a sound plan isn't searched
@@ -109,9 +115,16 @@ pub spec fn Planner.has_spare(self, id: PieceId) -> Bool {
   @jobs.get(id) is some(job) and job.is_spare()
 }
 
-// Takes on a piece, in place of any earlier copy. `intended` is the rest of its last holder's plan.
-// If the earlier copy has a booking, and isn't a spare, this one inherits it.
-pub fn Planner.add(edit self, piece: Piece, intended: [Contact], is_spare: Bool = false) {
+// Takes on a piece, in place of any earlier copy. `intended` is the rest of its last holder's plan,
+// and `itinerary` is how it came. If the earlier copy has a booking, and isn't a spare, this one
+// inherits it.
+pub fn Planner.add(
+  edit self,
+  piece: Piece,
+  intended: [Contact],
+  is_spare: Bool = false,
+  itinerary: [Contact] = [],
+) {
   claim if not (old @jobs).has(piece.id) { @has_spare(piece.id) == is_spare }
 
   // If either the new copy or the one that it replaces is ordinary, so is the one that's kept.
@@ -119,9 +132,21 @@ pub fn Planner.add(edit self, piece: Piece, intended: [Contact], is_spare: Bool 
     @jobs.has(piece.id) and not @has_spare(piece.id)
   }
 
-  var job = Job { piece, stage: :unbooked(intended), came_as_spare: is_spare }
+  visited = Set.of(itinerary.map(leg => leg.from)).keys()
+  var job = Job { piece, stage: :unbooked(intended), came_as_spare: is_spare, visited }
   if @jobs.get(piece.id) is some(earlier) {
-    if earlier.stage is :booked(_) and not earlier.is_spare() { return }
+    if earlier.stage is :booked(_) and not earlier.is_spare() {
+      // This copy may take a sooner route through a node where only the earlier one has been.
+      if earlier.visited.any(node => not visited.has(node)) {
+        @has_freed_room = true
+        @is_upset = true
+      }
+
+      @jobs[piece.id].visited = visited
+      return
+    }
+
+    job.other_plan = earlier.booked_route()?.legs else earlier.other_plan
     if is_spare and earlier.may_be_ordinary() {
       job.came_as_spare = false
 
@@ -461,17 +486,24 @@ fn Planner.plan(edit self, id: PieceId, now: Time) -> Decision? {
         or every leg in route.legs[1..] { @later_legs.counts(leg, @jobs[id].piece) })
   }
 
+  // No open route is sooner, unless it goes back and the piece keeps to a plan that's on time.
   claim every rival: Route {
     if (old self).is_open(rival, @jobs[id].piece, now)
         and rival.legs.all(leg => @timetable.contacts.has(leg)) {
-      @route_of(id) is some(route) and route.arrives() <= rival.arrives()
+      @route_of(id) is some(route)
+        and (route.arrives() <= rival.arrives()
+          or (@jobs[id].goes_back_by(rival.legs)
+            and @jobs[id].is_on_time_by(route)
+            and ((old self).route_of(id) is not none
+              or (old self).has_good_plan((old @jobs)[id], now))))
     }
   }
 
   @unbook(id)
   job = @jobs[id]
-  route = @choose_route(job.piece, now, job.intended())
+  route = @choose_route(job, @plan_to_keep(job, now), now)
   cause = @cause_of_change(job, route)
+  @jobs[id].other_plan = []
   if route is some(chosen) {
     @bookings.book(chosen.legs[0], job.piece)
     @later_legs.add_plan(chosen.legs[1..], job.piece)
@@ -498,27 +530,90 @@ spec fn Planner.is_open(self, route: Route, piece: Piece, now: Time) -> Bool {
   }
 }
 
-// The earliest route to the office. A tie goes to the intended legs, so that plans don't change for
-// nothing.
-fn Planner.choose_route(self, piece: Piece, now: Time, intended: [Contact]) -> Route? {
-  claim if result is some(route) { @is_open(route, piece, now) }
+// The route that takes the piece to the office by these legs, or none if that's closed.
+fn Planner.open_route(self, piece: Piece, legs: [Contact], now: Time) -> Route? {
+  claim if result is some(route) { route.legs == legs and @is_open(route, piece, now) }
+  claim every route: Route {
+    if route.legs == legs and @is_open(route, piece, now) { result is not none }
+  }
+
+  route = try Route.along(@bookings.owner, now, legs)
+  if route.destination() != @timetable.office { return none }
+  if legs.all(leg => @can_carry(leg, piece)) { route } else { none }
+}
+
+fn Job.is_on_time_by(self, route: Route?) -> Bool {
+  route is some(known) and known.arrives() <= @piece.scan.deadline
+}
+
+// A route that this node or the last holder planned for the job is open and on time.
+spec fn Planner.has_good_plan(self, job: Job, now: Time) -> Bool {
+  any route: Route {
+    (route.legs == job.intended() or route.legs == job.other_plan)
+      and @is_open(route, job.piece, now)
+      and route.arrives() <= job.piece.scan.deadline
+  }
+}
+
+// What was last planned for a job, if that's still open. Its other plan comes first if that's open
+// and on time, and the last one is closed, is late or goes back.
+fn Planner.plan_to_keep(self, job: Job, now: Time) -> Route? {
+  claim if result is some(route) {
+    @is_open(route, job.piece, now)
+      and (route.legs == job.intended() or route.legs == job.other_plan)
+  }
+
+  claim job.is_on_time_by(result) == @has_good_plan(job, now)
+
+  last = @open_route(job.piece, job.intended(), now)
+  other = @open_route(job.piece, job.other_plan, now)
+  if job.is_on_time_by(other)
+      and (not job.is_on_time_by(last) or job.goes_back_by(job.intended())) {
+    other
+  } else {
+    last
+  }
+}
+
+// The earliest route to the office, but none that goes back if the planned one is on time. A tie
+// goes to the planned one, so that plans don't change for nothing.
+fn Planner.choose_route(self, job: Job, planned: Route?, now: Time) -> Route? {
+  proved require if planned is some(route) { @is_open(route, job.piece, now) } else { true }
+  claim if result is some(route) { @is_open(route, job.piece, now) }
   claim every rival: Route {
-    if @is_open(rival, piece, now) and rival.legs.all(leg => @timetable.contacts.has(leg)) {
+    if @is_open(rival, job.piece, now)
+        and rival.legs.all(leg => @timetable.contacts.has(leg))
+        and not (job.is_on_time_by(planned) and job.goes_back_by(rival.legs)) {
       result is some(route) and route.arrives() <= rival.arrives()
     }
   }
 
-  here = @bookings.owner
-  office = @timetable.office
-  earliest = try earliest_route(@timetable.value, here, now, office, leg => @can_carry(leg, piece))
-  if Route.along(here, now, intended) is some(route)
-      and route.destination() == office
-      and route.arrives() <= earliest.arrives()
-      and route.legs.all(leg => @can_carry(leg, piece)) {
-    return route
+  // An open, on-time route is given up only for a sooner one that doesn't go back.
+  claim if planned is some(kept) and kept.arrives() <= job.piece.scan.deadline {
+    result is some(route)
+      and (route == kept
+        or (route.arrives() < kept.arrives()
+          and every leg in route.legs { not job.visited.has(leg.to) }))
   }
 
-  earliest
+  here = @bookings.owner
+  office = @timetable.office
+  var best = earliest_route(@timetable.value, here, now, office, leg => @can_carry(leg, job.piece))
+  kept = planned else return best
+  if job.is_on_time_by(kept)
+      and best is some(route)
+      and route.arrives() < kept.arrives()
+      and job.goes_back_by(route.legs) {
+    best = earliest_route(
+      @timetable.value,
+      here,
+      now,
+      office,
+      leg => @can_carry(leg, job.piece) and not job.visited.has(leg.to),
+    )
+  }
+
+  if best is some(route) and route.arrives() < kept.arrives() { route } else { kept }
 }
 
 fn Planner.cause_of_change(self, job: Job, route: Route?) -> Cause? {

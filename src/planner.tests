@@ -1,7 +1,7 @@
 import random
 import ./samples {
   busy_world, canna, cut_scan, each_reductions, eigg, every_way, ferry, known_capacity, office, rum,
-  scan,
+  scan, some_itinerary,
 }
 import ./scenario { Reduction }
 
@@ -104,6 +104,51 @@ test "the last holder's plan is kept unless it's full or slower" {
   planner.add(scan(2, 6), by_eigg)
   planner.add(scan(3, 4), [late])
   expect reviewed(edit planner, 0) == [(2, :full(by_eigg[0]), [1]), (3, :better_route, [1])]
+}
+
+const rum_to_canna = ferry(7, rum, canna, 0, 1)
+const by_rum = [ferry(3, canna, rum, 1, 2), ferry(4, rum, office, 2, 15)]
+
+test "an on-time plan is left only for the earliest route that doesn't go back" {
+  (has_other, is_spare) = (each(false, true), each(false, true))
+  var planner = planner_at_canna(by_rum + if has_other { [early, late] } else { [late] })
+  planner.add(scan(1, 6, deadline: 40), [late], is_spare, itinerary: [rum_to_canna])
+  expect reviewed(edit planner, 1) == if has_other { [(1, :better_route, [1])] } else { [] }
+}
+
+test "a scan may go back if its plan is late, full or missing" {
+  var planner = planner_at_canna(by_rum + [Contact { ..early, capacity: 1 }, late])
+  narrow = planner.timetable.contacts[2]
+  planner.add(scan(1, 2, deadline: 39), [late], itinerary: [rum_to_canna])
+  planner.add(scan(2, 2, deadline: 40), [narrow], itinerary: [rum_to_canna])
+  planner.add(scan(3, 2, deadline: 40), [], itinerary: [rum_to_canna])
+  expect reviewed(edit planner, 1)
+    == [(1, :better_route, [3, 4]), (2, :full(narrow), [3, 4]), (3, :new_scan, [3, 4])]
+}
+
+test "a plan that already goes back is kept, and isn't left for a sooner one that does" {
+  slow = ferry(5, rum, office, 2, 16)
+  var planner = planner_at_canna(by_rum + [slow])
+  planner.add(scan(1, 6), [by_rum[0], slow], itinerary: [rum_to_canna])
+  expect reviewed(edit planner, 1) == []
+}
+
+test "a second copy may go where only the first has been" {
+  var planner = planner_at_canna(by_rum + [late])
+  planner.add(scan(1, 6), [late], itinerary: [rum_to_canna])
+  expect reviewed(edit planner, 1) == []
+  planner.add(scan(1, 6), [late], itinerary: [ferry(8, eigg, canna, 0, 1)])
+  expect reviewed(edit planner, 1) == [(1, :better_route, [3, 4])]
+}
+
+test "a second copy doesn't take a spare off its on-time route to go back" {
+  var planner = planner_at_canna(by_rum + [early, late])
+  planner.cancel(early.id)
+  planner.add(scan(1, 6), [late], is_spare: true, itinerary: [rum_to_canna])
+  _ = planner.review(1)
+  planner.add(scan(1, 6), each([early], by_rum[..]), each(false, true), itinerary: [rum_to_canna])
+  _ = planner.review(1)
+  expect booked_legs(planner, PieceId(1)) == [late]
 }
 
 test "a ferry's scan is planned again once its confirmation could have come back" {
@@ -471,9 +516,9 @@ test "a piece that a reduction leaves out no longer counts on its later leg" {
 }
 
 // Adds a scan in place of any other with its id, which frees that one's room.
-fn swap_in(edit planner: Planner, item: Piece, is_spare: Bool = false) {
+fn swap_in(edit planner: Planner, item: Piece, is_spare: Bool = false, itinerary: [Contact] = []) {
   planner.remove(item.id)
-  planner.add(item, [], is_spare)
+  planner.add(item, [], is_spare, itinerary)
 }
 
 fn learn_reductions(edit planner: Planner, reductions: [Reduction], now: Time) {
@@ -502,18 +547,35 @@ fn open_contacts(planner: Planner, job: Job, reductions: [Reduction], now: Time)
   })
 }
 
+// When a job should arrive by these contacts. If it's on time, the only route back that it can use
+// is the one that it has.
+fn soonest_arrival(open: [Contact], job: Job, itinerary: [Contact], now: Time) -> Int? {
+  var ways = every_way(open, canna, now, office)
+  if job.stage is :booked(route) and route.arrives() <= job.piece.scan.deadline {
+    ahead = open.filter(leg => not itinerary.any(earlier => earlier.from == leg.to))
+    own = open.filter(leg => route.legs.has(leg))
+    ways = every_way(ahead, canna, now, office) + every_way(own, canna, now, office)
+  }
+
+  ways.min().map(way => way.0)
+}
+
 test "after every review, each waiting scan has the earliest route that's open to it" (seed: u32) {
   contacts = busy_world(seed).contacts
   reductions = each_reductions(contacts, seed)
   var planner = planner_at_canna(contacts), rng = random.stream(seed, 1)
+  var itineraries = Map<PieceId, List<Contact>>()
   for now in 0..13 {
     for _ in 0..rng.below(4) {
       match rng.below(6) {
         0 => planner.cancel(ContactId(rng.below(contacts.size)))
         1 => planner.remove(PieceId(rng.below(6)))
         2 => planner.promote(PieceId(rng.below(6)))
-        3 => swap_in(edit planner, scan(rng.below(6), rng.between(1, 2), rng.below(13)), true)
-        else => swap_in(edit planner, scan(rng.below(6), rng.between(1, 2), rng.below(13)))
+        else => {
+          item = scan(rng.below(6), rng.between(1, 2), rng.below(13))
+          itineraries[item.id] = some_itinerary(edit rng)
+          swap_in(edit planner, item, rng.below(3) == 0, itineraries[item.id])
+        }
       }
     }
 
@@ -524,10 +586,8 @@ test "after every review, each waiting scan has the earliest route that's open t
         expect now < until
       } else {
         planned = if job.stage is :booked(route) { Int(route.arrives()) } else { none }
-        expect planned
-          == every_way(open_contacts(planner, job, reductions, now), canna, now, office)
-            .min()
-            .map(way => way.0)
+        open = open_contacts(planner, job, reductions, now)
+        expect planned == soonest_arrival(open, job, itineraries[job.piece.id], now)
       }
     }
 
@@ -569,7 +629,7 @@ test "each piece has the earliest route whose later legs have room for it" (seed
   contacts = narrowing_contacts(seed)
   reductions = each_reductions(contacts, seed)
   var planner = planner_at_canna(contacts), rng = random.stream(seed, 1)
-  var sent = List<(Piece, Contact)>()
+  var sent = List<(Piece, Contact)>(), itineraries = Map<PieceId, List<Contact>>()
   pieces = [0, 1].flat_map(id => cut_scan(id, rng.between(3, 7), rng.between(1, 2), rng.below(13)))
   for now in 0..13 {
     for _ in 0..rng.below(8) {
@@ -578,8 +638,10 @@ test "each piece has the earliest route whose later legs have room for it" (seed
         0 => planner.cancel(ContactId(rng.below(contacts.size)))
         1 => planner.remove(piece.id)
         2 => planner.promote(piece.id)
-        3 => planner.add(piece, [], is_spare: true)
-        else => planner.add(piece, [])
+        else => {
+          itineraries[piece.id] = some_itinerary(edit rng)
+          planner.add(piece, [], rng.below(5) == 0, itineraries[piece.id])
+        }
       }
     }
 
@@ -590,7 +652,7 @@ test "each piece has the earliest route whose later legs have room for it" (seed
       open = open_contacts(planner, job, reductions, now)
         .filter(leg => later_load(planner, sent, job, leg) <= leg.capacity)
       planned = if job.stage is :booked(route) { Int(route.arrives()) } else { none }
-      expect planned == every_way(open, canna, now, office).min().map(way => way.0)
+      expect planned == soonest_arrival(open, job, itineraries[job.piece.id], now)
       if job.stage is :booked(route) { expect route.legs.all(leg => open.has(leg)) }
     }
 

@@ -1,6 +1,8 @@
 // A slow model of resharing. It keeps no bookings, and adds up the plans whenever it needs to.
 import random
-import ./samples { busy_world, canna, cut_scan, each_reductions, ferry, office, rum, scan }
+import ./samples {
+  busy_world, canna, cut_scan, each_reductions, ferry, office, rum, scan, some_itinerary,
+}
 
 // Each ordinary piece's legs. One with no route has none.
 type Plans = Map<Piece, List<Contact>>
@@ -10,6 +12,7 @@ type Sharer {
   canceled: Set<ContactId> = Set(),
   reduced: Map<Contact, ByteCount> = Map(),
   sent: List<(Piece, Contact)> = [],  // The later legs of the ordinary copies that have left.
+  itineraries: Map<Piece, List<Contact>> = Map(),
 }
 
 fn Sharer.has_room(self, plans: Plans, piece: Piece, leg: Contact) -> Bool {
@@ -27,11 +30,20 @@ fn Sharer.has_room(self, plans: Plans, piece: Piece, leg: Contact) -> Bool {
 }
 
 fn Sharer.choose(self, edit plans: Plans, piece: Piece, old_legs: [Contact], now: Time) {
-  best = earliest_route(@timetable, canna, now, office, leg => @has_room(plans, piece, leg))
-  is_tie = old_legs.last()?.arrives == best?.arrives()
-    and old_legs.all(leg => @has_room(plans, piece, leg))
+  old_arrival = if old_legs.all(leg => @has_room(plans, piece, leg)) {
+    old_legs.last()?.arrives
+  } else {
+    none
+  }
 
-  plans[piece] = if is_tie { copy old_legs } else { best?.legs else [] }
+  may_go_back = not (old_arrival is some(time) and time <= piece.scan.deadline)
+  best = earliest_route(@timetable, canna, now, office, leg => {
+    @has_room(plans, piece, leg)
+      and (may_go_back or not @itineraries[piece].any(earlier => earlier.from == leg.to))
+  })
+
+  is_kept = old_arrival is some(time) and not (best is some(route) and route.arrives() < time)
+  plans[piece] = if is_kept { copy old_legs } else { best?.legs else [] }
 }
 
 fn scans_on_time(plans: Plans) -> Set<Scan> {
@@ -113,6 +125,10 @@ test "a node reshares just as the model does, and says what has changed" (seed: 
   reductions = each_reductions(contacts, seed).filter(reduction => reduction.contact.from == canna)
   split = rng.between(1, 4)
   scans = List.filled_by(8, id => cut_scan(id, rng.between(1, 4), split, rng.between(3, 14)))
+  for piece in scans.flat_map(pieces => pieces) {
+    model.itineraries[piece] = some_itinerary(edit rng)
+  }
+
   for now in 0..13 {
     for _ in 0..rng.below(4) {
       pieces = scans[rng.below(scans.size)]
@@ -125,9 +141,9 @@ test "a node reshares just as the model does, and says what has changed" (seed: 
         }
         1 => planner.remove(piece.id)
         2 => planner.promote(piece.id)
-        3 => planner.add(piece, [], is_spare: true)
-        4 => planner.add(piece, [])
-        else => for each in pieces { planner.add(each, []) }
+        3 => planner.add(piece, [], is_spare: true, itinerary: model.itineraries[piece])
+        4 => planner.add(piece, [], itinerary: model.itineraries[piece])
+        else => for each in pieces { planner.add(each, [], itinerary: model.itineraries[each]) }
       }
 
       check_review(edit planner, model, now)
@@ -161,6 +177,20 @@ test "a scan whose pieces were in each other's way can be saved when it chooses 
   planner.add(scan(2, 1), [])
   _ = planner.review(0)
   expect ordinary_plans(planner).values() == [[second, wide], [first, narrow], [first, narrow]]
+}
+
+test "resharing doesn't move an on-time scan to a sooner route that goes back" {
+  back = ferry(1, canna, rum, 1, 2)
+  onward = ferry(2, rum, office, 2, 15, capacity: 2)
+  quick = ferry(3, canna, office, 5, 18, capacity: 6)
+  slow = ferry(4, canna, office, 10, 30, capacity: 8)
+  var planner = Planner(canna, Frozen.of(Timetable(office, [back, onward, quick, slow])))
+  planner.add(scan(1, 6, deadline: 90), [])
+  planner.add(scan(2, 2, deadline: 99), [slow], itinerary: [ferry(5, rum, canna, 0, 1)])
+  _ = planner.review(1)
+  planner.add(scan(3, 6, deadline: 18), [])
+  _ = planner.review(1)
+  expect ordinary_plans(planner).values() == [[slow], [slow], [quick]]
 }
 
 test "a scan that chooses again after the rest still keeps its old route in a tie" {

@@ -30,6 +30,16 @@ pub fn cut_scan(id: Int, size: ByteCount, split: ByteCount, deadline: Time = 100
   Scan { id: ScanId(id), size, deadline }.cut(split, PieceId(id * 10))
 }
 
+// A way that a copy may have come to Canna, if it wasn't made there.
+pub fn some_itinerary(edit rng: random.Rng) -> List<Contact> {
+  match rng.below(4) {
+    0 => []
+    1 => [ferry(90, rum, canna, 0, 1)]
+    2 => [ferry(91, eigg, canna, 0, 1)]
+    else => [ferry(92, rum, eigg, 0, 1), ferry(93, eigg, canna, 1, 2)]
+  }
+}
+
 // Each piece is at the position that its id gives.
 pub fn pieces_of(world: Scenario) -> List<Piece> { world.submissions.flat_map(made => made.pieces) }
 

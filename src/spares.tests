@@ -145,9 +145,14 @@ fn Model.has_put_spares_last(self, world: Scenario, contact: Contact) -> Bool {
     piece = pieces_of(world)[Int(id)]
     if at != contact.from or held.is_spare or held.is_waiting or piece.size > room { continue }
 
+    // A scan that's on time can't use a route that goes back.
+    is_on_time = held.legs.last() is some(last) and last.arrives <= piece.scan.deadline
+    barred: List<NodeId> = if is_on_time { held.been_at } else { [] }
+
     // A route that comes back here would need more of this node's room.
     onward = @believed_to_run(at)
-      .filter(leg => leg.from != at and @later_load(world, at, piece, leg) <= leg.capacity)
+      .filter(leg => leg.from != at and not barred.has(leg.from))
+      .filter(leg => @later_load(world, at, piece, leg) <= leg.capacity)
     (soonest, _) = every_way(onward, contact.to, contact.arrives, office).min() else continue
     if not (held.legs.last() is some(leg) and leg.arrives <= soonest) { return false }
   }
@@ -228,6 +233,6 @@ test "no node gives up an open, on-time route to take a copy back where it has b
     }
 
     // In resharing, the room may have gone to a scan whose line comes later.
-    for (at, piece, legs) in given_up { expect not model.is_open(world, at, piece, legs, now) }
+    expect not given_up.any(((at, piece, legs)) => model.is_open(world, at, piece, legs, now))
   }
 }
