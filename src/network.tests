@@ -1,7 +1,8 @@
 // These tests judge whole runs by what was recorded, and use none of the nodes' own logic.
 import ./planner { Cause }
 import ./samples {
-  busy_world, cut_world, each_world, every_way, known_capacity, office, pieces_of, some_reductions,
+  busy_world, confirmed_by, cut_world, each_world, every_way, is_lost, known_capacity, office,
+  pieces_of, some_reductions, working_contacts,
 }
 import ./scenario { Submission }
 import ./spares { promotions }
@@ -83,14 +84,6 @@ test "a copy goes only when its next holder has stored it, and one always remain
   }
 }
 
-// The contacts that run, and whose news is received.
-fn working_contacts(world: Scenario) -> List<Contact> {
-  world.contacts.filter(
-    contact => not world.faults.has(:canceled(contact.id))
-      and not world.faults.has(:cargo_lost(contact.id))
-  )
-}
-
 test "a node hears of a cancellation just when the contacts could bring the news" (seed: u32) {
   world = each_world(seed)
   heard = logs(world)
@@ -133,12 +126,6 @@ test "a contact isn't loaded with news that has already gone the same way" (seed
   }
 }
 
-fn is_lost(world: Scenario, id: PieceId, contact: Contact) -> Bool {
-  world.faults.has(:cargo_lost(contact.id))
-    or world.faults.has(:scan_lost(contact.id, pieces_of(world)[Int(id)].scan.id))
-    or world.faults.has(:piece_lost(contact.id, id))
-}
-
 // What became of one scan on one contact, as it arrived.
 type Fate = received | lost | reply_lost
 
@@ -175,17 +162,6 @@ test "a handover or a reply fails just when the scenario says so" (seed: u32) {
   }
 }
 
-// When the sender first hears that this handover worked, if it ever does.
-fn confirmed_at(world: Scenario, id: PieceId, contact: Contact) -> Int? {
-  if is_lost(world, id, contact) { return none }
-  if contact.medium is :radio and not world.faults.has(:reply_lost(contact.id)) {
-    return contact.arrives
-  }
-
-  ways = every_way(working_contacts(world), contact.to, contact.arrives, contact.from)
-  ways.map(((time, _)) => time).min()
-}
-
 test "a copy is dropped just when the contacts could bring its confirmation" (seed: u32) {
   world = each_world(seed)
 
@@ -193,8 +169,8 @@ test "a copy is dropped just when the contacts could bring its confirmation" (se
   var awaited = Map<(NodeId, PieceId), List<Int>>()
   for (time, at, event) in logs(world) {
     match event {
-      :sent(id, contact) => if confirmed_at(world, id, contact) is some(due) {
-        awaited.get_or_insert((at, id), []).push(due)
+      :sent(id, contact) => if confirmed_by(world, id, contact) is some(last) {
+        awaited.get_or_insert((at, id), []).push(last.arrives)
       }
       :released(confirmation) => expect awaited.swap_remove((at, confirmation.piece))?.min() == time
       // A copy that has gone further takes the old one's place.
@@ -306,14 +282,36 @@ test "a spare that couldn't wait, and is then made ordinary, has nothing left to
   check_waits(busy_world(2648088902))
 }
 
+// When the sender hears that the copy which leaves at `index` is stored, by that handover or an
+// earlier one.
+fn confirmed_at(world: Scenario, events: [(Time, NodeId, Event)], index: Int) -> Time? {
+  (_, sender, :sent(id, _)) = events[index] else panic("only a handover is confirmed")
+  var times = List<Time>()
+  for (_, at, event) in reverse events[..=index] {
+    if at != sender or not acts_on(event, id) { continue }
+    if event is :stored(_, _) { break }
+    if event is :sent(_, contact) and confirmed_by(world, id, contact) is some(last) {
+      times.push(last.arrives)
+    }
+  }
+
+  times.min()
+}
+
 fn check_waits(world: Scenario) {
   events = logs(world)
   promoted = promotions(world)
   for index, (_, sender, sent) in events {
     :sent(id, contact) = sent else continue
     var expected = plans_after(world, events, index, pieces_of(world)[Int(id)], contact)
+    confirmed = confirmed_at(world, events, index) else Int.max_value()
+    expected.retain(((due, _)) => due < confirmed)
     var is_waiting = true
     for (time, at, event) in events[index + 1..] {
+      if time >= confirmed { break }
+
+      // A second copy changes nothing about a wait.
+      if is_waiting and event is :stored(_, _) { continue }
       is_promoted = not is_waiting
         and event is :stored_before(scan, by)
         and scan == id
@@ -321,8 +319,7 @@ fn check_waits(world: Scenario) {
 
       if at != sender or not (acts_on(event, id) or is_promoted) { continue }
       :planned(decision) = event else {
-        // It may drop the copy or get another at any time, but sends one only after planning it.
-        if event is :sent(_, _) { expect not is_waiting }
+        expect not is_waiting
         expected.retain(((due, _)) => due < time or (due == time and event is :sent(_, _)))
         break
       }
@@ -346,9 +343,14 @@ test "a sender never waits away its last chance to be on time" (seed: u32) {
     piece = pieces_of(world)[Int(id)]
     running_at_first = believed_to_run(world, events[..index], sender)
     (due, _) = every_way(running_at_first, contact.to, contact.arrives, sender).min() else continue
-    (stopped, _, _) = events[index + 1..].first_where(
-      ((_, at, event)) => at == sender and acts_on(event, id)
-    ) else panic("a sender never waits for ever")
+    acted = events[index + 1..].first_where(
+      ((_, at, event)) => at == sender and acts_on(event, id) and event is not :stored(_, _)
+    )
+
+    stopped = [acted.map(((time, _, _)) => time), confirmed_at(world, events, index)]
+        .filter_map(time => time)
+        .min()
+      else panic("a sender never waits for ever")
 
     for now in contact.arrives..stopped {
       running = known_contacts(world, events, sender, now)

@@ -115,6 +115,19 @@ pub spec fn Planner.has_spare(self, id: PieceId) -> Bool {
   @jobs.get(id) is some(job) and job.is_spare()
 }
 
+spec fn Planner.is_waiting(self, id: PieceId) -> Bool {
+  @jobs.get(id) is some(job) and job.stage is :waiting(_, _)
+}
+
+// The piece waits for the same handover as it did, until the same time.
+spec fn Planner.waits_as(self, earlier: Planner, id: PieceId) -> Bool {
+  @jobs.get(id) is some(job)
+    and earlier.jobs.get(id) is some(was)
+    and job.stage == was.stage
+    and job.handover == was.handover
+    and @next_wait_ends == earlier.next_wait_ends
+}
+
 // Takes on a piece, in place of any earlier copy. `intended` is the rest of its last holder's plan,
 // and `itinerary` is how it came. If the earlier copy has a booking, and isn't a spare, this one
 // inherits it.
@@ -126,6 +139,9 @@ pub fn Planner.add(
   itinerary: [Contact] = [],
 ) {
   claim if not (old @jobs).has(piece.id) { @has_spare(piece.id) == is_spare }
+
+  // A second copy neither ends nor restarts a wait.
+  claim if (old self).is_waiting(piece.id) { @waits_as(old self, piece.id) }
 
   // If either the new copy or the one that it replaces is ordinary, so is the one that's kept.
   claim if not is_spare or ((old @jobs).has(piece.id) and not (old self).has_spare(piece.id)) {
@@ -162,6 +178,8 @@ pub fn Planner.add(
 
 // An ordinary copy has been discarded as a repeat, so a spare that was handed over takes its part.
 pub fn Planner.promote(edit self, id: PieceId) {
+  claim if (old self).is_waiting(id) { @waits_as(old self, id) }
+
   if not (@jobs.get(id) is some(job) and job.came_as_spare) { return }
   @jobs[id].came_as_spare = false
   if @jobs[id].stage is :waiting(_, _) { return }

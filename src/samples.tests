@@ -77,6 +77,37 @@ pub fn every_way(contacts: [Contact], at: NodeId, time: Time, goal: NodeId) -> L
     )
 }
 
+// The contacts that run, and whose news is received.
+pub fn working_contacts(world: Scenario) -> List<Contact> {
+  world.contacts.filter(
+    contact => not world.faults.has(:canceled(contact.id))
+      and not world.faults.has(:cargo_lost(contact.id))
+  )
+}
+
+pub fn is_lost(world: Scenario, id: PieceId, contact: Contact) -> Bool {
+  world.faults.has(:cargo_lost(contact.id))
+    or world.faults.has(:scan_lost(contact.id, pieces_of(world)[Int(id)].scan.id))
+    or world.faults.has(:piece_lost(contact.id, id))
+}
+
+// The contact whose arrival first tells the sender that this handover worked, if any does.
+pub fn confirmed_by(world: Scenario, id: PieceId, handover: Contact) -> Contact? {
+  if is_lost(world, id, handover) { return none }
+  if handover.medium is :radio and not world.faults.has(:reply_lost(handover.id)) {
+    return handover
+  }
+
+  working = working_contacts(world)
+  working
+    .filter(last => last.to == handover.from and handover.arrives <= last.departs)
+    .sorted_by(last => (last.arrives, last.id))
+    .first_where(
+      last => every_way(working, handover.to, handover.arrives, last.from)
+        .any(((time, _)) => time <= last.departs)
+    )
+}
+
 // Generated lists are mostly too short for scans to be relayed, so a world is drawn from a seed.
 pub fn busy_world(seed: u32) -> Scenario {
   var rng = random.new(seed)
@@ -142,8 +173,17 @@ pub fn cut_world(seed: u32) -> Scenario {
   world
 }
 
+fn with_later_deadline(made: Submission) -> Submission {
+  later = Scan { ..made.scan, deadline: made.scan.deadline + 16 }
+  Submission {
+    ..made,
+    scan: later,
+    pieces: made.pieces.map(piece => Piece { ..piece, scan: later }),
+  }
+}
+
 // Makes the contacts between islands roomy, and the office's few, late and slow, with deadlines to
-// match. So copies often go round the islands, and come again while a sender waits.
+// match. So a relay often sees a sooner route back the way that a copy came.
 pub fn far_from_office(take world: Scenario, seed: u32) -> Scenario {
   var rng = random.stream(seed, 4)
   for edit contact in world.contacts {
@@ -157,9 +197,32 @@ pub fn far_from_office(take world: Scenario, seed: u32) -> Scenario {
   }
 
   for edit made in world.submissions {
-    later = Scan { ..made.scan, deadline: made.scan.deadline + 16 }
-    pieces = made.pieces.map(piece => Piece { ..piece, scan: later })
-    made = Submission { ..made, scan: later, pieces, origin: NodeId(rng.between(1, 3)) }
+    made = Submission { ..with_later_deadline(made), origin: NodeId(rng.between(1, 3)) }
+  }
+
+  world
+}
+
+// Lays the contacts out again so that only Canna reaches the office. Rum's scans go there directly
+// and then, as replies are lost, again by way of Eigg. So a second copy often comes during a wait.
+pub fn by_way_of_canna(take world: Scenario, seed: u32) -> Scenario {
+  var rng = random.stream(seed, 5)
+  for edit contact in world.contacts {
+    (from, to, departs, takes) = match rng.below(10) {
+      0 | 1 => (rum, canna, rng.below(3), 1)
+      2 | 3 => (rum, eigg, rng.between(1, 7), 1)
+      4 | 5 => (eigg, canna, rng.between(2, 10), 1)
+      6 => (office, canna, rng.between(5, 16), rng.between(1, 3))
+      else => (canna, office, rng.between(1, 16), rng.between(1, 4))
+    }
+
+    capacity = contact.capacity + if to == office { 1 } else { 4 }
+    contact = Contact { ..contact, from, to, departs, arrives: departs + takes, capacity }
+    if from == rum and rng.chance(0.7) { world.faults.add(:reply_lost(contact.id)) }
+  }
+
+  for edit made in world.submissions {
+    made = Submission { ..with_later_deadline(made), origin: rum, ready: rng.below(2) }
   }
 
   world
@@ -198,11 +261,16 @@ pub fn known_capacity(
   }
 }
 
-// The test that calls this runs with whole scans and with cut ones, near the office and far from
-// it, and with and without reductions.
+// The test that calls this runs with whole scans and with cut ones, in each of three layouts, and
+// with and without reductions.
 pub fn each_world(seed: u32) -> Scenario {
   var world = if each(false, true) { cut_world(seed) } else { busy_world(seed) }
-  if each(false, true) { world = far_from_office(world, seed) }
+  match each(0..3) {
+    1 => world = far_from_office(world, seed)
+    2 => world = by_way_of_canna(world, seed)
+    else => {}
+  }
+
   world.reductions = each_reductions(world.contacts, seed)
   world
 }
