@@ -29,6 +29,7 @@ Each piece of a cut scan follows every rule for a scan, here and below, on its o
 11. Only a contact's sender goes by its reduced capacity, and never before the given time.
 12. The rules for reductions change nothing in a scenario with no `reduce` line.
 13. A node never gives up an open, on-time route for one that takes the copy back where it has been.
+14. A second copy's arrival never cuts a wait short, and no scan is lost by that.
 
 ## Other rules
 - A scan can leave in the minute that it's made or arrives, and is on time in its deadline's minute.
@@ -94,8 +95,14 @@ Each piece of a cut scan follows every rule for a scan, here and below, on its o
   from being ordinary again when its confirmation is overdue.
 - If an ordinary copy reaches a node that holds a spare it was handed, the held copy becomes ordinary,
   even if the new one is discarded as a repeat. It then needs room like a new scan.
-- That holds even if the spare has been sent on. If the node is waiting on that handover, it goes on
-  waiting by the usual rules.
+- That holds even if the spare has been sent on.
+- A second copy, spare or ordinary, never ends or restarts a wait, however far it has come. The wait
+  ends by the usual rules, or when a handover of the first copy is confirmed.
+- If that confirmation comes, even late, and the node still holds the second copy, that goes on only as
+  a spare, like one that it was just handed. If it has been sent on too, that wait goes on. The same
+  holds for a spare that reaches a sender that couldn't wait.
+- That confirmation has no line in the history, since no copy is dropped. If the last holder's plan
+  has left meanwhile, the second copy is planned like a new scan.
 - A scan is delivered when its first copy reaches the office, and its itinerary is that copy's. An
   undelivered scan's is that of the copy with the most hops, and a tie goes to the node that's
   declared first.

@@ -33,7 +33,8 @@ code is 141.
 A sender that can't get a confirmation, or can't wait for one without missing the deadline, sends a
 spare copy. A spare gets only the room that ordinary scans leave, at every node that it reaches. That
 has a limit: a relay can't know that a spare is the only copy to have got through, so that copy still
-gives way, and may be late or never arrive.
+gives way, and may be late or never arrive. A second copy that reaches a waiting sender doesn't end the
+wait. If the confirmation then comes, that copy goes on only as a spare.
 
 While a scan's planned route is open and on time, a node doesn't leave it for a sooner one through a
 node where that copy has already been. If the plan is closed or late, or there's none, the scan may go
@@ -117,6 +118,8 @@ right time. A scan that travels whole counts as one piece.
   if the piece has an on-time route now, and the whole scan would have none when the confirmation is
   due. A route counts here even if it's fully booked, so the spare may get no room. Working out when
   the confirmation is due, and deciding at the right times, are only tested.
+- When a waiting sender takes on a second copy, it still waits for the same handover, until the same
+  time. That the wait then ends when it should is only tested.
 - A scan's verdict says MISSED DEADLINE, and it's counted as missed, exactly if the run's log doesn't
   have every one of its pieces delivered by its deadline. It's judged undelivered exactly if some piece
   has no delivery in the log, however many repeats of the others came. The log itself, and the rest of
@@ -136,7 +139,8 @@ piece is handed to a node that its contact doesn't go to.
 Most of these are compared with slow models, on generated timetables.
 
 - Notices and confirmations travel exactly as fast as the contacts allow, by way of any node, and a
-  copy is dropped as soon as its confirmation comes.
+  copy is dropped as soon as its confirmation comes. A second copy that has taken its place becomes a
+  spare then.
 - A sender waits just until a confirmation is overdue, it knows that none can come, or waiting would
   cost its last chance to be on time. It then plans again or sends a spare copy.
 - A booked scan keeps its route or gets a sooner one, unless a leg is canceled, it's a spare copy, its

@@ -105,6 +105,8 @@ pub fn Node.hear(edit self, news: News) {
     :confirmed(confirmation) => if @custody.release(confirmation) {
       @planner.remove(confirmation.piece)
       @log.push(:released(confirmation))
+    } else if confirmation.sender == @custody.owner {
+      @planner.confirm_earlier(confirmation.piece, confirmation.hops)
     }
   }
 }

@@ -34,8 +34,9 @@ type Stage =
   | waiting(until: Time, fallback: List<Contact>)
   | done_waiting(Cause, intended: List<Contact>)
 
-// `due` is when its confirmation could be back, or none if it never can.
-type Handover { contact: Contact, due: Time? }
+// `hops` are those of the copy that left. `due` is when its confirmation could be back, or none if
+// it never can.
+type Handover { contact: Contact, hops: Int, due: Time? }
 
 type Job {
   piece: Piece,
@@ -44,8 +45,10 @@ type Job {
   handover: Handover? = none,  // The latest one, until its confirmation is overdue.
   sends: Int = 0,              // How often it has left since it was last planned as ordinary.
   visited: List<NodeId>,       // Where this copy has already been.
-  // A plan that the copy may still have to keep to, though its stage doesn't show it: this node's
-  // own, for a spare that it has replaced.
+  hops: Int,
+  replaced_hops: Int? = none,  // Those of an unconfirmed copy whose place this one has taken.
+  // A plan that the copy may still have to keep to, though its stage doesn't show it: its last
+  // holder's, if it came during a wait, or this node's own, for a spare that it has replaced.
   other_plan: List<Contact> = [],
 }
 
@@ -129,8 +132,8 @@ spec fn Planner.waits_as(self, earlier: Planner, id: PieceId) -> Bool {
 }
 
 // Takes on a piece, in place of any earlier copy. `intended` is the rest of its last holder's plan,
-// and `itinerary` is how it came. If the earlier copy has a booking, and isn't a spare, this one
-// inherits it.
+// and `itinerary` is how it came. This one inherits the earlier copy's wait, or its booking if that
+// isn't a spare's.
 pub fn Planner.add(
   edit self,
   piece: Piece,
@@ -144,12 +147,18 @@ pub fn Planner.add(
   claim if (old self).is_waiting(piece.id) { @waits_as(old self, piece.id) }
 
   // If either the new copy or the one that it replaces is ordinary, so is the one that's kept.
-  claim if not is_spare or ((old @jobs).has(piece.id) and not (old self).has_spare(piece.id)) {
+  // During a wait, that shows only when the confirmation is overdue.
+  claim if (old self).is_waiting(piece.id) {
+    @jobs[piece.id].came_as_spare == (is_spare and (old @jobs)[piece.id].came_as_spare)
+  } else if not is_spare or ((old @jobs).has(piece.id) and not (old self).has_spare(piece.id)) {
     @jobs.has(piece.id) and not @has_spare(piece.id)
+  } else {
+    true
   }
 
   visited = Set.of(itinerary.map(leg => leg.from)).keys()
-  var job = Job { piece, stage: :unbooked(intended), came_as_spare: is_spare, visited }
+  hops = itinerary.size
+  var job = Job { piece, stage: :unbooked(intended), came_as_spare: is_spare, visited, hops }
   if @jobs.get(piece.id) is some(earlier) {
     if earlier.stage is :booked(_) and not earlier.is_spare() {
       // This copy may take a sooner route through a node where only the earlier one has been.
@@ -158,17 +167,29 @@ pub fn Planner.add(
         @is_upset = true
       }
 
-      @jobs[piece.id].visited = visited
+      edit kept = @jobs[piece.id]
+      kept.visited = visited
+      kept.hops = hops
+      kept.replaced_hops = none
       return
     }
 
-    job.other_plan = earlier.booked_route()?.legs else earlier.other_plan
-    if is_spare and earlier.may_be_ordinary() {
-      job.came_as_spare = false
-
-      // A spare that couldn't wait is still ordinary again when its confirmation is overdue.
-      if earlier.stage is not :waiting(_, _) { job.handover = earlier.handover }
+    if earlier.stage is :waiting(_, _) {
+      job.stage = earlier.stage
+      job.came_as_spare = is_spare and earlier.came_as_spare
+      job.handover = earlier.handover
+      job.sends = earlier.sends
+      job.other_plan = intended
+    } else {
+      job.other_plan = earlier.booked_route()?.legs else earlier.other_plan
+      if is_spare and earlier.may_be_ordinary() {
+        // A spare that couldn't wait is still ordinary again when its confirmation is overdue.
+        job.came_as_spare = false
+        job.handover = earlier.handover
+      }
     }
+
+    job.replaced_hops = job.handover?.hops
   }
 
   @remove(piece.id)
@@ -191,14 +212,40 @@ pub fn Planner.promote(edit self, id: PieceId) {
   @needs_review = true
 }
 
-pub fn Planner.remove(edit self, id: PieceId) {
-  if @jobs.get(id)?.stage is some(:booked(_)) {
-    @unbook(id)
-    @has_freed_room = true
-    @needs_review = true
+// The next holder has stored an earlier copy than this node now has. If this one took its place
+// while it was unconfirmed, it goes on only as a spare.
+pub fn Planner.confirm_earlier(edit self, id: PieceId, hops: Int) {
+  claim @jobs.has(id) == (old @jobs).has(id)
+  claim if (old @jobs).get(id) is some(job) and job.replaced_hops == hops {
+    @jobs[id].came_as_spare
+  } else {
+    identical(self, old self)
   }
 
+  if @jobs.get(id)?.replaced_hops != hops { return }
+  if not @jobs[id].is_spare() { @give_up_room(id) }
+  edit job = @jobs[id]
+  job.replaced_hops = none
+  job.came_as_spare = true
+
+  // If this copy has been sent too, the node goes by that latest handover.
+  if job.handover is some(handover) and handover.hops != hops { return }
+  if job.stage is :waiting(_, _) { job.stage = :unbooked(job.other_plan) }
+  job.handover = none
+  job.sends = 0
+  @needs_review = true
+}
+
+pub fn Planner.remove(edit self, id: PieceId) {
+  @give_up_room(id)
   _ = @jobs.swap_remove(id)
+}
+
+fn Planner.give_up_room(edit self, id: PieceId) {
+  if @jobs.get(id)?.stage is not some(:booked(_)) { return }
+  @unbook(id)
+  @has_freed_room = true
+  @needs_review = true
 }
 
 pub fn Planner.cancel(edit self, contact: ContactId) {
@@ -217,8 +264,9 @@ fn Planner.reconsider_waits(edit self, canceled: ContactId) {
 
   hopeless = awaited.filter(contact => @confirmation_due(contact) is none)
   for _, edit job in @jobs {
-    contact = job.handover?.contact else continue
-    if hopeless.has(contact) { job.handover = Handover { contact, due: none } }
+    handover = job.handover else continue
+    contact = handover.contact
+    if hopeless.has(contact) { job.handover = Handover { ..handover, due: none } }
     :waiting(_, fallback) = job.stage else continue
     if hopeless.has(contact) or fallback.any(leg => leg.id == canceled) {
       job.stage = :waiting(contact.arrives, [])
@@ -270,7 +318,7 @@ pub fn Planner.depart(edit self, contact: Contact) -> List<Departure> {
   pieces = @bookings.close(contact)
   if pieces.is_empty() { return [] }
 
-  handover = Handover { contact, due: @confirmation_due(contact) }
+  due = @confirmation_due(contact)
   @next_wait_ends = min(@next_wait_ends else contact.arrives, contact.arrives)
 
   var departures = List<Departure>()
@@ -289,7 +337,7 @@ pub fn Planner.depart(edit self, contact: Contact) -> List<Departure> {
 
     job.sends = if job.is_spare() { job.sends + 1 } else { 1 }
     job.stage = :waiting(contact.arrives, [])
-    job.handover = handover
+    job.handover = Handover { contact, hops: job.hops, due }
   }
 
   departures
@@ -520,7 +568,7 @@ fn Planner.plan(edit self, id: PieceId, now: Time) -> Decision? {
   @unbook(id)
   job = @jobs[id]
   route = @choose_route(job, @plan_to_keep(job, now), now)
-  cause = @cause_of_change(job, route)
+  cause = @cause_of_change(job, route, now)
   @jobs[id].other_plan = []
   if route is some(chosen) {
     @bookings.book(chosen.legs[0], job.piece)
@@ -634,10 +682,11 @@ fn Planner.choose_route(self, job: Job, planned: Route?, now: Time) -> Route? {
   if best is some(route) and route.arrives() < kept.arrives() { route } else { kept }
 }
 
-fn Planner.cause_of_change(self, job: Job, route: Route?) -> Cause? {
+fn Planner.cause_of_change(self, job: Job, route: Route?, now: Time) -> Cause? {
   match job.stage {
     :unbooked(intended) => {
-      if intended.is_empty() { return :new_scan }
+      // The last holder's plan may have left while a second copy was waiting.
+      if intended.is_empty() or intended[0].departs < now { return :new_scan }
       if route is some(chosen) and chosen.legs == intended { return none }
       if intended.first_where(leg => @canceled.has(leg.id)) is some(leg) { return :canceled(leg) }
       if intended.first_where(leg => not @can_carry(leg, job.piece)) is some(leg) {

@@ -220,6 +220,7 @@ test "a scan that comes back isn't a spare copy any more" {
   planner.add(scan(1, 6, deadline: 50), [])
   _ = planner.review(0)
   _ = planner.depart(early)
+  planner.remove(PieceId(1))  // Its confirmation comes with it.
   planner.add(scan(1, 6, deadline: 50), [])
   planner.add(scan(2, 6, deadline: 90), [])
   expect reviewed(edit planner, 20) == [(1, :new_scan, [2]), (2, :new_scan, none)]
@@ -375,7 +376,7 @@ test "a spare's arrival leaves an ordinary copy ordinary, even one that's strand
   if steps > 0 { _ = planner.review(0) }
   if steps > 1 { _ = planner.depart(early) }
   for id in 1..=2 { planner.add(scan(id, 6), [], is_spare: true) }
-  _ = planner.review(10)
+  _ = planner.review(if steps > 1 { slow_way_back.arrives } else { 10 })
   expect planner.jobs.all((_, job) => not job.is_spare())
 }
 
@@ -394,6 +395,60 @@ test "a spare's arrival neither brings forward nor calls off an overdue confirma
     (1, :reshared, none),
     (3, :reshared, [8]),
   ]
+}
+
+const eigg_to_canna = ferry(6, eigg, canna, 20, 21)
+
+// Piece 1 left on the early ferry, and a second copy has come during the wait, which lasts
+// until 45.
+fn with_second_copy(intended: [Contact], contacts: [Contact] = []) -> Planner {
+  var planner = planner_at_canna([early, late, slow_way_back, too_late] + contacts)
+  planner.add(scan(1, 6), [])
+  expect sent_on(edit planner, [early]) == [1]
+  planner.add(scan(1, 6), intended, is_spare: each(false, true), itinerary: [eigg_to_canna])
+  expect reviewed(edit planner, 21) == []
+  planner
+}
+
+test "a second copy waits until the confirmation is overdue, whatever other copy is confirmed" {
+  var planner = with_second_copy([late])
+  planner.confirm_earlier(PieceId(1), hops: 5)
+  expect reviewed(edit planner, 44) == []
+  expect reviewed(edit planner, 45) == [(1, :unconfirmed(early), [8])]
+  expect not planner.jobs[PieceId(1)].is_spare()
+}
+
+test "after the confirmation, a second copy is a spare with its last holder's plan, if that's left" {
+  now = each(30, 31)
+  var planner = with_second_copy([late])
+  planner.confirm_earlier(PieceId(1), hops: 0)
+  expect reviewed(edit planner, now) == if now == 30 { [] } else { [(1, :new_scan, [8])] }
+  expect reviewed(edit planner, 45) == [] and planner.jobs[PieceId(1)].is_spare()
+}
+
+test "a confirmation that comes late still makes the second copy give way" {
+  var planner = with_second_copy([])
+  _ = planner.review(45)
+  planner.add(scan(2, 6), [])
+  expect reviewed(edit planner, 46) == [(2, :new_scan, none)]
+  planner.confirm_earlier(PieceId(1), hops: 0)
+  expect reviewed(edit planner, 47) == [(2, :better_route, [8]), (1, :full(too_late), none)]
+}
+
+test "the first copy's confirmation doesn't end the wait for the second's" {
+  var planner = with_second_copy([])
+  expect sent_on(edit planner, [too_late]) == [1]
+  planner.confirm_earlier(PieceId(1), hops: 0)
+  expect reviewed(edit planner, 59) == []
+  expect reviewed(edit planner, 60) == [(1, :no_way_back(too_late), none)]
+}
+
+test "when a wait is over, a second copy doesn't leave its last holder's plan to go back" {
+  by_eigg = [ferry(3, canna, eigg, 46, 47), ferry(4, eigg, office, 47, 48)]
+  var planner = with_second_copy([too_late], by_eigg)
+  if each(false, true) { planner.confirm_earlier(PieceId(1), hops: 0) }
+  _ = planner.review(45)
+  expect booked_legs(planner, PieceId(1)) == [too_late]
 }
 
 test "a spare that's made ordinary takes the other spares' room" {
