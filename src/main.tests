@@ -1314,6 +1314,64 @@ test "a second copy goes on only as a spare once the first is confirmed" with sc
   })
 }
 
+test "a wait that a reduction ends doesn't cost another spare its route" with scenarios {
+  with_tool(() => {
+    result = run_command("", input: """
+      office O
+      relay A
+      ferry F1 A O 09:00 10:00 5MB
+      ferry F2 O A 13:00 14:00 5MB
+      radio R1 A O 11:00 11:10 1MB
+      radio R2 A O 15:00 15:10 800kB
+      scan S A 08:00 16:00 800kB
+      scan T A 08:00 17:00 900kB
+      lose F1 T
+      reduce R2 10:30 500kB
+      """)
+
+    expect result.exit_code == 0
+    expect result.stdout == """
+      S: 800kB, ready at A at 08:00, due by 16:00
+        Delivered on time, at 10:00
+        Itinerary
+          09:00 - 10:00  ferry F1  A to O
+        History
+          08:00  A plans F1, to arrive at 10:00
+
+      T: 900kB, ready at A at 08:00, due by 17:00
+        Delivered on time, at 11:10
+        Itinerary
+          11:00 - 11:10  radio R1  A to O
+        History
+          08:00  A plans F1, to arrive at 10:00
+          10:00  The handover on F1 fails
+          10:00  A can't wait for a confirmation of F1, and plans R1 for a spare copy, to arrive at 11:10
+
+      2 scans: 2 on time, 0 late, 0 not delivered
+
+      """
+  })
+}
+
+test "a spare that still fits on a reduced contact keeps its room, though a wait ends"
+    with scenarios {
+  with_tool(() => {
+    lines = """
+      split 400kB
+      ferry F1 A O 09:00 10:00 5MB
+      ferry F2 O A 11:00 14:00 5MB
+      ferry F3 A O 11:00 12:00 5MB
+      radio R1 A O 15:00 15:10 1MB
+      scan S A 08:00 16:00 800kB
+      scan T A 10:30 17:00 300kB
+      lose F3
+      """
+
+    result = run_lines("{lines}\nreduce R1 13:00 600kB")
+    expect result.exit_code == 0 and result == run_lines(lines)
+  })
+}
+
 test "a scan that's made at the office is delivered at once" with scenarios {
   with_tool(() => {
     expect run_lines("scan S O 07:00 07:00 1kB").stdout.contains("Delivered on time, at 07:00")
