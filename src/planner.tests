@@ -853,3 +853,51 @@ test "a reduction puts back no scan that fits after those that come before it" (
 
   expect planner.depart(contact).sum(departure => departure.piece.size) <= capacity
 }
+
+test "a reduction that leaves room for every booking changes no plan, whatever waits it ends" (
+  seed: u32,
+) {
+  var rng = random.new(seed)
+
+  // A confirmation of the first ferry is due at 15, so only the later contacts let a sender wait.
+  first = ferry(20, canna, office, 0, 1, capacity: 100)
+  contacts = List.filled_by(6, at => {
+    ferry(at, canna, office, 6 + 3 * at, 7 + 3 * at, rng.between(2, 6))
+  })
+
+  var planner = planner_at_canna([first, ferry(21, office, canna, 14, 15)] + contacts)
+  for id in 0..6 {
+    planner.add(scan(id, rng.between(1, 4), rng.between(10, 25)), [])
+  }
+
+  _ = sent_on(edit planner, [first])
+  var unreduced = copy contacts
+  for now in 1..15 {
+    if rng.chance(0.3) {
+      planner.add(scan(10 + now, rng.between(1, 4), 30), [], rng.chance(0.7))
+    }
+
+    _ = planner.review(now)
+    unreduced.retain(contact => contact.departs >= now)
+    if not unreduced.is_empty() and rng.chance(0.5) {
+      contact = unreduced.remove(rng.below(unreduced.size))
+      booked = contact.capacity - planner.bookings.room_on(contact)
+      before = copy planner
+      if booked < contact.capacity {
+        planner.reduce(contact, rng.between(booked, contact.capacity - 1))
+      }
+
+      for decision in planner.review(now) {
+        expect before.jobs[decision.piece.id].stage is :waiting(_, _)
+      }
+
+      for id, job in before.jobs {
+        if job.stage is :booked(route) { expect booked_legs(planner, id) == route.legs }
+      }
+    }
+
+    for contact in contacts.filter(contact => contact.departs == now) {
+      _ = planner.depart(contact)
+    }
+  }
+}
