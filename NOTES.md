@@ -85,7 +85,10 @@ Each piece of a cut scan follows every rule for a scan, here and below, on its o
   it's large enough and not known to be canceled, however it's booked. A route now has to fit the
   piece, but a route after the wait has to fit the whole scan. If the spare hasn't left when the
   confirmation is overdue, the scan is planned again as an ordinary one.
-- A reduction can end a wait in that way, in the minute that it's learned.
+- A reduction can end a wait in that way, in the minute that it's learned. If the wait would have gone
+  on but for that minute's reductions, the spare takes its turn after the node's other spares until it
+  next leaves, even if a second copy comes. Among such spares, the one whose wait ended earlier goes
+  first, and a tie goes by the spares' usual order.
 - Once a spare leaves, its sender goes by that latest handover, under the same rules.
 - A copy that leaves as a spare is a spare at every later holder, also after an overdue confirmation
   there. The office takes delivery of a spare as of any copy.

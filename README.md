@@ -53,7 +53,8 @@ still make some scan later.
 With a `reduce` line, a contact's capacity drops and only its sender finds out, so other nodes may still
 send scans its way. Booked scans keep their routes as long as they all fit. If they don't, spares give
 way first, and then the least urgent scans that don't fit. Those are planned again, as after a
-cancellation: "A has no room on R1, and plans R2, to arrive at 23:10".
+cancellation: "A has no room on R1, and plans R2, to arrive at 23:10". A reduction can also end a
+sender's wait, and that spare then takes its turn after the node's other spares.
 
 ## Scenarios
 
@@ -101,8 +102,8 @@ right time. A scan that travels whole counts as one piece.
 - Only a contact's sender goes by its reduced capacity, and only from the time on the `reduce` line.
   Otherwise nodes go by the timetable.
 - Booked scans should keep their routes if they all still fit on a reduced contact. That's proved only
-  for the moment when the sender learns of the reduction, and not for the planning that may follow in
-  the same minute. That planning can still take a spare copy's route, as REVIEWS.md shows.
+  for the moment when the sender learns of the reduction, and only tested for the planning that may
+  follow in the same minute.
 - If they don't all fit, each piece that's picked to give way is too large for the room that's left.
   Which are picked, and that the others keep their room, are only tested.
 - A node counts each plan for a cut scan against the plan's later legs, and its count for one scan
@@ -146,7 +147,8 @@ Most of these are compared with slow models, on generated timetables.
 - A booked scan keeps its route or gets a sooner one, unless a leg is canceled, it's a spare copy, its
   node reshares or a reduction leaves it no room.
 - A reduction changes nothing before its time, or at other nodes before its sender acts on it. One that
-  takes no room that could be used adds no line to any scan's history, and leads to no resharing.
+  takes no room that could be used adds no line to any scan's history, and leads to no resharing. A
+  spare whose wait it has ended goes after the others.
 - A node reshares whenever it should, gives each piece the route that NOTES.md says, and reports each
   change.
 - A spare stays a spare at later holders until an ordinary copy reaches them, and never makes an

@@ -170,7 +170,7 @@ fn Network.perform(edit self, step: Step, now: Time) {
     :post(notice) => @tell(notice.node, now, :canceled(notice.contact))
     :miss(contact) => @tell(contact.from, now, :canceled(contact.id))
     :reduce(Reduction { contact, capacity, .. }) => {
-      @visit(contact.from, now, node => node.reduce(contact, capacity))
+      @visit(contact.from, now, node => node.reduce(contact, capacity, now))
     }
     :review_if_upset(id) => @visit(id, now, node => node.review_if_upset(now))
     :review => for at in 0..@nodes.size { @visit(NodeId(at), now, node => node.review(now)) }

@@ -112,7 +112,7 @@ pub fn Node.hear(edit self, news: News) {
 }
 
 // One of this node's contacts can carry only this much. That isn't news to be passed on.
-pub fn Node.reduce(edit self, contact: Contact, capacity: ByteCount) {
+pub fn Node.reduce(edit self, contact: Contact, capacity: ByteCount, now: Time) {
   claim @reduced().get(contact) == capacity
   claim every other: Contact {
     other == contact or @reduced().get(other) == (old self).reduced().get(other)
@@ -120,7 +120,7 @@ pub fn Node.reduce(edit self, contact: Contact, capacity: ByteCount) {
 
   claim identical(@custody, old @custody) and identical(@news, old @news)
 
-  @planner.reduce(contact, capacity)
+  @planner.reduce(contact, capacity, now)
   @log.push(:heard_reduced(contact.id, capacity))
 }
 

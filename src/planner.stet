@@ -44,6 +44,7 @@ type Job {
   came_as_spare: Bool,
   handover: Handover? = none,  // The latest one, until its confirmation is overdue.
   sends: Int = 0,              // How often it has left since it was last planned as ordinary.
+  cut_short_at: Time? = none,  // When a reduction ended its wait, if it hasn't left since.
   visited: List<NodeId>,       // Where this copy has already been.
   hops: Int,
   replaced_hops: Int? = none,  // Those of an unconfirmed copy whose place this one has taken.
@@ -59,6 +60,12 @@ fn Job.is_spare(self) -> Bool { @came_as_spare or @handover is not none }
 // It's ordinary, or will be if its confirmation is overdue.
 fn Job.may_be_ordinary(self) -> Bool {
   not @came_as_spare and not (@handover is some(handover) and handover.due is none)
+}
+
+// Spares take turns for room. Those whose waits a reduction has ended come after the rest, so that
+// it costs no other spare its route.
+fn Job.turn(self) -> (Bool, Time, Int, Time, PieceId) {
+  (@cut_short_at is not none, @cut_short_at else 0, @sends, @piece.scan.deadline, @piece.id)
 }
 
 fn Job.intended(self) -> List<Contact> {
@@ -88,6 +95,7 @@ pub data Departure { piece: Piece, onward: List<Contact>, is_spare: Bool }
 pub type Planner {
   timetable: Frozen<Timetable>,
   canceled: Set<ContactId> = Set(),
+  reduced_at: Map<ContactId, Time> = Map(),
   bookings: Bookings,
   later_legs: LaterLegs = LaterLegs(),
   jobs: Map<PieceId, Job> = Map(),
@@ -190,6 +198,7 @@ pub fn Planner.add(
     }
 
     job.replaced_hops = job.handover?.hops
+    job.cut_short_at = earlier.cut_short_at
   }
 
   @remove(piece.id)
@@ -275,7 +284,7 @@ fn Planner.reconsider_waits(edit self, canceled: ContactId) {
 }
 
 // One of this node's contacts can carry only this much. Plans that still fit are left alone.
-pub fn Planner.reduce(edit self, contact: Contact, capacity: ByteCount) {
+pub fn Planner.reduce(edit self, contact: Contact, capacity: ByteCount, now: Time) {
   claim @capacity_of(contact) == capacity
 
   // If all that's booked still fits, every route is kept, and there's no new reason to reshare.
@@ -290,6 +299,7 @@ pub fn Planner.reduce(edit self, contact: Contact, capacity: ByteCount) {
     (job.is_spare() or job.has_canceled_leg(@canceled), piece.scan.deadline, piece.id)
   })
 
+  @reduced_at[contact.id] = now
   for piece in left_out {
     @drop_route(piece.id)
     @is_upset = true
@@ -336,6 +346,7 @@ pub fn Planner.depart(edit self, contact: Contact) -> List<Departure> {
     }
 
     job.sends = if job.is_spare() { job.sends + 1 } else { 1 }
+    job.cut_short_at = none
     job.stage = :waiting(contact.arrives, [])
     job.handover = Handover { contact, hops: job.hops, due }
   }
@@ -400,8 +411,25 @@ fn Planner.review_wait(edit self, id: PieceId, now: Time) {
     job.stage = :done_waiting(:unconfirmed(handover.contact), job.intended())
     job.handover = none
   } else {
-    @jobs[id].stage = @wait_or_not(@jobs[id].piece, handover, now)
+    piece = @jobs[id].piece
+    @jobs[id].stage = @wait_or_not(piece, handover, now)
+    if @jobs[id].stage is :done_waiting(_, _) and @is_cut_short(piece.scan, handover, now) {
+      @jobs[id].cut_short_at = now
+    }
   }
+}
+
+// Whether a wait that has just ended would have gone on, but for this minute's reductions.
+fn Planner.is_cut_short(self, scan: Scan, handover: Handover, now: Time) -> Bool {
+  if @reduced_at.is_empty() { return false }
+  due = handover.due else return false
+  fallback = earliest_route(@timetable.value, @bookings.owner, due, @timetable.office, leg => {
+    is_just_reduced = @reduced_at.get(leg.id) == now
+    capacity = if is_just_reduced { leg.capacity } else { @bookings.capacity_of(leg) }
+    not @canceled.has(leg.id) and scan.size <= capacity
+  })
+
+  fallback is some(route) and route.arrives() <= scan.deadline
 }
 
 // Every piece of the scan may have been lost, so a route after the wait has to fit them all.
@@ -462,7 +490,7 @@ fn Planner.ready_pieces(self) -> (List<PieceId>, List<PieceId>) {
   }
 
   queue.sort_by(id => (@jobs[id].piece.scan.deadline, id))
-  spares.sort_by(id => (@jobs[id].sends, @jobs[id].piece.scan.deadline, id))
+  spares.sort_by(id => @jobs[id].turn())
   (queue, spares)
 }
 

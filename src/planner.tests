@@ -316,7 +316,7 @@ fn with_fallback(contacts: [Contact]) -> Planner {
 
 test "a sender stops waiting when a reduction leaves its fallback too small for the whole scan" {
   var planner = with_fallback([])
-  planner.reduce(too_late, 5)
+  planner.reduce(too_late, 5, 21)
   expect reviewed(edit planner, 21)
     == [(10, :cannot_wait(early), [2]), (11, :cannot_wait(early), [2])]
 }
@@ -324,18 +324,83 @@ test "a sender stops waiting when a reduction leaves its fallback too small for 
 test "a sender goes on waiting if the scan still fits its fallback, or until it has no other" {
   other = ferry(7, canna, office, 55, 65)
   var planner = with_fallback([other])
-  planner.reduce(too_late, each(6, 5))
+  planner.reduce(too_late, each(6, 5), 21)
   expect reviewed(edit planner, 21) == []
   has_lost_first = planner.bookings.capacity_of(too_late) < 6
-  planner.reduce(other, 0)
+  planner.reduce(other, 0, 22)
   expect planner.review(22).size == if has_lost_first { 2 } else { 0 }
 }
 
 test "a sender goes on waiting if a reduction takes its last chance to be on time" {
   var planner = in_a_hurry([too_late])
-  planner.reduce(late, 5)
+  planner.reduce(late, 5, 20)
   expect reviewed(edit planner, 20) == []
   expect reviewed(edit planner, 45) == [(1, :unconfirmed(early), [8])]
+}
+
+const last_chance = ferry(7, canna, office, 55, 65, capacity: 6)
+const wide = Contact { ..late, capacity: 12 }
+
+// Pieces 1 and 2 have left. The first can wait, by `too_late` or `last_chance`. The second is less
+// urgent but too large for those, so its spare will want the wide ferry, which can't take both.
+fn with_rival_spare() -> Planner {
+  roomy = Contact { ..early, capacity: 20 }
+  var planner = planner_at_canna([roomy, wide, slow_way_back, too_late, last_chance])
+  planner.add(scan(1, 6, deadline: 70), [])
+  planner.add(scan(2, 11, deadline: 80), [])
+  expect sent_on(edit planner, [roomy]) == [1, 2]
+  planner
+}
+
+test "a spare goes last if its wait would have gone on but for that minute's reduction" {
+  var planner = with_rival_spare()
+  now = each(20, 21)
+  _ = planner.review(now - 1)
+  if each(false, true) { planner.cancel(too_late.id) } else { planner.reduce(too_late, 0, now) }
+  planner.reduce(last_chance, 5, now)
+  _ = planner.review(now)
+  if each(false, true) { planner.add(scan(1, 6, deadline: 70), [], is_spare: true) }
+  expect sent_on(edit planner, [wide]) == [2]
+}
+
+test "a spare has its usual turn if a reduction came earlier, or made no difference" {
+  var planner = with_rival_spare()
+  learned = each(19, 20)
+  planner.reduce(last_chance, 5, learned)
+  if learned == 20 { planner.cancel(last_chance.id) }
+  planner.cancel(too_late.id)
+  _ = planner.review(20)
+  expect sent_on(edit planner, [wide]) == [1]
+}
+
+test "of the spares whose waits reductions have ended, the first to end goes first" {
+  is_same_minute = each(false, true)
+  narrow = Contact { ..late, capacity: 6 }
+  small = Contact { ..last_chance, capacity: 4 }
+  var planner = planner_at_canna([early, narrow, slow_way_back, too_late, small])
+  planner.add(scan(1, 4, deadline: 70), [])
+  planner.add(scan(2, 6, deadline: 80), [])
+  expect sent_on(edit planner, [early]) == [1, 2] and reviewed(edit planner, 20) == []
+
+  // Only piece 1 still fits the last chance, until that's reduced too.
+  planner.reduce(too_late, 0, if is_same_minute { 22 } else { 21 })
+  if not is_same_minute { _ = planner.review(21) }
+  planner.reduce(small, 0, 22)
+  _ = planner.review(22)
+  expect sent_on(edit planner, [narrow]) == if is_same_minute { [1] } else { [2] }
+}
+
+test "a spare that a reduction has put last has its usual turn once it has left" {
+  windows = List.filled_by(4, at => ferry(10 + at, canna, office, 22 + 2 * at, 23 + 2 * at))
+  var planner = planner_at_canna([early, slow_way_back, too_late] + windows)
+  planner.add(scan(1, 6, deadline: 70), [])
+  expect sent_on(edit planner, [early]) == [1] and reviewed(edit planner, 20) == []
+  planner.reduce(too_late, 0, 21)
+  expect sent_on(edit planner, windows[..1]) == [1]
+  planner.add(scan(2, 6, deadline: 70), [], is_spare: true)
+
+  // Each has then been sent twice, so the tie goes to the first.
+  expect sent_on(edit planner, windows[1..]) == [2, 2, 1]
 }
 
 test "spare copies that can't wait take turns too" {
@@ -522,7 +587,7 @@ test "a reduction leaves the scans that fit alone, and later ones go by it" {
   planner.add(scan(1, 4), [])
   planner.add(scan(2, 2), [], is_spare: true)
   _ = planner.review(0)
-  planner.reduce(early, 6)
+  planner.reduce(early, 6, 1)
   expect not planner.is_upset and reviewed(edit planner, 1) == []
   planner.add(scan(3, 3), [early])
   expect reviewed(edit planner, 2) == [(3, :full(early), [2])]
@@ -536,7 +601,7 @@ test "when the bookings no longer fit, spares give way first, and then the least
   _ = planner.review(0)
   planner.add(scan(3, 3, deadline: 50), [])
   _ = planner.review(1)
-  planner.reduce(early, 3)
+  planner.reduce(early, 3, 2)
   expect reviewed(edit planner, 2) == [(1, :full(early), [2]), (2, :full(early), [2])]
   expect sent_on(edit planner, [early]) == [3]
 }
@@ -546,7 +611,7 @@ test "room that's left on a reduced contact goes to a scan that didn't fit befor
   planner.add(scan(1, 8), [])
   planner.add(scan(2, 4), [])
   _ = planner.review(0)
-  planner.reduce(early, 5)
+  planner.reduce(early, 5, 1)
   expect reviewed(edit planner, 1)
     == [(1, :full(early), none), (2, :better_route, [1]), (1, :better_route, [2])]
 }
@@ -558,14 +623,14 @@ test "a scan that has just lost a later leg doesn't push another off a reduced c
   planner.add(scan(2, 4, deadline: 90), [])
   _ = planner.review(0)
   planner.cancel(narrow_leg.id)
-  planner.reduce(first_window, 4)
+  planner.reduce(first_window, 4, 1)
   expect reviewed(edit planner, 1) == [(1, :canceled(narrow_leg), [2])]
 }
 
 test "a piece that a reduction leaves out no longer counts on its later leg" {
   var planner = with_narrow_leg()
-  planner.reduce(first_window, 0)
-  planner.reduce(second_window, 2)
+  planner.reduce(first_window, 0, 0)
+  planner.reduce(second_window, 2, 0)
   _ = planner.review(0)
   expect planner.later_legs.room_on(narrow_leg, ScanId(1)) == 3
 }
@@ -579,7 +644,7 @@ fn swap_in(edit planner: Planner, item: Piece, is_spare: Bool = false, itinerary
 fn learn_reductions(edit planner: Planner, reductions: [Reduction], now: Time) {
   for reduction in reductions {
     if reduction.contact.from == canna and reduction.time == now {
-      planner.reduce(reduction.contact, reduction.capacity)
+      planner.reduce(reduction.contact, reduction.capacity, now)
     }
   }
 }
@@ -838,7 +903,7 @@ test "a reduction puts back no scan that fits after those that come before it" (
     none
   })
 
-  planner.reduce(contact, capacity)
+  planner.reduce(contact, capacity, 0)
   decisions = planner.review(0)
   if on_board.sum(job => job.piece.size) <= capacity {
     expect decisions == [] and planner.jobs == before.jobs
@@ -884,7 +949,7 @@ test "a reduction that leaves room for every booking changes no plan, whatever w
       booked = contact.capacity - planner.bookings.room_on(contact)
       before = copy planner
       if booked < contact.capacity {
-        planner.reduce(contact, rng.between(booked, contact.capacity - 1))
+        planner.reduce(contact, rng.between(booked, contact.capacity - 1), now)
       }
 
       for decision in planner.review(now) {

@@ -150,7 +150,7 @@ test "a node reshares just as the model does, and says what has changed" (seed: 
     }
 
     for reduction in reductions.filter(reduction => reduction.time == now) {
-      planner.reduce(reduction.contact, reduction.capacity)
+      planner.reduce(reduction.contact, reduction.capacity, now)
       model.reduced[reduction.contact] = reduction.capacity
     }
 
@@ -222,7 +222,7 @@ test "a reduction is a reason to reshare only if it costs an ordinary scan its b
 
   // Scan 4 can no longer take scan 1's room, so a try would now save scan 5.
   _ = planner.depart(first)
-  planner.reduce(second, capacity)
+  planner.reduce(second, capacity, 11)
   expect planner.review(11).any(decision => decision.cause is :reshared)
     == (capacity == 6 and not is_spare)
 }
