@@ -1372,6 +1372,19 @@ test "a spare that still fits on a reduced contact keeps its room, though a wait
   })
 }
 
+test "a size with no unit is refused at its own line" with scenarios {
+  with_tool(() => {
+    result = run_command("", input: """
+      office O
+      relay A
+      radio R1 A O 21:00 21:10 500kB
+      scan S A 18:00 23:00 800
+      """)
+
+    expect result == refusal("line 4: expected a size such as 400kB, not 800")
+  })
+}
+
 test "a scan that's made at the office is delivered at once" with scenarios {
   with_tool(() => {
     expect run_lines("scan S O 07:00 07:00 1kB").stdout.contains("Delivered on time, at 07:00")
