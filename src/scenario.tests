@@ -180,6 +180,18 @@ test complaint {
   "lose-reply F"                  => "only a radio window has a reply, and F is a ferry"
 }
 
+test "no kind of line takes a number with no unit for a size" (number: u32) {
+  line = each(
+    "split",
+    "ferry G A O 08:00 09:00",
+    "radio G A O 08:00 09:00",
+    "scan S A 08:00 09:00",
+    "reduce F 07:00",
+  )
+
+  expect complaint("{line} {number}") == "expected a size such as 400kB, not {number}"
+}
+
 // 5,000 ferries and 5,000 radio windows, of which the first ferry is canceled.
 fn with_losses(chance: Percent) -> Scenario {
   var world = parse("office O\nrelay A\nferry F A O 08:00 09:00 1MB\ncancel F")

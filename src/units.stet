@@ -49,6 +49,8 @@ pub fn format_delay(minutes: Int) -> Text {
 
 // Reads a size such as "400kB". A number with no unit is in bytes.
 pub fn parse_size(text: Str) -> ByteCount? {
+  claim result is none or any unit in Unit.all { text.ends_with(unit.symbol) }
+
   for unit in Unit.all {
     digits = text.strip_suffix(unit.symbol) else continue
     return ByteCount.of(try (try parse_count(digits)).checked_mul(unit.factor))
