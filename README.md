@@ -59,7 +59,8 @@ sender's wait, and that spare then takes its turn after the node's other spares.
 ## Scenarios
 
 Lines may come in any order, and `#` begins a comment. A time is `08:30`, or `08:30+1` for the next
-day. A size is a whole number of `B`, `kB`, `MB` or `GB`, in powers of 1,000.
+day. A size is a whole number of `B`, `kB`, `MB` or `GB`, in powers of 1,000. A number with no
+unit is bad input, even 0.
 
 | Line | Meaning |
 |-|-|
@@ -82,10 +83,11 @@ and custody. src/network.stet is the simulated network. NOTES.md has the choices
 
 ## What's proved
 
-The proofs are about runs that finish, and start from the scenario once it has been read. It's only
+The proofs are about runs that finish, and all but the first start from the scenario once it has been read. It's only
 tested that a run takes its events in time order, and gives each node the scenario's timetable and the
 right time. A scan that travels whole counts as one piece.
 
+- A size is read only if it ends in a unit. That every kind of line reads it that way is only tested.
 - Cutting a scan gives pieces of the size that's asked for, but for the last, and they add up to it.
 - No piece is ever lost. Whatever is canceled or fails, some node holds each piece from when it's made
   to the end of the run. That doesn't mean that it reaches the office.

@@ -1133,7 +1133,7 @@ test "a reduction that upsets no plan doesn't bring any node's planning forward"
 
     unreduced = run_lines(lines)
     expect unreduced.stdout.contains("10:30  piece 2     A sees a better route")
-    expect run_lines("{lines}\nreduce {each("F4 10:15 999", "F5 10:15 8kB")}").stdout
+    expect run_lines("{lines}\nreduce {each("F4 10:15 999B", "F5 10:15 8kB")}").stdout
       .contains("10:30  piece 2     A sees a better route")
   })
 }

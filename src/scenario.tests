@@ -7,7 +7,7 @@ test "every kind of line is read, in any order" {
     ferry F1 Canna Rum 08:00 09:30 5MB
     relay Canna Rum
 
-    radio R1 Rum Mallaig 23:58 00:03+1 0
+    radio R1 Rum Mallaig 23:58 00:03+1 0B
     scan Canna-1 Canna 07:30 18:00 400kB
     cancel R1
     lose F1
@@ -81,13 +81,13 @@ fn piece_sizes(split: Str, sizes: [Str]) -> List<List<Int>> {
 }
 
 test "only a larger scan is cut, and its last piece has what remains" {
-  expect piece_sizes("4", ["9", "3", "8", "4", "5"]) == [[4, 4, 1], [3], [4, 4], [4], [4, 1]]
-  expect piece_sizes("{Int.max_value() - 1}", ["{Int.max_value()}"]) == [[Int.max_value() - 1, 1]]
+  expect piece_sizes("4B", ["9B", "3B", "8B", "4B", "5B"]) == [[4, 4, 1], [3], [4, 4], [4], [4, 1]]
+  expect piece_sizes("{Int.max_value() - 1}B", ["{Int.max_value()}B"]) == [[Int.max_value() - 1, 1]]
 }
 
 test "a scan may have 1,000 pieces, and no more" {
   expect piece_sizes("1kB", ["1MB"]) == [List.filled(1000, 1000)]
-  expect piece_sizes("1kB", ["1MB", each("1000001", "9000000000GB")]) fails ScenarioError {
+  expect piece_sizes("1kB", ["1MB", each("1000001B", "9000000000GB")]) fails ScenarioError {
     line_number: 3,
     message: "a scan can't have over 1,000 pieces",
   }
@@ -161,7 +161,7 @@ test complaint {
   "ferry G A O 08:00 08:00 1MB"   => "a contact has to end after it starts (01:00+1 is on the next day)"
   "ferry G A O 8am 09:00 1MB"     => "expected a time such as 08:30+1, not 8am"
   "ferry G A O 08:00 09:00 1.5MB" => "expected a size such as 400kB, not 1.5MB"
-  "scan S A 08:00 09:00 0"        => "a scan can't be empty"
+  "scan S A 08:00 09:00 0B"       => "a scan can't be empty"
   "split 0kB"                     => "a piece can't be empty"
   "split"                         => "expected split SIZE"
   "split half"                    => "expected a size such as 400kB, not half"
@@ -171,9 +171,9 @@ test complaint {
   "reduce F 08:01 1kB"            => "F can't be reduced after 08:00"
   "reduce F 07:00 1000kB"         => "F has to be reduced to less than 1MB"
   "reduce F 07:00 2MB"            => "F has to be reduced to less than 1MB"
-  "reduce F 08:00 999999"         => "accepted"
+  "reduce F 08:00 999999B"        => "accepted"
   "reduce F 7am 1kB"              => "expected a time such as 08:30+1, not 7am"
-  "reduce F 07:00 -1"             => "expected a size such as 400kB, not -1"
+  "reduce F 07:00 -1B"            => "expected a size such as 400kB, not -1B"
   "reduce F 1kB"                  => "expected reduce CONTACT TIME CAPACITY"
   "lose F S"                      => "there's no scan named S"
   "lose F S 1 2"                  => "expected lose CONTACT [SCAN [PIECE]]"

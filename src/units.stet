@@ -47,7 +47,7 @@ pub fn format_delay(minutes: Int) -> Text {
   if hours == 0 { "{rest} min" } else if rest == 0 { "{hours} h" } else { "{hours} h {rest} min" }
 }
 
-// Reads a size such as "400kB". A number with no unit is in bytes.
+// Reads a size such as "400kB". Even 0 needs a unit.
 pub fn parse_size(text: Str) -> ByteCount? {
   claim result is none or any unit in Unit.all { text.ends_with(unit.symbol) }
 
@@ -56,7 +56,7 @@ pub fn parse_size(text: Str) -> ByteCount? {
     return ByteCount.of(try (try parse_count(digits)).checked_mul(unit.factor))
   }
 
-  ByteCount.of(try parse_count(text))
+  none
 }
 
 pub fn format_size(size: ByteCount) -> Text {

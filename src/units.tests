@@ -14,8 +14,9 @@ test parse_time {
 }
 
 test parse_size {
-  "0"                     => 0
-  "512"                   => 512
+  "0"                     => none
+  "512"                   => none
+  "0B"                    => 0
   "512B"                  => 512
   "400kB"                 => 400_000
   "5MB"                   => 5_000_000
@@ -25,7 +26,7 @@ test parse_size {
   "-1kB"                  => none
   "5KB"                   => none
   "9223372036854775807kB" => none
-  "9223372036854775808"   => none
+  "9223372036854775808B"  => none
 }
 
 test format_size {
