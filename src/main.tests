@@ -1385,6 +1385,110 @@ test "a size with no unit is refused at its own line" with scenarios {
   })
 }
 
+test "a scan that's made at the office doesn't decide which scan a relay saves" with scenarios {
+  with_tool(() => {
+    result = run_command("", input: """
+      office O
+      relay A B
+      split 600kB
+      ferry F1 A O 07:00 08:00 700kB
+      ferry F2 A B 10:00 10:45 100kB
+      ferry F3 B O 11:00 12:00 100kB
+      ferry F4 A O 10:00 11:00 600kB
+      radio R1 A O 10:50 11:10 300kB
+      radio R2 A O 13:00 13:10 250kB
+      scan P A 06:00 23:00 700kB
+      scan V A 08:10 12:00 600kB
+      scan W A 08:20 14:00 250kB
+      scan S A 08:30 11:30 300kB
+      scan U A 10:30 14:00 250kB
+      scan X O 10:15 23:00 1kB
+      """)
+
+    expect result.exit_code == 1
+    expect result.stdout == """
+      P: 700kB in 2 pieces, ready at A at 06:00, due by 23:00
+        Delivered on time, at 08:00
+        Itinerary of pieces 1-2
+          07:00 - 08:00  ferry F1  A to O
+        History
+          06:00  pieces 1-2  A plans F1, to arrive at 08:00
+
+      V: 600kB, ready at A at 08:10, due by 12:00
+        Delivered on time, at 11:00
+        Itinerary
+          10:00 - 11:00  ferry F4  A to O
+        History
+          08:10  A plans F4, to arrive at 11:00
+
+      W: 250kB, ready at A at 08:20, due by 14:00
+        Delivered on time, at 11:10
+        Itinerary
+          10:50 - 11:10  radio R1  A to O
+        History
+          08:20  A plans R1, to arrive at 11:10
+
+      S: 300kB, ready at A at 08:30, due by 11:30
+        MISSED DEADLINE: not delivered, and still held at A
+        History
+          08:30  A has no route
+
+      U: 250kB, ready at A at 10:30, due by 14:00
+        Delivered on time, at 13:10
+        Itinerary
+          13:00 - 13:10  radio R2  A to O
+        History
+          10:30  A plans R2, to arrive at 13:10
+
+      X: 1kB, ready at O at 10:15, due by 23:00
+        Delivered on time, at 10:15
+
+      6 scans: 5 on time, 0 late, 1 not delivered
+
+      """
+  })
+}
+
+test "when a spare piece leaves, the others are planned again in the next minute" with scenarios {
+  with_tool(() => {
+    result = run_command("", input: """
+      office O
+      relay A B
+      split 400kB
+      ferry F1 A O 07:00 08:00 1MB
+      lose F1
+      radio R1 A B 10:00 10:10 400kB
+      radio R2 A B 11:00 11:10 400kB
+      ferry F2 B O 12:00 13:00 400kB
+      ferry F3 B O 15:00 16:00 400kB
+      scan P A 06:00 18:00 800kB
+      """)
+
+    expect result.exit_code == 0
+    expect result.stdout == """
+      P: 800kB in 2 pieces, ready at A at 06:00, due by 18:00
+        Delivered on time, at 16:00
+        Itinerary of piece 1
+          10:00 - 10:10  radio R1  A to B
+          12:00 - 13:00  ferry F2  B to O
+        Itinerary of piece 2
+          11:00 - 11:10  radio R2  A to B
+          15:00 - 16:00  ferry F3  B to O
+        History
+          06:00  pieces 1-2  A plans F1, to arrive at 08:00
+          08:00  piece 1     The handover on F1 fails
+          08:00  piece 1     A can't get a confirmation of F1, and plans R1 > F2 for a spare copy, to arrive at 13:00
+          08:00  piece 2     The handover on F1 fails
+          08:00  piece 2     A can't get a confirmation of F1, and plans R2 > F3 for a spare copy, to arrive at 16:00
+          10:01  piece 2     A sees a better route, and plans R2 > F2 for a spare copy, to arrive at 13:00
+          11:10  piece 2     B has no room on F2, and plans F3 for a spare copy, to arrive at 16:00
+
+      1 scan: 1 on time, 0 late, 0 not delivered
+
+      """
+  })
+}
+
 test "a scan that's made at the office is delivered at once" with scenarios {
   with_tool(() => {
     expect run_lines("scan S O 07:00 07:00 1kB").stdout.contains("Delivered on time, at 07:00")
