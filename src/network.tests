@@ -450,6 +450,14 @@ fn doubled(take world: Scenario) -> Scenario {
   }
 
   for edit notice in world.notices { notice.time *= 2 }
+  for edit reduction in world.reductions {
+    reduction = Reduction {
+      contact: world.contacts[Int(reduction.contact.id)],
+      time: reduction.time * 2,
+      capacity: reduction.capacity * 2,
+    }
+  }
+
   world
 }
 
@@ -461,4 +469,25 @@ test "reductions that take no room that could be used change nothing, even in a 
   world.reductions = some_reductions(world.contacts, seed)
     .map(reduction => Reduction { ..reduction, capacity: reduction.contact.capacity - 1 })
   expect effects(world) == unreduced
+}
+
+test "nothing that a node does depends on events that never reach it" (seed: u32) {
+  var world = doubled(each_world(seed))
+  quiet = run(world).records
+
+  // Something now happens in every minute, but only at the office.
+  first = pieces_of(world).size
+  for time in 0..60 {
+    whole = samples.scan(first + time, 1)
+    world.submissions.push(Submission {
+      scan: whole.scan,
+      pieces: [whole],
+      origin: office,
+      ready: time,
+    })
+  }
+
+  expect quiet == run(world).records.filter(
+    record => not (record.happening is :logged(_, :delivered(held)) and Int(held.piece.id) >= first)
+  )
 }

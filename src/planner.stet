@@ -325,6 +325,9 @@ pub fn Planner.reduce(edit self, contact: Contact, capacity: ByteCount, now: Tim
 pub fn Planner.depart(edit self, contact: Contact) -> List<Departure> {
   claim result.sum(departure => departure.piece.size) <= (old self).capacity_of(contact)
 
+  // No departure is a reason to try resharing.
+  claim @needs_review == old @needs_review
+
   pieces = @bookings.close(contact)
   if pieces.is_empty() { return [] }
 
