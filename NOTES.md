@@ -30,6 +30,7 @@ Each piece of a cut scan follows every rule for a scan, here and below, on its o
 12. The rules for reductions change nothing in a scenario with no `reduce` line.
 13. A node never gives up an open, on-time route for one that takes the copy back where it has been.
 14. A second copy's arrival never cuts a wait short, and no scan is lost by that.
+15. What a node does, and when, depends only on its timetable and what has reached it.
 
 ## Other rules
 - A scan can leave in the minute that it's made or arrives, and is on time in its deadline's minute.
@@ -42,7 +43,7 @@ Each piece of a cut scan follows every rule for a scan, here and below, on its o
 - A node can't see other nodes' bookings, and doesn't count one scan against another on a later leg.
 - A node never plans more of one scan on a later leg than that can carry. It counts, once each, the
   pieces that it plans that way, and those that it has ever sent that way as ordinary copies. So a
-  spare's plan stops counting when it leaves, and the other spares are then planned again.
+  spare's plan stops counting when it leaves, and the other spares are planned again in the next minute.
 - A node keeps the route that it or the last holder planned, unless that's closed, another is sooner
   or the node reshares.
 - While that route is open and on time, a sooner one counts only if it goes through no node where that
@@ -63,7 +64,7 @@ Each piece of a cut scan follows every rule for a scan, here and below, on its o
 - A node has a scan on time if all of it that's there to be sent, spares aside, has on-time plans.
 - Whenever a node has planned its ordinary scans and one isn't on time, it tries resharing. It plans
   when a scan comes, a booking is given up, it hears of a cancellation, or a handover is due to have
-  arrived or been confirmed. An ordinary scan's departure isn't by itself a reason to. Nor is a
+  arrived or been confirmed. No departure, even a spare's, is by itself a reason to. Nor is a
   reduction, unless it costs an ordinary scan its booking.
 - To reshare, it frees all its room. In the usual order, each scan or its pieces take the earliest
   routes left, keeping their old ones in a tie. A scan that isn't then on time gives that room back,

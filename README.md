@@ -151,6 +151,7 @@ Most of these are compared with slow models, on generated timetables.
 - A reduction changes nothing before its time, or at other nodes before its sender acts on it. One that
   takes no room that could be used adds no line to any scan's history, and leads to no resharing. A
   spare whose wait it has ended goes after the others.
+- Events that never reach a node change nothing that it does, or when it does it.
 - A node reshares whenever it should, gives each piece the route that NOTES.md says, and reports each
   change.
 - A spare stays a spare at later holders until an ordinary copy reaches them, and never makes an

@@ -1117,9 +1117,9 @@ test "a reduction ends a wait in the minute that it's learned" with scenarios {
   })
 }
 
-test "a reduction that upsets no plan doesn't bring any node's planning forward" with scenarios {
+test "a reduction that upsets no plan doesn't change when any node plans" with scenarios {
   with_tool(() => {
-    // When piece 1's spare leaves at 10:00, A plans its other spare again at the next event.
+    // When piece 1's spare leaves at 10:00, A plans its other spare again in the next minute.
     lines = """
       split 1kB
       ferry F1 A O 08:00 09:00 2kB
@@ -1132,9 +1132,9 @@ test "a reduction that upsets no plan doesn't bring any node's planning forward"
       """
 
     unreduced = run_lines(lines)
-    expect unreduced.stdout.contains("10:30  piece 2     A sees a better route")
+    expect unreduced.stdout.contains("10:01  piece 2     A sees a better route")
     expect run_lines("{lines}\nreduce {each("F4 10:15 999B", "F5 10:15 8kB")}").stdout
-      .contains("10:30  piece 2     A sees a better route")
+      .contains("10:01  piece 2     A sees a better route")
   })
 }
 

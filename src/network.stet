@@ -27,16 +27,15 @@ type Step =
   | miss(Contact)
   | reduce(Reduction)
   | review
-  | review_if_upset(NodeId)
   | depart(Contact)
 
 // Within a minute, nodes learn all that they can before they plan, and plan before anything leaves.
 // A reduction comes after the other news, which may have freed enough room for it.
 table phase(step: Step) -> Int {
   :arrive(_) or :submit(_, _) or :post(_) or :miss(_) => 0
-  :reduce(_)                     => 1
-  :review or :review_if_upset(_) => 2
-  :depart(_)                     => 3
+  :reduce(_) => 1
+  :review    => 2
+  :depart(_) => 3
 }
 
 type Network {
@@ -123,13 +122,13 @@ fn agenda(scenario: Scenario) -> List<(Time, Step)> {
     steps.push((contact.arrives, :arrive(contact)))
   }
 
-  for time in Set.of(steps.map(((time, _)) => time)) { steps.push((time, :review)) }
+  for reduction in scenario.reductions { steps.push((reduction.time, :reduce(reduction))) }
 
-  // A reduction isn't an occasion for every node to plan, as the other events are.
-  for reduction in scenario.reductions {
-    steps.push((reduction.time, :reduce(reduction)))
-    steps.push((reduction.time, :review_if_upset(reduction.contact.from)))
-  }
+  // These are all the minutes in which a node can have a reason to plan. One that has none does
+  // nothing, so it's never moved by an event elsewhere.
+  var minutes = Set.of(steps.map(((time, _)) => time))
+  for contact in scenario.contacts { minutes.add(contact.departs + 1) }
+  for time in minutes { steps.push((time, :review)) }
 
   steps.sort_by(((time, step)) => (time, phase(step)))
   steps
@@ -172,7 +171,6 @@ fn Network.perform(edit self, step: Step, now: Time) {
     :reduce(Reduction { contact, capacity, .. }) => {
       @visit(contact.from, now, node => node.reduce(contact, capacity, now))
     }
-    :review_if_upset(id) => @visit(id, now, node => node.review_if_upset(now))
     :review => for at in 0..@nodes.size { @visit(NodeId(at), now, node => node.review(now)) }
     :depart(contact) => @depart(contact)
   }

@@ -183,6 +183,7 @@ fn Node.store(edit self, contact: Contact, parcel: Parcel) -> Confirmation {
 }
 
 // Brings the plans up to date. Call it after all that arrives at `now`, and before what departs.
+// Call it in the minute after a departure too.
 pub fn Node.review(edit self, now: Time) {
   claim identical(@custody, old @custody) and identical(@news, old @news)
   claim every event in @log {
@@ -191,11 +192,6 @@ pub fn Node.review(edit self, now: Time) {
   }
 
   for decision in @planner.review(now) { @log.push(:planned(decision)) }
-}
-
-// Call this in place of `review` if the minute has brought only reductions.
-pub fn Node.review_if_upset(edit self, now: Time) {
-  if @planner.is_upset { @review(now) }
 }
 
 // Loads one of this node's contacts as it leaves. The far end has already had the first

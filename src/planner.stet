@@ -101,7 +101,7 @@ pub type Planner {
   jobs: Map<PieceId, Job> = Map(),
   needs_review: Bool = false,
   // Some plan may have to change. That needs a review too, but isn't a reason to try resharing.
-  pub readonly is_upset: Bool = false,
+  is_upset: Bool = false,
   next_wait_ends: Time? = none,
   // Only freed room can make a better route possible, so until then a sound plan isn't searched
   // again.
@@ -345,7 +345,7 @@ pub fn Planner.depart(edit self, contact: Contact) -> List<Departure> {
     } else if not piece.is_whole() and not onward.is_empty() {
       // Another spare of this scan may now have room on those legs.
       @later_legs.drop_plan(onward, piece)
-      @needs_review = true
+      @is_upset = true
     }
 
     job.sends = if job.is_spare() { job.sends + 1 } else { 1 }
