@@ -1,11 +1,7 @@
 # Notes
 
 ## Open questions about the spec
-- What if a contact is reduced to less than is booked on it? The ticket says that booked scans keep
-  their routes, but rule 2 forbids that. For now rule 2 wins, just there: those that still fit keep
-  their room, in the usual order, and the rest are planned again. Is that the right order?
-- Should a node try resharing when that costs an ordinary scan its booking? For now it does, as it does
-  whenever such a booking is given up, although the news alone is no reason to.
+None.
 
 ## Rules that must always hold
 Each piece of a cut scan follows every rule for a scan, here and below, on its own.
@@ -56,8 +52,9 @@ Each piece of a cut scan follows every rule for a scan, here and below, on its o
 - A sender learns of a reduction after the minute's other news, and before it plans. From then on it
   goes by the new capacity when it books, reshares and asks whether it can wait. It tells nobody.
 - While all that's booked on a reduced contact still fits, each scan keeps its route, with no new line.
-- Otherwise each that fits in what's left keeps its room, in the usual order. Spares, and scans with a
-  canceled leg, come last. The rest give up their bookings, and need room like new scans.
+- Otherwise rule 2 comes first, and each that fits in what's left keeps its room, in the usual order.
+  Spares, and scans with a canceled leg, come last. The rest give up their bookings, and need room like
+  new scans.
 - A scan that can't be on time still goes by the earliest route.
 - When a booking is given up, the node's other scans move to any earlier route that this opens.
   The most urgent has the first choice, of that room and of any that the others leave as they move.
@@ -70,7 +67,8 @@ Each piece of a cut scan follows every rule for a scan, here and below, on its o
   routes left, keeping their old ones in a tie. A scan that isn't then on time gives that room back,
   and such scans choose again after the rest, in the usual order. Spares are planned afterwards.
 - The node adopts that only if every scan that it had on time still is, and at least one more.
-  Whatever changes route then gets a further line in its history. Otherwise nothing changes.
+  Whatever changes route then gets a further line in its history. Otherwise nothing changes. It may
+  take the only route of a scan that was already late.
 - If a scan reaches a node where it's still booked, and not as a spare, it keeps that room.
 - A relay confirms and discards a repeat of a scan, even one that it has passed on, unless the repeat
   has come by more hops than any before.
@@ -86,6 +84,8 @@ Each piece of a cut scan follows every rule for a scan, here and below, on its o
   it's large enough and not known to be canceled, however it's booked. A route now has to fit the
   piece, but a route after the wait has to fit the whole scan. If the spare hasn't left when the
   confirmation is overdue, the scan is planned again as an ordinary one.
+- So a sender may wait for the sake of a contact that it has already filled. One with no on-time route
+  goes on waiting, even while its last late route leaves empty.
 - A reduction can end a wait in that way, in the minute that it's learned. If the wait would have gone
   on but for that minute's reductions, the spare takes its turn after the node's other spares until it
   next leaves, even if a second copy comes. Among such spares, the one whose wait ended earlier goes
@@ -93,6 +93,7 @@ Each piece of a cut scan follows every rule for a scan, here and below, on its o
 - Once a spare leaves, its sender goes by that latest handover, under the same rules.
 - A copy that leaves as a spare is a spare at every later holder, also after an overdue confirmation
   there. The office takes delivery of a spare as of any copy.
+- A spare gives way however urgent it is, even to a scan that could wait.
 - Spares take turns for room, the least often sent first. One that has just arrived counts as not yet
   sent.
 - A spare's arrival never turns a node's ordinary copy into a spare, or stops one that couldn't wait

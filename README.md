@@ -175,7 +175,9 @@ for 1,000 scans, and half a minute for 3,000.
 Each piece costs about as much as a scan, and 20 scans of 1,000 pieces take a second. Resharing is slow
 where a node is overloaded for days, since it plans most of its scans again at each change while a late
 one might be saved. With 50 nodes, hourly ferries and 3,000 scans, of which nearly a third miss their
-deadlines, a week takes 6 seconds, or a minute if they're cut into 16,000 pieces.
+deadlines, a week takes 6 seconds, or a minute if they're cut into 16,000 pieces. A week with
+20,000 scans and room for only 6,000 can take six minutes. Two full relays that pass 200 scans to and
+fro every 10 minutes for a week take 15 seconds and 0.5 GB.
 
 A reduction that upsets no plan costs very little. One that costs a booking makes its sender plan all
 its scans again, as a cancellation does. 2,000 of those at a relay that holds 10,000 scans take three

@@ -1,5 +1,8 @@
 # Reviews
 
+The three bugs below have been mended, and the owner has settled the questions. NOTES.md has the rules
+as they are today.
+
 ## 2027-01-07, after `reduce` was added
 
 I ran 100,000 small random scenarios with cancellations, losses, cutting and reductions, and checked
