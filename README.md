@@ -38,8 +38,8 @@ wait. If the confirmation then comes, that copy goes on only as a spare.
 
 While a scan's planned route is open and on time, a node doesn't leave it for a sooner one through a
 node where that copy has already been. If the plan is closed or late, or there's none, the scan may go
-back. That has a limit: neither can see the other's bookings, so two full relays can still pass a scan
-to and fro.
+back. That has a limit: a node can't see what others book, so two full relays can still pass a scan to
+and fro.
 
 With a `split` line, larger scans are cut into pieces, which can use windows too small for the whole.
 Each piece travels like a scan of its own, and the scan is delivered when its last missing piece
@@ -83,9 +83,9 @@ and custody. src/network.stet is the simulated network. NOTES.md has the choices
 
 ## What's proved
 
-The proofs are about runs that finish, and all but the first start from the scenario once it has been read. It's only
-tested that a run takes its events in time order, and gives each node the scenario's timetable and the
-right time. A scan that travels whole counts as one piece.
+The proofs are about runs that finish, and all but the first start from the scenario once it has been
+read. It's only tested that a run takes its events in time order, and gives each node the scenario's
+timetable and the right time. A scan that travels whole counts as one piece.
 
 - A size is read only if it ends in a unit. That every kind of line reads it that way is only tested.
 - Cutting a scan gives pieces of the size that's asked for, but for the last, and they add up to it.
