@@ -30,6 +30,47 @@ test "the example prints its report" {
   })
 }
 
+test "a file with CR LF is read, and --verbose shows a notice that comes by way of a relay" {
+  lines = """
+    # Posted at the office, and A hears of it by way of B.
+    office O
+    relay A B
+    radio R1 O B 07:00 07:05 0B
+    ferry F1 B A 07:30 08:30 1MB
+    ferry F2 A O 10:00 11:00 1MB
+    radio R2 A O 12:00 12:10 1MB
+    cancel F2 O 06:00
+    scan S A 08:00 18:00 800kB
+    """
+
+  report = """
+    S: 800kB, ready at A at 08:00, due by 18:00
+      Delivered on time, at 12:10
+      Itinerary
+        12:00 - 12:10  radio R2  A to O
+      History
+        08:00  A plans F2, to arrive at 11:00
+        08:30  A knows that F2 is canceled, and plans R2, to arrive at 12:10
+        12:00  A sends it to O on R2
+        12:10  O takes delivery
+        12:10  A hears that O has stored it, and drops its own copy
+
+    Cancellations
+      History
+        06:00  O learns that F2 is canceled
+        07:05  B learns that F2 is canceled
+        08:30  A learns that F2 is canceled
+
+    1 scan: 1 on time, 0 late, 0 not delivered
+
+    """
+
+  scenarios.run(main, autostart: false, () => {
+    scenarios.write_file("day.txt", "{lines}\n".replace("\n", "\r\n"))
+    expect run_command("day.txt --verbose") == CommandResult { stdout: report }
+  })
+}
+
 test "a size with no unit is refused at its own line" {
   result = run_scenario("""
     office O
@@ -50,6 +91,36 @@ test "--loss loses handovers, and the same ones for the same seed" {
     expect run_command("isles --loss 40 --seed 2") != first
     expect run_command("isles --loss 101").exit_code == 2
   })
+}
+
+test "--loss 100 loses every handover, but not a scan that's made at the office" {
+  lines = """
+    office O
+    relay A
+    radio R1 A O 08:00 08:10 1MB
+    ferry F1 A O 10:00 11:00 1MB
+    scan S A 07:00 18:00 800kB
+    scan X O 09:00 08:00 1kB
+    """
+
+  result = run_scenario(lines, "--loss 100 --seed 5")
+  expect result.exit_code == 1
+  expect result.stdout == """
+    S: 800kB, ready at A at 07:00, due by 18:00
+      MISSED DEADLINE: not delivered, and still held at A
+      History
+        07:00  A plans R1, to arrive at 08:10
+        08:10  The handover on R1 fails
+        08:10  A has no confirmation of R1, and plans F1, to arrive at 11:00
+        11:00  The handover on F1 fails
+        11:00  A can't get a confirmation of F1, and has no route for a spare copy
+
+    X: 1kB, ready at O at 09:00, due by 08:00
+      MISSED DEADLINE: delivered 1 h late, at 09:00
+
+    2 scans: 0 on time, 1 late, 1 not delivered
+
+    """
 }
 
 test "--loss can lose a radio reply after the scan has got through" {

@@ -142,6 +142,53 @@ test "a reduced contact never carries more than it can, though more was booked" 
     """
 }
 
+test "on a reduced contact a spare gives way first, and then the less urgent scan" {
+  result = run_scenario("""
+    # The spare gives way first, and then the less urgent scan.
+    office O
+    relay A
+    radio R1 A O 21:00 21:10 1MB
+    radio R2 A O 23:00 23:10 1MB
+    ferry F1 A O 08:00 09:00 200kB
+    lose F1
+    scan P A 07:00 23:30 200kB
+    scan S A 19:00 06:00+1 400kB
+    scan T A 19:30 05:00+1 400kB
+    reduce R1 20:00 500kB
+    """)
+
+  expect result.exit_code == 0
+  expect result.stdout == """
+    P: 200kB, ready at A at 07:00, due by 23:30
+      Delivered on time, at 23:10
+      Itinerary
+        23:00 - 23:10  radio R2  A to O
+      History
+        07:00  A plans F1, to arrive at 09:00
+        09:00  The handover on F1 fails
+        09:00  A can't get a confirmation of F1, and plans R1 for a spare copy, to arrive at 21:10
+        20:00  A has no room on R1, and plans R2 for a spare copy, to arrive at 23:10
+
+    S: 400kB, ready at A at 19:00, due by 06:00+1
+      Delivered on time, at 23:10
+      Itinerary
+        23:00 - 23:10  radio R2  A to O
+      History
+        19:00  A plans R1, to arrive at 21:10
+        20:00  A has no room on R1, and plans R2, to arrive at 23:10
+
+    T: 400kB, ready at A at 19:30, due by 05:00+1
+      Delivered on time, at 21:10
+      Itinerary
+        21:00 - 21:10  radio R1  A to O
+      History
+        19:30  A plans R1, to arrive at 21:10
+
+    3 scans: 3 on time, 0 late, 0 not delivered
+
+    """
+}
+
 test "a sender can't wait for a window that's been reduced" {
   result = run_scenario("""
     office O
@@ -241,6 +288,47 @@ test "a spare that still fits on a reduced contact keeps its room, though a wait
 
   result = run_scenario("{lines}\nreduce R1 13:00 600kB")
   expect result.exit_code == 0 and result == run_scenario(lines)
+}
+
+test "the spare whose wait a reduction ended first goes first, though it's less urgent" {
+  result = run_scenario("""
+    # T's wait is ended first, so its spare goes before S's, though S is more urgent.
+    office O
+    relay A
+    ferry F1 A O 09:00 10:00 5MB
+    ferry F2 O A 13:00 14:00 5MB
+    radio R1 A O 11:00 11:10 600kB
+    radio R2 A O 15:00 15:10 1MB
+    radio R3 A O 15:30 15:40 400kB
+    scan S A 08:00 16:00 400kB
+    scan T A 08:00 17:00 600kB
+    lose F1
+    reduce R2 10:20 0B
+    reduce R3 10:40 0B
+    """)
+
+  expect result.exit_code == 1
+  expect result.stdout == """
+    S: 400kB, ready at A at 08:00, due by 16:00
+      MISSED DEADLINE: not delivered, and still held at A
+      History
+        08:00  A plans F1, to arrive at 10:00
+        10:00  The handover on F1 fails
+        10:40  A can't wait for a confirmation of F1, and has no route for a spare copy
+        14:00  A has no confirmation of F1, and has no route
+
+    T: 600kB, ready at A at 08:00, due by 17:00
+      Delivered on time, at 11:10
+      Itinerary
+        11:00 - 11:10  radio R1  A to O
+      History
+        08:00  A plans F1, to arrive at 10:00
+        10:00  The handover on F1 fails
+        10:20  A can't wait for a confirmation of F1, and plans R1 for a spare copy, to arrive at 11:10
+
+    2 scans: 1 on time, 0 late, 1 not delivered
+
+    """
 }
 
 test "a contact that's reduced to nothing still brings a confirmation" {

@@ -100,3 +100,94 @@ test "a second copy goes on only as a spare once the first is confirmed" {
 
     """
 }
+
+test "the first copy's confirmation has no line, and the second keeps its last holder's plan" {
+  lines = """
+    # The first copy is confirmed at 10:40, with no line. The second goes on by C's plan.
+    office O
+    relay A B C
+    radio AB A B 08:00 08:10 1MB
+    lose-reply AB
+    radio AC A C 08:20 08:30 1MB
+    radio CB C B 10:20 10:30 1MB
+    ferry F1 B O 09:00 10:00 5MB
+    ferry F2 O B 10:10 10:40 5MB
+    radio R1 B O 11:00 11:10 1MB
+    scan S A 07:00 16:00 800kB
+    """
+
+  result = run_scenario(lines, "-v")
+  expect result.exit_code == 0
+  expect result.stdout == """
+    S: 800kB, ready at A at 07:00, due by 16:00
+      Delivered on time, at 10:00
+      Itinerary
+        08:00 - 08:10  radio AB  A to B
+        09:00 - 10:00  ferry F1  B to O
+      History
+        07:00  A plans AB > F1, to arrive at 10:00
+        08:00  A sends it to B on AB
+        08:10  B stores it from AB
+        08:10  The reply on AB is lost
+        08:10  A has no confirmation of AB, and plans AC > CB > R1, to arrive at 11:10
+        08:20  A sends it to C on AC
+        08:30  C stores it from AC
+        08:30  A hears that C has stored it, and drops its own copy
+        09:00  B sends it to O on F1
+        10:00  O takes delivery
+        10:20  C sends it to B on CB
+        10:30  B stores it from CB
+        10:30  C hears that B has stored it, and drops its own copy
+        11:00  B sends it to O on R1
+        11:10  O gets it again from R1, and discards the repeat
+        11:10  B hears that O has stored it, and drops its own copy
+
+    1 scan: 1 on time, 0 late, 0 not delivered
+
+    """
+}
+
+test "a second copy is ordinary once the first one's confirmation is overdue" {
+  result = run_scenario("""
+    # F1 is lost, so the second copy is ordinary once the wait is over, and T can't take its room.
+    office O
+    relay A B C
+    radio AB A B 08:00 08:10 1MB
+    lose-reply AB
+    radio AC A C 08:20 08:30 1MB
+    radio CB C B 10:20 10:30 1MB
+    ferry F1 B O 09:00 10:00 5MB
+    ferry F2 O B 10:10 10:40 5MB
+    radio R1 B O 11:00 11:10 1MB
+    scan S A 07:00 16:00 800kB
+    lose F1
+    radio R2 B O 12:00 12:10 1MB
+    scan T B 10:50 15:00 900kB
+    """)
+
+  expect result.exit_code == 0
+  expect result.stdout == """
+    S: 800kB, ready at A at 07:00, due by 16:00
+      Delivered on time, at 11:10
+      Itinerary
+        08:20 - 08:30  radio AC  A to C
+        10:20 - 10:30  radio CB  C to B
+        11:00 - 11:10  radio R1  B to O
+      History
+        07:00  A plans AB > F1, to arrive at 10:00
+        08:10  The reply on AB is lost
+        08:10  A has no confirmation of AB, and plans AC > CB > R1, to arrive at 11:10
+        10:00  The handover on F1 fails
+        10:40  B has no confirmation of F1, and plans R1, to arrive at 11:10
+
+    T: 900kB, ready at B at 10:50, due by 15:00
+      Delivered on time, at 12:10
+      Itinerary
+        12:00 - 12:10  radio R2  B to O
+      History
+        10:50  B plans R2, to arrive at 12:10
+
+    2 scans: 2 on time, 0 late, 0 not delivered
+
+    """
+}

@@ -37,6 +37,48 @@ test "a spare copy that loses its room isn't reported as the scan itself" {
     """)
 }
 
+test "the spare that has been sent least often goes next" {
+  result = run_scenario("""
+    # No confirmation can come. The spare that has been sent least often goes next.
+    office O
+    relay A
+    ferry F1 A O 08:00 09:00 2MB
+    ferry F2 A O 10:00 11:00 1MB
+    ferry F3 A O 12:00 13:00 1MB
+    ferry F4 A O 14:00 15:00 1MB
+    scan S A 07:00 16:00 1MB
+    scan T A 07:00 18:00 1MB
+    lose F1
+    lose F2
+    """)
+
+  expect result.exit_code == 0
+  expect result.stdout == """
+    S: 1MB, ready at A at 07:00, due by 16:00
+      Delivered on time, at 15:00
+      Itinerary
+        14:00 - 15:00  ferry F4  A to O
+      History
+        07:00  A plans F1, to arrive at 09:00
+        09:00  The handover on F1 fails
+        09:00  A can't get a confirmation of F1, and plans F2 for a spare copy, to arrive at 11:00
+        11:00  The handover on F2 fails
+        11:00  A can't get a confirmation of F2, and plans F4 for a spare copy, to arrive at 15:00
+
+    T: 1MB, ready at A at 07:00, due by 18:00
+      Delivered on time, at 13:00
+      Itinerary
+        12:00 - 13:00  ferry F3  A to O
+      History
+        07:00  A plans F1, to arrive at 09:00
+        09:00  The handover on F1 fails
+        09:00  A can't get a confirmation of F1, and plans F3 for a spare copy, to arrive at 13:00
+
+    2 scans: 2 on time, 0 late, 0 not delivered
+
+    """
+}
+
 test "a spare of a delivered scan doesn't strand another scan at a relay" {
   result = run_scenario("""
     office O
