@@ -1,16 +1,16 @@
-import ./samples { Few, canna, ferry, office, rum, scan }
+import ./samples { Few, canna, ferry, office, rum, whole_piece }
 
 test "a contact can be filled exactly, and released room can be booked again" {
   contact = ferry(1, canna, rum, 10, 20, capacity: 10)
   var bookings = Bookings(canna)
-  bookings.book(contact, scan(1, 4))
-  bookings.book(contact, scan(2, 6))
+  bookings.book(contact, whole_piece(1, 4))
+  bookings.book(contact, whole_piece(2, 6))
   expect bookings.room_on(contact) == 0
 
   bookings.release(contact, PieceId(1))
   expect bookings.room_on(contact) == 4
-  bookings.book(contact, scan(3, 4))
-  expect bookings.close(contact) == [scan(2, 6), scan(3, 4)]
+  bookings.book(contact, whole_piece(3, 4))
+  expect bookings.close(contact) == [whole_piece(2, 6), whole_piece(3, 4)]
 }
 
 test "another node's contact looks empty" {
@@ -22,7 +22,10 @@ test "another node's contact looks empty" {
 fn after_reducing_to(capacity: ByteCount) -> (List<Int>, Int) {
   contact = ferry(1, canna, rum, 10, 20, capacity: 11)
   var bookings = Bookings(canna)
-  for item in [scan(3, 1), scan(2, 4), scan(1, 5)] { bookings.book(contact, item) }
+  for item in [whole_piece(3, 1), whole_piece(2, 4), whole_piece(1, 5)] {
+    bookings.book(contact, item)
+  }
+
   left_out = bookings.reduce(contact, capacity, piece => piece.id)
   (left_out.map(piece => Int(piece.id)), bookings.room_on(contact))
 }
@@ -42,7 +45,7 @@ test "bookings agree with a plain list" (steps: List<(Few, Few)>) {
   // Each step books a scan on a contact, or releases it if it's there already.
   for (which, size) in steps {
     contact = contacts[which - 1]
-    item = scan(size, size)
+    item = whole_piece(size, size)
     room = contact.capacity - model.filter(((on, _)) => on == contact).sum(((_, it)) => it.size)
     expect bookings.room_on(contact) == room
     if model.find((contact, item)) is some(at) {

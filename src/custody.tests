@@ -1,10 +1,10 @@
-import ./samples { Few, Place, canna, eigg, ferry, rum, scan }
+import ./samples { Few, Place, canna, eigg, ferry, rum, whole_piece }
 
 const sheet = PieceId(1)
 
 fn with_sheet(owner: NodeId) -> Custody {
   var custody = Custody(owner)
-  custody.add(scan(1, 5))
+  custody.add(whole_piece(1, 5))
   custody
 }
 
@@ -45,7 +45,7 @@ test "some node holds the scan, in whatever order copies and confirmations arriv
 ) {
   var nodes = List.filled_by(4, at => Custody(NodeId(at)))
   var sent = List<(PieceCopy, Contact)>(), confirmations = List<Confirmation>()
-  nodes[0].add(scan(1, 5))
+  nodes[0].add(whole_piece(1, 5))
   for step in steps {
     match step {
       :send(from, offset) => if nodes[from].copies.get(sheet) is some(held) {

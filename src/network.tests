@@ -5,7 +5,7 @@ import ./samples {
   pieces_of, some_reductions, working_contacts,
 }
 import ./scenario { Submission }
-import ./spares { promotions }
+import ./copy_model { promotions }
 import ./timetable { ContactId, Scan }
 
 fn logs(world: Scenario) -> List<(Time, NodeId, Event)> {
@@ -73,8 +73,8 @@ test "a copy goes only when its next holder has stored it, and one always remain
       for id, _ in copies {
         if network.nodes[at].custody.copies.has(id) { continue }
         expect network.records.any(record => match record.happening {
-          :logged(_, :stored(scan, by)) | :logged(_, :stored_before(scan, by)) =>
-            scan == id and by.from == NodeId(at)
+          :logged(_, :stored(piece_id, by)) | :logged(_, :stored_before(piece_id, by)) =>
+            piece_id == id and by.from == NodeId(at)
           :logged(_, :delivered(held)) =>
             held.piece.id == id and held.itinerary.last()?.from == NodeId(at)
           else => false
@@ -126,20 +126,20 @@ test "a contact isn't loaded with news that has already gone the same way" (seed
   }
 }
 
-// What became of one scan on one contact, as it arrived.
+// What became of one piece on one contact, as it arrived.
 type Fate = received | lost | reply_lost
 
 fn fates(records: [Record], id: PieceId, contact: Contact) -> List<Fate> {
   records
     .filter(record => record.time == contact.arrives)
     .filter_map(record => match record.happening {
-      :logged(at, :stored(scan, by) | :stored_before(scan, by))
-        if (at, scan, by) == (contact.to, id, contact) => Fate.received
+      :logged(at, :stored(piece_id, by) | :stored_before(piece_id, by))
+        if (at, piece_id, by) == (contact.to, id, contact) => Fate.received
       :logged(at, :delivered(held))
         if (at, held.piece.id) == (contact.to, id) and held.itinerary.last() == contact =>
           Fate.received
-      :piece_lost(scan, by) if (scan, by) == (id, contact) => Fate.lost
-      :reply_lost(scan, by) if (scan, by) == (id, contact) => Fate.reply_lost
+      :piece_lost(piece_id, by) if (piece_id, by) == (id, contact) => Fate.lost
+      :reply_lost(piece_id, by) if (piece_id, by) == (id, contact) => Fate.reply_lost
       else => none
     })
 }
@@ -165,7 +165,7 @@ test "a handover or a reply fails just when the scenario says so" (seed: u32) {
 test "a copy is dropped just when the contacts could bring its confirmation" (seed: u32) {
   world = each_world(seed)
 
-  // When each confirmation will come, for the copy that a node now holds of a scan.
+  // When each confirmation will come, for the copy that a node now holds of a piece.
   var awaited = Map<(NodeId, PieceId), List<Int>>()
   for (time, at, event) in logs(world) {
     match event {
@@ -220,11 +220,11 @@ fn known_contacts(
     })
 }
 
-// The node has taken on a copy of the scan, planned for it, sent it or dropped it.
+// The node has taken on a copy of the piece, planned for it, sent it or dropped it.
 fn acts_on(event: Event, id: PieceId) -> Bool {
   match event {
     :planned(decision) => decision.piece.id == id
-    :sent(scan, _) | :stored(scan, _) => scan == id
+    :sent(piece_id, _) | :stored(piece_id, _) => piece_id == id
     :released(confirmation) => confirmation.piece == id
     :stored_before(_, _) | :delivered(_) | :heard_canceled(_) | :heard_reduced(_, _) => false
   }
@@ -313,8 +313,8 @@ fn check_waits(world: Scenario) {
       // A second copy changes nothing about a wait.
       if is_waiting and event is :stored(_, _) { continue }
       is_promoted = not is_waiting
-        and event is :stored_before(scan, by)
-        and scan == id
+        and event is :stored_before(piece_id, by)
+        and piece_id == id
         and promoted.has((id, by))
 
       if at != sender or not (acts_on(event, id) or is_promoted) { continue }
@@ -478,7 +478,7 @@ test "nothing that a node does depends on events that never reach it" (seed: u32
   // Something now happens in every minute, but only at the office.
   first = pieces_of(world).size
   for time in 0..60 {
-    whole = samples.scan(first + time, 1)
+    whole = samples.whole_piece(first + time, 1)
     world.submissions.push(Submission {
       scan: whole.scan,
       pieces: [whole],

@@ -1,4 +1,4 @@
-import ./samples { canna, eigg, ferry, office, rum, scan }
+import ./samples { canna, eigg, ferry, office, rum, whole_piece }
 
 const sheet = PieceId(1)
 const outward = ferry(1, canna, rum, 10, 20)
@@ -10,7 +10,7 @@ const direct = ferry(4, canna, office, 70, 80)
 fn three_nodes() -> List<Node> {
   timetable = Frozen.of(Timetable(office, [outward, onward, back, direct]))
   var nodes = [office, canna, rum].map(id => Node(id, timetable))
-  nodes[Int(canna)].add_piece(scan(1, 5))
+  nodes[Int(canna)].add_piece(whole_piece(1, 5))
   nodes
 }
 
@@ -56,7 +56,7 @@ test "a confirmation comes back by way of a third node, on contacts with no capa
   from_eigg = ferry(6, eigg, canna, 23, 24, capacity: 0)
   timetable = Frozen.of(Timetable(office, [outward, onward, to_eigg, from_eigg]))
   var nodes = [office, canna, rum, eigg].map(id => Node(id, timetable))
-  nodes[Int(canna)].add_piece(scan(1, 5))
+  nodes[Int(canna)].add_piece(whole_piece(1, 5))
   sail(edit nodes, outward)
   sail(edit nodes, to_eigg)
   expect holders(nodes) == [canna, rum]
@@ -90,7 +90,7 @@ test "a copy that comes too late to be stored is still confirmed in the news" {
   // Rum then gets a copy that has gone no further than its own.
   from_eigg = ferry(6, eigg, rum, 21, 22)
   repeat = Parcel {
-    sent: PieceCopy { piece: scan(1, 5), itinerary: [] },
+    sent: PieceCopy { piece: whole_piece(1, 5), itinerary: [] },
     onward: [onward],
     is_spare: false,
   }

@@ -1,7 +1,7 @@
 import random
 import ./samples {
   busy_world, canna, cut_scan, each_reductions, eigg, every_way, ferry, known_capacity, office, rum,
-  scan, some_itinerary,
+  some_itinerary, whole_piece,
 }
 import ./scenario { Reduction }
 
@@ -25,9 +25,9 @@ const late = ferry(2, canna, office, 30, 40)
 
 test "the most urgent scan books first, and one that fits nowhere is stranded" {
   var planner = planner_at_canna([early, late])
-  planner.add(scan(1, 6, deadline: 90), [])
-  planner.add(scan(2, 6, deadline: 50), [])
-  planner.add(scan(3, 6, deadline: 99), [])
+  planner.add(whole_piece(1, 6, deadline: 90), [])
+  planner.add(whole_piece(2, 6, deadline: 50), [])
+  planner.add(whole_piece(3, 6, deadline: 99), [])
   expect reviewed(edit planner, 0)
     == [(2, :new_scan, [1]), (1, :new_scan, [2]), (3, :new_scan, none)]
   expect reviewed(edit planner, 1) == []
@@ -35,25 +35,25 @@ test "the most urgent scan books first, and one that fits nowhere is stranded" {
 
 test "room that's set aside isn't taken by a more urgent scan that's on time without it" {
   var planner = planner_at_canna([early, late])
-  planner.add(scan(1, 6, deadline: 90), [])
+  planner.add(whole_piece(1, 6, deadline: 90), [])
   _ = planner.review(0)
-  planner.add(scan(2, 6, deadline: 40), [])
+  planner.add(whole_piece(2, 6, deadline: 40), [])
   expect reviewed(edit planner, 1) == [(2, :new_scan, [2])]
 }
 
 test "room that's set aside is reshared for a scan that would be late, and spares come after" {
   var planner = planner_at_canna([early, late])
-  planner.add(scan(1, 6, deadline: 90), [])
-  planner.add(scan(3, 4), [], is_spare: true)
+  planner.add(whole_piece(1, 6, deadline: 90), [])
+  planner.add(whole_piece(3, 4), [], is_spare: true)
   _ = planner.review(0)
-  planner.add(scan(2, 7, deadline: 25), [])
+  planner.add(whole_piece(2, 7, deadline: 25), [])
   expect reviewed(edit planner, 1)
     == [(2, :new_scan, [2]), (2, :reshared, [1]), (1, :reshared, [2]), (3, :full(early), [2])]
 }
 
 test "a scan that can't be on time still goes, however late" {
   var planner = planner_at_canna([ferry(1, canna, office, 10, Int.max_value())])
-  planner.add(scan(1, 6, deadline: 0), [])
+  planner.add(whole_piece(1, 6, deadline: 0), [])
   expect reviewed(edit planner, 5) == [(1, :new_scan, [1])]
 }
 
@@ -61,15 +61,15 @@ test "a later leg that's too small for the scan isn't planned on" {
   var planner =
     planner_at_canna([ferry(3, canna, rum, 1, 2), ferry(4, rum, office, 2, 3, capacity: 5), late])
 
-  planner.add(scan(1, 5), [])
-  planner.add(scan(2, 6), [])
+  planner.add(whole_piece(1, 5), [])
+  planner.add(whole_piece(2, 6), [])
   expect reviewed(edit planner, 0) == [(1, :new_scan, [3, 4]), (2, :new_scan, [2])]
 }
 
 test "a cancellation further on changes the plan here" {
   onward = ferry(4, rum, office, 5, 9)
   var planner = planner_at_canna([ferry(3, canna, rum, 1, 2), onward, late])
-  planner.add(scan(1, 5), [])
+  planner.add(whole_piece(1, 5), [])
   _ = planner.review(0)
   planner.cancel(onward.id)
   expect reviewed(edit planner, 1) == [(1, :canceled(onward), [2])]
@@ -77,7 +77,7 @@ test "a cancellation further on changes the plan here" {
 
 test "freed room moves the other scans up" {
   var planner = planner_at_canna([early, late])
-  for id in 1..=3 { planner.add(scan(id, 6), []) }
+  for id in 1..=3 { planner.add(whole_piece(id, 6), []) }
   _ = planner.review(0)
   planner.remove(PieceId(1))
   expect reviewed(edit planner, 1) == [(2, :better_route, [1]), (3, :better_route, [2])]
@@ -86,11 +86,11 @@ test "freed room moves the other scans up" {
 test "room that a scan leaves for a better route goes to the most urgent scan that fits" {
   narrow = Contact { ..early, capacity: 4 }
   var planner = planner_at_canna([narrow, late])
-  planner.add(scan(1, 4, deadline: 50), [])
-  planner.add(scan(2, 4, deadline: 60), [])
+  planner.add(whole_piece(1, 4, deadline: 50), [])
+  planner.add(whole_piece(2, 4, deadline: 60), [])
   _ = planner.review(0)
-  planner.add(scan(3, 10, deadline: 40), [])
-  planner.add(scan(4, 10, deadline: 90), [])
+  planner.add(whole_piece(3, 10, deadline: 40), [])
+  planner.add(whole_piece(4, 10, deadline: 90), [])
   expect reviewed(edit planner, 1) == [(3, :new_scan, none), (4, :new_scan, none)]
 
   planner.remove(PieceId(1))
@@ -100,9 +100,9 @@ test "room that a scan leaves for a better route goes to the most urgent scan th
 test "the last holder's plan is kept unless it's full or slower" {
   by_eigg = [ferry(3, canna, eigg, 1, 2), ferry(4, eigg, office, 2, 20)]
   var planner = planner_at_canna([early, late] + by_eigg)
-  planner.add(scan(1, 6), by_eigg)
-  planner.add(scan(2, 6), by_eigg)
-  planner.add(scan(3, 4), [late])
+  planner.add(whole_piece(1, 6), by_eigg)
+  planner.add(whole_piece(2, 6), by_eigg)
+  planner.add(whole_piece(3, 4), [late])
   expect reviewed(edit planner, 0) == [(2, :full(by_eigg[0]), [1]), (3, :better_route, [1])]
 }
 
@@ -112,16 +112,16 @@ const by_rum = [ferry(3, canna, rum, 1, 2), ferry(4, rum, office, 2, 15)]
 test "an on-time plan is left only for the earliest route that doesn't go back" {
   (has_other, is_spare) = (each(false, true), each(false, true))
   var planner = planner_at_canna(by_rum + if has_other { [early, late] } else { [late] })
-  planner.add(scan(1, 6, deadline: 40), [late], is_spare, itinerary: [rum_to_canna])
+  planner.add(whole_piece(1, 6, deadline: 40), [late], is_spare, itinerary: [rum_to_canna])
   expect reviewed(edit planner, 1) == if has_other { [(1, :better_route, [1])] } else { [] }
 }
 
 test "a scan may go back if its plan is late, full or missing" {
   var planner = planner_at_canna(by_rum + [Contact { ..early, capacity: 1 }, late])
   narrow = planner.timetable.contacts[2]
-  planner.add(scan(1, 2, deadline: 39), [late], itinerary: [rum_to_canna])
-  planner.add(scan(2, 2, deadline: 40), [narrow], itinerary: [rum_to_canna])
-  planner.add(scan(3, 2, deadline: 40), [], itinerary: [rum_to_canna])
+  planner.add(whole_piece(1, 2, deadline: 39), [late], itinerary: [rum_to_canna])
+  planner.add(whole_piece(2, 2, deadline: 40), [narrow], itinerary: [rum_to_canna])
+  planner.add(whole_piece(3, 2, deadline: 40), [], itinerary: [rum_to_canna])
   expect reviewed(edit planner, 1)
     == [(1, :better_route, [3, 4]), (2, :full(narrow), [3, 4]), (3, :new_scan, [3, 4])]
 }
@@ -129,24 +129,26 @@ test "a scan may go back if its plan is late, full or missing" {
 test "a plan that already goes back is kept, and isn't left for a sooner one that does" {
   slow = ferry(5, rum, office, 2, 16)
   var planner = planner_at_canna(by_rum + [slow])
-  planner.add(scan(1, 6), [by_rum[0], slow], itinerary: [rum_to_canna])
+  planner.add(whole_piece(1, 6), [by_rum[0], slow], itinerary: [rum_to_canna])
   expect reviewed(edit planner, 1) == []
 }
 
 test "a second copy may go where only the first has been" {
   var planner = planner_at_canna(by_rum + [late])
-  planner.add(scan(1, 6), [late], itinerary: [rum_to_canna])
+  planner.add(whole_piece(1, 6), [late], itinerary: [rum_to_canna])
   expect reviewed(edit planner, 1) == []
-  planner.add(scan(1, 6), [late], itinerary: [ferry(8, eigg, canna, 0, 1)])
+  planner.add(whole_piece(1, 6), [late], itinerary: [ferry(8, eigg, canna, 0, 1)])
   expect reviewed(edit planner, 1) == [(1, :better_route, [3, 4])]
 }
 
 test "a second copy doesn't take a spare off its on-time route to go back" {
   var planner = planner_at_canna(by_rum + [early, late])
   planner.cancel(early.id)
-  planner.add(scan(1, 6), [late], is_spare: true, itinerary: [rum_to_canna])
+  planner.add(whole_piece(1, 6), [late], is_spare: true, itinerary: [rum_to_canna])
   _ = planner.review(1)
-  planner.add(scan(1, 6), each([early], by_rum[..]), each(false, true), itinerary: [rum_to_canna])
+  planner.add(whole_piece(1, 6), each([early], by_rum[..]), each(false, true), itinerary: [
+    rum_to_canna,
+  ])
   _ = planner.review(1)
   expect booked_legs(planner, PieceId(1)) == [late]
 }
@@ -154,9 +156,10 @@ test "a second copy doesn't take a spare off its on-time route to go back" {
 test "a ferry's scan is planned again once its confirmation could have come back" {
   back = ferry(3, office, canna, 21, 25)
   var planner = planner_at_canna([early, back, late])
-  planner.add(scan(1, 6), [])
+  planner.add(whole_piece(1, 6), [])
   _ = planner.review(0)
-  expect planner.depart(early) == [Departure { piece: scan(1, 6), onward: [], is_spare: false }]
+  expect planner.depart(early)
+    == [Departure { piece: whole_piece(1, 6), onward: [], is_spare: false }]
   expect reviewed(edit planner, 24) == []
   expect reviewed(edit planner, 25) == [(1, :unconfirmed(early), [2])]
 }
@@ -164,7 +167,7 @@ test "a ferry's scan is planned again once its confirmation could have come back
 test "a radio window's confirmation is due as it closes" {
   window = Contact { ..early, medium: :radio }
   var planner = planner_at_canna([window, late])
-  planner.add(scan(1, 6), [])
+  planner.add(whole_piece(1, 6), [])
   _ = planner.review(0)
   _ = planner.depart(window)
   expect reviewed(edit planner, 20) == [(1, :unconfirmed(window), [2])]
@@ -174,12 +177,12 @@ test "with no way back, a spare copy is booked, and gives way to any other scan"
   back = ferry(3, office, canna, 21, 25)
   var planner = planner_at_canna([early, back, late])
   planner.cancel(back.id)
-  planner.add(scan(1, 6, deadline: 50), [])
+  planner.add(whole_piece(1, 6, deadline: 50), [])
   _ = planner.review(0)
   _ = planner.depart(early)
   expect reviewed(edit planner, 20) == [(1, :no_way_back(early), [2])]
 
-  planner.add(scan(2, 6, deadline: 90), [])
+  planner.add(whole_piece(2, 6, deadline: 90), [])
   expect reviewed(edit planner, 21) == [(2, :new_scan, [2]), (1, :full(late), none)]
 }
 
@@ -189,7 +192,7 @@ test "a confirmation is awaited by the quickest way back, even one with no capac
   from_rum = ferry(5, rum, canna, 22, 25, capacity: 0)
   slower = ferry(6, office, canna, 20, 28)
   var planner = planner_at_canna([early, gone, to_rum, from_rum, slower, late])
-  planner.add(scan(1, 6), [])
+  planner.add(whole_piece(1, 6), [])
   _ = planner.review(0)
   _ = planner.depart(early)
   expect reviewed(edit planner, 24) == []
@@ -200,13 +203,13 @@ test "a spare copy is an ordinary scan again after a handover that can be confir
   window = Contact { ..late, medium: :radio }
   last = ferry(3, canna, office, 50, 60)
   var planner = planner_at_canna([early, window, last])
-  planner.add(scan(1, 6, deadline: 50), [])
+  planner.add(whole_piece(1, 6, deadline: 50), [])
   _ = planner.review(0)
   _ = planner.depart(early)
   expect reviewed(edit planner, 20) == [(1, :no_way_back(early), [2])]
   _ = planner.depart(window)
 
-  planner.add(scan(2, 6, deadline: 90), [])
+  planner.add(whole_piece(2, 6, deadline: 90), [])
   expect reviewed(edit planner, 40) == [
     (1, :unconfirmed(window), [3]),
     (2, :new_scan, none),
@@ -217,31 +220,31 @@ test "a spare copy is an ordinary scan again after a handover that can be confir
 
 test "a scan that comes back isn't a spare copy any more" {
   var planner = planner_at_canna([early, late])
-  planner.add(scan(1, 6, deadline: 50), [])
+  planner.add(whole_piece(1, 6, deadline: 50), [])
   _ = planner.review(0)
   _ = planner.depart(early)
   planner.remove(PieceId(1))  // Its confirmation comes with it.
-  planner.add(scan(1, 6, deadline: 50), [])
-  planner.add(scan(2, 6, deadline: 90), [])
+  planner.add(whole_piece(1, 6, deadline: 50), [])
+  planner.add(whole_piece(2, 6, deadline: 90), [])
   expect reviewed(edit planner, 20) == [(1, :new_scan, [2]), (2, :new_scan, none)]
 }
 
 test "a scan that comes back while its spare copy is booked isn't a spare either" {
   var planner = planner_at_canna([early, late])
-  planner.add(scan(1, 6, deadline: 50), [])
+  planner.add(whole_piece(1, 6, deadline: 50), [])
   _ = planner.review(0)
   _ = planner.depart(early)
   _ = planner.review(20)
-  planner.add(scan(1, 6, deadline: 50), [])
-  planner.add(scan(2, 6, deadline: 90), [])
+  planner.add(whole_piece(1, 6, deadline: 50), [])
+  planner.add(whole_piece(2, 6, deadline: 90), [])
   expect reviewed(edit planner, 21) == [(1, :new_scan, [2]), (2, :new_scan, none)]
 }
 
 test "of spare copies that have been sent as often, the most urgent goes first" {
   roomy = Contact { ..early, capacity: 12 }
   var planner = planner_at_canna([roomy, late])
-  planner.add(scan(1, 6, deadline: 90), [])
-  planner.add(scan(2, 6, deadline: 50), [])
+  planner.add(whole_piece(1, 6, deadline: 90), [])
+  planner.add(whole_piece(2, 6, deadline: 50), [])
   _ = planner.review(0)
   _ = planner.depart(roomy)
   expect reviewed(edit planner, 20)
@@ -262,8 +265,8 @@ fn sent_on(edit planner: Planner, contacts: [Contact]) -> List<Int> {
 test "spare copies take turns" {
   contacts = List.filled_by(4, at => ferry(at, canna, office, at * 10, at * 10 + 5))
   var planner = planner_at_canna(contacts)
-  planner.add(scan(1, 6, deadline: 50), [])
-  planner.add(scan(2, 6, deadline: 90), [])
+  planner.add(whole_piece(1, 6, deadline: 50), [])
+  planner.add(whole_piece(2, 6, deadline: 90), [])
   expect sent_on(edit planner, contacts) == [1, 2, 1, 2]
 }
 
@@ -273,7 +276,7 @@ const too_late = ferry(8, canna, office, 50, 60)
 // Piece 1 has left on the early ferry, and would miss its deadline by waiting for a confirmation.
 fn in_a_hurry(contacts: [Contact]) -> Planner {
   var planner = planner_at_canna([early, late, slow_way_back] + contacts)
-  planner.add(scan(1, 6, deadline: 40), [])
+  planner.add(whole_piece(1, 6, deadline: 40), [])
   _ = planner.review(0)
   _ = planner.depart(early)
   planner
@@ -281,7 +284,7 @@ fn in_a_hurry(contacts: [Contact]) -> Planner {
 
 test "a sender that can't wait has no route for its spare if the last chance is booked" {
   var planner = in_a_hurry([])
-  planner.add(scan(2, 6), [])
+  planner.add(whole_piece(2, 6), [])
   expect reviewed(edit planner, 19) == [(2, :new_scan, [2])]
   expect reviewed(edit planner, 20) == [(1, :cannot_wait(early), none)]
   expect reviewed(edit planner, 45) == [(1, :unconfirmed(early), none)]
@@ -296,13 +299,13 @@ test "a sender goes on waiting if its last chance is canceled before its ferry a
 
 test "a spare that couldn't wait stays a spare if its last way back is then canceled" {
   var planner = in_a_hurry([too_late])
-  planner.add(scan(2, 6), [])
+  planner.add(whole_piece(2, 6), [])
   expect reviewed(edit planner, 20) == [(2, :new_scan, [2]), (1, :cannot_wait(early), [8])]
   planner.cancel(slow_way_back.id)
   _ = planner.depart(late)
   planner.remove(PieceId(2))
   expect reviewed(edit planner, 45) == []
-  planner.add(scan(3, 6), [])
+  planner.add(whole_piece(3, 6), [])
   expect reviewed(edit planner, 46) == [(3, :new_scan, [8]), (1, :full(too_late), none)]
 }
 
@@ -346,8 +349,8 @@ const wide = Contact { ..late, capacity: 12 }
 fn with_rival_spare() -> Planner {
   roomy = Contact { ..early, capacity: 20 }
   var planner = planner_at_canna([roomy, wide, slow_way_back, too_late, last_chance])
-  planner.add(scan(1, 6, deadline: 70), [])
-  planner.add(scan(2, 11, deadline: 80), [])
+  planner.add(whole_piece(1, 6, deadline: 70), [])
+  planner.add(whole_piece(2, 11, deadline: 80), [])
   expect sent_on(edit planner, [roomy]) == [1, 2]
   planner
 }
@@ -359,7 +362,10 @@ test "a spare goes last if its wait would have gone on but for that minute's red
   if each(false, true) { planner.cancel(too_late.id) } else { planner.reduce(too_late, 0, now) }
   planner.reduce(last_chance, 5, now)
   _ = planner.review(now)
-  if each(false, true) { planner.add(scan(1, 6, deadline: 70), [], is_spare: true) }
+  if each(false, true) {
+    planner.add(whole_piece(1, 6, deadline: 70), [], is_spare: true)
+  }
+
   expect sent_on(edit planner, [wide]) == [2]
 }
 
@@ -378,8 +384,8 @@ test "of the spares whose waits reductions have ended, the first to end goes fir
   narrow = Contact { ..late, capacity: 6 }
   small = Contact { ..last_chance, capacity: 4 }
   var planner = planner_at_canna([early, narrow, slow_way_back, too_late, small])
-  planner.add(scan(1, 4, deadline: 70), [])
-  planner.add(scan(2, 6, deadline: 80), [])
+  planner.add(whole_piece(1, 4, deadline: 70), [])
+  planner.add(whole_piece(2, 6, deadline: 80), [])
   expect sent_on(edit planner, [early]) == [1, 2] and reviewed(edit planner, 20) == []
 
   // Only piece 1 still fits the last chance, until that's reduced too.
@@ -393,11 +399,11 @@ test "of the spares whose waits reductions have ended, the first to end goes fir
 test "a spare that a reduction has put last has its usual turn once it has left" {
   windows = List.filled_by(4, at => ferry(10 + at, canna, office, 22 + 2 * at, 23 + 2 * at))
   var planner = planner_at_canna([early, slow_way_back, too_late] + windows)
-  planner.add(scan(1, 6, deadline: 70), [])
+  planner.add(whole_piece(1, 6, deadline: 70), [])
   expect sent_on(edit planner, [early]) == [1] and reviewed(edit planner, 20) == []
   planner.reduce(too_late, 0, 21)
   expect sent_on(edit planner, windows[..1]) == [1]
-  planner.add(scan(2, 6, deadline: 70), [], is_spare: true)
+  planner.add(whole_piece(2, 6, deadline: 70), [], is_spare: true)
 
   // Each has then been sent twice, so the tie goes to the first.
   expect sent_on(edit planner, windows[1..]) == [2, 2, 1]
@@ -406,8 +412,8 @@ test "a spare that a reduction has put last has its usual turn once it has left"
 test "spare copies that can't wait take turns too" {
   contacts = List.filled_by(6, at => ferry(at, canna, office, at * 5, at * 5 + 2))
   var planner = planner_at_canna(contacts + [slow_way_back])
-  planner.add(scan(1, 6, deadline: 30), [])
-  planner.add(scan(2, 6, deadline: 40), [])
+  planner.add(whole_piece(1, 6, deadline: 30), [])
+  planner.add(whole_piece(2, 6, deadline: 40), [])
   expect sent_on(edit planner, contacts) == [1, 2, 1, 2, 1, 2]
 }
 
@@ -418,29 +424,29 @@ test "a spare that was handed over stays one after an overdue confirmation, and 
   })
 
   var planner = planner_at_canna(windows + [late])
-  planner.add(scan(1, 6, deadline: 50), [], is_spare: true)
-  planner.add(scan(2, 6, deadline: 90), [], is_spare: true)
+  planner.add(whole_piece(1, 6, deadline: 50), [], is_spare: true)
+  planner.add(whole_piece(2, 6, deadline: 90), [], is_spare: true)
   expect sent_on(edit planner, windows) == [1, 2, 1, 2]
-  planner.add(scan(3, 6, deadline: 99), [])
+  planner.add(whole_piece(3, 6, deadline: 99), [])
   expect sent_on(edit planner, [late]) == [3]
 }
 
 test "a spare that has just arrived goes before one that has been sent" {
   var planner = planner_at_canna([early, late])
-  planner.add(scan(1, 6, deadline: 50), [])
+  planner.add(whole_piece(1, 6, deadline: 50), [])
   expect sent_on(edit planner, [early]) == [1]
-  planner.add(scan(2, 6, deadline: 90), [late], is_spare: true)
+  planner.add(whole_piece(2, 6, deadline: 90), [late], is_spare: true)
   expect sent_on(edit planner, [late]) == [2]
 }
 
 test "a spare's arrival leaves an ordinary copy ordinary, even one that's stranded or waiting" {
   var planner = planner_at_canna([early, slow_way_back])
-  planner.add(scan(1, 6), [])
-  planner.add(scan(2, 6), [])
+  planner.add(whole_piece(1, 6), [])
+  planner.add(whole_piece(2, 6), [])
   steps = each(0..3)
   if steps > 0 { _ = planner.review(0) }
   if steps > 1 { _ = planner.depart(early) }
-  for id in 1..=2 { planner.add(scan(id, 6), [], is_spare: true) }
+  for id in 1..=2 { planner.add(whole_piece(id, 6), [], is_spare: true) }
   _ = planner.review(if steps > 1 { slow_way_back.arrives } else { 10 })
   expect planner.jobs.all((_, job) => not job.is_spare())
 }
@@ -448,12 +454,12 @@ test "a spare's arrival leaves an ordinary copy ordinary, even one that's strand
 test "a spare's arrival neither brings forward nor calls off an overdue confirmation" {
   var planner = in_a_hurry([too_late])
   _ = planner.review(20)
-  planner.add(scan(1, 6, deadline: 40), [late], is_spare: true)
-  planner.add(scan(2, 6), [])
+  planner.add(whole_piece(1, 6, deadline: 40), [late], is_spare: true)
+  planner.add(whole_piece(2, 6), [])
   expect reviewed(edit planner, 21) == [(2, :new_scan, [2]), (1, :full(late), [8])]
   _ = planner.depart(late)
   planner.remove(PieceId(2))
-  planner.add(scan(3, 6), [])
+  planner.add(whole_piece(3, 6), [])
   expect reviewed(edit planner, 45) == [
     (1, :unconfirmed(early), [8]),
     (3, :new_scan, none),
@@ -468,9 +474,9 @@ const eigg_to_canna = ferry(6, eigg, canna, 20, 21)
 // until 45.
 fn with_second_copy(intended: [Contact], contacts: [Contact] = []) -> Planner {
   var planner = planner_at_canna([early, late, slow_way_back, too_late] + contacts)
-  planner.add(scan(1, 6), [])
+  planner.add(whole_piece(1, 6), [])
   expect sent_on(edit planner, [early]) == [1]
-  planner.add(scan(1, 6), intended, is_spare: each(false, true), itinerary: [eigg_to_canna])
+  planner.add(whole_piece(1, 6), intended, is_spare: each(false, true), itinerary: [eigg_to_canna])
   expect reviewed(edit planner, 21) == []
   planner
 }
@@ -494,7 +500,7 @@ test "after the confirmation, a second copy is a spare with its last holder's pl
 test "a confirmation that comes late still makes the second copy give way" {
   var planner = with_second_copy([])
   _ = planner.review(45)
-  planner.add(scan(2, 6), [])
+  planner.add(whole_piece(2, 6), [])
   expect reviewed(edit planner, 46) == [(2, :new_scan, none)]
   planner.confirm_earlier(PieceId(1), hops: 0)
   expect reviewed(edit planner, 47) == [(2, :better_route, [8]), (1, :full(too_late), none)]
@@ -518,8 +524,8 @@ test "when a wait is over, a second copy doesn't leave its last holder's plan to
 
 test "a spare that's made ordinary takes the other spares' room" {
   var planner = planner_at_canna([early])
-  planner.add(scan(1, 6, deadline: 50), [], is_spare: true)
-  planner.add(scan(2, 6, deadline: 90), [], is_spare: true)
+  planner.add(whole_piece(1, 6, deadline: 50), [], is_spare: true)
+  planner.add(whole_piece(2, 6, deadline: 90), [], is_spare: true)
   _ = planner.review(0)
   planner.promote(PieceId(2))
   expect reviewed(edit planner, 1) == [(2, :better_route, [1]), (1, :full(early), none)]
@@ -528,11 +534,11 @@ test "a spare that's made ordinary takes the other spares' room" {
 test "a repeat makes a spare ordinary only if it was handed over, even if it has been sent since" {
   is_spare = each(true, false)
   var planner = planner_at_canna([early, late])
-  planner.add(scan(1, 6, deadline: 50), [], is_spare)
+  planner.add(whole_piece(1, 6, deadline: 50), [], is_spare)
   expect sent_on(edit planner, [early]) == [1]
   _ = planner.review(20)
   planner.promote(PieceId(1))
-  planner.add(scan(2, 6, deadline: 90), [])
+  planner.add(whole_piece(2, 6, deadline: 90), [])
   expect sent_on(edit planner, [late]) == if is_spare { [1] } else { [2] }
 }
 
@@ -573,7 +579,7 @@ test "a piece that moves to a better route leaves its later leg to an earlier pi
   quickest = ferry(6, canna, office, 1, 2, capacity: 1)
   var planner = planner_at_canna([quickest, first_window, narrow_leg, late])
   pieces = cut_scan(1, 4, split: 3)
-  planner.add(scan(0, 1), [])
+  planner.add(whole_piece(0, 1), [])
   planner.add(pieces[1], [])
   _ = planner.review(0)
   planner.add(pieces[0], [])
@@ -584,22 +590,22 @@ test "a piece that moves to a better route leaves its later leg to an earlier pi
 
 test "a reduction leaves the scans that fit alone, and later ones go by it" {
   var planner = planner_at_canna([early, late])
-  planner.add(scan(1, 4), [])
-  planner.add(scan(2, 2), [], is_spare: true)
+  planner.add(whole_piece(1, 4), [])
+  planner.add(whole_piece(2, 2), [], is_spare: true)
   _ = planner.review(0)
   planner.reduce(early, 6, 1)
   expect not planner.is_upset and reviewed(edit planner, 1) == []
-  planner.add(scan(3, 3), [early])
+  planner.add(whole_piece(3, 3), [early])
   expect reviewed(edit planner, 2) == [(3, :full(early), [2])]
   expect sent_on(edit planner, [early]) == [1, 2]
 }
 
 test "when the bookings no longer fit, spares give way first, and then the least urgent scans" {
   var planner = planner_at_canna([early, late])
-  planner.add(scan(1, 3, deadline: 90), [])
-  planner.add(scan(2, 3, deadline: 10), [], is_spare: true)
+  planner.add(whole_piece(1, 3, deadline: 90), [])
+  planner.add(whole_piece(2, 3, deadline: 10), [], is_spare: true)
   _ = planner.review(0)
-  planner.add(scan(3, 3, deadline: 50), [])
+  planner.add(whole_piece(3, 3, deadline: 50), [])
   _ = planner.review(1)
   planner.reduce(early, 3, 2)
   expect reviewed(edit planner, 2) == [(1, :full(early), [2]), (2, :full(early), [2])]
@@ -608,8 +614,8 @@ test "when the bookings no longer fit, spares give way first, and then the least
 
 test "room that's left on a reduced contact goes to a scan that didn't fit before" {
   var planner = planner_at_canna([early, late])
-  planner.add(scan(1, 8), [])
-  planner.add(scan(2, 4), [])
+  planner.add(whole_piece(1, 8), [])
+  planner.add(whole_piece(2, 4), [])
   _ = planner.review(0)
   planner.reduce(early, 5, 1)
   expect reviewed(edit planner, 1)
@@ -619,8 +625,8 @@ test "room that's left on a reduced contact goes to a scan that didn't fit befor
 test "a scan that has just lost a later leg doesn't push another off a reduced contact" {
   wide_leg = ferry(6, rum, office, 7, 8)
   var planner = planner_at_canna([first_window, narrow_leg, wide_leg, late])
-  planner.add(scan(1, 3, deadline: 50), [])
-  planner.add(scan(2, 4, deadline: 90), [])
+  planner.add(whole_piece(1, 3, deadline: 50), [])
+  planner.add(whole_piece(2, 4, deadline: 90), [])
   _ = planner.review(0)
   planner.cancel(narrow_leg.id)
   planner.reduce(first_window, 4, 1)
@@ -692,7 +698,7 @@ test "after every review, each waiting scan has the earliest route that's open t
         1 => planner.remove(PieceId(rng.below(6)))
         2 => planner.promote(PieceId(rng.below(6)))
         else => {
-          item = scan(rng.below(6), rng.between(1, 2), rng.below(13))
+          item = whole_piece(rng.below(6), rng.between(1, 2), rng.below(13))
           itineraries[item.id] = some_itinerary(edit rng)
           swap_in(edit planner, item, rng.below(3) == 0, itineraries[item.id])
         }
@@ -810,7 +816,7 @@ test "when room is scarce, it goes to the most urgent scan that can use it" (see
   var planner = planner_at_canna(contacts), model = planner_at_canna(contacts)
   for _ in 0..30 {
     for _ in 0..rng.between(1, 3) {
-      item = scan(rng.below(12), rng.between(1, 7), rng.below(6))
+      item = whole_piece(rng.below(12), rng.between(1, 7), rng.below(6))
       swap_in(edit planner, item)
       swap_in(edit model, item)
     }
@@ -847,7 +853,7 @@ test "room that a piece leaves on a later leg goes to the first of its scan that
 test "a booked scan is put back only by resharing, by a cancellation or as a spare" (seed: u32) {
   contacts = busy_world(seed).contacts
   var planner = planner_at_canna(contacts), rng = random.stream(seed, 1)
-  scans = List.filled_by(6, id => scan(id, rng.between(1, 2), rng.below(13)))
+  scans = List.filled_by(6, id => whole_piece(id, rng.between(1, 2), rng.below(13)))
   for now in 0..13 {
     var promised = Map<PieceId, Route>()
     for id, job in planner.jobs {
@@ -890,7 +896,7 @@ test "a reduction puts back no scan that fits after those that come before it" (
   var planner = planner_at_canna(contacts)
   for id in 0..rng.below(10) {
     // None can be on time, so there's no resharing.
-    planner.add(scan(id, rng.between(1, 5), 0), [], is_spare: rng.chance(0.3))
+    planner.add(whole_piece(id, rng.between(1, 5), 0), [], is_spare: rng.chance(0.3))
     _ = planner.review(0)
   }
 
@@ -932,14 +938,14 @@ test "a reduction that leaves room for every booking changes no plan, whatever w
 
   var planner = planner_at_canna([first, ferry(21, office, canna, 14, 15)] + contacts)
   for id in 0..6 {
-    planner.add(scan(id, rng.between(1, 4), rng.between(10, 25)), [])
+    planner.add(whole_piece(id, rng.between(1, 4), rng.between(10, 25)), [])
   }
 
   _ = sent_on(edit planner, [first])
   var unreduced = copy contacts
   for now in 1..15 {
     if rng.chance(0.3) {
-      planner.add(scan(10 + now, rng.between(1, 4), 30), [], rng.chance(0.7))
+      planner.add(whole_piece(10 + now, rng.between(1, 4), 30), [], rng.chance(0.7))
     }
 
     _ = planner.review(now)

@@ -130,7 +130,7 @@ test "a history has a piece's plans, losses and repeats until it's delivered" (s
   }
 }
 
-// spares.tests checks which plans are for spares.
+// copy_model.tests checks which plans are for spares.
 test "a plan is said to be for a spare copy just if it is" (seed: u32) {
   world = busy_world(seed)
   for record in network.run(world).records {

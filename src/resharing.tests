@@ -1,7 +1,7 @@
 // A slow model of resharing. It keeps no bookings, and adds up the plans whenever it needs to.
 import random
 import ./samples {
-  busy_world, canna, cut_scan, each_reductions, ferry, office, rum, scan, some_itinerary,
+  busy_world, canna, cut_scan, each_reductions, ferry, office, rum, some_itinerary, whole_piece,
 }
 
 // Each ordinary piece's legs. One with no route has none.
@@ -174,7 +174,7 @@ test "a scan whose pieces were in each other's way can be saved when it chooses 
   expect ordinary_plans(planner).values() == [[first, wide], []]
 
   // This one takes enough of the first ferry to send the larger piece by the second.
-  planner.add(scan(2, 1), [])
+  planner.add(whole_piece(2, 1), [])
   _ = planner.review(0)
   expect ordinary_plans(planner).values() == [[second, wide], [first, narrow], [first, narrow]]
 }
@@ -185,10 +185,10 @@ test "resharing doesn't move an on-time scan to a sooner route that goes back" {
   quick = ferry(3, canna, office, 5, 18, capacity: 6)
   slow = ferry(4, canna, office, 10, 30, capacity: 8)
   var planner = Planner(canna, Frozen.of(Timetable(office, [back, onward, quick, slow])))
-  planner.add(scan(1, 6, deadline: 90), [])
-  planner.add(scan(2, 2, deadline: 99), [slow], itinerary: [ferry(5, rum, canna, 0, 1)])
+  planner.add(whole_piece(1, 6, deadline: 90), [])
+  planner.add(whole_piece(2, 2, deadline: 99), [slow], itinerary: [ferry(5, rum, canna, 0, 1)])
   _ = planner.review(1)
-  planner.add(scan(3, 6, deadline: 18), [])
+  planner.add(whole_piece(3, 6, deadline: 18), [])
   _ = planner.review(1)
   expect ordinary_plans(planner).values() == [[slow], [slow], [quick]]
 }
@@ -198,10 +198,10 @@ test "a scan that chooses again after the rest still keeps its old route in a ti
   slow = ferry(2, canna, office, 10, 30, capacity: 12)
   as_slow = ferry(3, canna, office, 12, 30, capacity: 6)
   var planner = Planner(canna, Frozen.of(Timetable(office, [quick, slow, as_slow])))
-  planner.add(scan(1, 6, deadline: 90), [])
+  planner.add(whole_piece(1, 6, deadline: 90), [])
   _ = planner.review(0)
-  planner.add(scan(2, 6, deadline: 10), [as_slow])
-  planner.add(scan(3, 6, deadline: 18), [])
+  planner.add(whole_piece(2, 6, deadline: 10), [as_slow])
+  planner.add(whole_piece(3, 6, deadline: 18), [])
   _ = planner.review(1)
   expect ordinary_plans(planner).values() == [[slow], [as_slow], [quick]]
 }
@@ -212,12 +212,12 @@ test "a reduction is a reason to reshare only if it costs an ordinary scan its b
   second = ferry(2, canna, office, 30, 40, capacity: 11)
   third = ferry(3, canna, office, 50, 60)
   var planner = Planner(canna, Frozen.of(Timetable(office, [first, second, third])))
-  planner.add(scan(1, 6, deadline: 25), [])
-  planner.add(scan(2, 6, deadline: 90), [])
-  planner.add(scan(3, 4), [], is_spare)
+  planner.add(whole_piece(1, 6, deadline: 25), [])
+  planner.add(whole_piece(2, 6, deadline: 90), [])
+  planner.add(whole_piece(3, 4), [], is_spare)
   _ = planner.review(0)
-  planner.add(scan(4, 6, deadline: 20), [])
-  planner.add(scan(5, 6, deadline: 40), [])
+  planner.add(whole_piece(4, 6, deadline: 20), [])
+  planner.add(whole_piece(5, 6, deadline: 40), [])
   expect not planner.review(1).any(decision => decision.cause is :reshared)
 
   // Scan 4 can no longer take scan 1's room, so a try would now save scan 5.

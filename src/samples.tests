@@ -20,8 +20,8 @@ pub fn ferry(
   Contact { id: ContactId(id), medium: :ferry, from, to, departs, arrives, capacity }
 }
 
-// A scan that travels whole.
-pub fn scan(id: Int, size: ByteCount, deadline: Time = 1000) -> Piece {
+// The one piece of a scan that travels whole. The piece and the scan have the same id.
+pub fn whole_piece(id: Int, size: ByteCount, deadline: Time = 1000) -> Piece {
   Piece { id: PieceId(id), size, scan: Scan { id: ScanId(id), size, deadline } }
 }
 
@@ -121,7 +121,7 @@ pub fn busy_world(seed: u32) -> Scenario {
   }))
 
   submissions = List.filled_by(rng.between(1, 7), at => {
-    whole = scan(at, rng.between(1, 2), rng.below(13))
+    whole = whole_piece(at, rng.between(1, 2), rng.below(13))
     Submission {
       scan: whole.scan,
       pieces: [whole],

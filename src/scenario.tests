@@ -17,7 +17,7 @@ test "every kind of line is read, in any order" {
     """)
 
   (f1, r1) = (ContactId(0), ContactId(1))
-  whole = samples.scan(0, 400_000, 1080)
+  whole = samples.whole_piece(0, 400_000, 1080)
   expect scenario == Scenario {
     names: Names { nodes: ["Mallaig", "Canna", "Rum"], contacts: ["F1", "R1"], scans: ["Canna-1"] },
     office,

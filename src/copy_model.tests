@@ -1,5 +1,6 @@
 // A model of each node's copies: which are spares, where they've been and what's planned for them.
-// It follows a run's log, and uses none of the nodes' logic.
+// It follows a run's log, and uses none of the nodes' logic. The tests here use it to check the
+// rules for spares, for later legs and against going back.
 import ./network
 import ./planner { Decision }
 import ./samples {
@@ -9,7 +10,7 @@ import ./scenario { Scenario }
 import ./timetable { Contact, ContactId, NodeId, Piece, PieceId }
 import ./units { Time }
 
-// A node's copy of a scan.
+// A node's copy of a piece.
 type Held {
   is_spare: Bool = false,
   was_handed_spare: Bool = false,
