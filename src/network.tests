@@ -1,11 +1,11 @@
 // These tests judge whole runs by what was recorded, and use none of the nodes' own logic.
-import ./planner { Cause }
+import ./copy_model { promotions }
+import ./planner { Cause, Decision }
 import ./samples {
   busy_world, confirmed_by, cut_world, each_world, every_way, is_lost, known_capacity, office,
   pieces_of, some_reductions, working_contacts,
 }
 import ./scenario { Submission }
-import ./copy_model { promotions }
 import ./timetable { ContactId, Scan }
 
 fn logs(world: Scenario) -> List<(Time, NodeId, Event)> {
@@ -272,16 +272,6 @@ fn plans_after(
   plans + [(due, :unconfirmed(contact))]
 }
 
-test "a sender plans again once a confirmation is overdue, can't come or can't be waited for" (
-  seed: u32,
-) {
-  check_waits(each_world(seed))
-}
-
-test "a spare that couldn't wait, and is then made ordinary, has nothing left to wait for" {
-  check_waits(busy_world(2648088902))
-}
-
 // When the sender hears that the copy which leaves at `index` is stored, by that handover or an
 // earlier one.
 fn confirmed_at(world: Scenario, events: [(Time, NodeId, Event)], index: Int) -> Time? {
@@ -298,41 +288,90 @@ fn confirmed_at(world: Scenario, events: [(Time, NodeId, Event)], index: Int) ->
   times.min()
 }
 
+// What came of a handover. `plans` has when and why its sender stopped waiting, and when it then
+// found the confirmation overdue. From the time `until`, that handover no longer counts.
+type Sequel { plans: List<(Int, Cause)>, until: Int }
+
+// `acts` is what the sender did with the piece after the handover, and `confirmed` is when it heard
+// that the copy was stored.
+fn sequel_of(acts: [(Time, NodeId, Event)], confirmed: Time) -> Sequel {
+  var plans = List<(Int, Cause)>()
+  for (time, _, event) in acts {
+    if time >= confirmed { break }
+    is_waiting = plans.is_empty()
+    match event {
+      :planned(Decision { cause, .. }) => {
+        is_about_handover = cause is :unconfirmed(_) | :no_way_back(_) | :cannot_wait(_)
+        if is_waiting or is_about_handover { plans.push((time, cause)) }
+      }
+      // Another copy changes nothing about a wait, but afterwards it takes over.
+      :stored(_, _) | :stored_before(_, _) => if not is_waiting {
+        return Sequel { plans, until: time }
+      }
+      // A copy is sent or dropped only after its wait. It leaves after that minute's plans.
+      else => {
+        expect not is_waiting
+        return Sequel { plans, until: if event is :sent(_, _) { time + 1 } else { time } }
+      }
+    }
+  }
+
+  Sequel { plans, until: confirmed }
+}
+
+// After each handover, the sender plans just when and why `plans_after` says.
 fn check_waits(world: Scenario) {
   events = logs(world)
   promoted = promotions(world)
   for index, (_, sender, sent) in events {
     :sent(id, contact) = sent else continue
-    var expected = plans_after(world, events, index, pieces_of(world)[Int(id)], contact)
-    confirmed = confirmed_at(world, events, index) else Int.max_value()
-    expected.retain(((due, _)) => due < confirmed)
-    var is_waiting = true
-    for (time, at, event) in events[index + 1..] {
-      if time >= confirmed { break }
-
-      // A second copy changes nothing about a wait.
-      if is_waiting and event is :stored(_, _) { continue }
-      is_promoted = not is_waiting
-        and event is :stored_before(piece_id, by)
-        and piece_id == id
-        and promoted.has((id, by))
-
-      if at != sender or not (acts_on(event, id) or is_promoted) { continue }
-      :planned(decision) = event else {
-        expect not is_waiting
-        expected.retain(((due, _)) => due < time or (due == time and event is :sent(_, _)))
-        break
+    acts = events[index + 1..].filter(
+      ((_, at, event)) => at == sender and match event {
+        :stored_before(piece_id, by) => piece_id == id and promoted.has((id, by))
+        else => acts_on(event, id)
       }
+    )
 
-      if is_waiting or decision.cause is :unconfirmed(_) | :no_way_back(_) | :cannot_wait(_) {
-        expect expected.first() == (Int(time), decision.cause)
-        expected.remove(0)
-        is_waiting = false
-      }
-    }
-
-    expect expected == []
+    sequel = sequel_of(acts, confirmed_at(world, events, index) else Int.max_value())
+    expected = plans_after(world, events, index, pieces_of(world)[Int(id)], contact)
+    expect sequel.plans == expected.filter(((time, _)) => time < sequel.until)
   }
+}
+
+test "a sender plans again once a confirmation is overdue, can't come or can't be waited for" (
+  seed: u32,
+) {
+  check_waits(each_world(seed))
+}
+
+test "a spare that couldn't wait, and is then made ordinary, has nothing left to wait for" {
+  // A's spare comes to B by R1, and its ordinary copy by R2. B still holds the piece at 14:00, when
+  // the confirmation of F2 would have been overdue.
+  world = scenario.parse("""
+    office O
+    relay A B
+    ferry F1 A O 08:00 09:00 1MB
+    radio R1 A B 09:10 09:20 1MB
+    ferry F2 B O 09:30 10:00 1MB
+    radio R2 A B 10:20 10:30 1MB
+    ferry F3 B O 11:00 12:00 1MB
+    ferry F4 O B 13:00 14:00 1MB
+    scan S A 07:00 18:00 1MB
+    lose F1
+    lose-reply R1
+    lose F2
+    cancel F3
+    """)
+
+  [_, _, f2, r2, f3, _] = world.contacts[..] else panic("there are six contacts")
+  causes_at_b = logs(world).filter_map(((_, at, event)) => match event {
+    :planned(decision) if at == f2.from => decision.cause
+    else => none
+  })
+
+  expect promotions(world) == [(PieceId(0), r2)]
+  expect causes_at_b == [:cannot_wait(f2), :canceled(f3)]
+  check_waits(world)
 }
 
 test "a sender never waits away its last chance to be on time" (seed: u32) {
