@@ -1,4 +1,5 @@
 import random
+import ./random_traffic { Arrival, Review, Traffic }
 import ./samples {
   busy_world, canna, cut_scan, each_reductions, eigg, every_way, ferry, known_capacity, office, rum,
   some_itinerary, whole_piece,
@@ -641,18 +642,10 @@ test "a piece that a reduction leaves out no longer counts on its later leg" {
   expect planner.later_legs.room_on(narrow_leg, ScanId(1)) == 3
 }
 
-// Adds a scan in place of any other with its id, which frees that one's room.
-fn swap_in(edit planner: Planner, item: Piece, is_spare: Bool = false, itinerary: [Contact] = []) {
-  planner.remove(item.id)
-  planner.add(item, [], is_spare, itinerary)
-}
-
-fn learn_reductions(edit planner: Planner, reductions: [Reduction], now: Time) {
-  for reduction in reductions {
-    if reduction.contact.from == canna and reduction.time == now {
-      planner.reduce(reduction.contact, reduction.capacity, now)
-    }
-  }
+// Adds a piece in place of any other with its id, which frees that one's room.
+fn swap_in(edit planner: Planner, piece: Piece) {
+  planner.remove(piece.id)
+  planner.add(piece, [])
 }
 
 // The contacts that could take this job's scan, beside those booked for other scans. A spare copy
@@ -686,41 +679,38 @@ fn soonest_arrival(open: [Contact], job: Job, itinerary: [Contact], now: Time) -
   ways.min().map(way => way.0)
 }
 
-test "after every review, each waiting scan has the earliest route that's open to it" (seed: u32) {
-  contacts = busy_world(seed).contacts
-  reductions = each_reductions(contacts, seed)
-  var planner = planner_at_canna(contacts), rng = random.stream(seed, 1)
-  var itineraries = Map<PieceId, List<Contact>>()
-  for now in 0..13 {
-    for _ in 0..rng.below(4) {
-      match rng.below(6) {
-        0 => planner.cancel(ContactId(rng.below(contacts.size)))
-        1 => planner.remove(PieceId(rng.below(6)))
-        2 => planner.promote(PieceId(rng.below(6)))
-        else => {
-          item = whole_piece(rng.below(6), rng.between(1, 2), rng.below(13))
-          itineraries[item.id] = some_itinerary(edit rng)
-          swap_in(edit planner, item, rng.below(3) == 0, itineraries[item.id])
-        }
-      }
-    }
+// Another scan comes in this piece's place, with a size and a deadline of its own.
+fn another_scan(piece: Piece, edit rng: random.Rng) -> List<Arrival> {
+  other = whole_piece(Int(piece.id), rng.between(1, 2), rng.below(13))
+  [Arrival { piece: other, is_spare: rng.below(3) == 0, itinerary: some_itinerary(edit rng) }]
+}
 
-    learn_reductions(edit planner, reductions, now)
-    _ = planner.review(now)
-    for _, job in planner.jobs {
+test "after every review, each scan to be sent has the earliest route that's open to it" (
+  seed: u32,
+) {
+  var rng = random.stream(seed, 1)
+  contacts = busy_world(seed).contacts
+  traffic = Traffic {
+    contacts,
+    reductions: each_reductions(contacts, seed),
+    scans: List.filled_by(6, id => [whole_piece(id, 1)]),
+    max_events_a_minute: 3,
+    arrival_odds: 3,
+    removes_earlier_copies: true,
+  }
+
+  traffic.run(edit rng, another_scan, review => {
+    Review { now, after: planner, history, .. } = review
+    for id, job in planner.jobs {
       if job.stage is :waiting(until, _) {
         expect now < until
       } else {
         planned = if job.stage is :booked(route) { Int(route.arrives()) } else { none }
-        open = open_contacts(planner, job, reductions, now)
-        expect planned == soonest_arrival(open, job, itineraries[job.piece.id], now)
+        open = open_contacts(planner, job, traffic.reductions, now)
+        expect planned == soonest_arrival(open, job, history.itineraries[id], now)
       }
     }
-
-    for contact in contacts {
-      if contact.from == canna and contact.departs == now { _ = planner.depart(contact) }
-    }
-  }
+  })
 }
 
 // What this job's scan has on a later leg, counting the job itself. `sent` has the pieces that have
@@ -751,45 +741,32 @@ fn narrowing_contacts(seed: u32) -> List<Contact> {
   })
 }
 
-test "each piece has the earliest route whose later legs have room for it" (seed: u32) {
-  contacts = narrowing_contacts(seed)
-  reductions = each_reductions(contacts, seed)
-  var planner = planner_at_canna(contacts), rng = random.stream(seed, 1)
-  var sent = List<(Piece, Contact)>(), itineraries = Map<PieceId, List<Contact>>()
-  pieces = [0, 1].flat_map(id => cut_scan(id, rng.between(3, 7), rng.between(1, 2), rng.below(13)))
-  for now in 0..13 {
-    for _ in 0..rng.below(8) {
-      piece = pieces[rng.below(pieces.size)]
-      match rng.below(8) {
-        0 => planner.cancel(ContactId(rng.below(contacts.size)))
-        1 => planner.remove(piece.id)
-        2 => planner.promote(piece.id)
-        else => {
-          itineraries[piece.id] = some_itinerary(edit rng)
-          planner.add(piece, [], rng.below(5) == 0, itineraries[piece.id])
-        }
-      }
-    }
+fn copy_from_anywhere(piece: Piece, edit rng: random.Rng) -> List<Arrival> {
+  [Arrival { piece, is_spare: rng.below(5) == 0, itinerary: some_itinerary(edit rng) }]
+}
 
-    learn_reductions(edit planner, reductions, now)
-    _ = planner.review(now)
-    for _, job in planner.jobs {
+test "each piece has the earliest route whose later legs have room for it" (seed: u32) {
+  var rng = random.stream(seed, 1)
+  contacts = narrowing_contacts(seed)
+  traffic = Traffic {
+    contacts,
+    reductions: each_reductions(contacts, seed),
+    scans: [0, 1].map(id => cut_scan(id, rng.between(3, 7), rng.between(1, 2), rng.below(13))),
+    max_events_a_minute: 7,
+    arrival_odds: 5,
+  }
+
+  traffic.run(edit rng, copy_from_anywhere, review => {
+    Review { now, after: planner, history, .. } = review
+    for id, job in planner.jobs {
       if job.stage is :waiting(_, _) { continue }
-      open = open_contacts(planner, job, reductions, now)
-        .filter(leg => later_load(planner, sent, job, leg) <= leg.capacity)
+      open = open_contacts(planner, job, traffic.reductions, now)
+        .filter(leg => later_load(planner, history.sent, job, leg) <= leg.capacity)
       planned = if job.stage is :booked(route) { Int(route.arrives()) } else { none }
-      expect planned == soonest_arrival(open, job, itineraries[job.piece.id], now)
+      expect planned == soonest_arrival(open, job, history.itineraries[id], now)
       if job.stage is :booked(route) { expect route.legs.all(leg => open.has(leg)) }
     }
-
-    for contact in contacts.filter(contact => contact.from == canna and contact.departs == now) {
-      for departure in planner.depart(contact) {
-        if not departure.is_spare {
-          sent.append(departure.onward.map(leg => (departure.piece, leg)))
-        }
-      }
-    }
-  }
+  })
 }
 
 fn booked_legs(planner: Planner, id: PieceId) -> List<Contact>? {
@@ -850,44 +827,37 @@ test "room that a piece leaves on a later leg goes to the first of its scan that
   }
 }
 
+fn copy_made_here(piece: Piece, edit rng: random.Rng) -> List<Arrival> {
+  [Arrival { piece, is_spare: rng.below(5) == 0 }]
+}
+
 test "a booked scan is put back only by resharing, by a cancellation or as a spare" (seed: u32) {
-  contacts = busy_world(seed).contacts
-  var planner = planner_at_canna(contacts), rng = random.stream(seed, 1)
-  scans = List.filled_by(6, id => whole_piece(id, rng.between(1, 2), rng.below(13)))
-  for now in 0..13 {
-    var promised = Map<PieceId, Route>()
-    for id, job in planner.jobs {
-      if not job.is_spare() and job.stage is :booked(route) { promised[id] = route }
-    }
+  var rng = random.stream(seed, 1), promised = Map<PieceId, Route>()
+  traffic = Traffic {
+    contacts: busy_world(seed).contacts,
+    scans: List.filled_by(6, id => [whole_piece(id, rng.between(1, 2), rng.below(13))]),
+    max_events_a_minute: 4,
+    arrival_odds: 5,
+  }
 
-    for _ in 0..rng.below(5) {
-      item = scans[rng.below(scans.size)]
-      match rng.below(8) {
-        0 => planner.cancel(ContactId(rng.below(contacts.size)))
-        1 => {
-          planner.remove(item.id)
-          _ = promised.swap_remove(item.id)
-        }
-        2 => planner.promote(item.id)
-        3 => planner.add(item, [], is_spare: true)
-        else => planner.add(item, [])
-      }
-    }
-
-    for decision in planner.review(now) {
-      if decision.cause is :reshared { _ = promised.swap_remove(decision.piece.id) }
-    }
-
+  traffic.run(edit rng, copy_made_here, review => {
+    Review { now, after: planner, decisions, history, .. } = review
     for id, was in promised {
-      if was.legs.any(leg => planner.canceled.has(leg.id)) { continue }
+      is_released = history.removed_since_review.has(id)
+        or was.legs.any(leg => history.canceled.has(leg.id))
+        or decisions.any(decision => decision.piece.id == id and decision.cause is :reshared)
+      if is_released { continue }
       expect planner.jobs[id].stage is :booked(route)
         and (route.legs == was.legs or route.arrives() < was.arrives())
     }
 
-    for contact in contacts {
-      if contact.from == canna and contact.departs == now { _ = planner.depart(contact) }
+    promised.clear()
+    for id, job in planner.jobs {
+      if not job.is_spare() and job.stage is :booked(route) and route.legs[0].departs > now {
+        promised[id] = route
+      }
     }
-  }
+  })
 }
 
 test "a reduction puts back no scan that fits after those that come before it" (seed: u32) {

@@ -1,5 +1,6 @@
 // A slow model of resharing. It keeps no bookings, and adds up the plans whenever it needs to.
 import random
+import ./random_traffic { Arrival, History, Review, Traffic }
 import ./samples {
   busy_world, canna, cut_scan, each_reductions, ferry, office, rum, some_itinerary, whole_piece,
 }
@@ -7,13 +8,7 @@ import ./samples {
 // Each ordinary piece's legs. One with no route has none.
 type Plans = Map<Piece, List<Contact>>
 
-type Sharer {
-  timetable: Timetable,
-  canceled: Set<ContactId> = Set(),
-  reduced: Map<Contact, ByteCount> = Map(),
-  sent: List<(Piece, Contact)> = [],  // The later legs of the ordinary copies that have left.
-  itineraries: Map<Piece, List<Contact>> = Map(),
-}
+type Sharer { timetable: Timetable, history: History }
 
 fn Sharer.has_room(self, plans: Plans, piece: Piece, leg: Contact) -> Bool {
   var load = Set.of([piece])
@@ -21,12 +16,12 @@ fn Sharer.has_room(self, plans: Plans, piece: Piece, leg: Contact) -> Bool {
     if legs.has(leg) and (leg.from == canna or other.scan == piece.scan) { load.add(other) }
   }
 
-  for (other, by) in @sent {
+  for (other, by) in @history.sent {
     if by == leg and other.scan == piece.scan { load.add(other) }
   }
 
-  not @canceled.has(leg.id)
-    and load.keys().sum(each => each.size) <= (@reduced.get(leg) else leg.capacity)
+  not @history.canceled.has(leg.id)
+    and load.keys().sum(each => each.size) <= (@history.reduced.get(leg) else leg.capacity)
 }
 
 fn Sharer.choose(self, edit plans: Plans, piece: Piece, old_legs: [Contact], now: Time) {
@@ -39,7 +34,7 @@ fn Sharer.choose(self, edit plans: Plans, piece: Piece, old_legs: [Contact], now
   may_go_back = not (old_arrival is some(time) and time <= piece.scan.deadline)
   best = earliest_route(@timetable, canna, now, office, leg => {
     @has_room(plans, piece, leg)
-      and (may_go_back or not @itineraries[piece].any(earlier => earlier.from == leg.to))
+      and (may_go_back or not @history.itineraries[piece.id].any(earlier => earlier.from == leg.to))
   })
 
   is_kept = old_arrival is some(time) and not (best is some(route) and route.arrives() < time)
@@ -85,17 +80,18 @@ fn ordinary_plans(planner: Planner) -> Plans {
   plans
 }
 
-// Reviews the plans, and compares what resharing did with the model.
-fn check_review(edit planner: Planner, model: Sharer, now: Time) {
+// Compares what resharing did with the model.
+fn check_review(review: Review, contacts: [Contact]) {
+  Review { now, before: planner, decisions, history, .. } = review
+  model = Sharer { timetable: Timetable(office, contacts), history }
   will_plan = planner.needs_review or (planner.next_wait_ends is some(time) and time <= now)
-  earlier = copy planner.jobs
-  decisions = planner.review(now)
-  after = ordinary_plans(planner)
+  after = ordinary_plans(review.after)
 
   // The plans as they stood just before it reshared.
   var before = Plans()
   for piece, _ in after {
-    before[piece] = earlier[piece.id].booked_route()?.legs else earlier[piece.id].intended()
+    job = planner.jobs[piece.id]
+    before[piece] = job.booked_route()?.legs else job.intended()
   }
 
   var announced = Plans()
@@ -111,6 +107,16 @@ fn check_review(edit planner: Planner, model: Sharer, now: Time) {
   }
 }
 
+// Mostly all of the piece's scan comes, and otherwise just the piece, which may be a spare.
+fn piece_or_its_scan(copies: [Arrival], piece: Piece, edit rng: random.Rng) -> List<Arrival> {
+  alone = copies.filter(arrival => arrival.piece == piece)
+  match rng.below(7) {
+    0 => alone.map(arrival => Arrival { ..arrival, is_spare: true })
+    1 => alone
+    else => copies.filter(arrival => arrival.piece.scan == piece.scan)
+  }
+}
+
 test "a node reshares just as the model does, and says what has changed" (seed: u32) {
   var rng = random.stream(seed, 1)
 
@@ -120,47 +126,26 @@ test "a node reshares just as the model does, and says what has changed" (seed: 
       .map(contact => Contact { ..contact, id: ContactId(Int(contact.id) + 100) })
   )
 
-  var planner = Planner(canna, Frozen.of(Timetable(office, contacts)))
-  var model = Sharer { timetable: Timetable(office, contacts) }
-  reductions = each_reductions(contacts, seed).filter(reduction => reduction.contact.from == canna)
   split = rng.between(1, 4)
-  scans = List.filled_by(8, id => cut_scan(id, rng.between(1, 4), split, rng.between(3, 14)))
-  for piece in scans.flat_map(pieces => pieces) {
-    model.itineraries[piece] = some_itinerary(edit rng)
+  traffic = Traffic {
+    contacts,
+    reductions: each_reductions(contacts, seed),
+    scans: List.filled_by(8, id => cut_scan(id, rng.between(1, 4), split, rng.between(3, 14))),
+    max_events_a_minute: 3,
+    arrival_odds: 7,
+    reviews_each_event: true,
   }
 
-  for now in 0..13 {
-    for _ in 0..rng.below(4) {
-      pieces = scans[rng.below(scans.size)]
-      piece = pieces[rng.below(pieces.size)]
-      match rng.below(10) {
-        0 => {
-          id = contacts[rng.below(contacts.size)].id
-          planner.cancel(id)
-          model.canceled.add(id)
-        }
-        1 => planner.remove(piece.id)
-        2 => planner.promote(piece.id)
-        3 => planner.add(piece, [], is_spare: true, itinerary: model.itineraries[piece])
-        4 => planner.add(piece, [], itinerary: model.itineraries[piece])
-        else => for each in pieces { planner.add(each, [], itinerary: model.itineraries[each]) }
-      }
+  // Each piece always comes the same way.
+  copies = traffic.scans
+    .flat_map(pieces => pieces)
+    .map(piece => Arrival { piece, itinerary: some_itinerary(edit rng) })
 
-      check_review(edit planner, model, now)
-    }
-
-    for reduction in reductions.filter(reduction => reduction.time == now) {
-      planner.reduce(reduction.contact, reduction.capacity, now)
-      model.reduced[reduction.contact] = reduction.capacity
-    }
-
-    check_review(edit planner, model, now)
-    for contact in contacts.filter(contact => contact.from == canna and contact.departs == now) {
-      for departure in planner.depart(contact).filter(departure => not departure.is_spare) {
-        model.sent.append(departure.onward.map(leg => (departure.piece, leg)))
-      }
-    }
-  }
+  traffic.run(
+    edit rng,
+    (piece, edit draws) => piece_or_its_scan(copies, piece, edit draws),
+    review => check_review(review, contacts),
+  )
 }
 
 test "a scan whose pieces were in each other's way can be saved when it chooses again" {
@@ -168,7 +153,7 @@ test "a scan whose pieces were in each other's way can be saved when it chooses 
   second = ferry(2, canna, rum, 3, 4, capacity: 2)
   narrow = ferry(3, rum, office, 2, 3, capacity: 1)
   wide = ferry(4, rum, office, 4, 5, capacity: 2)
-  var planner = Planner(canna, Frozen.of(Timetable(office, [first, second, narrow, wide])))
+  var planner = planner_at_canna([first, second, narrow, wide])
   for piece in cut_scan(1, 3, split: 2, deadline: 5) { planner.add(piece, []) }
   _ = planner.review(0)
   expect ordinary_plans(planner).values() == [[first, wide], []]
@@ -184,7 +169,7 @@ test "resharing doesn't move an on-time scan to a sooner route that goes back" {
   onward = ferry(2, rum, office, 2, 15, capacity: 2)
   quick = ferry(3, canna, office, 5, 18, capacity: 6)
   slow = ferry(4, canna, office, 10, 30, capacity: 8)
-  var planner = Planner(canna, Frozen.of(Timetable(office, [back, onward, quick, slow])))
+  var planner = planner_at_canna([back, onward, quick, slow])
   planner.add(whole_piece(1, 6, deadline: 90), [])
   planner.add(whole_piece(2, 2, deadline: 99), [slow], itinerary: [ferry(5, rum, canna, 0, 1)])
   _ = planner.review(1)
@@ -197,7 +182,7 @@ test "a scan that chooses again after the rest still keeps its old route in a ti
   quick = ferry(1, canna, office, 5, 18, capacity: 6)
   slow = ferry(2, canna, office, 10, 30, capacity: 12)
   as_slow = ferry(3, canna, office, 12, 30, capacity: 6)
-  var planner = Planner(canna, Frozen.of(Timetable(office, [quick, slow, as_slow])))
+  var planner = planner_at_canna([quick, slow, as_slow])
   planner.add(whole_piece(1, 6, deadline: 90), [])
   _ = planner.review(0)
   planner.add(whole_piece(2, 6, deadline: 10), [as_slow])
@@ -211,7 +196,7 @@ test "a reduction is a reason to reshare only if it costs an ordinary scan its b
   first = ferry(1, canna, office, 10, 20, capacity: 6)
   second = ferry(2, canna, office, 30, 40, capacity: 11)
   third = ferry(3, canna, office, 50, 60)
-  var planner = Planner(canna, Frozen.of(Timetable(office, [first, second, third])))
+  var planner = planner_at_canna([first, second, third])
   planner.add(whole_piece(1, 6, deadline: 25), [])
   planner.add(whole_piece(2, 6, deadline: 90), [])
   planner.add(whole_piece(3, 4), [], is_spare)
