@@ -78,7 +78,7 @@ unit is bad input, even 0.
 | `lose CONTACT SCAN PIECE` | Just that piece of a cut scan isn't received |
 | `lose-reply RADIO` | The scans are stored, but the reply that confirms them is lost |
 
-The nodes' rules are in src/node.stet, which joins routing, bookings, later_legs, planner, resharing
+The nodes' rules are in src/node.stet, which joins routing, bookings, later_legs, planner
 and custody. src/network.stet is the simulated network. NOTES.md has the choices that the spec left open.
 
 ## What's proved

@@ -1,7 +1,7 @@
 // A slow model of resharing. It keeps no bookings, and adds up the plans whenever it needs to.
 import random
-import ./random_traffic { Arrival, History, Review, Traffic }
-import ./samples {
+import ../random_traffic { Arrival, History, Review, Traffic }
+import ../samples {
   busy_world, canna, cut_scan, each_reductions, ferry, office, rum, some_itinerary, whole_piece,
 }
 

@@ -2,17 +2,6 @@
 // afresh. It does that on a copy of its plans, so a try that doesn't help changes none of them.
 part of planner
 
-// It's an ordinary copy, and isn't waiting for a confirmation.
-fn Job.is_to_send(self) -> Bool { not @is_spare() and @stage is not :waiting(_, _) }
-
-fn Job.is_late(self) -> Bool {
-  @is_to_send() and not (@stage is :booked(route) and route.arrives() <= @piece.scan.deadline)
-}
-
-fn Job.booked_route(self) -> read Route? {
-  if @stage is :booked(route) { route } else { none }
-}
-
 spec fn Planner.is_late(self, scan: ScanId) -> Bool {
   any _, job in @jobs { job.piece.scan.id == scan and job.is_late() }
 }

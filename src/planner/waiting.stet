@@ -1,0 +1,118 @@
+// Waiting for a handover's confirmation: when it's due, and whether the sender can afford to wait.
+part of planner
+
+// The soonest that a handover's confirmation could get back, or none if it never can.
+fn Planner.confirmation_due(self, contact: Contact) -> Time? {
+  match contact.medium {
+    :radio => contact.arrives
+    :ferry => {
+      way_back = try earliest_route(
+        @timetable.value,
+        contact.to,
+        contact.arrives,
+        contact.from,
+        leg => not @canceled.has(leg.id),
+      )
+
+      way_back.arrives()
+    }
+  }
+}
+
+// Ends a piece's wait if its confirmation is overdue, can't come or would come too late to act on.
+fn Planner.review_wait(edit self, id: PieceId, now: Time) {
+  handover = @jobs[id].handover else panic("only a handover is waited for")
+  if handover.due is some(due) and due <= now {
+    @unbook(id)
+    edit job = @jobs[id]
+    job.stage = :done_waiting(:unconfirmed(handover.contact), job.intended())
+    job.handover = none
+  } else {
+    piece = @jobs[id].piece
+    @jobs[id].stage = @wait_or_not(piece, handover, now)
+    if @jobs[id].stage is :done_waiting(_, _) and @is_cut_short(piece.scan, handover, now) {
+      @jobs[id].cut_short_at = now
+    }
+  }
+}
+
+// Every piece of the scan may have been lost, so a route after the wait has to fit them all.
+// Time by itself opens no route, so a choice to wait stands until a cancellation or reduction.
+fn Planner.wait_or_not(self, piece: Piece, handover: Handover, now: Time) -> Stage {
+  // It waits just if a confirmation can come, and that doesn't cost its last chance to be on time.
+  claim (result is :waiting(_, _))
+    == (handover.due is some(due)
+      and (@can_be_on_time(piece.scan, piece.scan.size, due)
+        or not @can_be_on_time(piece.scan, piece.size, now)))
+  claim if result is :waiting(until, _) { handover.due == until }
+
+  due = handover.due else return :done_waiting(:no_way_back(handover.contact), [])
+  if @on_time_route(piece.scan, piece.scan.size, due) is some(fallback) {
+    return :waiting(due, fallback.legs)
+  }
+
+  if @on_time_route(piece.scan, piece.size, now) is none { return :waiting(due, []) }
+  :done_waiting(:cannot_wait(handover.contact), [])
+}
+
+// Whether a wait that has just ended would have gone on, but for this minute's reductions.
+fn Planner.is_cut_short(self, scan: Scan, handover: Handover, now: Time) -> Bool {
+  if @reduced_at.is_empty() { return false }
+  due = handover.due else return false
+  fallback = earliest_route(@timetable.value, @bookings.owner, due, @timetable.office, leg => {
+    is_just_reduced = @reduced_at.get(leg.id) == now
+    capacity = if is_just_reduced { leg.capacity } else { @bookings.capacity_of(leg) }
+    not @canceled.has(leg.id) and scan.size <= capacity
+  })
+
+  fallback is some(route) and route.arrives() <= scan.deadline
+}
+
+// A handover that has lost its last way back is treated as one that never had any. Its wait is
+// looked at again, and so is one that has lost its fallback.
+fn Planner.reconsider_waits(edit self, canceled: ContactId) {
+  var awaited = Set<Contact>()
+  for _, job in @jobs {
+    if job.handover is some(handover) and handover.due is not none { awaited.add(handover.contact) }
+  }
+
+  hopeless = awaited.filter(contact => @confirmation_due(contact) is none)
+  for _, edit job in @jobs {
+    handover = job.handover else continue
+    contact = handover.contact
+    if hopeless.has(contact) { job.handover = Handover { ..handover, due: none } }
+    :waiting(_, fallback) = job.stage else continue
+    if hopeless.has(contact) or fallback.any(leg => leg.id == canceled) {
+      job.stage = :waiting(contact.arrives, [])
+    }
+  }
+}
+
+// As far as this node knows, the route would bring `size` bytes of the scan in time, if nothing
+// else were booked on it.
+spec fn Planner.is_in_time(self, route: Route, scan: Scan, size: ByteCount, start: Time) -> Bool {
+  joins(route, @owner(), start, @timetable.office)
+    and route.arrives() <= scan.deadline
+    and every leg in route.legs {
+      @timetable.contacts.has(leg) and not @knows_canceled(leg.id) and size <= @capacity_of(leg)
+    }
+}
+
+spec fn Planner.can_be_on_time(self, scan: Scan, size: ByteCount, start: Time) -> Bool {
+  any route: Route { @is_in_time(route, scan, size, start) }
+}
+
+fn Planner.on_time_route(self, scan: Scan, size: ByteCount, start: Time) -> Route? {
+  claim (result is not none) == @can_be_on_time(scan, size, start)
+  claim if result is some(route) { @is_in_time(route, scan, size, start) }
+
+  route = try earliest_route(
+    @timetable.value,
+    @bookings.owner,
+    start,
+    @timetable.office,
+    leg => not @canceled.has(leg.id) and size <= @bookings.capacity_of(leg),
+  )
+
+  if route.arrives() <= scan.deadline { route } else { none }
+}
