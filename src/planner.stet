@@ -79,7 +79,7 @@ pub fn Planner.reduce(edit self, contact: Contact, capacity: ByteCount, now: Tim
   // Spares give way first, with the pieces that are about to give up their room anyway.
   left_out = @bookings.reduce(contact, capacity, piece => {
     job = @jobs[piece.id]
-    (job.is_spare() or job.has_canceled_leg(@canceled), piece.scan.deadline, piece.id)
+    (job.is_spare() or job.has_canceled_leg(@canceled), piece.usual_order())
   })
 
   @reduced_at[contact.id] = now
@@ -120,7 +120,7 @@ pub fn Planner.depart(edit self, contact: Contact) -> List<Departure> {
   var departures = List<Departure>()
   for piece in pieces {
     edit job = @jobs[piece.id]
-    :booked(route) = job.stage else panic("a piece on a manifest has a booked route")
+    route = job.booked_route() else panic("a piece on a manifest has a booked route")
     onward = route.legs[1..]
     departures.push(Departure { piece, onward, is_spare: job.is_spare() })
     if not job.is_spare() {

@@ -29,6 +29,10 @@ pub data Piece { id: PieceId, size: ByteCount, scan: Scan }
 
 pub fn Piece.is_whole(self) -> Bool { @size == @scan.size }
 
+// Pieces that need room at the same time get it in this order: by earliest deadline, then in the
+// order of the scenario's scans, and then by piece.
+pub fn Piece.usual_order(self) -> (Time, PieceId) { (@scan.deadline, @id) }
+
 // Cuts a scan into pieces of `size`, with ids from `first` on. The last has what remains.
 pub fn Scan.cut(self, size: ByteCount, first: PieceId) -> List<Piece> {
   require @size > 0 and size > 0

@@ -47,7 +47,7 @@ pub fn Planner.add(
   hops = itinerary.size
   var job = Job { piece, stage: :unbooked(intended), came_as_spare: is_spare, visited, hops }
   if @jobs.get(piece.id) is some(earlier) {
-    if earlier.stage is :booked(_) and not earlier.is_spare() {
+    if earlier.booked_route() is not none and not earlier.is_spare() {
       // This copy may take a sooner route through a node where only the earlier one has been.
       if earlier.visited.any(node => not visited.has(node)) {
         @has_freed_room = true
@@ -130,7 +130,7 @@ pub fn Planner.remove(edit self, id: PieceId) {
 }
 
 fn Planner.give_up_room(edit self, id: PieceId) {
-  if @jobs.get(id)?.stage is not some(:booked(_)) { return }
+  if @jobs.get(id)?.booked_route() is none { return }
   @unbook(id)
   @has_freed_room = true
   @needs_review = true

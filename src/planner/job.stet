@@ -39,8 +39,8 @@ fn Job.may_be_ordinary(self) -> Bool {
 
 // Spares take turns for room. Those whose waits a reduction has ended come after the rest, so that
 // it costs no other spare its route.
-fn Job.turn(self) -> (Bool, Time, Int, Time, PieceId) {
-  (@cut_short_at is not none, @cut_short_at else 0, @sends, @piece.scan.deadline, @piece.id)
+fn Job.turn(self) -> (Bool, Time, Int, (Time, PieceId)) {
+  (@cut_short_at is not none, @cut_short_at else 0, @sends, @piece.usual_order())
 }
 
 fn Job.intended(self) -> List<Contact> {
@@ -54,7 +54,7 @@ fn Job.is_on_time_by(self, route: Route?) -> Bool {
 }
 
 fn Job.has_canceled_leg(self, canceled: Set<ContactId>) -> Bool {
-  @stage is :booked(route) and route.legs.any(leg => canceled.has(leg.id))
+  @booked_route() is some(route) and route.legs.any(leg => canceled.has(leg.id))
 }
 
 // When the clock alone may next change this piece's plan.
@@ -66,7 +66,7 @@ fn Job.wakes_at(self) -> Time? {
 fn Job.is_to_send(self) -> Bool { not @is_spare() and @stage is not :waiting(_, _) }
 
 fn Job.is_late(self) -> Bool {
-  @is_to_send() and not (@stage is :booked(route) and route.arrives() <= @piece.scan.deadline)
+  @is_to_send() and not (@booked_route() is some(route) and route.arrives() <= @piece.scan.deadline)
 }
 
 fn Job.booked_route(self) -> read Route? {

@@ -2,7 +2,7 @@
 part of planner
 
 // The pieces that aren't waiting for a confirmation, in the order that they get room: first the
-// ordinary ones, by deadline, and then the spares, which take turns.
+// ordinary ones, in the usual order, and then the spares, which take turns.
 fn Planner.ready_pieces(self) -> (List<PieceId>, List<PieceId>) {
   var queue = List<PieceId>(), spares = List<PieceId>()
   for id, job in @jobs {
@@ -10,7 +10,7 @@ fn Planner.ready_pieces(self) -> (List<PieceId>, List<PieceId>) {
     if job.is_spare() { spares.push(id) } else { queue.push(id) }
   }
 
-  queue.sort_by(id => (@jobs[id].piece.scan.deadline, id))
+  queue.sort_by(id => @jobs[id].piece.usual_order())
   spares.sort_by(id => @jobs[id].turn())
   (queue, spares)
 }
@@ -41,7 +41,7 @@ fn Planner.settle(edit self, queue: [PieceId], now: Time) -> List<Decision> {
     decisions.push(@plan(queue[at], now) else continue)
 
     // The room that this piece has left is offered to the more urgent ones before going on.
-    :booked(given_up) = before.stage else continue
+    given_up = before.booked_route() else continue
     contact = given_up.legs[0]
     room = @bookings.room_on(contact)
     for other, id in queue {
@@ -59,7 +59,7 @@ fn Planner.settle(edit self, queue: [PieceId], now: Time) -> List<Decision> {
 
 // Whether more room on a contact could give this piece an earlier route than it has.
 fn Job.may_gain(self, contact: Contact, room_before: Int, room_now: Int) -> Bool {
-  if @stage is :booked(route) and route.arrives() <= contact.arrives { return false }
+  if @booked_route() is some(route) and route.arrives() <= contact.arrives { return false }
   room_before < @piece.size <= room_now
 }
 
@@ -72,7 +72,7 @@ fn Planner.may_gain_later(self, job: Job, moved: Piece, legs: [Contact]) -> Bool
 }
 
 fn Planner.unbook(edit self, id: PieceId) {
-  :booked(route) = @jobs[id].stage else return
+  route = @jobs[id].booked_route() else return
   @bookings.release(route.legs[0], id)
   @drop_route(id)
 }
@@ -80,7 +80,7 @@ fn Planner.unbook(edit self, id: PieceId) {
 // Gives up the rest of the route of a piece that no longer has room on its first leg.
 fn Planner.drop_route(edit self, id: PieceId) {
   edit job = @jobs[id]
-  :booked(route) = job.stage else panic("a piece on a manifest has a booked route")
+  route = job.booked_route() else panic("a piece on a manifest has a booked route")
   @later_legs.drop_plan(route.legs[1..], job.piece)
   job.stage = :unbooked(route.legs)
 }

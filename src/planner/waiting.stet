@@ -59,13 +59,12 @@ fn Planner.wait_or_not(self, piece: Piece, handover: Handover, now: Time) -> Sta
 fn Planner.is_cut_short(self, scan: Scan, handover: Handover, now: Time) -> Bool {
   if @reduced_at.is_empty() { return false }
   due = handover.due else return false
-  fallback = earliest_route(@timetable.value, @bookings.owner, due, @timetable.office, leg => {
+  fallback = @on_time_route_where(scan, due, leg => {
     is_just_reduced = @reduced_at.get(leg.id) == now
-    capacity = if is_just_reduced { leg.capacity } else { @bookings.capacity_of(leg) }
-    not @canceled.has(leg.id) and scan.size <= capacity
+    scan.size <= if is_just_reduced { leg.capacity } else { @bookings.capacity_of(leg) }
   })
 
-  fallback is some(route) and route.arrives() <= scan.deadline
+  fallback is not none
 }
 
 // A handover that has lost its last way back is treated as one that never had any. Its wait is
@@ -76,13 +75,13 @@ fn Planner.reconsider_waits(edit self, canceled: ContactId) {
     if job.handover is some(handover) and handover.due is not none { awaited.add(handover.contact) }
   }
 
-  hopeless = awaited.filter(contact => @confirmation_due(contact) is none)
+  with_no_way_back = awaited.filter(contact => @confirmation_due(contact) is none)
   for _, edit job in @jobs {
     handover = job.handover else continue
     contact = handover.contact
-    if hopeless.has(contact) { job.handover = Handover { ..handover, due: none } }
+    if with_no_way_back.has(contact) { job.handover = Handover { ..handover, due: none } }
     :waiting(_, fallback) = job.stage else continue
-    if hopeless.has(contact) or fallback.any(leg => leg.id == canceled) {
+    if with_no_way_back.has(contact) or fallback.any(leg => leg.id == canceled) {
       job.stage = :waiting(contact.arrives, [])
     }
   }
@@ -106,12 +105,22 @@ fn Planner.on_time_route(self, scan: Scan, size: ByteCount, start: Time) -> Rout
   claim (result is not none) == @can_be_on_time(scan, size, start)
   claim if result is some(route) { @is_in_time(route, scan, size, start) }
 
+  @on_time_route_where(scan, start, leg => size <= @bookings.capacity_of(leg))
+}
+
+// The earliest route whose legs are all large enough, however they're booked, if that's on time.
+fn Planner.on_time_route_where(
+  self,
+  scan: Scan,
+  start: Time,
+  is_large_enough: fn(Contact) -> Bool,
+) -> Route? {
   route = try earliest_route(
     @timetable.value,
     @bookings.owner,
     start,
     @timetable.office,
-    leg => not @canceled.has(leg.id) and size <= @bookings.capacity_of(leg),
+    leg => not @canceled.has(leg.id) and is_large_enough(leg),
   )
 
   if route.arrives() <= scan.deadline { route } else { none }
