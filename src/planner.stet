@@ -11,6 +11,7 @@ import ./units { ByteCount, Time }
 // Why a node made a plan.
 pub type Cause =
   | new_scan
+  | plan_departed  // The last holder's plan left while a second copy was waiting.
   | canceled(Contact)
   | full(Contact)
   | better_route

@@ -294,7 +294,7 @@ fn describe_event(event: Event, names: Names) -> Text {
 
 fn describe_decision(decision: Decision, names: Names) -> Text {
   because = match decision.cause {
-    :new_scan => ""
+    :new_scan | :plan_departed => ""
     :canceled(contact) => "knows that {names.contact(contact.id)} is canceled, and "
     :full(contact) => "has no room on {names.contact(contact.id)}, and "
     :better_route => "sees a better route, and "

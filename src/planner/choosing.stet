@@ -152,8 +152,8 @@ fn Planner.choose_route(self, job: Job, planned: Route?, now: Time) -> Route? {
 fn Planner.cause_of_change(self, job: Job, route: Route?, now: Time) -> Cause? {
   match job.stage {
     :unbooked(intended) => {
-      // The last holder's plan may have left while a second copy was waiting.
-      if intended.is_empty() or intended[0].departs < now { return :new_scan }
+      if intended.is_empty() { return :new_scan }
+      if intended[0].departs < now { return :plan_departed }
       if route is some(chosen) and chosen.legs == intended { return none }
       if intended.first_where(leg => @canceled.has(leg.id)) is some(leg) { return :canceled(leg) }
       if intended.first_where(leg => not @can_carry(leg, job.piece)) is some(leg) {

@@ -76,7 +76,7 @@ test "after the confirmation, a second copy is a spare with its last holder's pl
   now = each(30, 31)
   var planner = with_second_copy([late])
   planner.confirm_earlier(PieceId(1), hops: 0)
-  expect reviewed(edit planner, now) == if now == 30 { [] } else { [(1, :new_scan, [8])] }
+  expect reviewed(edit planner, now) == if now == 30 { [] } else { [(1, :plan_departed, [8])] }
   expect reviewed(edit planner, 45) == [] and planner.jobs[PieceId(1)].is_spare()
 }
 
