@@ -4,6 +4,7 @@ part planner/choosing, proofs/planner
 
 import ./bookings { Bookings }
 import ./later_legs { LaterLegs }
+import ./planner/triggers { Trigger }
 import ./routing { Route, earliest_route, joins }
 import ./timetable { Contact, ContactId, NodeId, Piece, PieceId, Scan, ScanId, Timetable }
 import ./units { ByteCount, Time }
@@ -38,13 +39,8 @@ pub type Planner {
   bookings: Bookings,
   later_legs: LaterLegs = LaterLegs(),
   jobs: Map<PieceId, Job> = Map(),
-  needs_review: Bool = false,
-  // Some plan may have to change. That needs a review too, but isn't a reason to try resharing.
-  is_upset: Bool = false,
+  triggers: Set<Trigger> = Set(),  // What has happened since the last review.
   next_wait_ends: Time? = none,
-  // Only freed room can make a better route possible, so until then a sound plan isn't searched
-  // again.
-  has_freed_room: Bool = false,
   // Pieces that were found to have no on-time route, even on empty contacts. None can open later.
   hopeless: Set<Piece> = Set(),
 }
@@ -61,9 +57,11 @@ pub fn Planner.new(owner: NodeId, timetable: Frozen<Timetable>) -> Planner {
   Planner { timetable, bookings: Bookings(owner) }
 }
 
+fn Planner.may_reshare(self) -> Bool { @triggers.any(trigger => trigger.may_reshare) }
+
 pub fn Planner.cancel(edit self, contact: ContactId) {
   if not @canceled.add(contact) { return }
-  @needs_review = true
+  @triggers.add(:cancellation_heard)
   @reconsider_waits(contact)
 }
 
@@ -73,7 +71,7 @@ pub fn Planner.reduce(edit self, contact: Contact, capacity: ByteCount, now: Tim
 
   // If all that's booked still fits, every route is kept, and there's no new reason to reshare.
   claim if (old @bookings).booked_bytes(contact) <= capacity {
-    @needs_review == old @needs_review
+    @may_reshare() == (old self).may_reshare()
       and every id: PieceId { @route_of(id) == (old self).route_of(id) }
   }
 
@@ -86,11 +84,9 @@ pub fn Planner.reduce(edit self, contact: Contact, capacity: ByteCount, now: Tim
   @reduced_at[contact.id] = now
   for piece in left_out {
     @drop_route(piece.id)
-    @is_upset = true
-    if not @jobs[piece.id].is_spare() {
-      @has_freed_room = true
-      @needs_review = true
-    }
+    @triggers.add(
+      if @jobs[piece.id].is_spare() { :spare_squeezed_out } else { :ordinary_squeezed_out }
+    )
   }
 
   // A wait is looked at again if the whole scan no longer fits its fallback.
@@ -99,7 +95,7 @@ pub fn Planner.reduce(edit self, contact: Contact, capacity: ByteCount, now: Tim
     if job.piece.scan.size > capacity and fallback.has(contact) {
       handover = job.handover else panic("only a handover is waited for")
       job.stage = :waiting(handover.contact.arrives, [])
-      @is_upset = true
+      @triggers.add(:fallback_too_small)
     }
   }
 }
@@ -110,7 +106,7 @@ pub fn Planner.depart(edit self, contact: Contact) -> List<Departure> {
   claim result.sum(departure => departure.piece.size) <= (old self).capacity_of(contact)
 
   // No departure is a reason to try resharing.
-  claim @needs_review == old @needs_review
+  claim @may_reshare() == (old self).may_reshare()
 
   pieces = @bookings.close(contact)
   if pieces.is_empty() { return [] }
@@ -127,9 +123,8 @@ pub fn Planner.depart(edit self, contact: Contact) -> List<Departure> {
     if not job.is_spare() {
       @later_legs.mark_sent(onward, piece)
     } else if not piece.is_whole() and not onward.is_empty() {
-      // Another spare of this scan may now have room on those legs.
       @later_legs.drop_plan(onward, piece)
-      @is_upset = true
+      @triggers.add(:spare_piece_left)
     }
 
     job.sends = if job.is_spare() { job.sends + 1 } else { 1 }
@@ -147,8 +142,8 @@ pub fn Planner.review(edit self, now: Time) -> List<Decision> {
   claim @owner() == (old self).owner() and identical(@canceled, old @canceled)
   claim identical(@reduced(), (old self).reduced())
 
-  may_reshare = @needs_review or (@next_wait_ends is some(time) and time <= now)
-  if not (may_reshare or @is_upset) { return [] }
+  if @next_wait_ends is some(time) and time <= now { @triggers.add(:handover_due) }
+  if @triggers.is_empty() { return [] }
 
   woken = @jobs.filter_map((id, job) => if job.wakes_at() is some(time) and time <= now {
     id
@@ -160,13 +155,12 @@ pub fn Planner.review(edit self, now: Time) -> List<Decision> {
   (queue, spares) = @ready_pieces()
   for id in spares { @unbook(id) }
   var decisions = @settle(queue, now)
-  if may_reshare { decisions.append(@reshare(queue, now)) }
+  if @may_reshare() { decisions.append(@reshare(queue, now)) }
   for id in spares {
     if @plan(id, now) is some(decision) { decisions.push(decision) }
   }
 
-  @needs_review = false
-  @is_upset = false
+  @triggers.clear()
   @next_wait_ends = @jobs.filter_map((_, job) => job.wakes_at()).min()
   decisions
 }

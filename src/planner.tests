@@ -74,7 +74,7 @@ test "a reduction leaves the scans that fit alone, and later ones go by it" {
   planner.add(whole_piece(2, 2), [], is_spare: true)
   _ = planner.review(0)
   planner.reduce(early, 6, 1)
-  expect not planner.is_upset and reviewed(edit planner, 1) == []
+  expect planner.triggers.is_empty() and reviewed(edit planner, 1) == []
   planner.add(whole_piece(3, 3), [early])
   expect reviewed(edit planner, 2) == [(3, :full(early), [2])]
   expect sent_on(edit planner, [early]) == [1, 2]

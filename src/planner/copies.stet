@@ -48,11 +48,7 @@ pub fn Planner.add(
   var job = Job { piece, stage: :unbooked(intended), came_as_spare: is_spare, visited, hops }
   if @jobs.get(piece.id) is some(earlier) {
     if earlier.booked_route() is not none and not earlier.is_spare() {
-      // This copy may take a sooner route through a node where only the earlier one has been.
-      if earlier.visited.any(node => not visited.has(node)) {
-        @has_freed_room = true
-        @is_upset = true
-      }
+      if earlier.visited.any(node => not visited.has(node)) { @triggers.add(:way_back_allowed) }
 
       edit kept = @jobs[piece.id]
       kept.visited = visited
@@ -82,7 +78,7 @@ pub fn Planner.add(
 
   @remove(piece.id)
   @jobs[piece.id] = job
-  @needs_review = true
+  @triggers.add(:copy_added)
 }
 
 // An ordinary copy has been discarded as a repeat, so a spare that was handed over takes its part.
@@ -94,10 +90,9 @@ pub fn Planner.promote(edit self, id: PieceId) {
   if @jobs[id].stage is :waiting(_, _) { return }
   @jobs[id].handover = none
 
-  // It needs room like a new piece, and the other spares' room is now open to it.
+  // It needs room like a new piece.
   @unbook(id)
-  @has_freed_room = true
-  @needs_review = true
+  @triggers.add(:spare_promoted)
 }
 
 // The next holder has stored an earlier copy than this node now has. If this one took its place
@@ -121,7 +116,7 @@ pub fn Planner.confirm_earlier(edit self, id: PieceId, hops: Int) {
   if job.stage is :waiting(_, _) { job.stage = :unbooked(job.other_plan) }
   job.handover = none
   job.sends = 0
-  @needs_review = true
+  @triggers.add(:first_copy_confirmed)
 }
 
 pub fn Planner.remove(edit self, id: PieceId) {
@@ -132,6 +127,5 @@ pub fn Planner.remove(edit self, id: PieceId) {
 fn Planner.give_up_room(edit self, id: PieceId) {
   if @jobs.get(id)?.booked_route() is none { return }
   @unbook(id)
-  @has_freed_room = true
-  @needs_review = true
+  @triggers.add(:booking_given_up)
 }

@@ -84,7 +84,8 @@ fn ordinary_plans(planner: Planner) -> Plans {
 fn check_review(review: Review, contacts: [Contact]) {
   Review { now, before: planner, decisions, history, .. } = review
   model = Sharer { timetable: Timetable(office, contacts), history }
-  will_plan = planner.needs_review or (planner.next_wait_ends is some(time) and time <= now)
+  will_try = planner.triggers.any(trigger => trigger.may_reshare)
+    or (planner.next_wait_ends is some(time) and time <= now)
   after = ordinary_plans(review.after)
 
   // The plans as they stood just before it reshared.
@@ -100,7 +101,7 @@ fn check_review(review: Review, contacts: [Contact]) {
     plans[decision.piece] = decision.route?.legs else []
   }
 
-  expect after == if will_plan { model.reshare(before, now) } else { before }
+  expect after == if will_try { model.reshare(before, now) } else { before }
   expect scans_on_time(after).has_all(scans_on_time(before))
   for piece, legs in after {
     expect announced.get(piece) == if legs == before[piece] { none } else { legs }

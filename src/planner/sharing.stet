@@ -23,11 +23,11 @@ fn Planner.settle(edit self, queue: [PieceId], now: Time) -> List<Decision> {
   for id in queue {
     if @jobs[id].has_canceled_leg(@canceled) {
       @unbook(id)
-      @has_freed_room = true
+      @triggers.add(:booking_given_up)
     }
   }
 
-  may_improve = replace(edit @has_freed_room, false)
+  may_improve = @triggers.any(trigger => trigger.may_open_routes)
   var needs_plan =
     queue.map(id => may_improve or @jobs[id].stage is :unbooked(_) | :done_waiting(_, _))
   var decisions = List<Decision>(), at = 0
