@@ -91,10 +91,8 @@ pub fn Planner.reduce(edit self, contact: Contact, capacity: ByteCount, now: Tim
 
   // A wait is looked at again if the whole scan no longer fits its fallback.
   for _, edit job in @jobs {
-    :waiting(_, fallback) = job.stage else continue
-    if job.piece.scan.size > capacity and fallback.has(contact) {
-      handover = job.handover else panic("only a handover is waited for")
-      job.stage = :waiting(handover.contact.arrives, [])
+    if job.piece.scan.size > capacity and job.fallback().has(contact) {
+      job.reconsider_wait()
       @triggers.add(:fallback_too_small)
     }
   }
@@ -127,10 +125,7 @@ pub fn Planner.depart(edit self, contact: Contact) -> List<Departure> {
       @triggers.add(:spare_piece_left)
     }
 
-    job.sends = if job.is_spare() { job.sends + 1 } else { 1 }
-    job.cut_short_at = none
-    job.stage = :waiting(contact.arrives, [])
-    job.handover = Handover { contact, hops: job.hops, due }
+    job.start_wait(contact, due)
   }
 
   departures

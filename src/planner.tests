@@ -39,7 +39,7 @@ fn sent_on(edit planner: Planner, contacts: [Contact]) -> List<Int> {
 }
 
 fn booked_legs(planner: Planner, id: PieceId) -> List<Contact>? {
-  if planner.jobs[id].stage is :booked(route) { route.legs } else { none }
+  planner.jobs[id].booked_route()?.legs
 }
 
 // Piece 1 has left on the early ferry, and would miss its deadline by waiting for a confirmation.
@@ -189,12 +189,10 @@ test "a reduction that leaves room for every booking changes no plan, whatever w
         planner.reduce(contact, rng.between(booked, contact.capacity - 1), now)
       }
 
-      for decision in planner.review(now) {
-        expect before.jobs[decision.piece.id].stage is :waiting(_, _)
-      }
+      for decision in planner.review(now) { expect before.jobs[decision.piece.id].is_waiting() }
 
       for id, job in before.jobs {
-        if job.stage is :booked(route) { expect booked_legs(planner, id) == route.legs }
+        if job.booked_route() is some(route) { expect booked_legs(planner, id) == route.legs }
       }
     }
 

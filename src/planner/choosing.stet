@@ -2,7 +2,7 @@
 part of planner
 
 spec fn Planner.route_of(self, id: PieceId) -> Route? {
-  if @jobs.get(id) is some(job) and job.stage is :booked(route) { route } else { none }
+  if @jobs.get(id) is some(job) and job.stage is :to_send(:booked(route), _) { route } else { none }
 }
 
 // Chooses a piece's route and books its first leg. Returns none if the plan is as it was.
@@ -40,13 +40,12 @@ fn Planner.plan(edit self, id: PieceId, now: Time) -> Decision? {
   job = @jobs[id]
   route = @choose_route(job, @plan_to_keep(job, now), now)
   cause = @cause_of_change(job, route, now)
-  @jobs[id].other_plan = []
   if route is some(chosen) {
     @bookings.book(chosen.legs[0], job.piece)
     @later_legs.add_plan(chosen.legs[1..], job.piece)
-    @jobs[id].stage = :booked(chosen)
+    @jobs[id].set_plan(:booked(chosen))
   } else {
-    @jobs[id].stage = :stranded
+    @jobs[id].set_plan(:stranded)
   }
 
   Decision { piece: job.piece, cause: try cause, route, is_spare: job.is_spare() }
@@ -82,27 +81,27 @@ fn Planner.open_route(self, piece: Piece, legs: [Contact], now: Time) -> Route? 
 // A route that this node or the last holder planned for the job is open and on time.
 spec fn Planner.has_good_plan(self, job: Job, now: Time) -> Bool {
   any route: Route {
-    (route.legs == job.intended() or route.legs == job.other_plan)
+    (route.legs == job.intended() or route.legs == job.standby())
       and @is_open(route, job.piece, now)
       and route.arrives() <= job.piece.scan.deadline
   }
 }
 
-// What was last planned for a job, if that's still open. Its other plan comes first if that's open
+// What was last planned for a job, if that's still open. Its standby comes first if that's open
 // and on time, and the last one is closed, is late or goes back.
 fn Planner.plan_to_keep(self, job: Job, now: Time) -> Route? {
   claim if result is some(route) {
     @is_open(route, job.piece, now)
-      and (route.legs == job.intended() or route.legs == job.other_plan)
+      and (route.legs == job.intended() or route.legs == job.standby())
   }
 
   claim job.is_on_time_by(result) == @has_good_plan(job, now)
 
   last = @open_route(job.piece, job.intended(), now)
-  other = @open_route(job.piece, job.other_plan, now)
-  if job.is_on_time_by(other)
+  standby = @open_route(job.piece, job.standby(), now)
+  if job.is_on_time_by(standby)
       and (not job.is_on_time_by(last) or job.goes_back_by(job.intended())) {
-    other
+    standby
   } else {
     last
   }
@@ -150,8 +149,10 @@ fn Planner.choose_route(self, job: Job, planned: Route?, now: Time) -> Route? {
 }
 
 fn Planner.cause_of_change(self, job: Job, route: Route?, now: Time) -> Cause? {
-  match job.stage {
-    :unbooked(intended) => {
+  :to_send(plan, _) = job.stage else panic("a piece isn't planned while it's waiting")
+  match plan {
+    :needed(Need { end_of_wait: some(cause), .. }) => cause
+    :needed(Need { intended, .. }) => {
       if intended.is_empty() { return :new_scan }
       if intended[0].departs < now { return :plan_departed }
       if route is some(chosen) and chosen.legs == intended { return none }
@@ -163,7 +164,6 @@ fn Planner.cause_of_change(self, job: Job, route: Route?, now: Time) -> Cause? {
       :better_route
     }
     :stranded => if route is none { none } else { :better_route }
-    :done_waiting(cause, _) => cause
-    :booked(_) | :waiting(_, _) => panic("a piece isn't planned while it's booked or waiting")
+    :booked(_) => panic("a piece isn't planned while it's booked")
   }
 }

@@ -17,7 +17,7 @@ fn open_contacts(planner: Planner, job: Job, reductions: [Reduction], now: Time)
       .filter(
         other => other.piece != job.piece
           and (not other.is_spare() or job.is_spare())
-          and other.stage is :booked(route)
+          and other.booked_route() is some(route)
           and route.legs[0] == contact
       )
       .sum(other => other.piece.size)
@@ -37,7 +37,7 @@ fn later_load(planner: Planner, sent: [(Piece, Contact)], job: Job, leg: Contact
 
   for _, other in planner.jobs {
     if (not other.is_spare() or job.is_spare())
-        and other.stage is :booked(route)
+        and other.booked_route() is some(route)
         and route.legs[1..].has(leg) {
       pieces.add(other.piece)
     }
@@ -50,7 +50,7 @@ fn later_load(planner: Planner, sent: [(Piece, Contact)], job: Job, leg: Contact
 // is the one that it has.
 fn soonest_arrival(open: [Contact], job: Job, itinerary: [Contact], now: Time) -> Int? {
   var ways = every_way(open, canna, now, office)
-  if job.stage is :booked(route) and route.arrives() <= job.piece.scan.deadline {
+  if job.booked_route() is some(route) and route.arrives() <= job.piece.scan.deadline {
     ahead = open.filter(leg => not itinerary.any(earlier => earlier.from == leg.to))
     own = open.filter(leg => route.legs.has(leg))
     ways = every_way(ahead, canna, now, office) + every_way(own, canna, now, office)
@@ -163,10 +163,10 @@ test "after every review, each scan to be sent has the earliest route that's ope
   traffic.run(edit rng, another_scan, review => {
     Review { now, after: planner, history, .. } = review
     for id, job in planner.jobs {
-      if job.stage is :waiting(until, _) {
-        expect now < until
+      if job.is_waiting() {
+        expect job.wakes_at() is some(until) and now < until
       } else {
-        planned = if job.stage is :booked(route) { Int(route.arrives()) } else { none }
+        planned = if job.booked_route() is some(route) { Int(route.arrives()) } else { none }
         open = open_contacts(planner, job, traffic.reductions, now)
         expect planned == soonest_arrival(open, job, history.itineraries[id], now)
       }
@@ -188,12 +188,12 @@ test "each piece has the earliest route whose later legs have room for it" (seed
   traffic.run(edit rng, copy_from_anywhere, review => {
     Review { now, after: planner, history, .. } = review
     for id, job in planner.jobs {
-      if job.stage is :waiting(_, _) { continue }
+      if job.is_waiting() { continue }
       open = open_contacts(planner, job, traffic.reductions, now)
         .filter(leg => later_load(planner, history.sent, job, leg) <= leg.capacity)
-      planned = if job.stage is :booked(route) { Int(route.arrives()) } else { none }
+      planned = if job.booked_route() is some(route) { Int(route.arrives()) } else { none }
       expect planned == soonest_arrival(open, job, history.itineraries[id], now)
-      if job.stage is :booked(route) { expect route.legs.all(leg => open.has(leg)) }
+      if job.booked_route() is some(route) { expect route.legs.all(leg => open.has(leg)) }
     }
   })
 }

@@ -6,15 +6,17 @@ pub spec fn Planner.has_spare(self, id: PieceId) -> Bool {
 }
 
 spec fn Planner.is_waiting(self, id: PieceId) -> Bool {
-  @jobs.get(id) is some(job) and job.stage is :waiting(_, _)
+  @jobs.get(id) is some(job) and job.stage is :waiting(_)
 }
 
 // The piece waits for the same handover as it did, until the same time.
 spec fn Planner.waits_as(self, earlier: Planner, id: PieceId) -> Bool {
   @jobs.get(id) is some(job)
     and earlier.jobs.get(id) is some(was)
-    and job.stage == was.stage
-    and job.handover == was.handover
+    and job.stage is :waiting(wait)
+    and was.stage is :waiting(earlier_wait)
+    and wait.handover == earlier_wait.handover
+    and wait.choice == earlier_wait.choice
     and @next_wait_ends == earlier.next_wait_ends
 }
 
@@ -36,62 +38,79 @@ pub fn Planner.add(
   // If either the new copy or the one that it replaces is ordinary, so is the one that's kept.
   // During a wait, that shows only when the confirmation is overdue.
   claim if (old self).is_waiting(piece.id) {
-    @jobs[piece.id].came_as_spare == (is_spare and (old @jobs)[piece.id].came_as_spare)
+    (@jobs[piece.id].role is :spare) == (is_spare and (old @jobs)[piece.id].role is :spare)
   } else if not is_spare or ((old @jobs).has(piece.id) and not (old self).has_spare(piece.id)) {
     @jobs.has(piece.id) and not @has_spare(piece.id)
   } else {
     true
   }
 
-  visited = Set.of(itinerary.map(leg => leg.from)).keys()
-  hops = itinerary.size
-  var job = Job { piece, stage: :unbooked(intended), came_as_spare: is_spare, visited, hops }
-  if @jobs.get(piece.id) is some(earlier) {
-    if earlier.booked_route() is not none and not earlier.is_spare() {
-      if earlier.visited.any(node => not visited.has(node)) { @triggers.add(:way_back_allowed) }
-
-      edit kept = @jobs[piece.id]
-      kept.visited = visited
-      kept.hops = hops
-      kept.replaced_hops = none
-      return
-    }
-
-    if earlier.stage is :waiting(_, _) {
-      job.stage = earlier.stage
-      job.came_as_spare = is_spare and earlier.came_as_spare
-      job.handover = earlier.handover
-      job.sends = earlier.sends
-      job.other_plan = intended
-    } else {
-      job.other_plan = earlier.booked_route()?.legs else earlier.other_plan
-      if is_spare and earlier.may_be_ordinary() {
-        // A spare that couldn't wait is still ordinary again when its confirmation is overdue.
-        job.came_as_spare = false
-        job.handover = earlier.handover
-      }
-    }
-
-    job.replaced_hops = job.handover?.hops
-    job.cut_short_at = earlier.cut_short_at
+  var job = Job(piece, intended, if is_spare { :spare } else { :ordinary }, itinerary)
+  if @jobs.get(piece.id) is some(earlier) { job.take_place_of(earlier) }
+  if job.booked_route() is none {
+    @remove(piece.id)
+    @triggers.add(:copy_added)
+  } else if @jobs[piece.id].visited.any(node => not job.visited.has(node)) {
+    @triggers.add(:way_back_allowed)
   }
 
-  @remove(piece.id)
   @jobs[piece.id] = job
-  @triggers.add(:copy_added)
 }
 
-// An ordinary copy has been discarded as a repeat, so a spare that was handed over takes its part.
+// This copy has just come, to a node that already holds an earlier one.
+fn Job.take_place_of(edit self, earlier: Job) {
+  @cut_short_at = earlier.cut_short_at
+  match earlier.stage {
+    :waiting(wait) => @inherit_wait(earlier, wait)
+    :to_send(:booked(_), _) if not earlier.is_spare() => @inherit_booking(earlier)
+    :to_send(_, _) => @inherit_standby(earlier)
+  }
+}
+
+// Takes the place of a copy that's waiting, and goes on with its wait.
+fn Job.inherit_wait(edit self, earlier: Job, wait: Wait) {
+  if earlier.role is :ordinary { @role = :ordinary }
+  @stage = :waiting(Wait { ..wait, last_holders_plan: @intended() })
+  @first_copy_hops = wait.handover.hops
+  @sends = earlier.sends
+}
+
+// Takes the place of an ordinary copy that's booked, and keeps its room.
+fn Job.inherit_booking(edit self, earlier: Job) {
+  @role = :ordinary
+  @stage = earlier.stage
+}
+
+// Takes the place of a spare, or of an ordinary copy that has no booking.
+fn Job.inherit_standby(edit self, earlier: Job) {
+  standby = if earlier.booked_route() is some(route) { route.legs[..] } else { earlier.standby() }
+  need = Need { intended: @intended(), standby }
+
+  // A spare's arrival leaves an ordinary copy ordinary. One that couldn't wait still is, once its
+  // confirmation is overdue.
+  var unconfirmed: Handover? = none
+  if @role is :spare and earlier.may_be_ordinary() {
+    @role = :ordinary
+    unconfirmed = earlier.handover()
+  }
+
+  @stage = :to_send(:needed(need), unconfirmed)
+  @first_copy_hops = unconfirmed?.hops
+}
+
+// An ordinary copy has been discarded as a repeat, so one with the role of a spare takes its part.
 pub fn Planner.promote(edit self, id: PieceId) {
   claim if (old self).is_waiting(id) { @waits_as(old self, id) }
 
-  if not (@jobs.get(id) is some(job) and job.came_as_spare) { return }
-  @jobs[id].came_as_spare = false
-  if @jobs[id].stage is :waiting(_, _) { return }
-  @jobs[id].handover = none
+  if not (@jobs.get(id) is some(job) and job.role is :spare) { return }
+  if @jobs[id].is_waiting() {
+    @jobs[id].role = :ordinary
+    return
+  }
 
   // It needs room like a new piece.
   @unbook(id)
+  @jobs[id].start_over_as(:ordinary)
   @triggers.add(:spare_promoted)
 }
 
@@ -99,24 +118,39 @@ pub fn Planner.promote(edit self, id: PieceId) {
 // while it was unconfirmed, it goes on only as a spare.
 pub fn Planner.confirm_earlier(edit self, id: PieceId, hops: Int) {
   claim @jobs.has(id) == (old @jobs).has(id)
-  claim if (old @jobs).get(id) is some(job) and job.replaced_hops == hops {
-    @jobs[id].came_as_spare
+  claim if (old @jobs).get(id) is some(job) and job.first_copy_hops == hops {
+    @jobs[id].role is :spare
   } else {
     identical(self, old self)
   }
 
-  if @jobs.get(id)?.replaced_hops != hops { return }
+  if @jobs.get(id)?.first_copy_hops != hops { return }
   if not @jobs[id].is_spare() { @give_up_room(id) }
   edit job = @jobs[id]
-  job.replaced_hops = none
-  job.came_as_spare = true
+  job.first_copy_hops = none
 
   // If this copy has been sent too, the node goes by that latest handover.
-  if job.handover is some(handover) and handover.hops != hops { return }
-  if job.stage is :waiting(_, _) { job.stage = :unbooked(job.other_plan) }
-  job.handover = none
-  job.sends = 0
+  if job.handover() is some(handover) and handover.hops != hops {
+    job.role = :spare
+    return
+  }
+
+  job.start_over_as(:spare)
   @triggers.add(:first_copy_confirmed)
+}
+
+// The copy goes on in this role, as if it had never been sent. It keeps any plan that it has.
+fn Job.start_over_as(edit self, role: Role) {
+  plan: Plan = match @stage {
+    :to_send(kept, _) => kept
+    // As the standby, this plan also passes to any copy that comes before the next review.
+    :waiting(wait) =>
+      :needed(Need { intended: wait.last_holders_plan, standby: wait.last_holders_plan })
+  }
+
+  @role = role
+  @stage = :to_send(plan, none)
+  @sends = 0
 }
 
 pub fn Planner.remove(edit self, id: PieceId) {

@@ -2,6 +2,9 @@
 // afresh. It does that on a copy of its plans, so a try that doesn't help changes none of them.
 part of planner
 
+// It's an ordinary copy, and isn't waiting for a confirmation.
+spec fn Job.is_to_send(self) -> Bool { not @is_spare() and @stage is not :waiting(_) }
+
 spec fn Planner.is_late(self, scan: ScanId) -> Bool {
   any _, job in @jobs { job.piece.scan.id == scan and job.is_late() }
 }
@@ -136,7 +139,7 @@ fn Planner.take_turn(edit self, pieces: [PieceId], now: Time) -> Turn {
     if not @jobs[id].is_late() { continue }
     for (planned, old_legs) in tried {
       @unbook(planned)
-      @jobs[planned].stage = :unbooked(old_legs)
+      @jobs[planned].set_plan(:needed(Need { intended: old_legs }))
     }
 
     return if tried.size == 1 { :shut_out } else { :crowded }

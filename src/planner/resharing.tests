@@ -73,7 +73,7 @@ fn Sharer.reshare(self, before: Plans, now: Time) -> Plans {
 fn ordinary_plans(planner: Planner) -> Plans {
   var plans = Plans()
   for _, job in planner.jobs {
-    if job.is_spare() or job.stage is :waiting(_, _) { continue }
+    if job.is_spare() or job.is_waiting() { continue }
     plans[job.piece] = job.booked_route()?.legs else []
   }
 

@@ -6,7 +6,7 @@ part of planner
 fn Planner.ready_pieces(self) -> (List<PieceId>, List<PieceId>) {
   var queue = List<PieceId>(), spares = List<PieceId>()
   for id, job in @jobs {
-    if job.stage is :waiting(_, _) { continue }
+    if job.is_waiting() { continue }
     if job.is_spare() { spares.push(id) } else { queue.push(id) }
   }
 
@@ -28,8 +28,7 @@ fn Planner.settle(edit self, queue: [PieceId], now: Time) -> List<Decision> {
   }
 
   may_improve = @triggers.any(trigger => trigger.may_open_routes)
-  var needs_plan =
-    queue.map(id => may_improve or @jobs[id].stage is :unbooked(_) | :done_waiting(_, _))
+  var needs_plan = queue.map(id => may_improve or @jobs[id].needs_plan())
   var decisions = List<Decision>(), at = 0
   while at < queue.size {
     if not replace(edit needs_plan[at], false) {
@@ -82,5 +81,5 @@ fn Planner.drop_route(edit self, id: PieceId) {
   edit job = @jobs[id]
   route = job.booked_route() else panic("a piece on a manifest has a booked route")
   @later_legs.drop_plan(route.legs[1..], job.piece)
-  job.stage = :unbooked(route.legs)
+  job.set_plan(:needed(Need { intended: route.legs }))
 }

@@ -215,13 +215,13 @@ test "a booked scan is put back only by resharing, by a cancellation or as a spa
         or was.legs.any(leg => history.canceled.has(leg.id))
         or decisions.any(decision => decision.piece.id == id and decision.cause is :reshared)
       if is_released { continue }
-      expect planner.jobs[id].stage is :booked(route)
+      expect planner.jobs[id].booked_route() is some(route)
         and (route.legs == was.legs or route.arrives() < was.arrives())
     }
 
     promised.clear()
     for id, job in planner.jobs {
-      if not job.is_spare() and job.stage is :booked(route) and route.legs[0].departs > now {
+      if not job.is_spare() and job.booked_route() is some(route) and route.legs[0].departs > now {
         promised[id] = route
       }
     }
