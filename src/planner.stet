@@ -1,4 +1,5 @@
-// One node's plans: which route each of its pieces will take, and when to think again.
+// One node's plans: which route each of its pieces will take, and when to think again. Each event
+// notes a trigger, and `review` then does the planning that planner/triggers.stet gives for it.
 part planner/job, planner/copies, planner/waiting, planner/sharing, planner/resharing
 part planner/choosing, proofs/planner
 

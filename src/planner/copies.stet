@@ -81,7 +81,8 @@ fn Job.inherit_booking(edit self, earlier: Job) {
   @stage = earlier.stage
 }
 
-// Takes the place of a spare, or of an ordinary copy that has no booking.
+// Takes the place of a spare, or of an ordinary copy that has no booking. A spare's route becomes
+// this copy's standby.
 fn Job.inherit_standby(edit self, earlier: Job) {
   standby = if earlier.booked_route() is some(route) { route.legs[..] } else { earlier.standby() }
   need = Need { intended: @intended(), standby }
@@ -98,7 +99,7 @@ fn Job.inherit_standby(edit self, earlier: Job) {
   @first_copy_hops = unconfirmed?.hops
 }
 
-// An ordinary copy has been discarded as a repeat, so one with the role of a spare takes its part.
+// An ordinary copy has been discarded as a repeat, so the held copy takes on its role.
 pub fn Planner.promote(edit self, id: PieceId) {
   claim if (old self).is_waiting(id) { @waits_as(old self, id) }
 

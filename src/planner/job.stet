@@ -8,12 +8,12 @@ type Job {
   piece: Piece,
   role: Role,
   stage: Stage,
-  // A second copy has taken the place of one that was sent, and isn't yet confirmed. That one is
+  // A second copy has taken the place of one whose handover isn't yet confirmed. That first copy is
   // known by its hops.
   first_copy_hops: Int? = none,
   hops: Int,
   visited: List<NodeId>,  // Where this copy has already been.
-  sends: Int = 0,  // How often it has left, from the last time that it left as ordinary.
+  sends: Int = 0,  // How often it has left. The count restarts when it leaves as ordinary.
   cut_short_at: Time? = none,  // When a reduction ended its wait, if it hasn't left since.
 }
 
@@ -50,8 +50,7 @@ type Wait {
 type WaitChoice =
   // The sender decides whether to go on waiting as soon as its contact is due to have arrived.
   | undecided
-  // It waits until the confirmation is due. `fallback`, if there's one, would still be on time
-  // then.
+  // It waits until the confirmation is due. Any `fallback` would still be on time then.
   | until(Time, fallback: List<Contact>)
 
 fn Job.new(piece: Piece, intended: [Contact], role: Role, itinerary: [Contact]) -> Job {

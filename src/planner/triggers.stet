@@ -18,7 +18,7 @@ pub table Trigger       | may_open_routes: Bool | may_reshare: Bool {
   cancellation_heard    | false                 | true
   // A handover is due to have arrived, or to have been confirmed.
   handover_due          | false                 | true
-  // A reduction has cost an ordinary piece or a spare its booking, or a wait its fallback.
+  // These three are what a reduction can do. It costs a copy its booking, or a wait its fallback.
   ordinary_squeezed_out | true                  | true
   spare_squeezed_out    | false                 | false
   fallback_too_small    | false                 | false
