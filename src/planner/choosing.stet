@@ -40,15 +40,16 @@ fn Planner.plan(edit self, id: PieceId, now: Time) -> Decision? {
   job = @jobs[id]
   route = @choose_route(job, @plan_to_keep(job, now), now)
   cause = @cause_of_change(job, route, now)
+  (piece, is_spare) = (job.piece, job.is_spare())  // So the job isn't copied as it's changed.
   if route is some(chosen) {
-    @bookings.book(chosen.legs[0], job.piece)
-    @later_legs.add_plan(chosen.legs[1..], job.piece)
+    @bookings.book(chosen.legs[0], piece)
+    @later_legs.add_plan(chosen.legs[1..], piece)
     @jobs[id].set_plan(:booked(chosen))
   } else {
     @jobs[id].set_plan(:stranded)
   }
 
-  Decision { piece: job.piece, cause: try cause, route, is_spare: job.is_spare() }
+  Decision { piece, cause: try cause, route, is_spare }
 }
 
 fn Planner.can_carry(self, contact: Contact, piece: Piece) -> Bool {

@@ -36,17 +36,18 @@ fn Planner.settle(edit self, queue: [PieceId], now: Time) -> List<Decision> {
       continue
     }
 
-    before = @jobs[queue[at]]
+    piece = @jobs[queue[at]].piece
+    old_route: Route? = @jobs[queue[at]].booked_route()
     decisions.push(@plan(queue[at], now) else continue)
 
     // The room that this piece has left is offered to the more urgent ones before going on.
-    given_up = before.booked_route() else continue
+    given_up = old_route else continue
     contact = given_up.legs[0]
     room = @bookings.room_on(contact)
     for other, id in queue {
       job = @jobs[id]
-      if job.may_gain(contact, room - before.piece.size, room)
-          or @may_gain_later(job, before.piece, given_up.legs[1..]) {
+      if job.may_gain(contact, room - piece.size, room)
+          or @may_gain_later(job, piece, given_up.legs[1..]) {
         needs_plan[other] = true
         at = min(at, other)
       }
