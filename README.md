@@ -1,62 +1,68 @@
 # Tally Scans by Ferry
 
-Simulates island relays that get scanned tally sheets to a regional office by scheduled ferries and
-brief radio windows. Each node works out the earliest arrival for its scans, books room on its own
-outgoing contacts, and replans when a sailing is canceled or a handover isn't confirmed. The command
-prints each scan's itinerary, its changes of plan and any missed deadline.
+Election teams on remote islands have to get their scanned tally sheets to a regional office, using
+only scheduled ferries and brief radio windows. This program simulates that. You give it a timetable,
+the scans and what will go wrong. Each island then plans for itself, and plans again when a sailing is
+canceled or a scan doesn't get through. The report shows how each scan traveled, why its plan changed
+and whether it missed its deadline.
+
+## A first run
+
+The program reads a *scenario*. This one is in examples/missed-ferry.txt:
+
+    # Canna's tally sheet has to reach Mallaig by 18:00, and Rum's morning ferry doesn't sail.
+    office Mallaig
+    relay  Canna Rum
+
+    #     name  from   to       leaves  arrives  capacity
+    radio R1    Canna  Rum      09:00   09:10    1MB
+    ferry F1    Rum    Mallaig  11:00   12:30    5MB
+    ferry F2    Rum    Mallaig  15:00   16:30    5MB
+
+    #    name     node   ready  deadline  size
+    scan Canna-1  Canna  08:30  18:00     800kB
+
+    cancel F1
+
+Build the program, and run it on that file:
 
     stet build
-    tmp/main examples/small-isles.txt
-    tmp/main examples/small-isles.txt --verbose
-    tmp/main examples/small-isles.txt --loss 30 --seed 4
+    tmp/main examples/missed-ferry.txt
 
-The first run ends like this:
+It prints this report:
 
-    Rum-1: 800kB, ready at Rum at 08:00, due by 18:00
-      MISSED DEADLINE: delivered 15 h 15 min late, at 09:15+1
+    Canna-1: 800kB, ready at Canna at 08:30, due by 18:00
+      Delivered on time, at 16:30
       Itinerary
-        13:00 - 14:00      ferry F7   Rum to Eigg
-        08:00+1 - 09:15+1  ferry F11  Eigg to Mallaig
+        09:00 - 09:10  radio R1  Canna to Rum
+        15:00 - 16:30  ferry F2  Rum to Mallaig
       History
-        08:00  Rum plans F4, to arrive at 12:30
-        09:35  Rum knows that F4 is canceled, and plans F7 > F9, to arrive at 16:15
-        14:00  Eigg has no room on F9, and plans F11, to arrive at 09:15+1 (too late)
+        08:30  Canna plans R1 > F1, to arrive at 12:30
+        11:00  Rum knows that F1 is canceled, and plans F2, to arrive at 16:30
 
-    3 scans: 2 on time, 1 late, 0 not delivered
+    1 scan: 1 on time, 0 late, 0 not delivered
 
-`--verbose` adds every handover, confirmation, notice and reduction. `--loss` also loses that
-percentage of handovers and radio replies at random, and `--seed` chooses which. With no file, the
-scenario is read from standard input. The exit code is 0 if every scan is on time, 1 if one isn't, 2
-for bad input, and 3 if the report can't be written. If its reader goes away, as with `| head`, the
-code is 141.
+Canna planned to radio the scan to Rum, in time for the ferry F1. When F1 didn't sail, Rum sent the scan
+by F2 instead. The itinerary is the way that the scan really went, and the history has each plan that
+was made for it. For a busier day, with a missed deadline, run examples/small-isles.txt.
 
-A sender that can't get a confirmation, or can't wait for one without missing the deadline, sends a
-spare copy. A spare gets only the room that ordinary scans leave, at every node that it reaches. That
-has a limit: a relay can't know that a spare is the only copy to have got through, so that copy still
-gives way, and may be late or never arrive. A second copy that reaches a waiting sender doesn't end the
-wait. If the confirmation then comes, that copy goes on only as a spare.
+## The words that are used here
 
-While a scan's planned route is open and on time, a node doesn't leave it for a sooner one through a
-node where that copy has already been. If the plan is closed or late, or there's none, the scan may go
-back. That has a limit: a node can't see what others book, so two full relays can still pass a scan to
-and fro.
+- A *node* is a place that can hold scans. One node is the *office*, and the others are *relays*.
+- A *contact* is one chance to send scans from one node to another: a ferry's sailing or a radio window.
+  Its *capacity* is how many bytes it can carry.
+- A *route* is a series of contacts that leads to the office, and each of them is a *leg*. A node's
+  *plan* for a scan is the route that it has chosen. It *books* the first leg, by setting room aside.
+- A *handover* is the sending of a copy of a scan over a contact. It can fail.
+- A *confirmation* is the receiver's word that it has stored that copy. The sender keeps its own copy
+  until it has one. A radio window is answered as it closes, but a ferry's confirmation has to come
+  back on later contacts.
+- A *notice* is the news that a contact is canceled. It travels by the contacts too.
+- A *spare* is a further copy that a sender sends when it can't get a confirmation, or can't wait for one.
+- A *second copy* is one that reaches a node which still holds the same scan, and takes its place.
+- A *piece* is a part of a scan that has been cut up. A scan that travels whole counts as one piece.
 
-With a `split` line, larger scans are cut into pieces, which can use windows too small for the whole.
-Each piece travels like a scan of its own, and the scan is delivered when its last missing piece
-arrives. The report has one entry for it, which says what each piece did.
-
-When a node can't get one of its scans there on time, it tries sharing out all its room afresh, with
-those that can be on time going first. It adopts that only if it saves a scan and costs none that it
-had on time. This has a limit too: a node can't see what others book, so cutting or resharing can
-still make some scan later.
-
-With a `reduce` line, a contact's capacity drops and only its sender finds out, so other nodes may still
-send scans its way. Booked scans keep their routes as long as they all fit. If they don't, spares give
-way first, and then the least urgent scans that don't fit. Those are planned again, as after a
-cancellation: "A has no room on R1, and plans R2, to arrive at 23:10". A reduction can also end a
-sender's wait, and that spare then takes its turn after the node's other spares.
-
-## Scenarios
+## Writing a scenario
 
 Lines may come in any order, and `#` begins a comment. A time is `08:30`, or `08:30+1` for the next
 day. A size is a whole number of `B`, `kB`, `MB` or `GB`, in powers of 1,000. A number with no
@@ -78,90 +84,167 @@ unit is bad input, even 0.
 | `lose CONTACT SCAN PIECE` | Just that piece of a cut scan isn't received |
 | `lose-reply RADIO` | The scans are stored, but the reply that confirms them is lost |
 
-The nodes' rules are in src/node.stet, which joins routing, bookings, later_legs, planner
-and custody. src/network.stet is the simulated network. NOTES.md has the choices that the spec left open.
+## Options and exit codes
 
-## What's proved
+With no file, the scenario is read from standard input. `--verbose` adds every handover, confirmation,
+notice and reduction to the report. `--loss` also loses a percentage of handovers and radio replies at
+random, and `--seed` chooses which.
 
-The proofs are about runs that finish, and all but the first start from the scenario once it has been
-read. It's only tested that a run takes its events in time order, and gives each node the scenario's
-timetable and the right time. A scan that travels whole counts as one piece.
+    tmp/main examples/small-isles.txt --verbose
+    tmp/main examples/small-isles.txt --loss 30 --seed 4
 
-- A size is read only if it ends in a unit. That every kind of line reads it that way is only tested.
-- Cutting a scan gives pieces of the size that's asked for, but for the last, and they add up to it.
-- No piece is ever lost. Whatever is canceled or fails, some node holds each piece from when it's made
-  to the end of the run. That doesn't mean that it reaches the office.
+The exit code is 0 if every scan is on time, 1 if one isn't, 2 for bad input, and 3 if the report can't
+be written. If the report's reader goes away, as with `| head`, the code is 141.
+
+## The rules, and what's proved of each
+
+What's *proved* holds for every input. What's *only tested* has been tried on examples, and most of it
+is also compared with slow, simple models on generated timetables. NOTES.md has the rules' finer points.
+
+The proofs are about runs that finish, and all but the one about units start from the scenario once it
+has been read. It's only tested that a run takes its events in time order, and gives each node the
+scenario's timetable and the right time. The program also checks itself as it runs. It stops with a
+panic if a node's plans, bookings and copies are found not to match, or if a piece is handed to a node
+that its contact doesn't go to.
+
+### A node plans the earliest route that it can use
+
+A route is *open* unless the node has heard that a leg is canceled, or has too little room on one by its
+own bookings and counts. While a scan's planned route is open and on time, the node doesn't leave it for
+a sooner one that goes back through a node where that copy has been. If the plan is closed or late, or
+there's none, the scan may go back. That has a limit: a node can't see what others book, so two full
+relays can still pass a scan to and fro.
+
+**Proved:**
+- A plan starts at the node that makes it, and never uses a departure before the scan would be there.
+- When a node chooses a route, it takes the earliest that's open, and finds none only if none is. The
+  one exception is that it leaves an open, on-time plan only for the earliest sooner route that doesn't
+  go back.
+
+**Only tested:**
+- A node keeps track of where each copy has been and what was planned for it. A plan that it takes over
+  from the last holder has only scheduled contacts.
+- It frees room and chooses again whenever it should, and breaks a tie by the fewest handovers.
+- A booked scan keeps its route or gets a sooner one, unless a leg is canceled, it's a spare, its node
+  reshares or a reduction leaves it no room.
+
+### No contact is overloaded
+
+**Proved:** A node books only its own contacts, and never books or loads more bytes than one can carry.
+Once it's told of a reduction, that means the reduced capacity, whatever it had booked before.
+
+**Only tested:** A node gives room to the most urgent scan first, and to spares last.
+
+### No scan is lost
+
+**Proved:**
+- Whatever is canceled or fails, some node holds each piece from when it's made to the end of the run.
+  That doesn't mean that it reaches the office.
 - A node drops a copy only on a confirmation of that very copy, or to replace it with one that has made
-  at least as many hops.
+  at least as many *hops*, which are the handovers that brought it.
 - A node confirms each copy that it receives, and only once it has stored that copy or one with at least
   as many hops. It may have passed that one on by then.
-- A node forgets no notice or confirmation, and makes up none. Each contact that leaves, even one with
-  no capacity, carries all those that its sender has and its far end lacks. When they arrive is only
-  tested.
-- A plan starts at the node that makes it, and never uses a departure before the scan would be there.
-- A node books only its own contacts, and never books or loads more bytes than one can carry. Once
-  it's told of a reduction, that means the reduced capacity, whatever it had booked before.
-- Only a contact's sender goes by its reduced capacity, and only from the time on the `reduce` line.
-  Otherwise nodes go by the timetable.
-- Booked scans should keep their routes if they all still fit on a reduced contact. That's proved only
-  for the moment when the sender learns of the reduction, and only tested for the planning that may
-  follow in the same minute.
-- If they don't all fit, each piece that's picked to give way is too large for the room that's left.
-  Which are picked, and that the others keep their room, are only tested.
-- A node counts each plan for a cut scan against the plan's later legs, and its count for one scan
-  never exceeds a leg's capacity in the timetable. That a piece stays counted just as long as it should
-  is only tested.
-- When a node chooses a route, it takes the earliest that's open, and finds none only if none is. A
-  route is open unless the node has heard that a leg is canceled, or has too little room on one by its
-  own bookings and counts. The one exception is that, while the planned route is open and on time, it
-  leaves that only for the earliest sooner route that doesn't go back where the copy has been. Keeping
-  track of where that is and of what was planned, and freeing room and choosing again when things
-  change, are only tested.
+
+**Only tested:** A copy is dropped as soon as its confirmation comes.
+
+### News travels only by the contacts
+
+**Proved:** A node forgets no notice or confirmation, and makes up none. Each contact that leaves, even
+one with no capacity, carries all those that its sender has and its far end lacks.
+
+**Only tested:** They arrive exactly as fast as the contacts allow, by way of any node. Events that never
+reach a node change nothing that it does, or when it does it.
+
+### A sender waits for its confirmation while it can afford to
+
+A sender waits until its confirmation is overdue, and then plans the scan again. It stops sooner, and
+sends a spare, if it knows that no confirmation can come, or if waiting would cost its last chance to be
+on time. A second copy doesn't end a wait. If the first copy's confirmation then comes, the second goes
+on only as a spare.
+
+**Proved:**
 - When a sender decides whether to wait for a confirmation that can still come, it stops waiting exactly
   if the piece has an on-time route now, and the whole scan would have none when the confirmation is
-  due. A route counts here even if it's fully booked, so the spare may get no room. Working out when
-  the confirmation is due, and deciding at the right times, are only tested.
+  due. A route counts here even if it's fully booked, so the spare may get no room.
 - When a waiting sender takes on a second copy, it still waits for the same handover, until the same
-  time. That the wait then ends when it should is only tested.
-- A scan's verdict says MISSED DEADLINE, and it's counted as missed, exactly if the run's log doesn't
-  have every one of its pieces delivered by its deadline. It's judged undelivered exactly if some piece
-  has no delivery in the log, however many repeats of the others came. The log itself, and the rest of
-  the report, are only tested.
+  time.
 
-## What's checked as it runs
+**Only tested:** A sender works out when the confirmation is due, decides at the right times, and ends
+each wait just when it should. A second copy becomes a spare as soon as the first is confirmed.
 
-Resharing never leaves a scan late or without a route if that node had it on time, and changes no plan
-unless it saves a scan. The node checks that on every try, before it adopts the new plans, and it's
-proved that no plans which break it get past that check.
+### A spare gives way to ordinary scans
 
-The program stops with a panic if a node's plans, bookings and copies are found not to match, or if a
-piece is handed to a node that its contact doesn't go to.
+A spare gets only the room that ordinary scans leave, at every node that it reaches. That has a limit: a
+relay can't know that a spare is the only copy to have got through, so that copy still gives way, and
+may be late or never arrive.
 
-## What's only tested
+**Only tested:** A spare stays a spare at later holders until an ordinary copy reaches them, and never
+makes an ordinary copy a spare. It has no room that an ordinary scan there could use to arrive sooner.
 
-Most of these are compared with slow models, on generated timetables.
+### A large scan can travel in pieces
 
-- Notices and confirmations travel exactly as fast as the contacts allow, by way of any node, and a
-  copy is dropped as soon as its confirmation comes. A second copy that has taken its place becomes a
-  spare then.
-- A sender waits just until a confirmation is overdue, it knows that none can come, or waiting would
-  cost its last chance to be on time. It then plans again or sends a spare copy.
-- A booked scan keeps its route or gets a sooner one, unless a leg is canceled, it's a spare copy, its
-  node reshares or a reduction leaves it no room.
+With a `split` line, larger scans are cut into pieces, which can use windows too small for the whole.
+Each piece travels like a scan of its own, and the scan is delivered when its last missing piece
+arrives. The report has one entry for the scan, which says what each piece did, and counts it once.
+
+**Proved:**
+- Cutting a scan gives pieces of the size that's asked for, but for the last, and they add up to it.
+- A node counts each plan for a cut scan against the plan's later legs, and its count for one scan
+  never exceeds a leg's capacity in the timetable.
+
+**Only tested:** A piece stays counted just as long as it should.
+
+### A node reshares its room to save a late scan
+
+When a node can't get one of its scans to the office on time, it tries sharing out all its room afresh,
+with those that can be on time going first. It adopts that only if it saves a scan and costs none that
+it had on time. That has a limit: a node can't see what others book, so resharing, like cutting, can
+still make some scan later.
+
+**Checked on every try:** Resharing never leaves a scan late or without a route if that node had it on
+time, and changes no plan unless it saves a scan. The node checks that before it adopts the new plans,
+and it's proved that no plans which break it get past that check.
+
+**Only tested:** A node reshares whenever it should, gives each piece the route that NOTES.md says, and
+reports each change.
+
+### Only its sender learns that a contact is reduced
+
+With a `reduce` line, a contact's capacity drops and only its sender finds out, so other nodes may still
+send scans its way. Booked scans keep their routes as long as they all fit. If they don't, spares give
+way first, and then the least urgent scans that don't fit. Those are planned again, as after a
+cancellation, with a line such as "A has no room on R1, and plans R2, to arrive at 23:10". A reduction
+can also end a sender's wait, and that spare then takes its turn after the node's other spares.
+
+**Proved:**
+- Only a contact's sender goes by its reduced capacity, and only from the time on the `reduce` line.
+  Otherwise nodes go by the timetable.
+- At the moment when the sender learns of a reduction, booked scans keep their routes if they all still
+  fit. If they don't, each piece that's picked to give way is too large for the room that's left.
+
+**Only tested:**
+- If they all fit, they also keep their routes in the planning that may follow in the same minute. If
+  they don't, the right pieces are picked, and the others keep their room.
 - A reduction changes nothing before its time, or at other nodes before its sender acts on it. One that
-  takes no room that could be used adds no line to any scan's history, and leads to no resharing. A
-  spare whose wait it has ended goes after the others.
-- Events that never reach a node change nothing that it does, or when it does it.
-- A node reshares whenever it should, gives each piece the route that NOTES.md says, and reports each
-  change.
-- A spare stays a spare at later holders until an ordinary copy reaches them, and never makes an
-  ordinary copy a spare. It has no room that an ordinary scan there could use to arrive sooner.
-- A node chooses again whenever it should, gives room to the most urgent scan first and to spare
-  copies last, and breaks a tie by the fewest handovers.
-- A plan that's taken over from the last holder has only scheduled contacts.
-- The simulation keeps to the timetable, loses just what the scenario and `--loss` say, and logs each
-  delivery once, when it happens.
-- Reading scenarios, the report's itineraries, histories and totals, and the exit codes.
+  takes no room that could be used adds no line to any scan's history, and leads to no resharing.
+- A spare whose wait a reduction has ended goes after the others.
+
+### Every missed deadline is reported
+
+**Proved:** A scan's verdict says MISSED DEADLINE, and it's counted as missed, exactly if the run's log
+doesn't have every one of its pieces delivered by its deadline. It's judged undelivered exactly if some
+piece has no delivery in the log, however many repeats of the others came.
+
+**Only tested:** The simulation keeps to the timetable, loses just what the scenario and `--loss` say,
+and logs each delivery once, when it happens. The report's itineraries, histories and totals are right,
+and so are the exit codes.
+
+### Bad input is refused
+
+**Proved:** A size is read only if it ends in a unit.
+
+**Only tested:** Every kind of line reads its sizes that way, and the rest of a scenario is read or
+refused as it should be.
 
 ## Time and memory
 
@@ -182,3 +265,24 @@ fro every 10 minutes for a week take 15 seconds and 0.5 GB.
 A reduction that upsets no plan costs very little. One that costs a booking makes its sender plan all
 its scans again, as a cancellation does. 2,000 of those at a relay that holds 10,000 scans take three
 minutes.
+
+## Finding your way in the code
+
+src/main.stet is the command. It reads a scenario with scenario.stet, runs it on the simulated network
+in network.stet, and prints what report.stet writes. The rules that a node follows are in node.stet,
+which keeps its copies with custody.stet and its plans with planner.stet. The rest of the planner is in
+src/planner/:
+
+| File | What it says |
+|-|-|
+| triggers.stet | Which events lead to which planning |
+| job.stet | What state a copy can be in |
+| copies.stet | What happens when a copy comes or is confirmed |
+| waiting.stet | How long a sender waits |
+| sharing.stet | In which order pieces get room |
+| choosing.stet | Which route a piece takes |
+| resharing.stet | How room is shared out afresh |
+
+A file's tests are beside it. src/cases/ has whole scenarios with their reports, in a file for each
+rule, and src/main.tests tries the command line. The scripts in test/ run the built program, mostly on
+large scenarios. To check everything, run `stet prove --thorough` and `stet test --thorough --scripts`.

@@ -4,6 +4,8 @@ import server/scenarios { CommandResult, run_command, start_command }
 
 const small_isles: [u8] = embed "../examples/small-isles.txt"
 const small_isles_report: [u8] = embed "../examples/small-isles.out"
+const missed_ferry: [u8] = embed "../examples/missed-ferry.txt"
+const readme: [u8] = embed "../README.md"
 
 with scenarios
 
@@ -21,6 +23,14 @@ pub fn refusal(message: Str) -> CommandResult {
 // Plays a scene on a machine that has the example in the file "isles".
 fn with_example(scene: fn()) {
   scenarios.run(main, autostart: false, files: [("isles", small_isles)], scene)
+}
+
+test "README.md shows its first scenario, and the whole report of it" {
+  lines = missed_ferry.utf8_lossy()
+  result = run_scenario(lines)
+  unindented = readme.utf8_lossy().replace("\n    ", "\n")
+  expect result.exit_code == 0
+  expect unindented.contains(":\n\n{lines}\n") and unindented.contains(":\n\n{result.stdout}\n")
 }
 
 test "the example prints its report" {
