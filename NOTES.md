@@ -20,7 +20,7 @@ Each piece of a cut scan follows every rule for a scan, here and below, on its o
    sender goes by its reduced capacity, and never before the given time.
 7. Once its ferry is due to have arrived, a sender never goes on waiting when it has an on-time route
    now and would have none after the wait.
-8. A second copy's arrival never ends or restarts a wait, and no scan is lost by that.
+8. A second copy never ends or restarts a wait, however far it has come, and no scan is lost by that.
 9. At every node, a spare copy has only room that no ordinary scan there could use to arrive sooner.
    A route that rule 5 forbids isn't one that it could use.
 10. Resharing never leaves a scan late or without a route if that node had it on time.

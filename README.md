@@ -59,7 +59,8 @@ was made for it. For a busier day, with a missed deadline, run examples/small-is
   back on later contacts.
 - A *notice* is the news that a contact is canceled. It travels by the contacts too.
 - A *spare* is a further copy that a sender sends when it can't get a confirmation, or can't wait for one.
-- A *second copy* is one that reaches a node which still holds the same scan, and takes its place.
+- A *second copy* is one that reaches a node which still holds the same scan. It takes the first
+  copy's place if it has made more *hops*, which are the handovers that brought it.
 - A *piece* is a part of a scan that has been cut up. A scan that travels whole counts as one piece.
 
 ## Writing a scenario
@@ -109,8 +110,8 @@ that its contact doesn't go to.
 
 ### A node plans the earliest route that it can use
 
-A route is *open* unless the node has heard that a leg is canceled, or has too little room on one by its
-own bookings and counts. While a scan's planned route is open and on time, the node doesn't leave it for
+A route is *open* unless the node has heard that a leg is canceled, or knows from its own plans that one
+has too little room. While a scan's planned route is open and on time, the node doesn't leave it for
 a sooner one that goes back through a node where that copy has been. If the plan is closed or late, or
 there's none, the scan may go back. That has a limit: a node can't see what others book, so two full
 relays can still pass a scan to and fro.
@@ -141,7 +142,7 @@ Once it's told of a reduction, that means the reduced capacity, whatever it had 
 - Whatever is canceled or fails, some node holds each piece from when it's made to the end of the run.
   That doesn't mean that it reaches the office.
 - A node drops a copy only on a confirmation of that very copy, or to replace it with one that has made
-  at least as many *hops*, which are the handovers that brought it.
+  at least as many hops.
 - A node confirms each copy that it receives, and only once it has stored that copy or one with at least
   as many hops. It may have passed that one on by then.
 

@@ -3,13 +3,13 @@
 part of planner
 
 // A copy's state has three parts, and any mix of them can occur: its role, its stage, and whether
-// it's a second copy.
+// a first copy is still to be confirmed.
 type Job {
   piece: Piece,
   role: Role,
   stage: Stage,
-  // A second copy has taken the place of one whose handover isn't yet confirmed. That first copy is
-  // known by its hops.
+  // If this copy took over another's handover that's still unconfirmed, these are that copy's hops,
+  // by which its confirmation is known.
   first_copy_hops: Int? = none,
   hops: Int,
   visited: List<NodeId>,  // Where this copy has already been.
