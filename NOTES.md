@@ -1,7 +1,10 @@
 # Notes
 
 ## Open questions about the spec
-None.
+- A second copy replaces a booked spare. Its last holder's plan and the spare's route are both open and
+  on time, and both go back where this copy has been. Which of them does rule 5 protect? Today the node
+  keeps the spare's route even if that arrives later, and the history says that it "sees a better
+  route". src/cases/second_copies.tests has a scenario.
 
 ## Rules that must always hold
 Each piece of a cut scan follows every rule for a scan, here and below, on its own.

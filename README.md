@@ -120,7 +120,7 @@ relays can still pass a scan to and fro.
 - A plan starts at the node that makes it, and never uses a departure before the scan would be there.
 - When a node chooses a route, it takes the earliest that's open, and finds none only if none is. The
   one exception is that it leaves an open, on-time plan only for the earliest sooner route that doesn't
-  go back.
+  go back. A second copy can have two such plans, and NOTES.md says which one counts.
 
 **Only tested:**
 - A node keeps track of where each copy has been and what was planned for it. A plan that it takes over

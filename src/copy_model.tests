@@ -22,6 +22,8 @@ type Held {
   replaced_hops: Int? = none,  // Those of an unconfirmed copy whose place this one has taken.
 }
 
+fn Held.goes_back_by(self, legs: [Contact]) -> Bool { legs.any(leg => @been_at.has(leg.to)) }
+
 // A confirmation that will reach its sender when the contact `by` arrives.
 type Answer { by: Contact, sender: NodeId, id: PieceId, hops: Int }
 
@@ -260,12 +262,23 @@ test "no node gives up an open, on-time route to take a copy back where it has b
   for minute in network.run(world).records.chunks_by(record => record.time) {
     now = minute[0].time
     var given_up = List<(NodeId, Piece, List<Contact>)>()
+    var replaced_spares = Set<(NodeId, PieceId, List<Contact>)>()
     for record in minute {
       model.hear_answers(record)
+      if record.happening is :logged(at, :stored(id, _))
+          and model.copies.get((at, id)) is some(held)
+          and held.is_spare
+          and not held.is_waiting {
+        replaced_spares.add((at, id, held.legs))
+      }
+
       if record.happening is :logged(at, :planned(Decision { piece, route: some(route), .. }))
           and model.copies.get((at, piece.id)) is some(held)
           and route.legs != held.legs
-          and route.legs.any(leg => held.been_at.has(leg.to))
+          and held.goes_back_by(route.legs)
+          // A copy whose last holder's plan goes back keeps the route of the spare that it
+          // replaces.
+          and not (held.goes_back_by(held.legs) and replaced_spares.has((at, piece.id, route.legs)))
           and held.legs.last() is some(last)
           and last.arrives <= piece.scan.deadline
           and model.is_open(at, piece, held.legs, now) {

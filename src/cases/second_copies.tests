@@ -191,3 +191,25 @@ test "a second copy is ordinary once the first one's confirmation is overdue" {
 
     """
 }
+
+// NOTES.md has an open question about this.
+test "a second copy whose plan goes back keeps a spare's route, even if that goes back too" {
+  result = run_scenario("""
+    office O
+    relay A B C
+    ferry AC A C 08:00 09:00 1MB
+    ferry AB A B 09:00 09:30 1MB
+    radio CB C B 09:50 10:00 1MB
+    ferry BA B A 11:00 12:00 1MB
+    ferry BC B C 11:00 12:00 1MB
+    ferry AO A O 13:00 14:00 1MB
+    ferry CO C O 15:00 16:00 1MB
+    reduce AO 06:00 0B
+    reduce CO 06:00 0B
+    scan S A 07:00 18:00 1MB
+    """)
+
+  expect result.stdout.contains("and plans AB > BC > CO for a spare copy, to arrive at 16:00\n")
+  expect result.stdout.contains("no room on CO, and plans CB > BA > AO, to arrive at 14:00\n")
+  expect result.stdout.contains("B sees a better route, and plans BC > CO, to arrive at 16:00\n")
+}
