@@ -256,14 +256,15 @@ fn Model.is_open(self, at: NodeId, piece: Piece, legs: [Contact], now: Time) -> 
   })
 }
 
-test "no node gives up an open, on-time route to take a copy back where it has been" (seed: u32) {
-  world = each_world(seed)
+fn check_going_back(world: Scenario) {
   var model = Model { world }
   for minute in network.run(world).records.chunks_by(record => record.time) {
     now = minute[0].time
     var given_up = List<(NodeId, Piece, List<Contact>)>()
     var replaced_spares = Set<(NodeId, PieceId, List<Contact>)>()
-    for record in minute {
+    departures_at =
+      minute.find_where(record => record.happening is :logged(_, :sent(_, _))) else minute.size
+    for record in minute[..departures_at] {
       model.hear_answers(record)
       if record.happening is :logged(at, :stored(id, _))
           and model.copies.get((at, id)) is some(held)
@@ -288,7 +289,34 @@ test "no node gives up an open, on-time route to take a copy back where it has b
       model.follow(record)
     }
 
-    // In resharing, the room may have gone to a scan whose line comes later.
+    // In resharing, the room may have gone to a scan whose line comes later. That scan may leave
+    // in this minute, and would then no longer seem to be in the way.
     expect not given_up.any(((at, piece, legs)) => model.is_open(at, piece, legs, now))
+    for record in minute[departures_at..] { model.follow(record) }
   }
+}
+
+test "no node gives up an open, on-time route to take a copy back where it has been" (seed: u32) {
+  check_going_back(each_world(seed))
+}
+
+test "a scan may go back when resharing gives its room to one that leaves in that minute" {
+  world = scenario.parse("""
+    office O
+    relay A B
+    radio AB A B 09:00 09:10 1MB
+    ferry F1 B O 11:00 12:00 1MB
+    radio BA B A 11:30 11:40 1MB
+    ferry F2 A O 13:00 14:00 1MB
+    scan S A 08:00 18:00 1MB
+    scan T B 11:00 12:00 1MB
+    """)
+
+  expect network.run(world).records.any(
+    record => record.happening is :logged(_, :planned(decision))
+      and decision.cause is :reshared
+      and decision.route?.legs == world.contacts[2..]
+  )
+
+  check_going_back(world)
 }
